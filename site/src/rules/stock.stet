@@ -1,0 +1,144 @@
+// All the cloth that the shop has ever bought, and the garments that have been made of it. A square
+// or a garment is known by its position in its list, and is never removed.
+import ./cloth { Dye, Square, has_same_wear }
+import ./patterns { Pattern }
+
+pub type Origin = bought | cut_from(id: Int) | patchwork
+
+// A garment that's been unpicked still remembers its squares, which is how ancestry is traced.
+pub data Garment { pattern: Pattern, origin: Origin, squares: List<Int>, is_unpicked: Bool = false }
+
+pub type Stock {
+  pub readonly squares: List<Square> = [],
+  pub readonly garments: List<Garment> = [],
+}
+  claim every garment in @garments {
+    every number in garment.squares { 0 <= number < @squares.size }
+  }
+  // Each slot of a whole garment holds a square that's there and nowhere else.
+  claim every id in 0..@garments.size {
+    @garments[id].is_unpicked or every slot in 0..@garments[id].squares.size {
+      @squares[@garments[id].squares[slot]].place == :garment(id, slot)
+    }
+  }
+  // Every square is in a whole garment that holds it, or is a usable scrap, or is worn out.
+  claim every number in 0..@squares.size {
+    match @squares[number].place {
+      :garment(id, slot) => 0 <= id < @garments.size
+        and not @garments[id].is_unpicked
+        and 0 <= slot < @garments[id].squares.size
+        and @garments[id].squares[slot] == number
+      :scrap_bag => @squares[number].can_be_sewn()
+      :waste_pile => not @squares[number].can_be_sewn()
+    }
+  }
+
+pub fn Stock.new() -> Stock { Stock {} }
+
+pub fn Stock.is_whole(self, id: Int) -> Bool {
+  0 <= id < @garments.size and not @garments[id].is_unpicked
+}
+
+// A garment's squares as they are now, in the order of its slots.
+pub fn Stock.cloth_of(self, id: Int) -> List<Square> {
+  @garments[id].squares.map(number => @squares[number])
+}
+
+// The numbers of the squares in the scrap bag, with the soundest first.
+pub fn Stock.scraps(self) -> List<Int> {
+  var numbers = List<Int>()
+  for number, square in @squares {
+    if square.place == :scrap_bag { numbers.push(number) }
+  }
+
+  numbers.sorted_by(number => @squares[number].wear)
+}
+
+pub fn Stock.waste(self) -> List<Square> { @squares.filter(square => square.place == :waste_pile) }
+
+pub fn Stock.add_bolt(edit self, dye: Dye) {
+  claim @squares.size == old @squares.size + Pattern.bolt.square_count()
+  claim every i in 0..old @squares.size { @squares[i] == old @squares[i] }
+
+  (id, first, count) = (@garments.size, @squares.size, Pattern.bolt.square_count())
+  @squares.append(List.filled_by(count, slot => Square { dye, place: :garment(id, slot) }))
+  squares: List<Int> = List.filled_by(count, slot => first + slot)
+  @garments.push(Garment { pattern: :bolt, origin: :bought, squares })
+}
+
+// Takes a garment apart. Its usable squares go in the scrap bag, and the rest on the waste pile.
+pub fn Stock.unpick(edit self, id: Int) {
+  require @is_whole(id)
+  claim @squares.size == old @squares.size
+  claim every i in 0..@squares.size {
+    @squares[i] == Square { ..old @squares[i], place: @squares[i].place }
+  }
+
+  for edit square in @squares {
+    if square.slot_in(id) is none { continue }
+    square.place = if square.can_be_sewn() { :scrap_bag } else { :waste_pile }
+  }
+
+  @garments[id].is_unpicked = true
+}
+
+// Whether these are different squares, and all in the scrap bag.
+pub fn Stock.has_scraps(self, numbers: [Int]) -> Bool {
+  claim result == every slot in 0..numbers.size {
+    0 <= numbers[slot] < @squares.size
+      and @squares[numbers[slot]].place == :scrap_bag
+      and every earlier in 0..slot { numbers[earlier] != numbers[slot] }
+  }
+
+  for slot, number in numbers {
+    square = @squares.get(number) else return false
+    if square.place != :scrap_bag or numbers[..slot].has(number) { return false }
+  }
+
+  true
+}
+
+// Makes a garment of squares from the scrap bag, which are given in the order of its slots.
+pub fn Stock.sew(edit self, pattern: Pattern, numbers: [Int], origin: Origin) {
+  require @has_scraps(numbers) and numbers.size == pattern.square_count()
+  claim @squares.size == old @squares.size
+  claim every i in 0..@squares.size {
+    @squares[i] == Square { ..old @squares[i], place: @squares[i].place }
+  }
+
+  id = @garments.size
+  for number, edit square in @squares {
+    if numbers.find(number) is some(slot) { square.place = :garment(id, slot) }
+  }
+
+  @garments.push(Garment { pattern, origin, squares: numbers })
+}
+
+// Dye hides fading, and mends nothing.
+pub fn Stock.dye(edit self, id: Int, dye: Dye) {
+  claim has_same_wear(old @squares, @squares)
+  claim every i in 0..@squares.size {
+    if @squares[i].slot_in(id) is none {
+      @squares[i] == old @squares[i]
+    } else {
+      @squares[i] == Square { ..old @squares[i], dye, fade: 0 }
+    }
+  }
+
+  for edit square in @squares {
+    if square.slot_in(id) is not none { square = Square { ..square, dye, fade: 0 } }
+  }
+}
+
+// Adds a season's use to a garment. `rubs` has the wear for each of its slots.
+pub fn Stock.wear(edit self, id: Int, rubs: [u8], sun: u8) {
+  require @is_whole(id) and rubs.size == @garments[id].squares.size
+  claim @squares.size == old @squares.size
+  claim every i in 0..@squares.size { @squares[i].wear >= old @squares[i].wear }
+
+  for edit square in @squares {
+    slot = square.slot_in(id) else continue
+    square.wear = min(square.wear + rubs[slot], 100)
+    square.fade = min(square.fade + sun, 100)
+  }
+}
