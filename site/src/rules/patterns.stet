@@ -72,6 +72,10 @@ pub fn Pattern.shape(self) -> read Shape { shapes[Int(self)] }
 
 pub fn Pattern.square_count(self) -> Size { @shape().cells.size }
 
+pub fn Pattern.is_smaller_than(self, other: Pattern) -> Bool {
+  @square_count() < other.square_count()
+}
+
 pub fn Pattern.fits(self, build: Build) -> Bool { @build is none or @build == build }
 
 // The pattern's name as it's written in the middle of a sentence.
