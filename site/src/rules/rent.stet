@@ -1,0 +1,74 @@
+// Whether a customer will take a garment, and what they'll pay for it.
+import ./cloth { Dye, Square }
+import ./patterns { Pattern }
+import ./village { Customer }
+
+pub type Objection = too_big | too_small | too_cold | wants_a_patch | wants_clothes
+
+// These are in pence. A customer starts from the price of what they came for, or from half of
+// that if they're making do with something else.
+pub data Quote { price: Int, off_for_wear: Int, off_for_fading: Int, for_color: Int }
+
+pub fn Quote.total(self) -> Int { @price - @off_for_wear - @off_for_fading + @for_color }
+
+pub fn average_wear(cloth: [Square]) -> Int {
+  claim 0 <= result <= 100
+
+  cloth.sum(square => square.wear) / max(cloth.size, 1)
+}
+
+pub fn average_fade(cloth: [Square]) -> Int {
+  claim 0 <= result <= 100
+
+  cloth.sum(square => square.fade) / max(cloth.size, 1)
+}
+
+// The color of more than half of the cloth, if there is one.
+pub fn main_dye(cloth: [Square]) -> Dye? {
+  Dye.all.first_where(dye => cloth.count(square => square.dye == dye) * 2 > cloth.size)
+}
+
+// A garment loses its warmth in step with its wear. The answer is rounded to the nearest.
+pub fn warmth(pattern: Pattern, cloth: [Square]) -> Int {
+  claim 0 <= result <= pattern.warmth
+  claim if average_wear(cloth) == 0 { result == pattern.warmth }
+  claim if average_wear(cloth) == 100 { result == 0 }
+
+  (Int(pattern.warmth) * (100 - average_wear(cloth)) + 50) / 100
+}
+
+// A patch is bought to mend the customer's own clothes, so it needn't be warm.
+pub fn objection(customer: Customer, cold: Int, pattern: Pattern, cloth: [Square]) -> Objection? {
+  claim (result is none)
+    == if customer.wants == :patch {
+      pattern == :patch
+    } else {
+      pattern != :patch and pattern.fits(customer.villager.build) and warmth(pattern, cloth) >= cold
+    }
+
+  build = customer.villager.build
+  if customer.wants == :patch {
+    return if pattern == :patch { none } else { :wants_a_patch }
+  }
+
+  if pattern == :patch { return :wants_clothes }
+  if not pattern.fits(build) {
+    return if build == :child { :too_big } else { :too_small }
+  }
+
+  if warmth(pattern, cloth) < cold { :too_cold } else { none }
+}
+
+pub fn quote(customer: Customer, pattern: Pattern, cloth: [Square]) -> Quote {
+  // The shop never pays anyone to take a garment.
+  claim result.total() >= 0
+
+  asked = Int(customer.wants.price)
+  price = if pattern == customer.wants { asked } else { asked / 2 }
+  Quote {
+    price,
+    off_for_wear: price * average_wear(cloth) / 300,
+    off_for_fading: price * average_fade(cloth) / 200,
+    for_color: if main_dye(cloth) == customer.villager.favorite { price * 15 / 100 } else { 0 },
+  }
+}

@@ -1,0 +1,81 @@
+// The villagers, who comes to the shop in each season, and what they do to their clothes.
+import random
+import ./calendar { Turn, forecast, season_of }
+import ./cloth { Dye }
+import ./patterns { Build, Pattern, Zone }
+
+const habit_wear = 18
+const snag_wear = 45
+const squares_per_snag = 12
+
+pub table Habit | warning: Str        | rubs: Zone? {
+  carrying      | "Hard on shoulders" | Zone.shoulder
+  wading        | "Hard on hems"      | Zone.hem
+  snagging      | "Snags the cloth"   | none
+  careful       | "Gentle on cloth"   | none
+}
+
+pub table Villager | label: Str | trade: Str      | build: Build | habit: Habit | favorite: Dye {
+  maud             | "Maud"     | "shepherd"      | :adult       | :wading      | :moss
+  osric            | "Osric"    | "miller"        | :adult       | :carrying    | :woad
+  hilda            | "Hilda"    | "smith"         | :adult       | :snagging    | :madder
+  anselm           | "Anselm"   | "scribe"        | :adult       | :careful     | :elder
+  petra            | "Petra"    | "peddler"       | :adult       | :carrying    | :weld
+  tobias           | "Tobias"   | "ferryman"      | :adult       | :wading      | :woad
+  agnes            | "Agnes"    | "midwife"       | :adult       | :careful     | :madder
+  rowan            | "Rowan"    | "woodcutter"    | :adult       | :carrying    | :moss
+  pip              | "Pip"      | "goose boy"     | :child       | :wading      | :weld
+  wren             | "Wren"     | "tree climber"  | :child       | :snagging    | :moss
+  ned              | "Ned"      | "water carrier" | :child       | :carrying    | :madder
+  tilly            | "Tilly"    | "chorister"     | :child       | :careful     | :elder
+  bess             | "Bess"     | "frog catcher"  | :child       | :wading      | :woad
+}
+
+pub data Customer { villager: Villager, wants: Pattern }
+
+// The same seed always brings the same people, so the almanac can say who's coming.
+pub fn customers(seed: u32, turn: Turn) -> List<Customer> {
+  var rng = random.stream(seed, turn)
+  var queue: List<Villager> = Villager.all
+  rng.shuffle(edit queue)
+
+  // An adult and a child head the queue, so that neither size is ever useless.
+  for build in [Build.child, :adult] {
+    position = queue.find_where(villager => villager.build == build) else continue
+    first = queue.remove(position)
+    queue.insert(0, first)
+  }
+
+  (season, outlook) = (season_of(turn), forecast(turn))
+  List.filled_by(outlook.renters + outlook.menders, position => {
+    villager = queue[position]
+    garment = if villager.build == :adult { season.for_adult } else { season.for_child }
+    Customer { villager, wants: if position < outlook.renters { garment } else { :patch } }
+  })
+}
+
+table usual_wear(zone: Zone) -> Int {
+  :hem      => 30
+  :shoulder => 28
+  :edge     => 14
+  :middle   => 6
+}
+
+// The wear that a season on this villager's back adds to each slot of a garment.
+pub fn rubs(villager: Villager, pattern: Pattern, edit rng: random.Rng) -> List<u8> {
+  var amounts = List<Int>()
+  for cell in pattern.shape().cells {
+    var amount = usual_wear(cell.zone) + rng.below(6)
+    if villager.habit.rubs == cell.zone { amount += habit_wear + rng.below(habit_wear) }
+    if villager.habit == :careful { amount = amount * 2 / 3 }
+    amounts.push(amount)
+  }
+
+  if villager.habit == :snagging {
+    for _ in 0..amounts.size.ceil_div(squares_per_snag) {
+      amounts[rng.below(amounts.size)] += snag_wear
+    }
+  }
+
+  amounts.map(amount => u8(min(amount, 100)))
+}

@@ -1,0 +1,25 @@
+test "different people come, and each asks for something in their size" (seed: u32, turn: Turn) {
+  queue = customers(seed, turn)
+  expect Set.of(queue.map(customer => customer.villager)).size == queue.size
+  expect queue.all(customer => customer.wants.fits(customer.villager.build))
+  expect queue.count(customer => customer.wants == :patch) == forecast(turn).menders
+  expect queue[0].villager.build == :adult and queue[1].villager.build == :child
+}
+
+fn cloak_wear(villager: Villager, zone: Zone, seed: u32) -> List<u8> {
+  var rng = random.new(seed), found = List<u8>()
+  for slot, amount in rubs(villager, :cloak, edit rng) {
+    if Pattern.cloak.shape().cells[slot].zone == zone { found.push(amount) }
+  }
+
+  found
+}
+
+test "each habit wears the cloth where its warning says" (seed: u32) {
+  expect cloak_wear(:osric, :shoulder, seed).all(wear => wear >= 46)
+  expect cloak_wear(:osric, :hem, seed).all(wear => 30 <= wear <= 35)
+  expect cloak_wear(:maud, :hem, seed).all(wear => wear >= 48)
+  expect cloak_wear(:maud, :middle, seed).all(wear => 6 <= wear <= 11)
+  expect cloak_wear(:agnes, :hem, seed).all(wear => 20 <= wear <= 23)
+  expect Zone.all.any(zone => cloak_wear(:hilda, zone, seed).any(wear => wear > 50))
+}
