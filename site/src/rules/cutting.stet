@@ -99,7 +99,7 @@ pub fn cut(stock: Stock, id: Int, pieces: [Piece]) -> Stock? {
   require stock.is_whole(id)
   claim if result is some(after) { has_same_wear(stock.squares, after.squares) }
 
-  var after = stock
+  var after = copy stock
   after.unpick(id)
   for piece in pieces {
     if not piece.pattern.is_smaller_than(stock.garments[id].pattern) { return none }

@@ -1,0 +1,214 @@
+// The whole state of a game, and the moves that change it.
+import json { Json }
+import random
+import ./calendar { Turn, forecast, season_of, turn_count }
+import ./cloth { Dye, has_same_wear }
+import ./cutting { Piece }
+import ./patterns { Pattern }
+import ./rent { Objection, Quote }
+import ./stock { Stock }
+import ./village { Customer, Villager }
+
+pub const opening_purse = 30
+pub const bolt_price = 168
+
+pub type Move =
+  | buy(dye: Dye)
+  | cut(id: Int, pieces: List<Piece>)
+  | sew_patchwork(pattern: Pattern)
+  | dye(id: Int, dye: Dye)
+  | serve(villager: Villager, id: Int)
+  | end_season
+
+pub Move is Json
+
+pub type Refusal =
+  | closed
+  | too_poor
+  | not_on_rail
+  | misfit
+  | too_few_scraps
+  | not_waiting
+  | unwanted
+
+// A season's rental, or the sale of a patch. `warmth` is the garment's on the day that it left.
+pub data Deal {
+  turn: Turn,
+  villager: Villager,
+  garment: Int,
+  pattern: Pattern,
+  warmth: Int,
+  pence: Int,
+}
+
+pub type Shop {
+  pub readonly seed: u32,
+  pub readonly turn: Turn = 0,
+  pub readonly is_closed: Bool = false,
+  pub readonly purse: Int = opening_purse,
+  pub readonly spent: Int = 0,
+  pub readonly stock: Stock,
+  pub readonly deals: List<Deal> = [],
+}
+  // Every penny is accounted for, and the shop is never in debt.
+  claim @purse == opening_purse + @deals.sum(deal => deal.pence) - @spent
+  claim @purse >= 0
+  // Nobody has ever rented a garment that didn't fit, or was too cold for the season.
+  claim every deal in @deals {
+    deal.pattern == :patch
+      or (deal.pattern.fits(deal.villager.build) and deal.warmth >= forecast(deal.turn).cold)
+  }
+  // No garment is on two backs at once, and no patch is sold twice.
+  claim every later in 0..@deals.size {
+    every earlier in 0..later {
+      not @deals[earlier].keeps(@deals[later].garment, @deals[later].turn)
+    }
+  }
+
+pub fn dye_price(pattern: Pattern) -> Size { 2 + pattern.square_count() / 3 }
+
+pub fn thread_price(pattern: Pattern) -> Size { pattern.square_count() }
+
+// Whether the garment is away on this turn because of this deal. A patch never comes back.
+fn Deal.keeps(self, garment: Int, turn: Turn) -> Bool {
+  @garment == garment and (@turn == turn or @pattern == :patch)
+}
+
+// The shop comes with two cloaks that were cut from one bolt, and a second bolt that's still whole.
+pub fn Shop.new(seed: u32) -> Shop {
+  var first_bolt = Stock()
+  first_bolt.add_bolt(:madder)
+  cloaks = [Piece { pattern: :cloak }, Piece { pattern: :child_cloak, x: 7, turns: 3 }]
+  var stock = cutting.cut(first_bolt, 0, cloaks) else panic("both cloaks fit on a bolt")
+  stock.add_bolt(:woad)
+  Shop { seed, stock }
+}
+
+pub fn Shop.customers(self) -> List<Customer> { village.customers(@seed, @turn) }
+
+pub fn Shop.deal_with(self, villager: Villager) -> Deal? {
+  @deals.first_where(deal => deal.turn == @turn and deal.villager == villager)
+}
+
+pub fn Shop.waiting(self) -> List<Customer> {
+  @customers().filter(customer => @deal_with(customer.villager) is none)
+}
+
+// The deal under which the garment is away from the shop, if it is.
+pub fn Shop.deal_for(self, id: Int) -> Deal? { @deals.first_where(deal => deal.keeps(id, @turn)) }
+
+pub fn Shop.is_on_rail(self, id: Int) -> Bool { @stock.is_whole(id) and @deal_for(id) is none }
+
+pub fn Shop.rail(self) -> List<Int> {
+  List<Int>.filled_by(@stock.garments.size, id => id).filter(id => @is_on_rail(id))
+}
+
+pub fn Shop.pattern_of(self, id: Int) -> Pattern { @stock.garments[id].pattern }
+
+pub fn Shop.warmth_of(self, id: Int) -> Int { rent.warmth(@pattern_of(id), @stock.cloth_of(id)) }
+
+pub fn Shop.objection(self, customer: Customer, id: Int) -> Objection? {
+  rent.objection(customer, forecast(@turn).cold, @pattern_of(id), @stock.cloth_of(id))
+}
+
+pub fn Shop.quote(self, customer: Customer, id: Int) -> Quote {
+  rent.quote(customer, @pattern_of(id), @stock.cloth_of(id))
+}
+
+// This is the only way in which another file can change a shop.
+pub fn Shop.play(edit self, move: Move) fails Refusal {
+  claim if fails { identical(self, old self) }
+
+  // Cloth never vanishes, and comes only from buying a bolt.
+  spec bought = if succeeds and move is :buy(_) { Pattern.bolt.square_count() } else { 0 }
+  claim @stock.squares.size == old @stock.squares.size + bought
+
+  // Only a season's use changes a square's wear, and nothing ever lessens it.
+  claim every i in 0..old @stock.squares.size {
+    (before, after) = (old @stock.squares[i].wear, @stock.squares[i].wear)
+    if move is :end_season { after >= before } else { after == before }
+  }
+
+  // The ledger changes only when someone is served, and then it records the real garment.
+  claim if succeeds and move is :serve(villager, id) {
+    @deals.last() is some(deal)
+      and @deals == old @deals + [deal]
+      and (deal.turn, deal.villager, deal.garment) == (@turn, villager, id)
+      and (deal.pattern, deal.warmth) == (old @pattern_of(id), old @warmth_of(id))
+  } else {
+    @deals == old @deals
+  }
+
+  if @is_closed { fail Refusal.closed }
+  match move {
+    :buy(dye) => @buy(dye)
+    :cut(id, pieces) => @cut(id, pieces)
+    :sew_patchwork(pattern) => @sew_patchwork(pattern)
+    :dye(id, dye) => @dye(id, dye)
+    :serve(villager, id) => @serve(villager, id)
+    :end_season => @end_season()
+  }
+}
+
+fn Shop.pay(edit self, pence: Size) {
+  if pence > @purse { fail Refusal.too_poor }
+  @purse -= pence
+  @spent += pence
+}
+
+fn Shop.buy(edit self, dye: Dye) {
+  @pay(bolt_price)
+  @stock.add_bolt(dye)
+}
+
+fn Shop.cut(edit self, id: Int, pieces: [Piece]) {
+  // Nothing is cut up while a customer has it.
+  claim if succeeds { old @deal_for(id) is none }
+
+  if not @is_on_rail(id) { fail Refusal.not_on_rail }
+  @stock = cutting.cut(@stock, id, pieces) else fail Refusal.misfit
+}
+
+fn Shop.sew_patchwork(edit self, pattern: Pattern) {
+  if pattern == :bolt { fail Refusal.misfit }
+  scraps = @stock.scraps()
+  if scraps.size < pattern.square_count() { fail Refusal.too_few_scraps }
+  @pay(thread_price(pattern))
+  @stock.sew(pattern, scraps[..pattern.square_count()], :patchwork)
+}
+
+fn Shop.dye(edit self, id: Int, dye: Dye) {
+  if not @is_on_rail(id) { fail Refusal.not_on_rail }
+  @pay(dye_price(@pattern_of(id)))
+  @stock.dye(id, dye)
+}
+
+fn Shop.serve(edit self, villager: Villager, id: Int) {
+  // Whoever is waiting takes any garment from the rail that they have no objection to.
+  claim succeeds
+    == old (@waiting().first_where(other => other.villager == villager) is some(asking)
+      and @is_on_rail(id)
+      and @objection(asking, id) is none)
+
+  customer =
+    @waiting().first_where(other => other.villager == villager) else fail Refusal.not_waiting
+  if not @is_on_rail(id) { fail Refusal.not_on_rail }
+  if @objection(customer, id) is not none { fail Refusal.unwanted }
+  (pattern, warmth, pence) = (@pattern_of(id), @warmth_of(id), @quote(customer, id).total())
+  @deals.push(Deal { turn: @turn, villager, garment: id, pattern, warmth, pence })
+  @purse += pence
+}
+
+fn Shop.end_season(edit self) {
+  for deal in @deals {
+    if deal.turn != @turn or deal.pattern == :patch { continue }
+
+    // Each rental has a stream of its own, after those that choose the customers, so the order of
+    // serving makes no difference.
+    var rng = random.stream(@seed, (Int(deal.villager) + 1) * turn_count + @turn)
+    rubs = village.rubs(deal.villager, deal.pattern, edit rng)
+    @stock.wear(deal.garment, rubs, season_of(@turn).sun)
+  }
+
+  if Turn.of(@turn + 1) is some(next) { @turn = next } else { @is_closed = true }
+}

@@ -1,0 +1,75 @@
+// In this village the first winter brings Tobias, Tilly, Maud and Ned, and the first spring brings
+// Anselm, Pip, Agnes, Ned and Maud.
+const seed = 2
+const cloak = 1
+const child_cloak = 2
+const wrap = 3
+
+fn shop_after(moves: [Move]) -> Shop {
+  var shop = Shop(seed)
+  for move in moves { shop.play(move) }
+  shop
+}
+
+test "a rented cloak earns at once, and comes back worn and faded" {
+  var shop = shop_after([:serve(:tobias, cloak)])
+  expect shop.purse == 110 and shop.rail() == [child_cloak, wrap]
+  shop.play(:end_season)
+  expect shop.rail() == [cloak, child_cloak, wrap]
+  expect shop.stock.cloth_of(cloak).all(square => square.wear >= 6 and square.fade == 14)
+  expect shop.stock.cloth_of(child_cloak).all(square => square.wear == 0 and square.fade == 0)
+}
+
+test "a garment that's out can't be rented, cut or dyed" {
+  var shop = shop_after([:serve(:tobias, cloak)])
+  move = each(Move.serve(:maud, cloak), Move.cut(cloak, []), Move.dye(cloak, :moss))
+  expect shop.play(move) fails Refusal.not_on_rail
+}
+
+test "only someone who's waiting is served, and only in their size" {
+  var shop = shop_after([:serve(:tobias, cloak)])
+  expect shop.play(:serve(:tobias, wrap)) fails Refusal.not_waiting
+  expect shop.play(:serve(:hilda, wrap)) fails Refusal.not_waiting
+  expect shop.play(:serve(:maud, child_cloak)) fails Refusal.unwanted
+}
+
+test "a vest is refused in winter, and rented in spring" {
+  var shop = shop_after([:cut(cloak, [Piece { pattern: :vest, x: 2, y: 1 }])])
+  expect shop.play(:serve(:maud, 4)) fails Refusal.unwanted
+  shop.play(:end_season)
+  shop.play(:serve(:maud, 4))
+  expect shop.purse == 66
+}
+
+test "wool, dye and thread are paid for" {
+  var shop = shop_after([:dye(cloak, :moss), :sew_patchwork(:cap)])
+  expect shop.purse == 30 - 17 - 6
+  expect shop.play(:sew_patchwork(:vest)) fails Refusal.too_few_scraps
+  move = each(Move.buy(:weld), Move.dye(cloak, :woad), Move.sew_patchwork(:child_vest))
+  expect shop.play(move) fails Refusal.too_poor
+}
+
+test "a patch that's sold never comes back" {
+  var shop = shop_after([:sew_patchwork(:patch), :end_season, :end_season, :end_season])
+  shop.play(:serve(shop.customers()[5].villager, 4))
+  shop.play(:end_season)
+  expect shop.stock.is_whole(4) and not shop.is_on_rail(4)
+}
+
+test "the shop closes after twelve seasons" {
+  var shop = shop_after(List.filled(11, Move.end_season))
+  expect not shop.is_closed
+  shop.play(:end_season)
+  expect shop.play(:end_season) fails Refusal.closed
+}
+
+test "no move panics, however odd" (moves: List<Move>) {
+  var shop = Shop(seed)
+  for move in moves {
+    shop.play(move) catch _ { continue }
+  }
+
+  in_garments = shop.stock.garments.sum(it => if it.is_unpicked { 0 } else { it.squares.size })
+  loose = shop.stock.scraps().size + shop.stock.waste().size
+  expect in_garments + loose == shop.stock.squares.size
+}
