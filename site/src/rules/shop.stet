@@ -10,7 +10,7 @@ import ./stock { Stock }
 import ./village { Customer, Villager }
 
 pub const opening_purse = 30
-pub const bolt_price = 168
+pub const bolt_price = 252
 
 pub type Move =
   | buy(dye: Dye)
