@@ -99,9 +99,7 @@ pub fn Shop.deal_for(self, id: Int) -> Deal? { @deals.first_where(deal => deal.k
 
 pub fn Shop.is_on_rail(self, id: Int) -> Bool { @stock.is_whole(id) and @deal_for(id) is none }
 
-pub fn Shop.rail(self) -> List<Int> {
-  List<Int>.filled_by(@stock.garments.size, id => id).filter(id => @is_on_rail(id))
-}
+pub fn Shop.rail(self) -> List<Int> { @stock.ids().filter(id => @is_on_rail(id)) }
 
 pub fn Shop.pattern_of(self, id: Int) -> Pattern { @stock.garments[id].pattern }
 

@@ -35,6 +35,8 @@ pub type Stock {
 
 pub fn Stock.new() -> Stock { Stock {} }
 
+pub fn Stock.ids(self) -> List<Int> { List.filled_by(@garments.size, id => id) }
+
 pub fn Stock.is_whole(self, id: Int) -> Bool {
   0 <= id < @garments.size and not @garments[id].is_unpicked
 }

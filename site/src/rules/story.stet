@@ -1,0 +1,107 @@
+// Where a garment's cloth has been, and what it has earned. Nothing here is stored. It's all
+// worked out from the ledger and from the squares that each garment remembers.
+import ./shop { Deal, Shop }
+
+pub const lives_of_a_cat = 9
+
+// One garment in another's ancestry. `slots` are where the heir's squares sat in it, `earned` is
+// all that it took, and `share` is the part of that which those squares earned.
+pub data Chapter { key id: Int, slots: List<Int>, deals: List<Deal>, earned: Int, share: Int }
+
+// Divides a payment among a garment's squares as evenly as whole pence allow.
+fn shares(pence: Int, count: Size) -> List<Int> {
+  require count > 0 and pence >= 0
+  claim result.size == count and result.sum() == pence
+  claim every share in result { pence / count <= share <= pence / count + 1 }
+
+  var parts = List<Int>(), carry = 0
+  for slot in 0..count {
+    invariant 0 <= carry < count and parts.sum() * count + carry == pence * slot
+
+    due = pence + carry
+    parts.push(due / count)
+    carry = due % count
+  }
+
+  parts
+}
+
+pub fn earned_by(shop: Shop, id: Int) -> Int {
+  shop.deals.sum(deal => if deal.garment == id { deal.pence } else { 0 })
+}
+
+// Every garment that has held any of this one's squares, from the oldest to this one itself.
+pub fn ancestry(shop: Shop, id: Int) -> List<Chapter> {
+  inherited = Set.of(shop.stock.garments[id].squares)
+  var chapters = List<Chapter>()
+  for ancestor in 0..=id {
+    squares = shop.stock.garments[ancestor].squares
+    var slots = List<Int>()
+    for slot, number in squares {
+      if inherited.has(number) { slots.push(slot) }
+    }
+
+    if slots.is_empty() { continue }
+    deals = shop.deals.filter(deal => deal.garment == ancestor)
+    earned = earned_by(shop, ancestor)
+    parts = shares(earned, squares.size)
+    share = slots.sum(slot => parts[slot])
+    chapters.push(Chapter { id: ancestor, slots, deals, earned, share })
+  }
+
+  chapters
+}
+
+// The first sewn garment in this one's line, such as the cloak that a cap was cut down from.
+pub fn founder_of(shop: Shop, id: Int) -> Int {
+  :cut_from(parent) = shop.stock.garments[id].origin else return id
+  if shop.pattern_of(parent) == :bolt { id } else { founder_of(shop, parent) }
+}
+
+// A founder lives a life each time that it, or anything cut from it, goes home with a customer.
+pub fn lives_of(shop: Shop, id: Int) -> List<Deal> {
+  founder = founder_of(shop, id)
+  shop.deals.filter(deal => founder_of(shop, deal.garment) == founder)
+}
+
+// The founder that has had the most lives.
+pub fn longest_lived(shop: Shop) -> Int? {
+  shop.deals.map(deal => founder_of(shop, deal.garment)).max_by(id => lives_of(shop, id).size)
+}
+
+// What has become of one bolt. `members` is the bolt and all that's been made of it.
+pub data Family {
+  key bolt: Int,
+  members: List<Int>,
+  earned: Int,
+  in_garments: Int,
+  scraps: Int,
+  waste: Int,
+}
+
+// A patchwork's takings are divided among the bolts that its squares came from.
+fn earned_by_square(shop: Shop) -> List<Int> {
+  var earned = List.filled(shop.stock.squares.size, 0)
+  for id, garment in shop.stock.garments {
+    for slot, share in shares(earned_by(shop, id), garment.squares.size) {
+      earned[garment.squares[slot]] += share
+    }
+  }
+
+  earned
+}
+
+pub fn families(shop: Shop) -> List<Family> {
+  (earned, garments) = (earned_by_square(shop), shop.stock.garments)
+  shop.stock.ids().filter(id => garments[id].origin == :bought).map(bolt => {
+    (squares, cloth) = (Set.of(garments[bolt].squares), shop.stock.cloth_of(bolt))
+    Family {
+      bolt,
+      members: shop.stock.ids().filter(id => garments[id].squares.any(it => squares.has(it))),
+      earned: garments[bolt].squares.sum(number => earned[number]),
+      in_garments: cloth.count(square => square.place is :garment(_, _)),
+      scraps: cloth.count(square => square.place == :scrap_bag),
+      waste: cloth.count(square => square.place == :waste_pile),
+    }
+  })
+}
