@@ -1,0 +1,38 @@
+// The page's state: the saved game, and what the player is looking at.
+import storage
+import widgets/toasts
+import ./rules/diary { Diary }
+import ./rules/shop { Move }
+import ./words
+
+pub type Selection = garment(id: Int) | scrap_bag | waste_pile
+
+live saved = storage.slot("nine-lives", Diary {}, from_text: Diary.read)
+var chosen: Selection? = none
+
+pub live shop = @saved.value.replay() catch _ { panic("only legal moves are saved or read") }
+
+// The chosen garment may have been cut up since, perhaps in another tab.
+pub live selection: Selection = match @chosen {
+  some(:garment(id)) if not @shop.stock.is_whole(id) => first_on_rail(@shop.rail())
+  some(choice) => choice
+  none => first_on_rail(@shop.rail())
+}
+
+fn first_on_rail(rail: [Int]) -> Selection {
+  if rail.first() is some(id) { :garment(id) } else { :scrap_bag }
+}
+
+pub fn select(selection: Selection) { @chosen = selection }
+
+// Returns false, and tells the player why, if the move is refused.
+pub fn play(move: Move) -> ignorable Bool {
+  (selected, first_new) = (@selection, @shop.stock.garments.size)
+  @saved.change(diary => diary.record(move)) catch refusal {
+    toasts.show(words.refusal(refusal), kind: :warning)
+    return false
+  }
+
+  @chosen = if @shop.stock.is_whole(first_new) { :garment(first_new) } else { selected }
+  true
+}

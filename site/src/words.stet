@@ -1,0 +1,16 @@
+// Wording that several views share.
+import ./rules/shop { Refusal, Shop }
+
+pub fn pence(amount: Int) -> Text { "{amount.with_commas()}p" }
+
+pub fn garment_name(shop: Shop, id: Int) -> Text { "{shop.pattern_of(id).label} no. {id + 1}" }
+
+pub table refusal(reason: Refusal) -> Str {
+  :closed         => "The three years are over."
+  :too_poor       => "There isn't enough in the purse."
+  :not_on_rail    => "That garment isn't on the rail."
+  :misfit         => "Those patterns don't fit the cloth."
+  :too_few_scraps => "There aren't enough scraps."
+  :not_waiting    => "That customer isn't waiting."
+  :unwanted       => "The customer won't take that."
+}
