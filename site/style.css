@@ -16,7 +16,7 @@
   --moss: #3f6b2f;
 }
 
-body { background: var(--linen); color: var(--ink) }
+.page { min-height: 100dvh; background: var(--linen); color: var(--ink) }
 h1, h2, h3 { margin: 0; font-family: var(--font-heading); letter-spacing: 0 }
 h2 { font-size: 1.25rem }
 h3 { font-size: 1.05rem }

@@ -19,6 +19,14 @@ pub live selection: Selection = match @chosen {
   none => first_on_rail(@shop.rail())
 }
 
+// The selected garment, if it's there to be rented, cut or dyed.
+pub live in_hand: Int? = match @selection {
+  :garment(id) if @shop.is_on_rail(id) and not @shop.is_closed => id
+  else => none
+}
+
+pub live can_undo = @saved.value.can_undo()
+
 fn first_on_rail(rail: [Int]) -> Selection {
   if rail.first() is some(id) { :garment(id) } else { :scrap_bag }
 }
@@ -35,4 +43,12 @@ pub fn play(move: Move) -> ignorable Bool {
 
   @chosen = if @shop.stock.is_whole(first_new) { :garment(first_new) } else { selected }
   true
+}
+
+pub fn undo() {
+  move = @saved.change(diary => diary.undo()) else return
+  match move {
+    :cut(id, _) | :dye(id, _) | :serve(_, id) => select(:garment(id))
+    else => {}
+  }
 }

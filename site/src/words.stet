@@ -1,4 +1,5 @@
 // Wording that several views share.
+import ./rules/rent { Objection }
 import ./rules/shop { Refusal, Shop }
 
 pub fn pence(amount: Int) -> Text { "{amount.with_commas()}p" }
@@ -13,4 +14,12 @@ pub table refusal(reason: Refusal) -> Str {
   :too_few_scraps => "There aren't enough scraps."
   :not_waiting    => "That customer isn't waiting."
   :unwanted       => "The customer won't take that."
+}
+
+pub table objection(reason: Objection) -> Text {
+  :too_big       => "Too big"
+  :too_small     => "Too small"
+  :too_cold      => "Too cold"
+  :wants_a_patch => "Not a patch"
+  :wants_clothes => "Only a patch"
 }

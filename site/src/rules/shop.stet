@@ -12,6 +12,9 @@ import ./village { Customer, Villager }
 pub const opening_purse = 30
 pub const bolt_price = 252
 
+// The game is won by having this much in the purse when the three years are over.
+pub const shop_price = 1000
+
 pub type Move =
   | buy(dye: Dye)
   | cut(id: Int, pieces: List<Piece>)

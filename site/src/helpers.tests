@@ -1,0 +1,14 @@
+import json
+import test_tabs { BrowserTab, css, open_tab }
+import ./rules/diary { Diary }
+import ./rules/shop { Move }
+
+// Opens the first village's game, with these moves already made.
+pub fn open_game(moves: [Move]) -> BrowserTab {
+  tab = open_tab("/")
+  tab.store(:local, "nine-lives", json.encode(Diary { moves }))
+  tab.reload()
+  tab
+}
+
+pub fn text_of(tab: BrowserTab, selector: Str) -> Text { tab.texts(css(selector)).join(" | ") }

@@ -1,0 +1,53 @@
+.street { --scene-height: 8.6rem; position: relative }
+
+.backdrop {
+  position: absolute;
+  inset: 0 0 auto;
+  height: var(--scene-height);
+  overflow: hidden;
+  border-radius: 10px;
+  box-shadow: 0 1px 3px #35261d30;
+}
+
+ul {
+  position: relative;
+  display: flex;
+  gap: 0.5rem;
+  margin: 0;
+  padding: 0 0.5rem 4px;
+  overflow-x: auto;
+  outline: none;
+  list-style: none;
+}
+
+li { position: relative; flex: 1 0 9.7rem; max-width: 12rem; margin-inline: auto; animation: arrive 0.6s }
+.figure { height: calc(var(--scene-height) - 0.4rem); padding-top: 0.3rem }
+
+.ticket {
+  display: grid;
+  padding: 0.4rem 0.5rem 0.45rem;
+  border-radius: 8px;
+  background: var(--paper);
+  box-shadow: 0 1px 3px #35261d50;
+  font-size: 0.82rem;
+  line-height: 1.3;
+  text-align: center;
+}
+
+strong { font-family: var(--font-heading); font-size: 1.02rem }
+small { margin-bottom: 0.25rem; color: var(--faint-ink); font-size: 0.75rem }
+
+.answer {
+  display: flex;
+  align-items: center;
+  justify-content: center;
+  gap: 0.4rem;
+  height: 1.9rem;
+  min-height: 0;
+  font-size: inherit;
+  white-space: nowrap;
+}
+
+.link { font-size: inherit }
+.complaint { color: var(--faint-ink); font-style: italic }
+.paid { border-radius: var(--radius); background: #e3ecd2; color: var(--moss); font-weight: 700; animation: arrive 0.3s }

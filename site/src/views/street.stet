@@ -1,0 +1,96 @@
+// The queue outside the shop. Each customer answers for the garment that's selected.
+import ../art/fabric { Swatch }
+import ../art/person { Person }
+import ../art/scenery { Scenery }
+import ../game
+import ../rules/calendar { season_of }
+import ../rules/prospects
+import ../rules/rent { Quote }
+import ../rules/village { Customer }
+import ../words { pence }
+
+pub view Street() {
+  <section class="street" aria-label="Customers">
+    <div class="backdrop"><Scenery season={season_of(game.shop.turn)}/></div>
+    <ul key={game.shop.turn} tabindex="-1">
+      for customer in game.shop.customers() key customer.villager {
+        <Caller customer={customer}/>
+      }
+    </ul>
+  </section>
+}
+
+view Caller(customer: Customer) {
+  live villager = customer.villager
+  live deal = game.shop.deal_with(@villager)
+  live cloth = @deal.map(deal => game.shop.stock.cloth_of(deal.garment)) else []
+
+  <li id="caller-{@villager.name}">
+    <div class="figure"><Person villager={@villager} wearing={@deal?.pattern} cloth={@cloth}/></div>
+    <div class="ticket">
+      <p><strong>{@villager.label}</strong> " the {@villager.trade}"</p>
+      <p class="wish" data-tip="{@villager.label} pays extra for {@villager.favorite.label}.">
+        "{customer.wants.label}, likes "
+        <Swatch dye={@villager.favorite}/>
+        <span class="sr-only">{@villager.favorite.label}</span>
+      </p>
+      <small>
+        if customer.wants == :patch { "Buys it to keep" } else { {@villager.habit.warning} }
+      </small>
+      if @deal is some(deal) {
+        <p class="answer paid">"Paid {pence(deal.pence)}"</p>
+      } else if not game.shop.is_closed {
+        <Answer customer={customer}/>
+      }
+    </div>
+  </li>
+}
+
+view Answer(customer: Customer) {
+  live name = customer.villager.label
+  live objection = if game.in_hand is some(id) { game.shop.objection(customer, id) } else { none }
+  live complaint = @objection.map(reason => words.objection(reason)) else "Waiting"
+
+  if game.in_hand is some(id) and @objection is none {
+    quote = game.shop.quote(customer, id)
+    verb = if customer.wants == :patch { "Sell" } else { "Rent" }
+    is_asked_for = game.shop.pattern_of(id) == customer.wants
+    <button
+      class="answer"
+      class.primary={is_asked_for}
+      aria-label="{verb} to {@name} for {pence(quote.total())}"
+      data-tip={breakdown(quote, is_asked_for)}
+      on.click={game.play(:serve(customer.villager, id))}
+    >
+      if is_asked_for {
+        "{verb} for {pence(quote.total())}"
+      } else {
+        "Make do for {pence(quote.total())}"
+      }
+    </button>
+  } else {
+    <p class="answer">
+      <span class="complaint">{@complaint}</span>
+      if prospects.best_for(game.shop, customer) is some(best) {
+        <button
+          class="link"
+          aria-label="Find one for {@name}"
+          on.click={game.select(:garment(best))}
+        >
+          "Find one"
+        </button>
+      }
+    </p>
+  }
+}
+
+fn breakdown(quote: Quote, is_asked_for: Bool) -> Text {
+  var text = "{if is_asked_for { "Full" } else { "Half" }} price is {pence(quote.price)}"
+  if quote.off_for_wear > 0 { text.add(", less {pence(quote.off_for_wear)} for wear") }
+  if quote.off_for_fading > 0 { text.add(", less {pence(quote.off_for_fading)} for fading") }
+  if quote.for_color > 0 { text.add(", plus {pence(quote.for_color)} for the color") }
+  text + "."
+}
+
+expect breakdown(Quote { price: 40, off_for_wear: 4, off_for_fading: 9, for_color: 6 }, false)
+  == "Half price is 40p, less 4p for wear, less 9p for fading, plus 6p for the color."

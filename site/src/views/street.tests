@@ -1,0 +1,63 @@
+import test_tabs { css, open_tab }
+import ../helpers { open_game, text_of }
+
+with test_tabs
+
+test "a customer who rents a cloak pays, and puts it on" {
+  tab = open_tab("/")
+  expect text_of(tab, ".ticket strong") == "Tobias | Tilly | Maud | Ned"
+  expect tab.count(css("#caller-tobias .figure .square")) == 0
+  tab.click("Rent to Tobias for 80p")
+  expect text_of(tab, "#purse") == "110p" and text_of(tab, ".paid") == "Paid 80p"
+  expect tab.count(css("#caller-tobias .figure .square")) == 46
+  expect tab.is_visible("with Tobias") and tab.count(css("button.answer")) == 0
+}
+
+test "the wrong size is refused, and Find one fetches the right one" {
+  tab = open_tab("/")
+  expect text_of(tab, "#caller-ned .complaint") == "Too big"
+  tab.click("Find one for Ned")
+  expect text_of(tab, ".complaint") == "Too small | Too small"
+
+  // Red is Ned's favorite color, for which he adds 15%.
+  expect text_of(tab, "button.answer") == "Rent for 48p | Rent for 55p"
+}
+
+test "a wrap fits everyone, at half price" {
+  tab = open_tab("/")
+  tab.click("Uncut wrap no. 4")
+  expect tab.texts(css("button.answer")) == [46, 24, 40, 24].map(rent => "Make do for {rent}p")
+}
+
+test "a cap is too cold for winter" {
+  tab = open_game([:sew_patchwork(:cap)])
+  tab.click("Cap no. 5")
+  expect text_of(tab, ".complaint") == "Too cold | Too big | Too cold | Too big"
+}
+
+test "a rental outlasts a reload, and can be undone until the season ends" {
+  tab = open_tab("/")
+  tab.click("Rent to Tobias for 80p")
+  tab.reload()
+  tab.click("Undo")
+  expect text_of(tab, "#purse") == "30p"
+  tab.click("Rent to Maud for 80p")
+  tab.click("End winter")
+  tab.reload()
+  expect text_of(tab, ".date p") == "Spring, year 1 · Lambing time · needs warmth 3"
+  expect tab.is_disabled("Undo")
+}
+
+test "two tabs share one shop, and can't rent a cloak twice" {
+  (first, second) = (open_tab("/"), open_tab("/"))
+  first.click("Rent to Tobias for 80p")
+  expect text_of(second, "#purse") == "110p"
+
+  // Now the second tab acts before it has heard of the rental.
+  rented = first.stored(:local, "nine-lives") else panic("the game was saved")
+  second.click("Undo")
+  second.store(:local, "nine-lives", rented, is_heard: false)
+  second.click("Rent to Maud for 80p")
+  expect second.is_visible("That garment isn't on the rail.")
+  expect second.stored(:local, "nine-lives") == rented
+}
