@@ -38,7 +38,8 @@ dialog { background: var(--paper); color: var(--ink) }
   display: grid;
   grid-template-columns: 19.5rem minmax(0, 1fr) 19.5rem;
   gap: 0.7rem;
-  min-height: 27rem;
+  min-height: 30rem;
+  margin-top: 0.4rem;
 }
 
 @keyframes arrive {

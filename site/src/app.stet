@@ -1,9 +1,12 @@
 import widgets/toasts
 import widgets/tooltips
 import ./art/fabric { Textures }
+import ./views/bench { Bench }
+import ./views/label { Label }
 import ./views/rail { Rail }
 import ./views/signboard { Signboard }
 import ./views/street { Street }
+import ./game
 
 view Page() {
   <div class="light page">
@@ -11,7 +14,11 @@ view Page() {
     <Signboard/>
     <main>
       <Street/>
-      <div class="workshop"><Rail/></div>
+      <div class="workshop">
+        <Rail/>
+        <Bench/>
+        if game.selection is :garment(id) { <Label id={id}/> }
+      </div>
     </main>
     <toasts.ToastList/>
     <tooltips.Tooltips/>

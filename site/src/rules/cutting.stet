@@ -39,6 +39,10 @@ pub fn Layout.misfit(self, piece: Piece) -> Misfit? {
   piece.points().filter_map(point => @misfit_at(point)).first()
 }
 
+pub fn Layout.cloth_under(self, piece: Piece) -> List<Square> {
+  piece.points().filter_map(point => @cloth.get(point))
+}
+
 // Moves the piece's corner as near to x and y as the cloth's width and height allow.
 pub fn Layout.moved(self, piece: Piece, x: Int, y: Int) -> Piece {
   shape = piece.shape()
@@ -47,6 +51,12 @@ pub fn Layout.moved(self, piece: Piece, x: Int, y: Int) -> Piece {
     x: u8(max(min(x, @width - shape.width), 0)),
     y: u8(max(min(y, @height - shape.height), 0)),
   }
+}
+
+// Gives the piece a quarter turn about its middle.
+pub fn Layout.turned(self, piece: Piece) -> Piece {
+  shift = (piece.shape().width - piece.shape().height) / 2
+  @moved(Piece { ..piece, turns: (piece.turns + 1) % 4 }, piece.x + shift, piece.y - shift)
 }
 
 // The total wear under a shape whose corner is at x and y, or none if it can't be pinned there.

@@ -1,0 +1,57 @@
+// The middle of the workshop, which holds whatever is selected.
+import ../art/fabric { Picture, Swatch }
+import ../game
+import ../rules/calendar { season_of }
+import ../rules/cloth { Percent, condition_of }
+import ../rules/prospects
+import ../rules/shop { Shop }
+import ../words { pence }
+import ./cutting_table { CuttingTable }
+
+const sample_wears: List<Percent> = [0, 30, 60, 80, 100]
+
+pub view Bench() {
+  <section class="panel bench" aria-label="Cutting table" tabindex="-1">
+    if game.selection is :garment(id) {
+      // Undo can give an id to a different garment, whose table has to start bare.
+      <GarmentOnBench id={id} key={(id, game.shop.pattern_of(id))}/>
+    }
+  </section>
+}
+
+view GarmentOnBench(id: Int) {
+  live cloth = game.shop.stock.cloth_of(id)
+
+  <header>
+    <h2>{words.garment_name(game.shop, id)}</h2>
+    <ul class="legend" aria-label="How wear is drawn">
+      for wear in sample_wears {
+        <li><Swatch dye={@cloth.first()?.dye else :woad} wear={wear}/>{condition_of(wear).name}</li>
+      }
+    </ul>
+    <p id="outlook">{outlook(game.shop, id)}</p>
+  </header>
+  if game.in_hand == id {
+    <CuttingTable id={id}/>
+  } else {
+    <div class="stage">
+      <div class="exhibit"><Picture pattern={game.shop.pattern_of(id)} cloth={@cloth}/></div>
+    </div>
+  }
+}
+
+// Says where the garment is, or what the player would give up by cutting it now.
+fn outlook(shop: Shop, id: Int) -> Text {
+  if shop.deal_for(id) is some(deal) {
+    name = deal.villager.label
+    if deal.pattern == :patch { return "Sewn onto {name}'s clothes for good." }
+    if not shop.is_closed { return "{name} has this until the end of the season." }
+  }
+
+  if shop.is_closed { return "Folded away, now that the three years are over." }
+  prospect =
+    prospects.best_rent(shop, id) else return "Nobody who's expected would take this as it is."
+  when =
+    "{if prospect.turn == shop.turn { "this" } else { "next" }} {season_of(prospect.turn).name}"
+  "Left whole, it could earn {pence(prospect.pence)} from {prospect.customer.villager.label} {when}."
+}

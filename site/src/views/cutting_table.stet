@@ -1,0 +1,140 @@
+// Where patterns are pinned to a garment. Nothing is saved until the player cuts.
+import icons { Icon }
+import widgets/shortcuts { Command }
+import ../game
+import ../rules/cutting { Layout, Misfit, Piece }
+import ../rules/patterns { Pattern, cuttable }
+import ../rules/rent
+import ./board { Board, Spot }
+import ./tray { Tray }
+
+pub type Key = nudge(right: Int, down: Int) | turn | pin | take_off
+
+pub const keys: List<Command<Key>> = [
+  Command { id: :nudge(-1, 0), label: "Move the pattern left", keys: "left" },
+  Command { id: :nudge(1, 0), label: "Move it right", keys: "right" },
+  Command { id: :nudge(0, -1), label: "Move it up", keys: "up" },
+  Command { id: :nudge(0, 1), label: "Move it down", keys: "down" },
+  Command { id: :turn, label: "Turn it", keys: "r" },
+  Command { id: :pin, label: "Pin it", keys: "enter" },
+  Command { id: :take_off, label: "Take it off", keys: "escape" },
+]
+
+table warning(misfit: Misfit) -> Text {
+  :off_the_cloth => "The pattern hangs over the edge."
+  :on_worn_cloth => "Threadbare cloth won't hold a seam."
+  :overlapping   => "Another pattern is in the way."
+}
+
+pub view CuttingTable(id: Int) {
+  var pinned: List<Piece> = []
+  var held: Piece? = none
+  var listener = shortcuts.Listener()
+
+  live pattern = game.shop.pattern_of(id)
+  live layout = Layout(game.shop.stock, id, @pinned)
+  live clashes =
+    @held.map(piece => piece.points().filter(at => @layout.misfit_at(at) is not none)) else []
+  live available = cuttable.filter(
+    other => other.is_smaller_than(@pattern) and @layout.soundest_spot(other) is not none
+  )
+
+  fn pick_up(chosen: Pattern) {
+    @held = @layout.soundest_spot(chosen)
+    Window.focus("board")
+  }
+
+  // Puts the middle of the held piece under the pointer.
+  fn follow(spot: Spot) {
+    piece = @held else return
+    shape = piece.shape()
+    corner = Spot {
+      x: spot.x - F64(shape.width - 1) / 2.0,
+      y: spot.y - F64(shape.height - 1) / 2.0,
+    }.point()
+
+    @held = @layout.moved(piece, corner.x, corner.y)
+  }
+
+  // A press pins the held piece, or else lifts the one that's there.
+  fn press(spot: Spot) {
+    if @held is not none {
+      follow(spot)
+      run(:pin)
+    } else if @pinned.find_where(piece => piece.points().has(spot.point())) is some(position) {
+      @held = @pinned.remove(position)
+    }
+  }
+
+  fn run(key: Key) {
+    piece = @held else {
+      if key == :take_off { _ = @pinned.pop() }
+      return
+    }
+
+    match key {
+      :nudge(right, down) => @held = @layout.moved(piece, piece.x + right, piece.y + down)
+      :turn => @held = @layout.turned(piece)
+      :pin => if @layout.misfit(piece) is none {
+        @pinned.push(piece)
+        @held = none
+      }
+      :take_off => @held = none
+    }
+  }
+
+  <Tray available={@available} chosen={@held?.pattern} on.choose={pick_up(value)}/>
+  <div class="stage">
+    <Board
+      pattern={@pattern}
+      cloth={game.shop.stock.cloth_of(id)}
+      pinned={@pinned}
+      held={@held}
+      clashes={@clashes}
+      on.point={follow(value)}
+      on.press={press(value)}
+      on.turn={run(:turn)}
+      on.key={if @listener.press(value, keys) is some(key) { run(key) }}
+    />
+  </div>
+  <p id="table-status" role="status">{status(@layout, @pinned, @held, @available.is_empty())}</p>
+  <div class="row">
+    <button disabled={@held is none} on.click={run(:turn)}>
+      <Icon name={icons.rotate_cw}/>"Turn"
+    </button>
+    <button disabled={@held is none or not @clashes.is_empty()} on.click={run(:pin)}>
+      <Icon name={icons.pin}/>"Pin"
+    </button>
+    <button disabled={@held is none and @pinned.is_empty()} on.click={run(:take_off)}>
+      "Take off"
+    </button>
+    <button
+      class="primary end"
+      disabled={@pinned.is_empty() or @held is not none}
+      on.click={game.play(:cut(id, @pinned))}
+    >
+      <Icon name={icons.scissors}/>
+      if @pinned.is_empty() { "Cut" } else { "Cut {@pinned.size.with_noun("piece", "pieces")}" }
+    </button>
+  </div>
+}
+
+fn status(layout: Layout, pinned: [Piece], held: Piece?, is_full: Bool) -> Text {
+  if held is some(piece) {
+    if layout.misfit(piece) is some(misfit) { return warning(misfit) }
+    if piece.pattern == :patch { return "Click to pin the patch." }
+    warmth = rent.warmth(piece.pattern, layout.cloth_under(piece))
+    return "This {piece.pattern.noun()} would have warmth {warmth}. Click to pin it."
+  }
+
+  if pinned.is_empty() {
+    return if is_full {
+      "No pattern fits on this cloth."
+    } else {
+      "Choose a pattern to lay on the cloth."
+    }
+  }
+
+  (scraps, waste) = layout.leftovers()
+  "Squares left over: {scraps} for the scrap bag, and {waste} for the waste pile."
+}

@@ -1,0 +1,109 @@
+import test_tabs { BrowserTab, css, open_blank_tab, open_tab }
+import ../helpers { open_game, text_of }
+
+with test_tabs
+
+// The middle of a square, in the board's own units.
+fn middle(square: F64) -> F64 { square * 10.0 + 5.0 }
+
+fn click_square(tab: BrowserTab, x: F64, y: F64) {
+  tab.point_at(css("#board"), middle(x), middle(y))
+  tab.pointer_down()
+  tab.pointer_up()
+}
+
+fn starts_at(tab: BrowserTab, selector: Str, corner: Str) -> Bool {
+  tab.attribute(css("{selector} .tissue"), "d") is some(path) and path.starts_with(corner)
+}
+
+test "a bolt is cut into two cloaks with the keys" {
+  tab = open_tab("/")
+  tab.click("Uncut wrap no. 4")
+  for pattern in ["Cloak pattern", "Child's cloak pattern"] {
+    tab.click(pattern)
+    tab.press("enter")
+  }
+
+  expect tab.is_disabled("Cloak pattern")
+  expect tab.is_visible("Squares left over: 16 for the scrap bag, and 0 for the waste pile.")
+  tab.click("Cut 2 pieces")
+  expect text_of(tab, ".rail li strong") == "Cloak | Child's cloak | Cloak | Child's cloak"
+  expect text_of(tab, ".bench h2") == "Cloak no. 5" and tab.count(css(".pinned")) == 0
+  expect tab.is_visible("Rent to Tobias for 92p")
+}
+
+test "the mouse pins a pattern where it points, and lifts it again" {
+  tab = open_tab("/")
+  tab.click("Child's vest pattern")
+  click_square(tab, 4.0, 3.0)
+  expect starts_at(tab, ".pinned", "M30 20h")
+  tab.click("Child's vest pattern")
+  click_square(tab, 2.0, 3.0)
+  expect tab.is_visible("Another pattern is in the way.") and tab.count(css(".clash")) == 3
+  expect tab.is_disabled("Pin") and tab.is_disabled("Cut 1 piece")
+  tab.press("escape")
+  click_square(tab, 4.0, 4.0)
+  expect tab.count(css(".pinned")) == 0 and tab.count(css(".held")) == 1
+}
+
+test "a finger slides a pattern, and an interrupted slide pins nothing" {
+  tab = open_blank_tab()
+  tab.add_touch_screen()
+  tab.visit("/")
+  tab.tap("Child's vest pattern")
+  tab.finger_down(css("#board"), middle(1.0), middle(5.0))
+  tab.finger_move(css("#board"), middle(5.0), middle(2.0))
+  tab.cancel_touch()
+  expect tab.count(css(".pinned")) == 0
+  tab.tap("Pin")
+  expect starts_at(tab, ".pinned", "M40 10h")
+}
+
+test "a pattern can't be pinned over the edge, or on a worn-out hem" {
+  tab = open_game([:serve(:maud, 1), :end_season, :serve(:maud, 1), :end_season])
+  tab.click("Patch pattern")
+  for key in ["left", "up"] {
+    for _ in 0..8 { tab.press(key) }
+  }
+
+  expect tab.is_visible("The pattern hangs over the edge.")
+  tab.press("r")
+  for _ in 0..8 { tab.press("down") }
+  tab.press("enter")
+  expect tab.is_visible("Threadbare cloth won't hold a seam.") and tab.count(css(".pinned")) == 0
+}
+
+test "pins don't follow the player to another garment, or outlast a rental" {
+  tab = open_tab("/")
+  tab.click("Vest pattern")
+  tab.click("Pin")
+  expect tab.count(css(".pinned")) == 1
+  tab.click(each("Child's cloak no. 3", "Rent to Maud for 80p"))
+  expect tab.count(css(".pinned")) == 0
+}
+
+test "Undo puts a cut garment back together" {
+  tab = open_tab("/")
+  for step in ["Vest pattern", "Pin", "Cut 1 piece", "Undo"] { tab.click(step) }
+  expect text_of(tab, ".bench h2") == "Cloak no. 2" and tab.count(css("#board .square")) == 46
+}
+
+test "the table says what cutting would throw away, and who wants each pattern" {
+  tab = open_tab("/")
+  tab.click("Child's cloak no. 3")
+  expect text_of(tab, "#outlook") == "Left whole, it could earn 55p from Ned this winter."
+  tab.click("Rent to Ned for 55p")
+  expect text_of(tab, "#outlook") == "Ned has this until the end of the season."
+  tab.click("Uncut wrap no. 4")
+  expect text_of(tab, ".wanted") == "2 | 1"
+}
+
+test "the table foretells how warm a piece of worn cloth will be" {
+  tab = open_game([:serve(:maud, 1), :end_season])
+  tab.click("Child's vest pattern")
+  for _ in 0..8 { tab.press("down") }
+  expect tab.is_visible("This child's vest would have warmth 4. Click to pin it.")
+  tab.click("Pin")
+  tab.click("Cut 1 piece")
+  expect text_of(tab, "#state-4") == "warmth 4"
+}

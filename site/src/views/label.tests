@@ -1,0 +1,41 @@
+import test_tabs { css }
+import ../helpers { open_game, text_of }
+import ../rules/cutting { Piece }
+
+with test_tabs
+
+test "a cap shows its ancestors, and what its squares earned in each" {
+  tab = open_game([
+    :serve(:tobias, 1),
+    :end_season,
+    :cut(1, [Piece { pattern: :vest, x: 2, y: 2 }]),
+    :serve(:anselm, 4),
+    :end_season,
+    :cut(4, [Piece { pattern: :child_cap, y: 1 }]),
+  ])
+  tab.click("Child's cap no. 6")
+  expect text_of(tab, ".label li strong")
+    == "Uncut wrap no. 1 | Cloak no. 2 | Vest no. 5 | Child's cap no. 6"
+  expect text_of(tab, ".label li small")
+    == "No takings | Tobias, winter, year 1: 80p | Anselm, spring, year 1: 34p | No takings"
+  expect text_of(tab, ".share") == "+0p | +7p | +9p | +0p"
+  expect text_of(tab, ".total") == "These 4 squares have earned 16p"
+  expect tab.count(css(".lived")) == 2 and tab.is_visible("Cloak no. 2 and its heirs: 2 lives")
+}
+
+test "dye costs once, and wins back the rent that fading took" {
+  tab = open_game([:serve(:tobias, 1), :end_season])
+  wear = tab.texts(css(".label dd"))[1]
+  expect text_of(tab, ".label dd") == "8 | {wear} | 14%" and tab.is_visible("Rent to Maud for 16p")
+  tab.click("Dye it woad blue")
+  expect text_of(tab, ".label dd") == "8 | {wear} | 0%" and tab.is_visible("Rent to Maud for 17p")
+  expect text_of(tab, "#purse") == "93p" and tab.is_disabled("Dye it woad blue")
+  expect tab.count(css(`#board .square[fill="hsl(212 52% 43%)"]`)) == 46
+}
+
+test "the dye pots are closed to an empty purse, and to a garment that's out" {
+  tab = open_game([:dye(1, :moss)])
+  expect tab.is_disabled("Dye it weld yellow")
+  tab.click("Rent to Maud for 92p")
+  expect tab.is_disabled("Dye it weld yellow")
+}

@@ -1,0 +1,64 @@
+// A garment's ancestry, with what its cloth earned in each of its earlier shapes.
+import ../art/fabric { Picture }
+import ../art/paths
+import ../game
+import ../rules/calendar { date_of }
+import ../rules/shop { Deal }
+import ../rules/story { Chapter, lives_of_a_cat }
+import ../words { garment_name, pence }
+
+pub view Pedigree(id: Int) {
+  live chapters = story.ancestry(game.shop, id)
+  live square_count = game.shop.pattern_of(id).square_count()
+
+  <p class="total">
+    "These {@square_count} squares have earned "
+    <strong>{pence(@chapters.sum(chapter => chapter.share))}</strong>
+  </p>
+  <Lives id={id}/>
+  <ol aria-label="Ancestry" tabindex="0">
+    for chapter in @chapters { <Ancestor chapter={chapter}/> }
+  </ol>
+}
+
+// The ancestor is drawn in the cloth as it is today, with all but the heir's squares veiled.
+view Ancestor(chapter: Chapter) {
+  live pattern = game.shop.pattern_of(chapter.id)
+  live points = @pattern.shape().points()
+  live passed_on = chapter.slots.filter_map(slot => @points.get(slot))
+
+  <li>
+    <span class="thumb">
+      <Picture pattern={@pattern} cloth={game.shop.stock.cloth_of(chapter.id)}>
+        <path class="veil" d={paths.filled(@points.filter(at => not @passed_on.has(at)))}/>
+      </Picture>
+    </span>
+    <div>
+      <strong>{garment_name(game.shop, chapter.id)}</strong>
+      for deal in chapter.deals key deal.turn { <small>{describe(deal)}</small> }
+      if chapter.deals.is_empty() { <small>"No takings"</small> }
+    </div>
+    <span class="share" data-tip="These squares' part of the {pence(chapter.earned)} that it took">
+      "+{pence(chapter.share)}"
+    </span>
+  </li>
+}
+
+fn describe(deal: Deal) -> Text {
+  "{deal.villager.label}, {date_of(deal.turn).lower_ascii()}: {pence(deal.pence)}"
+}
+
+// A cat's head for each life of the garment that this one was cut down from.
+pub view Lives(id: Int) {
+  live count = story.lives_of(game.shop, id).size
+  live founder = garment_name(game.shop, story.founder_of(game.shop, id))
+
+  <div class="lives" class.all-nine={@count >= lives_of_a_cat}>
+    for life in 0..lives_of_a_cat {
+      <svg viewBox="0 0 20 18" class.lived={life < @count} aria-hidden="true">
+        <path d="M2 1l5 4h6l5-4v9q0 7-8 7t-8-7zM6 9v2.5h1.6V9zm6.4 0v2.5H14V9z"/>
+      </svg>
+    }
+    <small>"{@founder} and its heirs: {@count.with_noun("life", "lives")}"</small>
+  </div>
+}

@@ -1,0 +1,33 @@
+// The nine paper patterns, each with a count of the waiting customers who want it.
+import ../art/paths { unit }
+import ../game
+import ../rules/patterns { Pattern, cuttable }
+
+pub view Tray(available: [Pattern], chosen: Pattern?, on.choose: Pattern) {
+  live waiting = game.shop.waiting()
+
+  <div class="tray" role="group" aria-label="Patterns">
+    for pattern in cuttable {
+      wanted = @waiting.count(customer => customer.wants == pattern)
+      (width, height) = (pattern.shape().width * unit, pattern.shape().height * unit)
+      <button
+        class="plain"
+        aria-label="{pattern.label} pattern"
+        aria-pressed={chosen == pattern}
+        data-tip="{pattern.square_count()} squares, and {pattern.price}p at full price"
+        disabled={not available.has(pattern)}
+        on.click={on.choose(pattern)}
+      >
+        <svg
+          viewBox="0 0 {width} {height}"
+          style.height="{7 + height * 3 / 10}px"
+          aria-hidden="true"
+        >
+          <path d={paths.filled(pattern.shape().points())}/>
+        </svg>
+        <span>{pattern.label}</span>
+        if wanted > 0 { <b class="wanted">"{wanted}"</b> }
+      </button>
+    }
+  </div>
+}
