@@ -16,6 +16,7 @@
   --moss: #3f6b2f;
 }
 
+.page { --secondary: var(--linen); --muted: var(--linen); --accent: #e6d7b6; --border: #e2d5b9 }
 .page { min-height: 100dvh; background: var(--linen); color: var(--ink) }
 h1, h2, h3 { margin: 0; font-family: var(--font-heading); letter-spacing: 0 }
 h2 { font-size: 1.25rem }

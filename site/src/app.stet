@@ -1,12 +1,13 @@
 import widgets/toasts
 import widgets/tooltips
 import ./art/fabric { Textures }
+import ./game
 import ./views/bench { Bench }
 import ./views/label { Label }
 import ./views/rail { Rail }
 import ./views/signboard { Signboard }
 import ./views/street { Street }
-import ./game
+import ./views/tally { Stocktaking }
 
 view Page() {
   <div class="light page">
@@ -17,7 +18,7 @@ view Page() {
       <div class="workshop">
         <Rail/>
         <Bench/>
-        if game.selection is :garment(id) { <Label id={id}/> }
+        if game.selection is :garment(id) { <Label id={id}/> } else { <Stocktaking/> }
       </div>
     </main>
     <toasts.ToastList/>

@@ -70,14 +70,7 @@ pub fn longest_lived(shop: Shop) -> Int? {
 }
 
 // What has become of one bolt. `members` is the bolt and all that's been made of it.
-pub data Family {
-  key bolt: Int,
-  members: List<Int>,
-  earned: Int,
-  in_garments: Int,
-  scraps: Int,
-  waste: Int,
-}
+pub data Family { key bolt: Int, members: List<Int>, earned: Int }
 
 // A patchwork's takings are divided among the bolts that its squares came from.
 fn earned_by_square(shop: Shop) -> List<Int> {
@@ -99,9 +92,6 @@ pub fn families(shop: Shop) -> List<Family> {
       bolt,
       members: shop.stock.ids().filter(id => garments[id].squares.any(it => squares.has(it))),
       earned: garments[bolt].squares.sum(number => earned[number]),
-      in_garments: cloth.count(square => square.place is :garment(_, _)),
-      scraps: cloth.count(square => square.place == :scrap_bag),
-      waste: cloth.count(square => square.place == :waste_pile),
     }
   })
 }

@@ -39,5 +39,6 @@ test "a patchwork descends from every bolt that it has squares of" {
 test "after a whole game, the bolts account for every penny and every square" {
   shop = play_game(u32(each(0..6))).shop
   expect families(shop).sum(family => family.earned) == shop.deals.sum(deal => deal.pence)
-  expect families(shop).all(family => family.in_garments + family.scraps + family.waste == 84)
+  expect families(shop).sum(family => shop.stock.cloth_of(family.bolt).size)
+    == shop.stock.squares.size
 }

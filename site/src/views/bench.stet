@@ -7,14 +7,26 @@ import ../rules/prospects
 import ../rules/shop { Shop }
 import ../words { pence }
 import ./cutting_table { CuttingTable }
+import ./leftovers { ScrapBag, WastePile }
 
 const sample_wears: List<Percent> = [0, 30, 60, 80, 100]
 
 pub view Bench() {
   <section class="panel bench" aria-label="Cutting table" tabindex="-1">
-    if game.selection is :garment(id) {
+    match game.selection {
       // Undo can give an id to a different garment, whose table has to start bare.
-      <GarmentOnBench id={id} key={(id, game.shop.pattern_of(id))}/>
+      :garment(id) => <GarmentOnBench id={id} key={(id, game.shop.pattern_of(id))}/>
+      :scrap_bag => {
+        <header>
+          <h2>"The scrap bag"</h2>
+          <p>"Any pattern can be sewn as patchwork. Thread is a penny a square."</p>
+        </header>
+        <ScrapBag/>
+      }
+      :waste_pile => {
+        <header><h2>"The waste pile"</h2><p>"These squares were too worn to sew again."</p></header>
+        <WastePile/>
+      }
     }
   </section>
 }

@@ -109,7 +109,15 @@ pub view CuttingTable(id: Int) {
       "Take off"
     </button>
     <button
-      class="primary end"
+      class="end"
+      data-tip="Take the whole garment apart for the scrap bag"
+      disabled={@held is not none or not @pinned.is_empty()}
+      on.click={if game.play(:cut(id, [])) { game.select(:scrap_bag) }}
+    >
+      "Unpick"
+    </button>
+    <button
+      class="primary"
       disabled={@pinned.is_empty() or @held is not none}
       on.click={game.play(:cut(id, @pinned))}
     >

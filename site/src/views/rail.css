@@ -33,6 +33,10 @@ ul {
 .thumb { width: 4.4rem; height: 3.3rem }
 .away .thumb { opacity: 0.35 }
 
+.stores { display: flex; flex-wrap: wrap; gap: 0.35rem }
+.stores button { flex: 1 1 8rem }
+.stores button[aria-pressed="true"] { background: var(--walnut); color: var(--paper) }
+
 @media (max-width: 1020px) {
   ul { display: flex; flex: none }
   li { flex: 0 0 5.6rem }

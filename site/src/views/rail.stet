@@ -1,7 +1,9 @@
 // The shop's garments, to choose one from.
 import ../art/fabric { Picture }
 import ../game
+import ../rules/shop { bolt_price }
 import ../words
+import ./merchant { Merchant }
 
 pub view Rail() {
   live away = game.shop.deals.filter(deal => deal.turn == game.shop.turn).map(deal => deal.garment)
@@ -16,7 +18,33 @@ pub view Rail() {
     if game.shop.rail().is_empty() and @away.is_empty() {
       <p class="muted">"Nothing but bare hangers."</p>
     }
+    <Stores/>
   </section>
+}
+
+view Stores() {
+  var is_buying = false
+
+  <div class="stores">
+    <button
+      id="scraps"
+      aria-pressed={game.selection == :scrap_bag}
+      on.click={game.select(:scrap_bag)}
+    >
+      "Scrap bag: {game.shop.stock.scraps().size}"
+    </button>
+    <button
+      id="waste"
+      aria-pressed={game.selection == :waste_pile}
+      on.click={game.select(:waste_pile)}
+    >
+      "Waste pile: {game.shop.stock.waste().size}"
+    </button>
+    <button disabled={game.shop.is_closed} on.click={@is_buying = true}>
+      "Buy wool, {words.pence(bolt_price)} a bolt"
+    </button>
+  </div>
+  if @is_buying { <Merchant on.close={@is_buying = false}/> }
 }
 
 view Hanger(id: Int) {
