@@ -24,6 +24,8 @@ h3 { font-size: 1.05rem }
 p { margin: 0 }
 main { max-width: 86rem; margin: 0 auto; padding: 0.6rem 1rem 1.5rem }
 dialog { background: var(--paper); color: var(--ink) }
+dialog.roomy { width: min(46rem, 100vw - 1.5rem); max-width: none }
+dialog h2 { font-size: 1.5rem }
 
 .panel {
   min-width: 0;

@@ -1,14 +1,21 @@
 // The page's state: the saved game, and what the player is looking at.
 import storage
+import widgets/dialog
 import widgets/toasts
 import ./rules/diary { Diary }
-import ./rules/shop { Move }
+import ./rules/prospects
+import ./rules/shop { Move, Shop }
 import ./words
 
 pub type Selection = garment(id: Int) | scrap_bag | waste_pile
 
-live saved = storage.slot("nine-lives", Diary {}, from_text: Diary.read)
+live saved =
+  storage.slot("nine-lives", Diary {}, from_text: Diary.read, on.outside_change: close_returns())
+
 var chosen: Selection? = none
+
+// The shop on the last day of the season that just ended, for as long as its returns are shown.
+pub var last_season: Shop? = none
 
 pub live shop = @saved.value.replay() catch _ { panic("only legal moves are saved or read") }
 
@@ -52,3 +59,26 @@ pub fn undo() {
     else => {}
   }
 }
+
+// A season can't be taken back, so this asks first if it would turn away paying customers.
+pub action end_season() {
+  skip if running
+
+  turn = @shop.turn
+  missed = @shop.waiting().count(customer => prospects.best_for(@shop, customer) is not none)
+  if missed > 0 {
+    detail = "{missed.with_noun("customer", "customers")} would still take something from the rail."
+    is_sure = await dialog.confirm("End the season already?", detail, accept: "End it anyway")
+
+    // Another tab may have ended this season while the question was open.
+    if not is_sure or @shop.turn != turn { return }
+  }
+
+  before = copy @shop
+  if play(:end_season) {
+    @last_season = before
+    @chosen = none
+  }
+}
+
+pub fn close_returns() { @last_season = none }

@@ -35,7 +35,7 @@ pub view Signboard() {
         <Icon name={icons.undo_2}/>
         "Undo"
       </button>
-      <button class="onward" on.click={game.play(:end_season)}>
+      <button class="onward" on.click={game.end_season()}>
         "End {season_of(@turn).name}"
         <Icon name={icons.arrow_right}/>
       </button>

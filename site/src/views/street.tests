@@ -43,6 +43,7 @@ test "a rental outlasts a reload, and can be undone until the season ends" {
   expect text_of(tab, "#purse") == "30p"
   tab.click("Rent to Maud for 80p")
   tab.click("End winter")
+  tab.click("End it anyway")
   tab.reload()
   expect text_of(tab, ".date p") == "Spring, year 1 · Lambing time · needs warmth 3"
   expect tab.is_disabled("Undo")

@@ -1,0 +1,36 @@
+import test_tabs { css, open_tab }
+import ../helpers { open_game, text_of }
+
+with test_tabs
+
+test "the returns show the takings, and where each garment wore" {
+  tab = open_game([:serve(:maud, 1), :serve(:ned, 2), :serve(:tobias, 3)])
+  tab.click("End winter")
+  expect tab.is_visible("You served 3 of 4 customers, and took {80 + 55 + 46}p.")
+  expect text_of(tab, "dialog li strong") == "Cloak no. 2 | Child's cloak no. 3 | Uncut wrap no. 4"
+
+  // Only the cloak's six squares of shoulder and eight of hem are no longer sound.
+  sound = ".square[data-condition=sound]"
+  expect tab.count(css("dialog li:first-child .aging div:first-child {sound}")) == 46 - 14
+  changes = text_of(tab, "dialog li:first-child .change")
+  tab.click("Open for spring")
+  expect changes == "Warmth 10 → 8 | Worn 0% → {tab.texts(css(".label dd"))[1]}"
+}
+
+test "ending a season asks first if customers could still be served" {
+  tab = open_game([:serve(:maud, 1)])
+  tab.click("End winter")
+  expect tab.is_visible("3 customers would still take something from the rail.")
+  tab.click("Cancel")
+  expect tab.is_visible("Winter, year 1")
+}
+
+test "a season that two tabs end together ends once" {
+  (first, second) = (open_tab("/"), open_tab("/"))
+  for step in ["End winter", "End it anyway"] {
+    first.click(step)
+    second.click(step)
+  }
+
+  expect text_of(second, ".date strong") == "Spring, year 1"
+}
