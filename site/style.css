@@ -37,25 +37,12 @@ dialog h2 { font-size: 1.5rem }
   box-shadow: 0 1px 3px #35261d30;
 }
 
-.workshop {
-  display: grid;
-  grid-template-columns: 19.5rem minmax(0, 1fr) 19.5rem;
-  gap: 0.7rem;
-  min-height: 30rem;
-  margin-top: 0.4rem;
-}
-
 @keyframes arrive {
   from { opacity: 0; translate: 0 -10px }
 }
 
-@media (max-width: 1220px) {
-  .workshop { grid-template-columns: 13.8rem minmax(0, 1fr) 18rem }
-}
-
 @media (max-width: 1020px) {
   main { padding-inline: 0.5rem }
-  .workshop { grid-template-columns: minmax(0, 1fr) }
 }
 
 @media (prefers-reduced-motion: reduce) {

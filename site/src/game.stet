@@ -9,10 +9,17 @@ import ./words
 
 pub type Selection = garment(id: Int) | scrap_bag | waste_pile
 
+pub table Room | label: Str {
+  workshop     | "Workshop"
+  almanac      | "Almanac"
+  ledger       | "Ledger"
+}
+
 live saved =
   storage.slot("nine-lives", Diary {}, from_text: Diary.read, on.outside_change: close_returns())
 
 var chosen: Selection? = none
+pub var room = Room.workshop
 
 // The shop on the last day of the season that just ended, for as long as its returns are shown.
 pub var last_season: Shop? = none
@@ -38,7 +45,12 @@ fn first_on_rail(rail: [Int]) -> Selection {
   if rail.first() is some(id) { :garment(id) } else { :scrap_bag }
 }
 
-pub fn select(selection: Selection) { @chosen = selection }
+pub fn enter(room: Room) { @room = room }
+
+pub fn select(selection: Selection) {
+  @chosen = selection
+  @room = :workshop
+}
 
 // Returns false, and tells the player why, if the move is refused.
 pub fn play(move: Move) -> ignorable Bool {
@@ -78,6 +90,7 @@ pub action end_season() {
   if play(:end_season) {
     @last_season = before
     @chosen = none
+    @room = :workshop
   }
 }
 

@@ -41,7 +41,7 @@ pub view Board(
     id="board"
     class.holding={held is not none}
     viewBox="{-margin} {-margin} {@width} {@height}"
-    style.width="{@width * 270 / max(@height, 46)}px"
+    style.width="{@width * 256 / max(@height, 46)}px"
     role="application"
     aria-label="The cloth. Arrow keys move the pattern, R turns it, and Enter pins it."
     tabindex="0"

@@ -1,0 +1,36 @@
+// The tabs under the street.
+import widgets/tabs
+import ../game
+import ./almanac { Almanac }
+import ./bench { Bench }
+import ./label { Label }
+import ./ledger { Ledger }
+import ./rail { Rail }
+import ./tally { Stocktaking }
+
+pub view Rooms() {
+  <div class="doorway">
+    <tabs.Tabs
+      id="rooms"
+      aria-label="Rooms"
+      items={game.Room.all}
+      selected={game.room}
+      on.select={game.enter(value)}
+    >
+      view label(room) { {room.label} }
+    </tabs.Tabs>
+  </div>
+  <tabs.Panel id="rooms" class="room">
+    // The workshop is only hidden, so that a look at the almanac doesn't lose what's pinned.
+    <div class="workshop" hidden={game.room != :workshop}>
+      <Rail/>
+      <Bench/>
+      if game.selection is :garment(id) { <Label id={id}/> } else { <Stocktaking/> }
+    </div>
+    match game.room {
+      :workshop => {}
+      :almanac => <Almanac/>
+      :ledger => <Ledger/>
+    }
+  </tabs.Panel>
+}
