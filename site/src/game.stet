@@ -12,6 +12,7 @@ pub type Selection = garment(id: Int) | scrap_bag | waste_pile
 pub table Room | label: Str {
   workshop     | "Workshop"
   almanac      | "Almanac"
+  cloth_book   | "Cloth book"
   ledger       | "Ledger"
 }
 

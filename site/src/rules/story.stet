@@ -30,21 +30,26 @@ pub fn earned_by(shop: Shop, id: Int) -> Int {
   shop.deals.sum(deal => if deal.garment == id { deal.pence } else { 0 })
 }
 
+// The slots of the ancestor whose squares went on to the heir.
+pub fn shared_slots(shop: Shop, ancestor: Int, heir: Int) -> List<Int> {
+  inherited = Set.of(shop.stock.garments[heir].squares)
+  var slots = List<Int>()
+  for slot, number in shop.stock.garments[ancestor].squares {
+    if inherited.has(number) { slots.push(slot) }
+  }
+
+  slots
+}
+
 // Every garment that has held any of this one's squares, from the oldest to this one itself.
 pub fn ancestry(shop: Shop, id: Int) -> List<Chapter> {
-  inherited = Set.of(shop.stock.garments[id].squares)
   var chapters = List<Chapter>()
   for ancestor in 0..=id {
-    squares = shop.stock.garments[ancestor].squares
-    var slots = List<Int>()
-    for slot, number in squares {
-      if inherited.has(number) { slots.push(slot) }
-    }
-
+    slots = shared_slots(shop, ancestor, id)
     if slots.is_empty() { continue }
     deals = shop.deals.filter(deal => deal.garment == ancestor)
     earned = earned_by(shop, ancestor)
-    parts = shares(earned, squares.size)
+    parts = shares(earned, shop.stock.garments[ancestor].squares.size)
     share = slots.sum(slot => parts[slot])
     chapters.push(Chapter { id: ancestor, slots, deals, earned, share })
   }

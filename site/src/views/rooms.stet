@@ -3,6 +3,7 @@ import widgets/tabs
 import ../game
 import ./almanac { Almanac }
 import ./bench { Bench }
+import ./cloth_book { ClothBook }
 import ./label { Label }
 import ./ledger { Ledger }
 import ./rail { Rail }
@@ -30,6 +31,7 @@ pub view Rooms() {
     match game.room {
       :workshop => {}
       :almanac => <Almanac/>
+      :cloth_book => <ClothBook/>
       :ledger => <Ledger/>
     }
   </tabs.Panel>

@@ -1,0 +1,85 @@
+// A page for each bolt: its squares put back where they were woven, and its family tree.
+import extra/tree_view { Item }
+import ../art/fabric { Squares }
+import ../art/paths
+import ../game
+import ../rules/patterns { Pattern, Point }
+import ../rules/shop { Shop, bolt_price }
+import ../rules/story { Family }
+import ../words { garment_name, pence }
+import ./pedigree { Pedigree }
+import ./tally { Tally }
+
+pub view ClothBook() {
+  <div class="stack">
+    for position, family in story.families(game.shop) {
+      <BoltPage number={position + 1} family={family}/>
+    }
+  </div>
+}
+
+view BoltPage(number: Int, family: Family) {
+  var chosen: Int? = none
+
+  live shown =
+    family.members.first_where(id => id == @chosen) else family.members.last() else family.bolt
+
+  <section class="panel bolt" id="bolt-{number}" aria-label="Bolt {number}">
+    <div>
+      <h2>"Bolt {number} has earned {pence(family.earned)}"</h2>
+      <p class="muted">"That's {family.earned * 100 / bolt_price}% of the price of a bolt."</p>
+      <BoltMap family={family} shown={@shown} on.choose={@chosen = value}/>
+      <Tally cloth={game.shop.stock.cloth_of(family.bolt)}/>
+    </div>
+    <div>
+      <h3>"Family tree"</h3>
+      <tree_view.Tree
+        items={[branch(game.shop, family, family.bolt)]}
+        label="Family tree of bolt {number}"
+        selected="{@shown}"
+        selects_branches={true}
+        on.select={@chosen = value.to_int()}
+        style.max-height="20rem"
+      />
+    </div>
+    <div class="story">
+      <h3>{garment_name(game.shop, @shown)}</h3>
+      <Pedigree id={@shown}/>
+    </div>
+  </section>
+}
+
+// Each garment's cut is chalked on the bolt, and can be clicked. Later garments lie on top.
+view BoltMap(family: Family, shown: Int, on.choose: Int) {
+  <svg viewBox="-4 -4 128 78" role="img" aria-label="The bolt's squares as they are today">
+    <Squares points={Pattern.bolt.shape().points()} cloth={game.shop.stock.cloth_of(family.bolt)}/>
+    for id in family.members {
+      points = points_on_bolt(game.shop, family.bolt, id)
+      <path class="piece" d={paths.filled(points)} on.click={on.choose(id)}/>
+      <path class="cut" d={paths.outline(points)}/>
+    }
+    <path class="cut shown" d={paths.outline(points_on_bolt(game.shop, family.bolt, shown))}/>
+  </svg>
+}
+
+fn points_on_bolt(shop: Shop, bolt: Int, id: Int) -> List<Point> {
+  story.shared_slots(shop, bolt, id).map(slot => Pattern.bolt.shape().cells[slot].at)
+}
+
+// A patchwork has no single parent, so it hangs from the bolt.
+fn branch(shop: Shop, family: Family, id: Int) -> Item {
+  children = family.members.filter(member => match shop.stock.garments[member].origin {
+    :cut_from(parent) => parent == id
+    :patchwork => id == family.bolt
+    :bought => false
+  })
+
+  note = if shop.stock.garments[id].origin == :patchwork { ", patchwork" } else { "" }
+  Item {
+    id: "{id}",
+    label: garment_name(shop, id),
+    detail: "{pence(story.earned_by(shop, id))}{note}",
+    children: children.map(child => branch(shop, family, child)),
+    starts_open: true,
+  }
+}

@@ -1,0 +1,41 @@
+import test_tabs { css }
+import ../helpers { open_game, text_of }
+import ../rules/cutting { Piece }
+import ../rules/shop { Move }
+
+with test_tabs
+
+const moves: List<Move> = [
+  :serve(:maud, 1),
+  :serve(:tobias, 3),
+  :end_season,
+  :cut(1, [Piece { pattern: :patch, x: 3, y: 2 }]),
+]
+
+test "each bolt shows its takings, its squares and its family" {
+  tab = open_game(moves)
+  tab.click("Cloth book")
+  expect text_of(tab, ".bolt h2") == "Bolt 1 has earned 80p | Bolt 2 has earned 46p"
+  expect tab.is_visible("That's 31% of the price of a bolt.")
+  expect text_of(tab, "#bolt-2 .tally li")
+    == "84 in garments | 0 in the scrap bag | 0 on the waste pile"
+  expect tab.count(css("#bolt-1 [role=treeitem][aria-level='2']")) == 2
+  expect tab.has_text(css("#bolt-1 [role=treeitem][aria-level='3']"), "Patch no. 5")
+}
+
+test "the map outlines where a garment was cut, and its story follows the tree" {
+  tab = open_game(moves)
+  tab.click("Cloth book")
+  expect tab.attribute(css("#bolt-1 .shown"), "d")
+    == "M30 20h10M30 30h10M30 20v10M40 20h10M40 30h10M50 20v10"
+  tab.click(css("#bolt-1 [role=treeitem]", showing: "Cloak no. 2"))
+  expect text_of(tab, "#bolt-1 .total") == "These 46 squares have earned 80p"
+}
+
+test "undoing the garment that's being read about falls back to another" {
+  tab = open_game([:sew_patchwork(:cap)])
+  tab.click("Cloth book")
+  tab.click(css("[role=treeitem]", showing: "Cap no. 5"))
+  tab.click("Undo")
+  expect text_of(tab, "#bolt-1 .story h3") == "Child's cloak no. 3"
+}
