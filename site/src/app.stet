@@ -3,6 +3,7 @@ import widgets/toasts
 import widgets/tooltips
 import ./art/fabric { Textures }
 import ./game
+import ./views/ending { Ending }
 import ./views/returns { Returns }
 import ./views/rooms { Rooms }
 import ./views/signboard { Signboard }
@@ -13,7 +14,7 @@ view Page() {
     <Textures/>
     <Signboard/>
     <main>
-      <Street/>
+      if game.shop.is_closed { <Ending/> } else { <Street/> }
       <Rooms/>
     </main>
     if game.last_season is some(before) {

@@ -91,8 +91,16 @@ pub action end_season() {
   if play(:end_season) {
     @last_season = before
     @chosen = none
-    @room = :workshop
+    @room = if @shop.is_closed { :cloth_book } else { :workshop }
   }
 }
 
 pub fn close_returns() { @last_season = none }
+
+pub fn any_village() -> u32 { u32(Random.below(1_000_000)) }
+
+pub fn start_over(seed: u32) {
+  @saved.set(Diary { seed })
+  @chosen = none
+  @room = :workshop
+}

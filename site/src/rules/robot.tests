@@ -40,6 +40,17 @@ fn Robot.cut_to_order(edit self, id: Int) {
   @serve()
 }
 
+fn Robot.sew_to_order(edit self) {
+  for customer in @shop.waiting() {
+    has_scraps = @shop.stock.scraps().size >= customer.wants.square_count()
+    if has_scraps and @shop.purse >= shop.thread_price(customer.wants) {
+      @play(:sew_patchwork(customer.wants))
+    }
+  }
+
+  @serve()
+}
+
 fn Robot.play_season(edit self, style: Style) {
   @serve()
   for id in @shop.rail() {
@@ -53,6 +64,7 @@ fn Robot.play_season(edit self, style: Style) {
     @cut_to_order(@shop.stock.garments.size - 1)
   }
 
+  @sew_to_order()
   @serve(makes_do: true)
   @play(:end_season)
 }
@@ -74,4 +86,10 @@ fn average_purse(style: Style) -> Int {
 test "recutting pays, but not before a garment has earned its rent" {
   expect average_purse(:recuts) > average_purse(:never_recuts) * 3 / 2
   expect average_purse(:recuts) > average_purse(:cuts_too_soon)
+}
+
+test "the shop can be won by recutting, and not by the same play without it" {
+  seed = u32(each(0..8))
+  expect play_game(seed, :recuts).shop.purse >= shop.shop_price
+  expect play_game(seed, :never_recuts).shop.purse < shop.shop_price
 }

@@ -35,7 +35,7 @@ pub view Signboard() {
         <Icon name={icons.undo_2}/>
         "Undo"
       </button>
-      <button class="onward" on.click={game.end_season()}>
+      <button class="onward" disabled={game.shop.is_closed} on.click={game.end_season()}>
         "End {season_of(@turn).name}"
         <Icon name={icons.arrow_right}/>
       </button>

@@ -1,0 +1,25 @@
+import test_tabs { css }
+import ../helpers { open_game, text_of }
+import ../rules/robot { play_game }
+import ../rules/shop { Move }
+
+with test_tabs
+
+test "an idle tailor falls short, and can try again" {
+  tab = open_game([Move.serve(:maud, 1)] + List.filled(11, Move.end_season))
+  for step in ["End autumn", "End it anyway", "Count the purse"] { tab.click(step) }
+  expect text_of(tab, "#margin") == "After three years, you're 890p short of the 1,000p."
+  expect text_of(tab, ".ending dd") == "1 | 0.5p | 0 of 168"
+  expect tab.count(css(".ending .lived")) == 1 and tab.is_disabled("End autumn")
+  tab.click("Try this village again")
+  expect text_of(tab, "#purse") == "30p" and tab.is_visible("Rent to Maud for 80p")
+}
+
+test "a tailor who recuts can buy the shop" {
+  robot = play_game(2)
+  tab = open_game(robot.moves)
+  expect text_of(tab, "#verdict") == "The shop is yours"
+  expect tab.is_visible("You pay the landlord 1,000p, with {robot.shop.purse - 1000}p to spare.")
+  tab.click("Open in a new village")
+  expect tab.is_visible("Winter, year 1")
+}
