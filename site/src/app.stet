@@ -4,22 +4,31 @@ import widgets/tooltips
 import ./art/fabric { Textures }
 import ./game
 import ./views/ending { Ending }
+import ./views/help { Help }
 import ./views/returns { Returns }
 import ./views/rooms { Rooms }
 import ./views/signboard { Signboard }
 import ./views/street { Street }
 
 view Page() {
+  var shows_help = false
+
   <div class="light page">
     <Textures/>
-    <Signboard/>
+    <Signboard on.help={@shows_help = true}/>
     <main>
+      if game.is_save_unreadable {
+        <p class="alert warning" role="alert">
+          "Your saved game couldn't be read, so this is a new one."
+        </p>
+      }
       if game.shop.is_closed { <Ending/> } else { <Street/> }
       <Rooms/>
     </main>
     if game.last_season is some(before) {
       <Returns before={before} on.close={game.close_returns()}/>
     }
+    if @shows_help { <Help on.close={@shows_help = false}/> }
     <dialog.ConfirmDialog/>
     <toasts.ToastList/>
     <tooltips.Tooltips/>

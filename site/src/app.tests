@@ -1,4 +1,6 @@
 import test_tabs { css, open_tab }
+import ./helpers { open_game, text_of }
+import ./rules/robot { play_game }
 
 with test_tabs
 
@@ -7,4 +9,60 @@ test "the shop opens with two cloaks and an uncut bolt" {
   expect tab.texts(css(".rail li strong")) == ["Cloak", "Child's cloak", "Uncut wrap"]
   expect tab.texts(css(".rail li small")) == ["warmth 10", "warmth 10", "warmth 7"]
   expect tab.count(css(".rail li .square")) == 46 + 22 + 84
+}
+
+test "following the cat's advice serves everyone in the first winter" {
+  tab = open_tab("/")
+  lessons = [
+    ("Begin by renting out a cloak", "Rent to Maud for 80p"),
+    ("Choose the child's cloak", "Child's cloak no. 3, Rent to Ned for 55p"),
+    (
+      "pin both patterns",
+      "Uncut wrap no. 4, Cloak pattern, Pin, Child's cloak pattern, Pin, Cut 2 pieces",
+    ),
+    ("Choose the cloak", "Rent to Tobias for 92p"),
+    ("Choose the child's cloak", "Find one for Tilly, Rent to Tilly for 48p"),
+  ]
+  for (advice, clicks) in lessons {
+    expect tab.has_text(css("#advice"), advice)
+    for target in clicks.split_text(", ") { tab.click(target) }
+  }
+
+  expect tab.has_text(css("#advice"), "Everyone's served") and text_of(tab, "#purse") == "305p"
+}
+
+test "both cloaks fit where they're first laid, even if the child's comes first" {
+  tab = open_tab("/")
+  for step in ["Uncut wrap no. 4", "Child's cloak pattern", "Pin"] { tab.click(step) }
+  expect tab.is_enabled("Cloak pattern")
+}
+
+test "a new game is started only after asking" {
+  tab = open_game([:serve(:maud, 1)])
+  for step in ["How to play", "New game", "Cancel", "Back to the shop"] { tab.click(step) }
+  expect text_of(tab, "#purse") == "110p"
+  for step in ["How to play", "New game", "Start over"] { tab.click(step) }
+  expect text_of(tab, "#purse") == "30p" and tab.count(css("dialog")) == 0
+}
+
+test "a damaged save gives a new game, and says so" {
+  tab = open_game([:buy(:moss)])
+  expect tab.is_visible("Your saved game couldn't be read, so this is a new one.")
+  tab.click("Rent to Maud for 80p")
+  expect text_of(tab, "#purse") == "110p" and tab.count(css("p.alert")) == 0
+}
+
+test "every room fits a phone in the middle of a game" {
+  set_time_limit(120s)
+  tab = open_game(play_game(2, seasons: 6).moves)
+  tab.resize(360, 740)
+  for room in ["Almanac", "Cloth book", "Ledger", "Workshop"] {
+    tab.click(room)
+    expect not tab.overflows_horizontally(css("html"))
+  }
+}
+
+test "clicking at random never breaks the page" {
+  set_time_limit(5m)
+  open_game(play_game(2, seasons: each(0, 5, 11)).moves).run_random_steps(60)
 }

@@ -40,6 +40,7 @@ pub live in_hand: Int? = match @selection {
   else => none
 }
 
+pub live is_save_unreadable = @saved.is_unreadable
 pub live can_undo = @saved.value.can_undo()
 
 fn first_on_rail(rail: [Int]) -> Selection {

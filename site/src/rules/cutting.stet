@@ -71,8 +71,8 @@ fn Layout.wear_under(self, shape: Shape, x: Int, y: Int) -> Int? {
   total
 }
 
-// Finds the least worn cloth that has room for the pattern. It doesn't look ahead to the next
-// piece, since packing them is the player's puzzle.
+// Finds the least worn cloth that has room for the pattern. Of equal spots, it takes the one that
+// leaves most room to its right. It looks no further ahead, since packing is the player's puzzle.
 pub fn Layout.soundest_spot(self, pattern: Pattern) -> Piece? {
   var spots = List<(Piece, Int)>()
   for turns in 0..4 {
@@ -85,7 +85,8 @@ pub fn Layout.soundest_spot(self, pattern: Pattern) -> Piece? {
     }
   }
 
-  spots.min_by(((_, wear)) => wear).map(((piece, _)) => piece)
+  (best, _) = try spots.min_by(((piece, wear)) => (wear, piece.x + piece.shape().width))
+  best
 }
 
 // How many squares a cut would leave for the scrap bag, and how many for the waste pile.

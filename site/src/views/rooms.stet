@@ -1,6 +1,7 @@
 // The tabs under the street.
 import widgets/tabs
 import ../game
+import ./advice { Advice }
 import ./almanac { Almanac }
 import ./bench { Bench }
 import ./cloth_book { ClothBook }
@@ -20,6 +21,7 @@ pub view Rooms() {
     >
       view label(room) { {room.label} }
     </tabs.Tabs>
+    <Advice/>
   </div>
   <tabs.Panel id="rooms" class="room">
     // The workshop is only hidden, so that a look at the almanac doesn't lose what's pinned.

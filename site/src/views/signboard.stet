@@ -5,7 +5,7 @@ import ../rules/calendar { Turn, date_of, forecast, season_of, turn_count }
 import ../rules/shop { shop_price }
 import ../words { pence }
 
-pub view Signboard() {
+pub view Signboard(on.help) {
   live turn = game.shop.turn
 
   <header>
@@ -31,6 +31,7 @@ pub view Signboard() {
       ></progress>
     </div>
     <div class="buttons">
+      <button class="quiet" on.click={on.help()}>"How to play"</button>
       <button class="quiet" disabled={not game.can_undo} on.click={game.undo()}>
         <Icon name={icons.undo_2}/>
         "Undo"

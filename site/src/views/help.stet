@@ -1,0 +1,60 @@
+// How to play, and the way out of a game that's going badly.
+import widgets/dialog
+import widgets/shortcuts
+import ../game
+import ../rules/cloth { threadbare_wear }
+import ../rules/shop { shop_price }
+import ../words { pence }
+import ./cutting_table
+
+pub view Help(on.close) {
+  action give_up() {
+    skip if running
+
+    detail = "This shop and its cloth book will be lost."
+    if await dialog.confirm(
+      "Start a new game?",
+      detail,
+      accept: "Start over",
+      is_destructive: true,
+    ) {
+      game.start_over(game.any_village())
+      await on.close()
+    }
+  }
+
+  <dialog.Dialog class="roomy" aria-labelledby="help-title" on.close={on.close()}>
+    <h2 id="help-title" tabindex="-1" autofocus>"Make every bolt last"</h2>
+    <p>"Have {pence(shop_price)} in the purse after twelve seasons, and the shop is yours."</p>
+    <div class="lessons">
+      <Lesson title="Rent">
+        "Choose a garment, and each customer says what they'd pay. It has to fit, and be warm "
+        "enough for the season. If it isn't what they came for, they make do at half price."
+      </Lesson>
+      <Lesson title="Recut">
+        "Shoulders and hems wear first. Pin smaller patterns over what's sound, and cut. Squares "
+        "keep their wear, and at {threadbare_wear}% they're threadbare and can't be sewn."
+      </Lesson>
+      <Lesson title="Waste nothing">
+        "Offcuts go in the scrap bag, to be sewn as patchwork. Dye hides fading, and people pay "
+        "extra for their favorite color. Patches are sold for good."
+      </Lesson>
+      <Lesson title="Count the lives">
+        "A garment lives a life each time that it, or anything cut from it, goes home with a "
+        "customer. The cat will be impressed by nine."
+      </Lesson>
+    </div>
+    <details>
+      <summary>"Keys at the cutting table"</summary>
+      <shortcuts.Sheet commands={cutting_table.keys}/>
+    </details>
+    <footer>
+      <button on.click={give_up()}>"New game"</button>
+      <button class="primary" on.click={on.close()}>"Back to the shop"</button>
+    </footer>
+  </dialog.Dialog>
+}
+
+view Lesson(title: Str, children: view()) {
+  <section><h3>{title}</h3><p>children()</p></section>
+}
