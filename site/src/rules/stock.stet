@@ -6,7 +6,14 @@ import ./patterns { Pattern }
 pub type Origin = bought | cut_from(id: Int) | patchwork
 
 // A garment that's been unpicked still remembers its squares, which is how ancestry is traced.
-pub data Garment { pattern: Pattern, origin: Origin, squares: List<Int>, is_unpicked: Bool = false }
+// `as_made` is a record of how they looked on the day that it was made.
+pub data Garment {
+  pattern: Pattern,
+  origin: Origin,
+  squares: List<Int>,
+  as_made: List<Square>,
+  is_unpicked: Bool = false,
+}
 
 pub type Stock {
   pub readonly squares: List<Square> = [],
@@ -63,9 +70,10 @@ pub fn Stock.add_bolt(edit self, dye: Dye) {
   claim every i in 0..old @squares.size { @squares[i] == old @squares[i] }
 
   (id, first, count) = (@garments.size, @squares.size, Pattern.bolt.square_count())
-  @squares.append(List.filled_by(count, slot => Square { dye, place: :garment(id, slot) }))
+  as_made = List.filled_by(count, slot => Square { dye, place: :garment(id, slot) })
+  @squares.extend(as_made)
   squares: List<Int> = List.filled_by(count, slot => first + slot)
-  @garments.push(Garment { pattern: :bolt, origin: :bought, squares })
+  @garments.push(Garment { pattern: :bolt, origin: :bought, squares, as_made })
 }
 
 // Takes a garment apart. Its usable squares go in the scrap bag, and the rest on the waste pile.
@@ -113,7 +121,8 @@ pub fn Stock.sew(edit self, pattern: Pattern, numbers: [Int], origin: Origin) {
     if numbers.find(number) is some(slot) { square.place = :garment(id, slot) }
   }
 
-  @garments.push(Garment { pattern, origin, squares: numbers })
+  as_made = numbers.map(number => @squares[number])
+  @garments.push(Garment { pattern, origin, squares: numbers, as_made })
 }
 
 // Dye hides fading, and mends nothing.

@@ -16,8 +16,15 @@ test "a cap shows its ancestors, and what its squares earned in each" {
   tab.click("Child's cap no. 6")
   expect text_of(tab, ".label li strong")
     == "Uncut wrap no. 1 | Cloak no. 2 | Vest no. 5 | Child's cap no. 6"
-  expect text_of(tab, ".label li small")
-    == "No takings | Tobias, winter, year 1: 80p | Anselm, spring, year 1: 34p | No takings"
+  expect tab.texts(css(".label li small")) == [
+    "A new bolt",
+    "Cut from no. 1",
+    "Tobias, winter, year 1: 80p",
+    "Cut from no. 2",
+    "Anselm, spring, year 1: 34p",
+    "Cut from no. 5",
+  ]
+  expect tab.count(css(".label li:first-child [data-condition=sound]")) == 84
   expect text_of(tab, ".share") == "+0p | +7p | +9p | +0p"
   expect text_of(tab, ".total") == "These 4 squares have earned 16p"
   expect tab.count(css(".lived")) == 2 and tab.is_visible("Cloak no. 2 and its heirs: 2 lives")

@@ -21,7 +21,7 @@ li {
 }
 
 /* A thread runs from each garment to the next. */
-li + li::before { position: absolute; top: -7px; left: 1.85rem; height: 14px; border-left: 2px dotted var(--madder); content: "" }
+.descended::before { position: absolute; top: -7px; left: 1.85rem; height: 14px; border-left: 2px dotted var(--madder); content: "" }
 
 .thumb { height: 2.9rem }
 .veil { fill: var(--paper); opacity: 0.78 }

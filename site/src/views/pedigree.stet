@@ -4,6 +4,7 @@ import ../art/paths
 import ../game
 import ../rules/calendar { date_of }
 import ../rules/shop { Deal }
+import ../rules/stock { Origin }
 import ../rules/story { Chapter, lives_of_a_cat }
 import ../words { garment_name, pence }
 
@@ -21,22 +22,22 @@ pub view Pedigree(id: Int) {
   </ol>
 }
 
-// The ancestor is drawn in the cloth as it is today, with all but the heir's squares veiled.
+// The ancestor is drawn as it was when it was made, with all but the heir's squares veiled.
 view Ancestor(chapter: Chapter) {
-  live pattern = game.shop.pattern_of(chapter.id)
-  live points = @pattern.shape().points()
+  live garment = game.shop.stock.garments[chapter.id]
+  live points = @garment.pattern.shape().points()
   live passed_on = chapter.slots.filter_map(slot => @points.get(slot))
 
-  <li>
+  <li class.descended={@garment.origin != :bought}>
     <span class="thumb">
-      <Picture pattern={@pattern} cloth={game.shop.stock.cloth_of(chapter.id)}>
+      <Picture pattern={@garment.pattern} cloth={@garment.as_made}>
         <path class="veil" d={paths.filled(@points.filter(at => not @passed_on.has(at)))}/>
       </Picture>
     </span>
     <div>
       <strong>{garment_name(game.shop, chapter.id)}</strong>
-      for deal in chapter.deals key deal.turn { <small>{describe(deal)}</small> }
-      if chapter.deals.is_empty() { <small>"No takings"</small> }
+      <small>{describe_origin(@garment.origin)}</small>
+      for deal in chapter.deals key deal.turn { <small>{describe_deal(deal)}</small> }
     </div>
     <span class="share" data-tip="These squares' part of the {pence(chapter.earned)} that it took">
       "+{pence(chapter.share)}"
@@ -44,7 +45,15 @@ view Ancestor(chapter: Chapter) {
   </li>
 }
 
-fn describe(deal: Deal) -> Text {
+fn describe_origin(origin: Origin) -> Text {
+  match origin {
+    :bought => "A new bolt"
+    :cut_from(parent) => "Cut from no. {parent + 1}"
+    :patchwork => "Sewn from scraps"
+  }
+}
+
+fn describe_deal(deal: Deal) -> Text {
   "{deal.villager.label}, {date_of(deal.turn).lower_ascii()}: {pence(deal.pence)}"
 }
 
