@@ -29,9 +29,9 @@ pub live shop = @saved.value.replay() catch _ { panic("only legal moves are save
 
 // The chosen garment may have been cut up since, perhaps in another tab.
 pub live selection: Selection = match @chosen {
-  some(:garment(id)) if not @shop.stock.is_whole(id) => first_on_rail(@shop.rail())
+  some(:garment(id)) if not @shop.stock.is_whole(id) => first_on_rail(@shop)
   some(choice) => choice
-  none => first_on_rail(@shop.rail())
+  none => first_on_rail(@shop)
 }
 
 // The selected garment, if it's there to be rented, cut or dyed.
@@ -43,8 +43,12 @@ pub live in_hand: Int? = match @selection {
 pub live is_save_unreadable = @saved.is_unreadable
 pub live can_undo = @saved.value.can_undo()
 
-fn first_on_rail(rail: [Int]) -> Selection {
-  if rail.first() is some(id) { :garment(id) } else { :scrap_bag }
+fn first_on_rail(shop: Shop) -> Selection {
+  if shop.wardrobe().first_where(id => shop.is_on_rail(id)) is some(id) {
+    :garment(id)
+  } else {
+    :scrap_bag
+  }
 }
 
 pub fn enter(room: Room) { @room = room }

@@ -98,11 +98,20 @@ pub fn Shop.waiting(self) -> List<Customer> {
 }
 
 // The deal under which the garment is away from the shop, if it is.
-pub fn Shop.deal_for(self, id: Int) -> Deal? { @deals.first_where(deal => deal.keeps(id, @turn)) }
+pub fn Shop.deal_for(self, id: Int) -> Deal? {
+  @deals.first_where(deal => deal.keeps(id, @turn) and (deal.pattern == :patch or not @is_closed))
+}
 
 pub fn Shop.is_on_rail(self, id: Int) -> Bool { @stock.is_whole(id) and @deal_for(id) is none }
 
 pub fn Shop.rail(self) -> List<Int> { @stock.ids().filter(id => @is_on_rail(id)) }
+
+// What's on the rail or went out this season, from cloaks down to patches, and then uncut cloth.
+pub fn Shop.wardrobe(self) -> List<Int> {
+  @stock.ids()
+    .filter(id => @is_on_rail(id) or @deal_for(id)?.turn == @turn)
+    .sorted_by(id => (@pattern_of(id) == :bolt, Int(@pattern_of(id))))
+}
 
 pub fn Shop.pattern_of(self, id: Int) -> Pattern { @stock.garments[id].pattern }
 
@@ -185,6 +194,8 @@ fn Shop.dye(edit self, id: Int, dye: Dye) {
 }
 
 fn Shop.serve(edit self, villager: Villager, id: Int) {
+  require not @is_closed
+
   // Whoever is waiting takes any garment from the rail that they have no objection to.
   claim succeeds
     == old (@waiting().first_where(other => other.villager == villager) is some(asking)

@@ -16,7 +16,7 @@ pub view Advice() {
 
 fn advice(shop: Shop) -> Text {
   if shop.is_closed {
-    return "Here's what became of every bolt. I slept on all of them."
+    return "The cloth book shows what became of every bolt. I slept on all of them."
   }
 
   if ninth_life(shop) is some(id) {

@@ -22,3 +22,7 @@ header p { flex-basis: 100%; color: var(--brass); font-size: 0.85rem }
 .bench :global(.row) { --gap: 0.35rem }
 .bench :global(.row button:not(.primary)) { border-color: #ffffff30; background: #ffffff14; color: var(--paper) }
 .bench :global(button:focus-visible) { outline-color: var(--brass) }
+
+@media (max-width: 480px) {
+  .bench :global(.row button) { flex: 1 1 auto }
+}

@@ -57,7 +57,7 @@ fn outlook(shop: Shop, id: Int) -> Text {
   if shop.deal_for(id) is some(deal) {
     name = deal.villager.label
     if deal.pattern == :patch { return "Sewn onto {name}'s clothes for good." }
-    if not shop.is_closed { return "{name} has this until the end of the season." }
+    return "{name} has this until the end of the season."
   }
 
   if shop.is_closed { return "Folded away, now that the three years are over." }

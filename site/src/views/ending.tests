@@ -15,6 +15,13 @@ test "an idle tailor falls short, and can try again" {
   expect text_of(tab, "#purse") == "30p" and tab.is_visible("Rent to Maud for 80p")
 }
 
+test "the last season's rentals come back too" {
+  tab = open_game(play_game(2).moves)
+  states = tab.texts(css(".rail li small"))
+  expect states.count(state => state.starts_with("sold to ")) == 4
+  expect tab.count(css(".rail .away")) == 4
+}
+
 test "a tailor who recuts can buy the shop" {
   robot = play_game(2)
   tab = open_game(robot.moves)

@@ -6,16 +6,16 @@ import ../words
 import ./merchant { Merchant }
 
 pub view Rail() {
-  live away = game.shop.deals.filter(deal => deal.turn == game.shop.turn).map(deal => deal.garment)
+  live wardrobe = game.shop.wardrobe()
 
   <section class="panel rail" aria-labelledby="rail-title">
     <h2 id="rail-title">"The rail"</h2>
     <ul tabindex="-1">
-      for id in (game.shop.rail() + @away).sorted() {
+      for id in @wardrobe {
         <li><Hanger id={id}/></li>
       }
     </ul>
-    if game.shop.rail().is_empty() and @away.is_empty() {
+    if @wardrobe.is_empty() {
       <p class="muted">"Nothing but bare hangers."</p>
     }
     <Stores/>

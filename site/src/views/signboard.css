@@ -3,7 +3,7 @@ header {
   flex-wrap: wrap;
   align-items: center;
   justify-content: space-between;
-  gap: 0.5rem 1.4rem;
+  gap: 0.5rem 1rem;
   padding: 0.5rem max(1rem, 50% - 42rem);
   background: var(--walnut);
   color: #e4d5b8;
@@ -16,7 +16,7 @@ strong { color: var(--paper); font-family: var(--font-heading); font-size: 1.1re
 b { color: var(--brass); white-space: nowrap }
 #purse { color: var(--brass) }
 
-.date { flex: 1 1 23rem; max-width: 28rem }
+.date { flex: 1 1 16rem; max-width: 28rem }
 .seasons { display: flex; gap: 3px }
 .seasons span { flex: 1; height: 5px; border-radius: 3px; transition: opacity 0.6s }
 .pip-winter { background: #c5d8ee }

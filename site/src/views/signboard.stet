@@ -13,7 +13,8 @@ pub view Signboard(on.help) {
     <div class="date">
       <p>
         <strong>{date_of(@turn)}</strong>
-        " · {forecast(@turn).title} · "
+        <span class="wide-only">" · {forecast(@turn).title}"</span>
+        " · "
         <b>"needs warmth {forecast(@turn).cold}"</b>
       </p>
       <div class="seasons" role="img" aria-label="Season {@turn + 1} of {turn_count}">

@@ -1,4 +1,4 @@
-.tray { display: grid; grid-template-columns: repeat(auto-fit, minmax(3.4rem, 1fr)); gap: 0.3rem }
+.tray { display: grid; grid-template-columns: repeat(auto-fit, minmax(2.9rem, 1fr)); gap: 0.3rem }
 
 button {
   position: relative;
