@@ -20,6 +20,6 @@ pub table objection(reason: Objection) -> Text {
   :too_big       => "Too big"
   :too_small     => "Too small"
   :too_cold      => "Too cold"
-  :wants_a_patch => "Not a patch"
-  :wants_clothes => "Only a patch"
+  :wants_a_patch => "Needs a patch"
+  :wants_clothes => "Can't wear it"
 }

@@ -92,7 +92,7 @@ fn earned_by_square(shop: Shop) -> List<Int> {
 pub fn families(shop: Shop) -> List<Family> {
   (earned, garments) = (earned_by_square(shop), shop.stock.garments)
   shop.stock.ids().filter(id => garments[id].origin == :bought).map(bolt => {
-    (squares, cloth) = (Set.of(garments[bolt].squares), shop.stock.cloth_of(bolt))
+    squares = Set.of(garments[bolt].squares)
     Family {
       bolt,
       members: shop.stock.ids().filter(id => garments[id].squares.any(it => squares.has(it))),

@@ -42,7 +42,7 @@ pub view Board(
     class.holding={held is not none}
     viewBox="{-margin} {-margin} {@width} {@height}"
     style.width="{@width * 256 / max(@height, 46)}px"
-    role="application"
+    role="button"
     aria-label="The cloth. Arrow keys move the pattern, R turns it, and Enter pins it."
     tabindex="0"
     on.pointermove={on.point(spot_of(event))}

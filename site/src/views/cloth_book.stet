@@ -21,6 +21,7 @@ pub view ClothBook() {
 view BoltPage(number: Int, family: Family) {
   var chosen: Int? = none
 
+  live chosen_row: Text? = @chosen.map(id => "{id}")
   live shown =
     family.members.first_where(id => id == @chosen) else family.members.last() else family.bolt
 
@@ -33,10 +34,11 @@ view BoltPage(number: Int, family: Family) {
     </div>
     <div>
       <h3>"Family tree"</h3>
+      // A tree scrolls the page to its selection, so it has none until the player chooses.
       <tree_view.Tree
         items={[branch(game.shop, family, family.bolt)]}
         label="Family tree of bolt {number}"
-        selected="{@shown}"
+        selected={@chosen_row}
         selects_branches={true}
         on.select={@chosen = value.to_int()}
         style.max-height="20rem"
@@ -55,7 +57,7 @@ view BoltMap(family: Family, shown: Int, on.choose: Int) {
     <Squares points={Pattern.bolt.shape().points()} cloth={game.shop.stock.cloth_of(family.bolt)}/>
     for id in family.members {
       points = points_on_bolt(game.shop, family.bolt, id)
-      <path class="piece" d={paths.filled(points)} on.click={on.choose(id)}/>
+      <path class="piece" role="presentation" d={paths.filled(points)} on.click={on.choose(id)}/>
       <path class="cut" d={paths.outline(points)}/>
     }
     <path class="cut shown" d={paths.outline(points_on_bolt(game.shop, family.bolt, shown))}/>

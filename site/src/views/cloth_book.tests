@@ -1,6 +1,7 @@
-import test_tabs { css }
+import test_tabs { css, wait }
 import ../helpers { open_game, text_of }
 import ../rules/cutting { Piece }
+import ../rules/robot { play_game }
 import ../rules/shop { Move }
 
 with test_tabs
@@ -38,4 +39,12 @@ test "undoing the garment that's being read about falls back to another" {
   tab.click(css("[role=treeitem]", showing: "Cap no. 5"))
   tab.click("Undo")
   expect text_of(tab, "#bolt-1 .story h3") == "Child's cloak no. 3"
+}
+
+test "opening a long cloth book doesn't scroll the page" {
+  set_time_limit(120s)
+  tab = open_game(play_game(2, seasons: 9).moves)
+  tab.click("Cloth book")
+  wait(1s)
+  expect tab.bounding_box(css("h1")).y >= 0.0
 }

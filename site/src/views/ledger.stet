@@ -6,19 +6,21 @@ import ../rules/calendar { Turn, date_of }
 import ../rules/shop { opening_purse }
 import ../words { garment_name, pence }
 
-data Entry { turn: Turn, customer: Text, garment: Text, paid: Int }
+// `season` is only for sorting. It's text, because the table sets a column of numbers to the right.
+data Entry { turn: Turn, season: Text, customer: Text, garment: Text, paid: Int }
 Entry is fields.Fields
 
 pub view Ledger() {
   live entries = game.shop.deals.reversed().map(deal => Entry {
     turn: deal.turn,
+    season: deal.turn.zero_pad(2),
     customer: deal.villager.label,
     garment: garment_name(game.shop, deal.garment),
     paid: deal.pence,
   })
 
   live columns = [
-    column("turn", "Season", searchable: false),
+    column("season", "Season", searchable: false),
     column("customer", "Customer", filter: true),
     column("garment", "Garment"),
     column("paid", "Paid", numeric: true),
@@ -36,7 +38,7 @@ pub view Ledger() {
       <DataTable table={@table} label="Rentals and sales">
         view cell(entry, field) {
           match field {
-            "turn" => "{date_of(entry.turn)}"
+            "season" => "{date_of(entry.turn)}"
             "paid" => "{pence(entry.paid)}"
             else => "{@table.cell_text(entry, field)}"
           }

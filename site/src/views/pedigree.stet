@@ -16,7 +16,7 @@ pub view Pedigree(id: Int) {
     "These {@square_count} squares have earned "
     <strong>{pence(@chapters.sum(chapter => chapter.share))}</strong>
   </p>
-  <Lives id={id}/>
+  if game.shop.pattern_of(id) != :bolt { <Lives id={id}/> }
   <ol aria-label="Ancestry" tabindex="0">
     for chapter in @chapters { <Ancestor chapter={chapter}/> }
   </ol>
