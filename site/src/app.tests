@@ -1,6 +1,8 @@
 import test_tabs { css, open_tab }
 import ./helpers { open_game, text_of }
 import ./rules/robot { play_game }
+import ./rules/shop { Move, Shop }
+import ./rules/story
 
 with test_tabs
 
@@ -65,4 +67,18 @@ test "every room fits a phone in the middle of a game" {
 test "clicking at random never breaks the page" {
   set_time_limit(5m)
   open_game(play_game(2, seasons: each(0, 5, 11)).moves).run_random_steps(60)
+}
+
+test "the cat remarks on a ninth life, and takes it back on Undo" {
+  var shop = Shop(2), moves = List<Move>()
+  for move in play_game(2).moves {
+    shop.play(move)
+    moves.push(move)
+    if move is :serve(_, id) and story.lives_of(shop, id).size == 9 { break }
+  }
+
+  tab = open_game(moves)
+  expect tab.has_text(css("#advice"), "has had nine lives!")
+  tab.click("Undo")
+  expect not tab.has_text(css("#advice"), "has had nine lives!") and tab.count(css(".lived")) == 8
 }

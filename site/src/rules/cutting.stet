@@ -97,6 +97,11 @@ pub fn Layout.leftovers(self) -> (Int, Int) {
 
 // The numbers of the garment's squares that lie under the piece.
 fn squares_under(stock: Stock, id: Int, piece: Piece) -> List<Int>? {
+  require stock.is_whole(id)
+  claim if result is some(found) {
+    every number in found { stock.squares[number].slot_in(id) is not none }
+  }
+
   garment = stock.garments[id]
   points = garment.pattern.shape().points()
   var numbers = List<Int>()
@@ -110,9 +115,20 @@ pub fn cut(stock: Stock, id: Int, pieces: [Piece]) -> Stock? {
   require stock.is_whole(id)
   claim if result is some(after) { has_same_wear(stock.squares, after.squares) }
 
+  // The shears touch no other cloth, not even what's in the scrap bag.
+  claim if result is some(after) {
+    every i in 0..stock.squares.size {
+      stock.squares[i].slot_in(id) is not none or after.squares[i] == stock.squares[i]
+    }
+  }
+
   var after = copy stock
   after.unpick(id)
   for piece in pieces {
+    invariant every i in 0..stock.squares.size {
+      stock.squares[i].slot_in(id) is not none or after.squares[i] == stock.squares[i]
+    }
+
     if not piece.pattern.is_smaller_than(stock.garments[id].pattern) { return none }
     numbers = try squares_under(stock, id, piece)
     if not after.has_scraps(numbers) { return none }

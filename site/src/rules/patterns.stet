@@ -78,6 +78,12 @@ pub fn Pattern.is_smaller_than(self, other: Pattern) -> Bool {
 
 pub fn Pattern.fits(self, build: Build) -> Bool { @build is none or @build == build }
 
+// No adult is squeezed into a child's garment, and no child is lost in an adult's.
+claim every pattern: Pattern {
+  pattern.fits(:adult) == (pattern is not :child_cloak | :child_shawl | :child_vest | :child_cap)
+    and pattern.fits(:child) == (pattern is not :cloak | :shawl | :vest | :cap)
+}
+
 // The pattern's name as it's written in the middle of a sentence.
 pub fn Pattern.noun(self) -> Text { @label.lower_ascii() }
 

@@ -19,6 +19,7 @@ pub type Stock {
   pub readonly squares: List<Square> = [],
   pub readonly garments: List<Garment> = [],
 }
+  claim every garment in @garments { garment.squares.size == garment.pattern.square_count() }
   claim every garment in @garments {
     every number in garment.squares { 0 <= number < @squares.size }
   }
