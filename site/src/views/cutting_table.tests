@@ -107,3 +107,16 @@ test "the table foretells how warm a piece of worn cloth will be" {
   tab.click("Cut 1 piece")
   expect text_of(tab, "#state-4") == "warmth 4"
 }
+
+test "in spring, the table warns of next winter's rent" {
+  tab = open_game([:end_season])
+  expect tab.has_text(css("#outlook"), "next winter.")
+}
+
+test "Turn gives the pattern a quarter turn" {
+  tab = open_tab("/")
+  tab.click("Child's vest pattern")
+  expect starts_at(tab, ".held", "M0 40h")
+  tab.click("Turn")
+  expect starts_at(tab, ".held", "M20 40h")
+}

@@ -25,6 +25,13 @@ test "a cap shows its ancestors, and what its squares earned in each" {
     "Cut from no. 5",
   ]
   expect tab.count(css(".label li:first-child [data-condition=sound]")) == 84
+
+  // In each ancestor, all but the cap's four squares are veiled.
+  for position, size in [84, 46, 14, 4] {
+    veil = tab.attribute(css(".label li:nth-child({position + 1}) .veil"), "d") else ""
+    expect veil.bytes.count(letter => letter == 'M') == size - 4
+  }
+
   expect text_of(tab, ".share") == "+0p | +7p | +9p | +0p"
   expect text_of(tab, ".total") == "These 4 squares have earned 16p"
   expect tab.count(css(".lived")) == 2 and tab.is_visible("Cloak no. 2 and its heirs: 2 lives")

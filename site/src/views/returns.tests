@@ -34,3 +34,10 @@ test "a season that two tabs end together ends once" {
 
   expect text_of(second, ".date strong") == "Spring, year 1"
 }
+
+test "a season with no trade has no returns, whatever went before" {
+  tab = open_game([:serve(:maud, 1), :end_season])
+  for step in ["End spring", "End it anyway"] { tab.click(step) }
+  expect tab.is_visible("You served 0 of 5 customers, and took 0p.")
+  expect tab.count(css("dialog li")) == 0
+}

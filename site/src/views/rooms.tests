@@ -11,6 +11,7 @@ test "the almanac names the very customers who then come" {
   expect tab.texts(css(".almanac strong")) == [3, 1, 4, 8].map(cold => "needs warmth {cold}")
   expect text_of(tab, ".almanac section:first-child .order")
     == "Anselm: vest | Pip: child's vest | Agnes: vest | Ned: child's vest | Maud: vest"
+  expect text_of(tab, ".almanac section:first-child b") == "36p | 24p | 36p | 24p | 36p"
   for step in ["End winter", "End it anyway", "Open for spring"] { tab.click(step) }
   expect text_of(tab, ".ticket strong") == "Anselm | Pip | Agnes | Ned | Maud"
 }

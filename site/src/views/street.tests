@@ -1,5 +1,6 @@
 import test_tabs { css, open_tab }
 import ../helpers { open_game, text_of }
+import ../rules/cutting { Piece }
 
 with test_tabs
 
@@ -61,4 +62,14 @@ test "two tabs share one shop, and can't rent a cloak twice" {
   second.click("Rent to Maud for 80p")
   expect second.is_visible("That garment isn't on the rail.")
   expect second.stored(:local, "nine-lives") == rented
+}
+
+test "a patch is sold at the mending fair, and the signboard keeps count" {
+  tab = open_game([:end_season, :end_season, :end_season, :cut(3, [Piece { pattern: :patch }])])
+  tab.click("Patch no. 5")
+  expect text_of(tab, ".complaint") == "Can't wear it | Can't wear it | Can't wear it"
+  expect tab.texts(css("button.answer")).count(text => text.starts_with("Sell for ")) == 3
+  tab.click(css(".street li:last-child button.answer", text: "Sell for 10p"))
+  expect tab.attribute(css("progress"), "value") == "40"
+  expect tab.count(css(".seasons .to-come")) == 8
 }
