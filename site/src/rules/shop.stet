@@ -5,6 +5,7 @@ import ./calendar { Turn, forecast, season_of, turn_count }
 import ./cloth { Dye, has_same_wear }
 import ./cutting { Piece }
 import ./patterns { Pattern }
+import ./promises { is_at_hand }
 import ./rent { Objection, Quote }
 import ./stock { Stock }
 import ./village { Customer, Villager }
@@ -64,9 +65,18 @@ pub type Shop {
   // No garment is on two backs at once, and no patch is sold twice.
   claim every later in 0..@deals.size {
     every earlier in 0..later {
-      not @deals[earlier].keeps(@deals[later].garment, @deals[later].turn)
+      (first, second) = (@deals[earlier], @deals[later])
+      if first.garment == second.garment { first.turn < second.turn and first.pattern != :patch }
     }
   }
+  // Nobody is served twice in a season.
+  claim every later in 0..@deals.size {
+    every earlier in 0..later {
+      (first, second) = (@deals[earlier], @deals[later])
+      if first.villager == second.villager { first.turn < second.turn }
+    }
+  }
+  claim every deal in @deals { deal.turn <= @turn and deal.pence >= 0 }
 
 pub fn dye_price(pattern: Pattern) -> Size { 2 + pattern.square_count() / 3 }
 
@@ -129,6 +139,23 @@ pub fn Shop.quote(self, customer: Customer, id: Int) -> Quote {
 pub fn Shop.play(edit self, move: Move) fails Refusal {
   claim if fails { identical(self, old self) }
 
+  // Only ending a season moves the calendar, and ending the last one closes the shop.
+  claim @seed == old @seed
+  claim if succeeds and move is :end_season {
+    if old @turn == turn_count - 1 {
+      @is_closed and @turn == old @turn
+    } else {
+      not @is_closed and @turn == old @turn + 1
+    }
+  } else {
+    @is_closed == old @is_closed and @turn == old @turn
+  }
+
+  // Nothing is rented, cut or dyed while a customer has it.
+  claim if succeeds and move is :serve(_, id) | :cut(id, _) | :dye(id, _) {
+    is_at_hand(old self, id)
+  }
+
   // Cloth never vanishes, and comes only from buying a bolt.
   spec bought = if succeeds and move is :buy(_) { Pattern.bolt.square_count() } else { 0 }
   claim @stock.squares.size == old @stock.squares.size + bought
@@ -172,9 +199,6 @@ fn Shop.buy(edit self, dye: Dye) {
 }
 
 fn Shop.cut(edit self, id: Int, pieces: [Piece]) {
-  // Nothing is cut up while a customer has it.
-  claim if succeeds { old @deal_for(id) is none }
-
   if not @is_on_rail(id) { fail Refusal.not_on_rail }
   @stock = cutting.cut(@stock, id, pieces) else fail Refusal.misfit
 }
