@@ -5,7 +5,7 @@ import ./calendar { Turn, forecast, season_of, turn_count }
 import ./cloth { Dye, has_same_wear }
 import ./cutting { Piece }
 import ./patterns { Pattern }
-import ./promises { is_at_hand }
+import ./promises { is_at_hand, is_served, suits, warmth_today }
 import ./rent { Objection, Quote }
 import ./stock { Stock }
 import ./village { Customer, Villager }
@@ -125,9 +125,17 @@ pub fn Shop.wardrobe(self) -> List<Int> {
 
 pub fn Shop.pattern_of(self, id: Int) -> Pattern { @stock.garments[id].pattern }
 
-pub fn Shop.warmth_of(self, id: Int) -> Int { rent.warmth(@pattern_of(id), @stock.cloth_of(id)) }
+pub fn Shop.warmth_of(self, id: Int) -> Int {
+  require 0 <= id < @stock.garments.size
+  claim result == warmth_today(@stock, id)
+
+  rent.warmth(@pattern_of(id), @stock.cloth_of(id))
+}
 
 pub fn Shop.objection(self, customer: Customer, id: Int) -> Objection? {
+  require 0 <= id < @stock.garments.size
+  claim (result is none) == suits(self, customer, id)
+
   rent.objection(customer, forecast(@turn).cold, @pattern_of(id), @stock.cloth_of(id))
 }
 
@@ -166,12 +174,23 @@ pub fn Shop.play(edit self, move: Move) fails Refusal {
     if move is :end_season { after >= before } else { after == before }
   }
 
+  // Whoever is waiting takes any garment at hand that suits them, and nobody takes anything else.
+  claim if move is :serve(villager, id) {
+    succeeds
+      == old (is_at_hand(self, id)
+        and not is_served(self, villager)
+        and any customer in village.customers(@seed, @turn) {
+          customer.villager == villager and suits(self, customer, id)
+        })
+  }
+
   // The ledger changes only when someone is served, and then it records the real garment.
   claim if succeeds and move is :serve(villager, id) {
     @deals.last() is some(deal)
       and @deals == old @deals + [deal]
       and (deal.turn, deal.villager, deal.garment) == (@turn, villager, id)
-      and (deal.pattern, deal.warmth) == (old @pattern_of(id), old @warmth_of(id))
+      and deal.pattern == old @stock.garments[id].pattern
+      and deal.warmth == warmth_today(old @stock, id)
   } else {
     @deals == old @deals
   }
@@ -219,12 +238,6 @@ fn Shop.dye(edit self, id: Int, dye: Dye) {
 
 fn Shop.serve(edit self, villager: Villager, id: Int) {
   require not @is_closed
-
-  // Whoever is waiting takes any garment from the rail that they have no objection to.
-  claim succeeds
-    == old (@waiting().first_where(other => other.villager == villager) is some(asking)
-      and @is_on_rail(id)
-      and @objection(asking, id) is none)
 
   customer =
     @waiting().first_where(other => other.villager == villager) else fail Refusal.not_waiting

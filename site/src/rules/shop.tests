@@ -41,6 +41,15 @@ test "a vest is refused in winter, and rented in spring" {
   expect shop.purse == 66
 }
 
+test "a cloak that has worn thin since it was sewn is refused in a hard winter" {
+  var shop = shop_after([:serve(:tobias, cloak), :end_season, :serve(:maud, cloak)])
+  for _ in 0..3 { shop.play(:end_season) }
+  [adult, child, ..] = shop.customers() else panic("an adult and a child head the queue")
+  expect forecast(shop.turn).cold == 8 and shop.warmth_of(cloak) == 6
+  expect shop.play(:serve(adult.villager, cloak)) fails Refusal.unwanted
+  expect shop.play(:serve(child.villager, child_cloak)) succeeds
+}
+
 test "wool, dye and thread are paid for" {
   var shop = shop_after([:dye(cloak, :moss), :sew_patchwork(:cap)])
   expect shop.purse == 30 - 17 - 6

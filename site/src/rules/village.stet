@@ -35,15 +35,32 @@ pub data Customer { villager: Villager, wants: Pattern }
 
 // The same seed always brings the same people, so the almanac can say who's coming.
 pub fn customers(seed: u32, turn: Turn) -> List<Customer> {
+  claim result.size == forecast(turn).renters + forecast(turn).menders
+  claim every position, customer in result {
+    (customer.wants == :patch) == (position >= forecast(turn).renters)
+  }
+
+  claim every later in 0..result.size {
+    every earlier in 0..later { result[earlier].villager != result[later].villager }
+  }
+
   var rng = random.stream(seed, turn)
   var queue: List<Villager> = Villager.all
   rng.shuffle(edit queue)
 
   // An adult and a child head the queue, so that neither size is ever useless.
   for build in [Build.child, :adult] {
+    invariant is_permutation(queue, Villager.all)
+
     position = queue.find_where(villager => villager.build == build) else continue
     first = queue.remove(position)
     queue.insert(0, first)
+  }
+
+  prove Villager.all.all_distinct(villager => villager)
+  proof permutation_distinct(queue, Villager.all, villager => villager)
+  prove every later in 0..queue.size {
+    every earlier in 0..later { queue[earlier] != queue[later] }
   }
 
   (season, outlook) = (season_of(turn), forecast(turn))
