@@ -1,7 +1,8 @@
 // Laying paper patterns over a garment, and cutting it up.
 import json { Json }
-import ./cloth { Square, has_same_wear }
+import ./cloth { Square }
 import ./patterns { Pattern, Point, Shape }
+import ./promises { is_cut, is_cut_piece, is_in, is_square_under, is_point_under }
 import ./stock { Stock }
 
 // A pattern that's been turned, and laid with its top left corner at x and y.
@@ -17,6 +18,9 @@ pub fn Piece.shape(self) -> Shape { @pattern.shape().turned(@turns) }
 
 // The points that the piece covers, in the order of its slots.
 pub fn Piece.points(self) -> List<Point> {
+  claim result.size == @pattern.square_count()
+  claim every slot, point in result { is_point_under(point, self, slot) }
+
   @shape().cells.map(cell => Point { x: cell.at.x + @x, y: cell.at.y + @y })
 }
 
@@ -99,7 +103,7 @@ pub fn Layout.leftovers(self) -> (Int, Int) {
 fn squares_under(stock: Stock, id: Int, piece: Piece) -> List<Int>? {
   require stock.is_whole(id)
   claim if result is some(found) {
-    every number in found { stock.squares[number].slot_in(id) is not none }
+    every slot, number in found { is_square_under(stock, number, id, piece, slot) }
   }
 
   garment = stock.garments[id]
@@ -113,21 +117,12 @@ fn squares_under(stock: Stock, id: Int, piece: Piece) -> List<Int>? {
 // With no pieces, the garment is just unpicked.
 pub fn cut(stock: Stock, id: Int, pieces: [Piece]) -> Stock? {
   require stock.is_whole(id)
-  claim if result is some(after) { has_same_wear(stock.squares, after.squares) }
-
-  // The shears touch no other cloth, not even what's in the scrap bag.
-  claim if result is some(after) {
-    every i in 0..stock.squares.size {
-      stock.squares[i].slot_in(id) is not none or after.squares[i] == stock.squares[i]
-    }
-  }
+  claim if result is some(after) { is_cut(stock, after, id, pieces) }
 
   var after = copy stock
   after.unpick(id)
-  for piece in pieces {
-    invariant every i in 0..stock.squares.size {
-      stock.squares[i].slot_in(id) is not none or after.squares[i] == stock.squares[i]
-    }
+  for done, piece in pieces {
+    invariant is_cut(stock, after, id, pieces[..done])
 
     if not piece.pattern.is_smaller_than(stock.garments[id].pattern) { return none }
     numbers = try squares_under(stock, id, piece)

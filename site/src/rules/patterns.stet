@@ -89,10 +89,31 @@ pub fn Pattern.noun(self) -> Text { @label.lower_ascii() }
 
 pub fn Shape.points(self) -> List<Point> { @cells.map(cell => cell.at) }
 
+// The x and y of a cell, once the shape has been turned clockwise.
+pub spec fn Shape.turned_cell(self, slot: Int, quarters: Int) -> (Int, Int) {
+  require 0 <= slot < @cells.size
+
+  at = @cells[slot].at
+  match quarters % 4 {
+    0 => (at.x, at.y)
+    1 => (@height - 1 - at.y, at.x)
+    2 => (@width - 1 - at.x, @height - 1 - at.y)
+    else => (at.y, @width - 1 - at.x)
+  }
+}
+
 // Turns the shape clockwise. Each cell keeps its slot.
-pub fn Shape.turned(self, quarters: Int) -> Shape {
+pub fn Shape.turned(self, quarters: Size) -> Shape {
+  claim result.cells.size == @cells.size
+  claim every slot, cell in result.cells { (cell.at.x, cell.at.y) == @turned_cell(slot, quarters) }
+
   var shape = self
-  for _ in 0..quarters {
+  for done in 0..quarters {
+    invariant shape.cells.size == @cells.size
+    invariant (shape.width, shape.height)
+      == if done % 2 == 0 { (@width, @height) } else { (@height, @width) }
+    invariant every slot, cell in shape.cells { (cell.at.x, cell.at.y) == @turned_cell(slot, done) }
+
     for edit cell in shape.cells {
       cell.at = Point { x: shape.height - 1 - cell.at.y, y: cell.at.x }
     }

@@ -1,8 +1,11 @@
 // The words in which Shop.play's claims are written. They read the ledger and the squares for
 // themselves, and don't call the shop's helpers, so that a slip in one can't change its claim too.
 import ./calendar { forecast }
+import ./cloth { Square }
+import ./cutting { Piece }
+import ./patterns { Point }
 import ./shop { Shop }
-import ./stock { Stock }
+import ./stock { Garment, Stock }
 import ./village { Customer, Villager }
 
 // Whether a customer has the garment, because it was rented this season or was ever sold.
@@ -41,4 +44,49 @@ pub spec fn suits(shop: Shop, customer: Customer, id: Int) -> Bool {
 
 pub spec fn is_served(shop: Shop, villager: Villager) -> Bool {
   any deal in shop.deals { deal.turn == shop.turn and deal.villager == villager }
+}
+
+pub spec fn is_in(square: Square, id: Int) -> Bool {
+  square.place is :garment(holder, _) and holder == id
+}
+
+// Whether this slot of the paper pattern covers the point.
+pub spec fn is_point_under(point: Point, piece: Piece, slot: Int) -> Bool {
+  shape = piece.pattern.shape()
+  0 <= slot < shape.cells.size
+    and (point.x - piece.x, point.y - piece.y) == shape.turned_cell(slot, piece.turns)
+}
+
+// Whether the square is in the garment, at the point that this slot of the paper pattern covers.
+pub spec fn is_square_under(stock: Stock, number: Int, id: Int, piece: Piece, slot: Int) -> Bool {
+  0 <= number < stock.squares.size
+    and stock.squares[number].place is :garment(holder, held_at)
+    and holder == id
+    and is_point_under(stock.garments[id].pattern.shape().cells[held_at].at, piece, slot)
+}
+
+// Whether the new garment was made of the very squares that lay under the piece.
+pub spec fn is_cut_piece(made: Garment, before: Stock, id: Int, piece: Piece) -> Bool {
+  made.pattern == piece.pattern
+    and made.origin == :cut_from(id)
+    and not made.is_unpicked
+    and every slot, number in made.squares { is_square_under(before, number, id, piece, slot) }
+}
+
+// A cut unpicks one garment, and makes one from each piece. That garment's squares change only
+// their place, and no other cloth changes at all, not even what's in the scrap bag.
+pub spec fn is_cut(before: Stock, after: Stock, id: Int, pieces: [Piece]) -> Bool {
+  after.squares.size == before.squares.size
+    and after.garments.size == before.garments.size + pieces.size
+    and every number, square in before.squares {
+      now = after.squares[number]
+      if is_in(square, id) { now == Square { ..square, place: now.place } } else { now == square }
+    }
+    and every other, garment in before.garments {
+      after.garments[other]
+        == Garment { ..garment, is_unpicked: garment.is_unpicked or other == id }
+    }
+    and every position, piece in pieces {
+      is_cut_piece(after.garments[before.garments.size + position], before, id, piece)
+    }
 }

@@ -5,7 +5,7 @@ import ./calendar { Turn, forecast, season_of, turn_count }
 import ./cloth { Dye, has_same_wear }
 import ./cutting { Piece }
 import ./patterns { Pattern }
-import ./promises { is_at_hand, is_served, suits, warmth_today }
+import ./promises { is_at_hand, is_cut, is_served, suits, warmth_today }
 import ./rent { Objection, Quote }
 import ./stock { Stock }
 import ./village { Customer, Villager }
@@ -173,6 +173,8 @@ pub fn Shop.play(edit self, move: Move) fails Refusal {
     (before, after) = (old @stock.squares[i].wear, @stock.squares[i].wear)
     if move is :end_season { after >= before } else { after == before }
   }
+
+  claim if succeeds and move is :cut(id, pieces) { is_cut(old @stock, @stock, id, pieces) }
 
   // Whoever is waiting takes any garment at hand that suits them, and nobody takes anything else.
   claim if move is :serve(villager, id) {

@@ -2,6 +2,7 @@
 // or a garment is known by its position in its list, and is never removed.
 import ./cloth { Dye, Square, has_same_wear }
 import ./patterns { Pattern }
+import ./promises { is_in }
 
 pub type Origin = bought | cut_from(id: Int) | patchwork
 
@@ -85,6 +86,12 @@ pub fn Stock.unpick(edit self, id: Int) {
     @squares[i] == Square { ..old @squares[i], place: @squares[i].place }
   }
 
+  claim every i, square in old @squares { is_in(square, id) or @squares[i] == square }
+  claim @garments.size == old @garments.size
+  claim every other, garment in old @garments {
+    @garments[other] == Garment { ..garment, is_unpicked: garment.is_unpicked or other == id }
+  }
+
   for edit square in @squares {
     if square.slot_in(id) is none { continue }
     square.place = if square.can_be_sewn() { :scrap_bag } else { :waste_pile }
@@ -116,6 +123,12 @@ pub fn Stock.sew(edit self, pattern: Pattern, numbers: [Int], origin: Origin) {
   claim every i in 0..@squares.size {
     @squares[i] == Square { ..old @squares[i], place: @squares[i].place }
   }
+
+  claim every i, square in old @squares { numbers.has(i) or @squares[i] == square }
+  claim @garments.size == old @garments.size + 1
+  claim every other, garment in old @garments { @garments[other] == garment }
+  claim @garments.last() is some(made)
+    and made == Garment { pattern, origin, squares: numbers, as_made: made.as_made }
 
   id = @garments.size
   for number, edit square in @squares {
