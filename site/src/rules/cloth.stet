@@ -36,11 +36,6 @@ pub table condition_of(wear: Percent) -> Condition {
   else    => :holed
 }
 
-// Whether these are the same squares with the same wear, wherever they may be now.
-pub spec fn has_same_wear(before: [Square], after: [Square]) -> Bool {
-  after.size == before.size and every i in 0..before.size { after[i].wear == before[i].wear }
-}
-
 // The page draws as unusable exactly the squares that the rules won't sew.
 claim every square: Square {
   square.can_be_sewn() == (condition_of(square.wear) is :sound | :rubbed | :thin)

@@ -2,7 +2,7 @@
 import json { Json }
 import ./cloth { Square }
 import ./patterns { Pattern, Point, Shape }
-import ./promises { is_cut, is_cut_piece, is_in, is_square_under, is_point_under }
+import ./promises { is_cut, is_point_under, is_square_under }
 import ./stock { Stock }
 
 // A pattern that's been turned, and laid with its top left corner at x and y.

@@ -1,11 +1,11 @@
 // The words in which Shop.play's claims are written. They read the ledger and the squares for
 // themselves, and don't call the shop's helpers, so that a slip in one can't change its claim too.
 import ./calendar { forecast }
-import ./cloth { Square }
+import ./cloth { Dye, Square }
 import ./cutting { Piece }
-import ./patterns { Point }
+import ./patterns { Pattern, Point }
 import ./shop { Shop }
-import ./stock { Garment, Stock }
+import ./stock { Garment, Origin, Stock }
 import ./village { Customer, Villager }
 
 // Whether a customer has the garment, because it was rented this season or was ever sold.
@@ -88,5 +88,53 @@ pub spec fn is_cut(before: Stock, after: Stock, id: Int, pieces: [Piece]) -> Boo
     }
     and every position, piece in pieces {
       is_cut_piece(after.garments[before.garments.size + position], before, id, piece)
+    }
+}
+
+// Whether the last garment is the only new one, and the others are as they were.
+pub spec fn adds_garment(before: Stock, after: Stock, pattern: Pattern, origin: Origin) -> Bool {
+  after.garments.last() is some(made)
+    and after.garments.size == before.garments.size + 1
+    and (made.pattern, made.origin, made.is_unpicked) == (pattern, origin, false)
+    and every id, garment in before.garments { after.garments[id] == garment }
+}
+
+// A bolt is all new cloth of one color.
+pub spec fn is_bought(before: Stock, after: Stock, dye: Dye) -> Bool {
+  adds_garment(before, after, :bolt, :bought)
+    and after.squares.size == before.squares.size + Pattern.bolt.square_count()
+    and every number, square in after.squares {
+      if number < before.squares.size {
+        square == before.squares[number]
+      } else {
+        is_in(square, before.garments.size)
+          and square.wear == 0
+          and square.fade == 0
+          and square.dye == dye
+      }
+    }
+}
+
+// Sewing moves squares from the scrap bag into a new garment, and changes nothing else.
+pub spec fn is_sewn(before: Stock, after: Stock, pattern: Pattern, origin: Origin) -> Bool {
+  adds_garment(before, after, pattern, origin)
+    and after.squares.size == before.squares.size
+    and every number, square in before.squares {
+      now = after.squares[number]
+      if is_in(now, before.garments.size) {
+        square == Square { ..now, place: :scrap_bag }
+      } else {
+        now == square
+      }
+    }
+}
+
+// Dye hides one garment's fading, and mends nothing.
+pub spec fn is_dyed(before: Stock, after: Stock, id: Int, dye: Dye) -> Bool {
+  after.garments == before.garments
+    and after.squares.size == before.squares.size
+    and every number, square in before.squares {
+      after.squares[number]
+        == if is_in(square, id) { Square { ..square, dye, fade: 0 } } else { square }
     }
 }

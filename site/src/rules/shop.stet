@@ -2,10 +2,12 @@
 import json { Json }
 import random
 import ./calendar { Turn, forecast, season_of, turn_count }
-import ./cloth { Dye, has_same_wear }
+import ./cloth { Dye }
 import ./cutting { Piece }
 import ./patterns { Pattern }
-import ./promises { is_at_hand, is_cut, is_served, suits, warmth_today }
+import ./promises {
+  is_at_hand, is_bought, is_cut, is_dyed, is_served, is_sewn, suits, warmth_today,
+}
 import ./rent { Objection, Quote }
 import ./stock { Stock }
 import ./village { Customer, Villager }
@@ -174,7 +176,44 @@ pub fn Shop.play(edit self, move: Move) fails Refusal {
     if move is :end_season { after >= before } else { after == before }
   }
 
-  claim if succeeds and move is :cut(id, pieces) { is_cut(old @stock, @stock, id, pieces) }
+  // Each move does just this to the cloth.
+  claim if succeeds {
+    match move {
+      :buy(dye) => is_bought(old @stock, @stock, dye)
+      :cut(id, pieces) => is_cut(old @stock, @stock, id, pieces)
+      :sew_patchwork(pattern) => is_sewn(old @stock, @stock, pattern, :patchwork)
+      :dye(id, dye) => is_dyed(old @stock, @stock, id, dye)
+      :serve(_, _) => @stock == old @stock
+      :end_season => @stock.garments == old @stock.garments
+    }
+  }
+
+  // Only wool, thread and dye cost anything.
+  claim if succeeds {
+    @spent - old @spent == match move {
+      :buy(_) => bolt_price
+      :sew_patchwork(pattern) => thread_price(pattern)
+      :dye(id, _) => dye_price(old @stock.garments[id].pattern)
+      else => 0
+    }
+  }
+
+  // An open shop can do whatever it has the money and the cloth for.
+  claim if old @is_closed {
+    fails
+  } else {
+    match move {
+      :buy(_) => succeeds == (old @purse >= bolt_price)
+      :sew_patchwork(pattern) => succeeds
+        == old (pattern != :bolt
+          and @purse >= thread_price(pattern)
+          and @stock.squares.count(square => square.place == :scrap_bag) >= pattern.square_count())
+      :dye(id, _) =>
+        succeeds == old (is_at_hand(self, id) and @purse >= dye_price(@stock.garments[id].pattern))
+      :end_season => succeeds
+      else => true
+    }
+  }
 
   // Whoever is waiting takes any garment at hand that suits them, and nobody takes anything else.
   claim if move is :serve(villager, id) {
@@ -193,6 +232,9 @@ pub fn Shop.play(edit self, move: Move) fails Refusal {
       and (deal.turn, deal.villager, deal.garment) == (@turn, villager, id)
       and deal.pattern == old @stock.garments[id].pattern
       and deal.warmth == warmth_today(old @stock, id)
+      and every customer in village.customers(@seed, @turn) {
+        if customer.villager == villager { deal.pence == old @quote(customer, id).total() }
+      }
   } else {
     @deals == old @deals
   }

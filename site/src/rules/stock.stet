@@ -1,8 +1,8 @@
 // All the cloth that the shop has ever bought, and the garments that have been made of it. A square
 // or a garment is known by its position in its list, and is never removed.
-import ./cloth { Dye, Square, has_same_wear }
+import ./cloth { Dye, Square }
 import ./patterns { Pattern }
-import ./promises { is_in }
+import ./promises { is_bought, is_dyed, is_in, is_sewn }
 
 pub type Origin = bought | cut_from(id: Int) | patchwork
 
@@ -57,6 +57,8 @@ pub fn Stock.cloth_of(self, id: Int) -> List<Square> {
 
 // The numbers of the squares in the scrap bag, with the soundest first.
 pub fn Stock.scraps(self) -> List<Int> {
+  claim result.size == @squares.count(square => square.place == :scrap_bag)
+
   var numbers = List<Int>()
   for number, square in @squares {
     if square.place == :scrap_bag { numbers.push(number) }
@@ -68,8 +70,7 @@ pub fn Stock.scraps(self) -> List<Int> {
 pub fn Stock.waste(self) -> List<Square> { @squares.filter(square => square.place == :waste_pile) }
 
 pub fn Stock.add_bolt(edit self, dye: Dye) {
-  claim @squares.size == old @squares.size + Pattern.bolt.square_count()
-  claim every i in 0..old @squares.size { @squares[i] == old @squares[i] }
+  claim is_bought(old self, self, dye)
 
   (id, first, count) = (@garments.size, @squares.size, Pattern.bolt.square_count())
   as_made = List.filled_by(count, slot => Square { dye, place: :garment(id, slot) })
@@ -119,16 +120,8 @@ pub fn Stock.has_scraps(self, numbers: [Int]) -> Bool {
 // Makes a garment of squares from the scrap bag, which are given in the order of its slots.
 pub fn Stock.sew(edit self, pattern: Pattern, numbers: [Int], origin: Origin) {
   require @has_scraps(numbers) and numbers.size == pattern.square_count()
-  claim @squares.size == old @squares.size
-  claim every i in 0..@squares.size {
-    @squares[i] == Square { ..old @squares[i], place: @squares[i].place }
-  }
-
-  claim every i, square in old @squares { numbers.has(i) or @squares[i] == square }
-  claim @garments.size == old @garments.size + 1
-  claim every other, garment in old @garments { @garments[other] == garment }
-  claim @garments.last() is some(made)
-    and made == Garment { pattern, origin, squares: numbers, as_made: made.as_made }
+  claim is_sewn(old self, self, pattern, origin)
+  claim @garments.last()?.squares == numbers
 
   id = @garments.size
   for number, edit square in @squares {
@@ -141,14 +134,7 @@ pub fn Stock.sew(edit self, pattern: Pattern, numbers: [Int], origin: Origin) {
 
 // Dye hides fading, and mends nothing.
 pub fn Stock.dye(edit self, id: Int, dye: Dye) {
-  claim has_same_wear(old @squares, @squares)
-  claim every i in 0..@squares.size {
-    if @squares[i].slot_in(id) is none {
-      @squares[i] == old @squares[i]
-    } else {
-      @squares[i] == Square { ..old @squares[i], dye, fade: 0 }
-    }
-  }
+  claim is_dyed(old self, self, id, dye)
 
   for edit square in @squares {
     if square.slot_in(id) is not none { square = Square { ..square, dye, fade: 0 } }
