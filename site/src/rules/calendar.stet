@@ -45,3 +45,6 @@ claim every turn: Turn {
   season = season_of(turn)
   min(season.for_adult.warmth, season.for_child.warmth) >= forecast(turn).cold
 }
+
+// The game opens in winter, and summer fades cloth about twice as fast.
+claim every turn: Turn { season_of(turn).sun == [14, 18, 30, 14][turn % 4] }

@@ -1,10 +1,10 @@
 // The words in which Shop.play's claims are written. They read the ledger and the squares for
 // themselves, and don't call the shop's helpers, so that a slip in one can't change its claim too.
-import ./calendar { forecast }
+import ./calendar { forecast, season_of }
 import ./cloth { Dye, Square }
 import ./cutting { Piece }
 import ./patterns { Pattern, Point }
-import ./shop { Shop }
+import ./shop { Deal, Shop }
 import ./stock { Garment, Origin, Stock }
 import ./village { Customer, Villager }
 
@@ -136,5 +136,33 @@ pub spec fn is_dyed(before: Stock, after: Stock, id: Int, dye: Dye) -> Bool {
     and every number, square in before.squares {
       after.squares[number]
         == if is_in(square, id) { Square { ..square, dye, fade: 0 } } else { square }
+    }
+}
+
+// Wear and fading add up from one rental to the next, as far as 100%.
+pub spec fn aged(square: Square, rub: u8, sun: u8) -> Square {
+  Square { ..square, wear: min(square.wear + rub, 100), fade: min(square.fade + sun, 100) }
+}
+
+// Whether this deal has the square on someone's back this season. A sold patch isn't worn.
+spec fn is_lent(shop: Shop, square: Square, deal: Deal) -> Bool {
+  deal.turn == shop.turn and deal.pattern != :patch and is_in(square, deal.garment)
+}
+
+// Each square that these deals have lent is rubbed by the villager who had it, and faded by this
+// season's sun. All other cloth is left alone.
+pub spec fn is_worn(before: Shop, after: Stock, deals: [Deal]) -> Bool {
+  after.garments == before.stock.garments
+    and after.squares.size == before.stock.squares.size
+    and every number, square in before.stock.squares {
+      after.squares[number] == square or any deal in deals { is_lent(before, square, deal) }
+    }
+    and every number, square in before.stock.squares {
+      every deal in deals {
+        if is_lent(before, square, deal) and square.place is :garment(_, slot) {
+          village.rubs(before.seed, before.turn, deal.villager, deal.pattern).get(slot) is some(rub)
+            and after.squares[number] == aged(square, rub, season_of(before.turn).sun)
+        }
+      }
     }
 }

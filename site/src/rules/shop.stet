@@ -1,12 +1,11 @@
 // The whole state of a game, and the moves that change it.
 import json { Json }
-import random
 import ./calendar { Turn, forecast, season_of, turn_count }
 import ./cloth { Dye }
 import ./cutting { Piece }
 import ./patterns { Pattern }
 import ./promises {
-  is_at_hand, is_bought, is_cut, is_dyed, is_served, is_sewn, suits, warmth_today,
+  is_at_hand, is_bought, is_cut, is_dyed, is_served, is_sewn, is_worn, suits, warmth_today,
 }
 import ./rent { Objection, Quote }
 import ./stock { Stock }
@@ -79,6 +78,12 @@ pub type Shop {
     }
   }
   claim every deal in @deals { deal.turn <= @turn and deal.pence >= 0 }
+  // The ledger names real garments, and one that a customer still has is whole.
+  claim every deal in @deals {
+    @stock.garments.get(deal.garment) is some(garment)
+      and garment.pattern == deal.pattern
+      and if deal.turn == @turn or deal.pattern == :patch { not garment.is_unpicked }
+  }
 
 pub fn dye_price(pattern: Pattern) -> Size { 2 + pattern.square_count() / 3 }
 
@@ -184,7 +189,7 @@ pub fn Shop.play(edit self, move: Move) fails Refusal {
       :sew_patchwork(pattern) => is_sewn(old @stock, @stock, pattern, :patchwork)
       :dye(id, dye) => is_dyed(old @stock, @stock, id, dye)
       :serve(_, _) => @stock == old @stock
-      :end_season => @stock.garments == old @stock.garments
+      :end_season => is_worn(old self, @stock, @deals)
     }
   }
 
@@ -262,6 +267,8 @@ fn Shop.buy(edit self, dye: Dye) {
 }
 
 fn Shop.cut(edit self, id: Int, pieces: [Piece]) {
+  require not @is_closed
+
   if not @is_on_rail(id) { fail Refusal.not_on_rail }
   @stock = cutting.cut(@stock, id, pieces) else fail Refusal.misfit
 }
@@ -293,13 +300,13 @@ fn Shop.serve(edit self, villager: Villager, id: Int) {
 }
 
 fn Shop.end_season(edit self) {
-  for deal in @deals {
-    if deal.turn != @turn or deal.pattern == :patch { continue }
+  require not @is_closed
 
-    // Each rental has a stream of its own, after those that choose the customers, so the order of
-    // serving makes no difference.
-    var rng = random.stream(@seed, (Int(deal.villager) + 1) * turn_count + @turn)
-    rubs = village.rubs(deal.villager, deal.pattern, edit rng)
+  for done, deal in @deals {
+    invariant is_worn(old self, @stock, @deals[..done])
+
+    if deal.turn != @turn or deal.pattern == :patch { continue }
+    rubs = village.rubs(@seed, @turn, deal.villager, deal.pattern)
     @stock.wear(deal.garment, rubs, season_of(@turn).sun)
   }
 

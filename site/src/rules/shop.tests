@@ -1,3 +1,5 @@
+import ./patterns { Zone }
+
 // In this village the first winter brings Tobias, Tilly, Maud and Ned, and the first spring brings
 // Anselm, Pip, Agnes, Ned and Maud.
 const seed = 2
@@ -18,6 +20,58 @@ test "a rented cloak earns at once, and comes back worn and faded" {
   expect shop.rail() == [cloak, child_cloak, wrap]
   expect shop.stock.cloth_of(cloak).all(square => square.wear >= 6 and square.fade == 14)
   expect shop.stock.cloth_of(child_cloak).all(square => square.wear == 0 and square.fade == 0)
+}
+
+fn wear_in(shop: Shop, id: Int, zone: Zone) -> List<Int> {
+  var found = List<Int>()
+  for slot, square in shop.stock.cloth_of(id) {
+    if shop.pattern_of(id).shape().cells[slot].zone == zone { found.push(square.wear) }
+  }
+
+  found
+}
+
+test "each rental is worn by the habit of the one who had it" {
+  shop = shop_after([
+    :serve(:tobias, cloak),
+    :serve(:ned, child_cloak),
+    :serve(:tilly, wrap),
+    :end_season,
+  ])
+  expect wear_in(shop, cloak, :hem).all(wear => wear >= 48)
+  expect wear_in(shop, cloak, :shoulder).all(wear => 28 <= wear <= 33)
+  expect wear_in(shop, child_cloak, :hem).all(wear => 30 <= wear <= 35)
+  expect wear_in(shop, child_cloak, :shoulder).all(wear => wear >= 46)
+  expect wear_in(shop, wrap, :hem).all(wear => 20 <= wear <= 23)
+}
+
+test "each season adds its own fading to what was there" {
+  var shop = Shop(seed), fades = List<Int>()
+  for _ in 0..3 {
+    shop.play(:serve(shop.customers()[0].villager, cloak))
+    shop.play(:end_season)
+    fades.push(rent.average_fade(shop.stock.cloth_of(cloak)))
+  }
+
+  expect fades == [14, 14 + 18, 14 + 18 + 30]
+}
+
+test "a season leaves alone the scraps, the waste and what stayed on the rail" {
+  var shop = shop_after([
+    :serve(:tobias, cloak),
+    :end_season,
+    :serve(:maud, cloak),
+    :end_season,
+    :cut(cloak, []),
+    :serve(:pip, child_cloak),
+  ])
+  before = copy shop.stock
+  expect before.waste().size > 0
+    and before.scraps().any(number => before.squares[number].fade == 32)
+  shop.play(:end_season)
+  for number, square in before.squares {
+    expect (shop.stock.squares[number] == square) == (square.slot_in(child_cloak) is none)
+  }
 }
 
 test "a garment that's out can't be rented, cut or dyed" {
@@ -58,11 +112,15 @@ test "wool, dye and thread are paid for" {
   expect shop.play(move) fails Refusal.too_poor
 }
 
-test "a patch that's sold never comes back" {
+test "a patch that's sold never comes back, and gets no wear" {
   var shop = shop_after([:sew_patchwork(:patch), :end_season, :end_season, :end_season])
   shop.play(:serve(shop.customers()[5].villager, 4))
   shop.play(:end_season)
   expect shop.stock.is_whole(4) and not shop.is_on_rail(4)
+  expect shop.stock.cloth_of(4).map(square => (square.wear, square.fade)) == [(0, 0), (0, 0)]
+  mender = shop.customers()[4]
+  expect mender.wants == :patch
+  expect shop.play(:serve(mender.villager, 4)) fails Refusal.not_on_rail
 }
 
 test "the shop closes after twelve seasons" {

@@ -2,7 +2,7 @@
 // or a garment is known by its position in its list, and is never removed.
 import ./cloth { Dye, Square }
 import ./patterns { Pattern }
-import ./promises { is_bought, is_dyed, is_in, is_sewn }
+import ./promises { aged, is_bought, is_dyed, is_in, is_sewn }
 
 pub type Origin = bought | cut_from(id: Int) | patchwork
 
@@ -145,7 +145,15 @@ pub fn Stock.dye(edit self, id: Int, dye: Dye) {
 pub fn Stock.wear(edit self, id: Int, rubs: [u8], sun: u8) {
   require @is_whole(id) and rubs.size == @garments[id].squares.size
   claim @squares.size == old @squares.size
-  claim every i in 0..@squares.size { @squares[i].wear >= old @squares[i].wear }
+  claim @garments == old @garments
+  claim every number, square in old @squares {
+    @squares[number]
+      == if square.place is :garment(holder, slot) and holder == id {
+        aged(square, rubs[slot], sun)
+      } else {
+        square
+      }
+  }
 
   for edit square in @squares {
     slot = square.slot_in(id) else continue

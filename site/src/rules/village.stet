@@ -1,6 +1,6 @@
 // The villagers, who comes to the shop in each season, and what they do to their clothes.
 import random
-import ./calendar { Turn, forecast, season_of }
+import ./calendar { Turn, forecast, season_of, turn_count }
 import ./cloth { Dye }
 import ./patterns { Build, Pattern, Zone }
 
@@ -78,10 +78,46 @@ table usual_wear(zone: Zone) -> Int {
   :middle   => 6
 }
 
-// The wear that a season on this villager's back adds to each slot of a garment.
-pub fn rubs(villager: Villager, pattern: Pattern, edit rng: random.Rng) -> List<u8> {
+// The least and the most wear that a season adds to a square.
+table wear_range(habit: Habit, zone: Zone) -> (Int, Int) {
+  :carrying | :shoulder => (46, 68)
+  :wading   | :hem      => (48, 70)
+  :careful  | :hem      => (20, 23)
+  :careful  | :shoulder => (18, 22)
+  :careful  | :edge     => (9, 12)
+  :careful  | :middle   => (4, 7)
+  _         | :hem      => (30, 35)
+  _         | :shoulder => (28, 33)
+  _         | :edge     => (14, 19)
+  _         | :middle   => (6, 11)
+}
+
+// Only a snag can do more than the most.
+spec fn is_in_character(habit: Habit, zone: Zone, amount: Int) -> Bool {
+  (least, most) = wear_range(habit, zone)
+  least <= amount and (amount <= most or habit == :snagging)
+}
+
+// The wear that this season on this villager's back adds to each slot of a garment.
+pub fn rubs(seed: u32, turn: Turn, villager: Villager, pattern: Pattern) -> List<u8> {
+  claim result.size == pattern.square_count()
+  claim every slot, amount in result {
+    is_in_character(villager.habit, pattern.shape().cells[slot].zone, amount)
+  }
+
+  claim never panics
+
+  // Each rental has a stream of its own, after those that choose the customers, so the order of
+  // serving makes no difference.
+  var rng = random.stream(seed, (Int(villager) + 1) * turn_count + turn)
   var amounts = List<Int>()
-  for cell in pattern.shape().cells {
+  cells = pattern.shape().cells
+  for done, cell in cells {
+    invariant amounts.size == done
+    invariant every slot, amount in amounts {
+      is_in_character(villager.habit, cells[slot].zone, amount) and amount <= 70
+    }
+
     var amount = usual_wear(cell.zone) + rng.below(6)
     if villager.habit.rubs == cell.zone { amount += habit_wear + rng.below(habit_wear) }
     if villager.habit == :careful { amount = amount * 2 / 3 }
@@ -89,7 +125,12 @@ pub fn rubs(villager: Villager, pattern: Pattern, edit rng: random.Rng) -> List<
   }
 
   if villager.habit == :snagging {
-    for _ in 0..amounts.size.ceil_div(squares_per_snag) {
+    for snags in 0..amounts.size.ceil_div(squares_per_snag) {
+      invariant amounts.size == cells.size
+      invariant every slot, amount in amounts {
+        is_in_character(:snagging, cells[slot].zone, amount) and amount <= 70 + snags * snag_wear
+      }
+
       amounts[rng.below(amounts.size)] += snag_wear
     }
   }

@@ -7,8 +7,8 @@ test "different people come, and each asks for something in their size" (seed: u
 }
 
 fn cloak_wear(villager: Villager, zone: Zone, seed: u32) -> List<u8> {
-  var rng = random.new(seed), found = List<u8>()
-  for slot, amount in rubs(villager, :cloak, edit rng) {
+  var found = List<u8>()
+  for slot, amount in rubs(seed, 0, villager, :cloak) {
     if Pattern.cloak.shape().cells[slot].zone == zone { found.push(amount) }
   }
 
