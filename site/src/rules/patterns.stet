@@ -70,7 +70,11 @@ const shapes: List<Shape> = Pattern.all.map(pattern => read_chart(chart(pattern)
 
 pub fn Pattern.shape(self) -> read Shape { shapes[Int(self)] }
 
-pub fn Pattern.square_count(self) -> Size { @shape().cells.size }
+pub fn Pattern.square_count(self) -> Size {
+  claim result > 0
+
+  @shape().cells.size
+}
 
 pub fn Pattern.is_smaller_than(self, other: Pattern) -> Bool {
   @square_count() < other.square_count()

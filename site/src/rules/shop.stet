@@ -3,6 +3,7 @@ import json { Json }
 import ./calendar { Turn, forecast, season_of, turn_count }
 import ./cloth { Dye }
 import ./cutting { Piece }
+import ./earnings { earned_ever }
 import ./patterns { Pattern }
 import ./promises {
   is_at_hand, is_bought, is_cut, is_dyed, is_served, is_sewn, is_worn, suits, warmth_today,
@@ -191,6 +192,15 @@ pub fn Shop.play(edit self, move: Move) fails Refusal {
       :serve(_, _) => @stock == old @stock
       :end_season => is_worn(old self, @stock, @deals)
     }
+  }
+
+  // A recut neither loses nor doubles a penny of what any square has earned.
+  claim if move is not :serve(_, _) {
+    every number in 0..@stock.squares.size {
+      earned_ever(self, number) == earned_ever(old self, number)
+    }
+  } by {
+    earnings.remaking_keeps_earnings(old self, self)
   }
 
   // Only wool, thread and dye cost anything.

@@ -3,6 +3,7 @@
 import ./cloth { Dye, Square }
 import ./patterns { Pattern }
 import ./promises { aged, is_bought, is_dyed, is_in, is_sewn }
+import ./sums { has_no_repeats }
 
 pub type Origin = bought | cut_from(id: Int) | patchwork
 
@@ -24,6 +25,7 @@ pub type Stock {
   claim every garment in @garments {
     every number in garment.squares { 0 <= number < @squares.size }
   }
+  claim every garment in @garments { has_no_repeats(garment.squares) }
   // Each slot of a whole garment holds a square that's there and nowhere else.
   claim every id in 0..@garments.size {
     @garments[id].is_unpicked or every slot in 0..@garments[id].squares.size {

@@ -1,0 +1,206 @@
+// What each square of cloth has earned, defined for the proofs. None of this runs: story.stet works
+// out the figures that are shown, and claims that they agree with these.
+import ./shop { Deal, Shop }
+import ./sums { has_no_repeats, range_has, sum_of_one_term, term_if }
+
+pub spec fn takings(deals: [Deal], id: Int) -> Int {
+  deals.sum(deal => term_if(id == deal.garment, deal.pence))
+}
+
+// The first n of a garment's slots together get n / count of its takings, rounded down.
+pub spec fn slot_share(pence: Int, count: Int, slot: Int) -> Int {
+  if count > 0 { pence * (slot + 1) / count - pence * slot / count } else { 0 }
+}
+
+// One square's part of the pence that were taken by a garment with these squares.
+pub spec fn square_share(pence: Int, squares: [Int], number: Int) -> Int {
+  if squares.find(number) is some(slot) { slot_share(pence, squares.size, slot) } else { 0 }
+}
+
+// What a square earned while it was in this garment.
+pub spec fn earned_in(shop: Shop, id: Int, number: Int) -> Int {
+  garment = shop.stock.garments.get(id) else return 0
+  square_share(takings(shop.deals, id), garment.squares, number)
+}
+
+// All that a square has earned, in every garment that it has been in.
+pub spec fn earned_ever(shop: Shop, number: Int) -> Int {
+  range_list(0, shop.stock.garments.size).sum(id => earned_in(shop, id, number))
+}
+
+// Every penny in the ledger was earned by exactly one square.
+pub proof fn squares_account_for_ledger(shop: Shop) {
+  claim range_list(0, shop.stock.squares.size).sum(number => earned_ever(shop, number))
+    == shop.deals.sum(deal => deal.pence)
+
+  (numbers, ids) = (range_list(0, shop.stock.squares.size), range_list(0, shop.stock.garments.size))
+  prove every id in ids {
+    takings(shop.deals, id) == numbers.sum(number => earned_in(shop, id, number))
+  } by {
+    prove every number in shop.stock.garments[id].squares { numbers.has(number) } by {
+      range_has(shop.stock.squares.size, number)
+    }
+
+    squares_account_for_garment(shop, id, numbers)
+  }
+
+  sum_by_rows_or_columns(
+    numbers,
+    ids,
+    (number, id) => earned_in(shop, id, number),
+    number => earned_ever(shop, number),
+    id => takings(shop.deals, id),
+  )
+  prove every deal in shop.deals { ids.has(deal.garment) } by {
+    range_has(shop.stock.garments.size, deal.garment)
+  }
+
+  garments_account_for_ledger(shop.deals, ids)
+}
+
+proof fn garments_account_for_ledger(deals: [Deal], ids: [Int]) {
+  require has_no_repeats(ids) and every deal in deals { ids.has(deal.garment) }
+  claim ids.sum(id => takings(deals, id)) == deals.sum(deal => deal.pence)
+
+  prove every deal in deals {
+    deal.pence == ids.sum(id => term_if(id == deal.garment, deal.pence))
+  } by {
+    sum_of_one_term(ids, deal.garment, deal.pence)
+  }
+
+  sum_by_rows_or_columns(
+    deals,
+    ids,
+    (deal, id) => term_if(id == deal.garment, deal.pence),
+    deal => deal.pence,
+    id => takings(deals, id),
+  )
+}
+
+pub proof fn squares_account_for_garment(shop: Shop, id: Int, numbers: [Int]) {
+  require 0 <= id < shop.stock.garments.size and has_no_repeats(numbers)
+  require every number in shop.stock.garments[id].squares { numbers.has(number) }
+  claim numbers.sum(number => earned_in(shop, id, number)) == takings(shop.deals, id)
+
+  (pence, squares) = (takings(shop.deals, id), shop.stock.garments[id].squares)
+  sum_same(
+    numbers,
+    number => earned_in(shop, id, number),
+    number => square_share(pence, squares, number),
+  )
+  by_square_or_slot(pence, squares, numbers)
+  sum_same(
+    range_list(0, squares.size),
+    slot => share_if_among(pence, squares, numbers, slot),
+    slot => slot_share(pence, squares.size, slot),
+  )
+  slots_add_up(pence, squares.size, squares.size)
+}
+
+proof fn slots_add_up(pence: Int, count: Int, slots: Int) {
+  require count > 0 and slots >= 0
+  claim range_list(0, slots).sum(slot => slot_share(pence, count, slot)) == pence * slots / count
+
+  if slots > 0 { slots_add_up(pence, count, slots - 1) }
+}
+
+// A slot's share, if the square that's in it is one of these.
+pub spec fn share_if_among(pence: Int, squares: [Int], numbers: [Int], slot: Int) -> Int {
+  term_if(
+    0 <= slot < squares.size and numbers.has(squares[slot]),
+    slot_share(pence, squares.size, slot),
+  )
+}
+
+spec fn share_if_held(pence: Int, squares: [Int], number: Int, slot: Int) -> Int {
+  term_if(
+    0 <= slot < squares.size and number == squares[slot],
+    slot_share(pence, squares.size, slot),
+  )
+}
+
+// What some squares earned in a garment is what the slots that held them earned.
+pub proof fn by_square_or_slot(pence: Int, squares: [Int], numbers: [Int]) {
+  require has_no_repeats(squares) and has_no_repeats(numbers)
+  claim numbers.sum(number => square_share(pence, squares, number))
+    == range_list(0, squares.size).sum(slot => share_if_among(pence, squares, numbers, slot))
+
+  slots = range_list(0, squares.size)
+  prove every number in numbers {
+    square_share(pence, squares, number)
+      == slots.sum(slot => share_if_held(pence, squares, number, slot))
+  } by {
+    one_slot_holds(pence, squares, number)
+  }
+
+  prove every slot in slots {
+    share_if_among(pence, squares, numbers, slot)
+      == numbers.sum(number => share_if_held(pence, squares, number, slot))
+  } by {
+    one_square_fills(pence, squares, numbers, slot)
+  }
+
+  sum_by_rows_or_columns(
+    numbers,
+    slots,
+    (number, slot) => share_if_held(pence, squares, number, slot),
+    number => square_share(pence, squares, number),
+    slot => share_if_among(pence, squares, numbers, slot),
+  )
+}
+
+proof fn one_slot_holds(pence: Int, squares: [Int], number: Int) {
+  require has_no_repeats(squares)
+  claim square_share(pence, squares, number)
+    == range_list(0, squares.size).sum(slot => share_if_held(pence, squares, number, slot))
+
+  (slots, held_at, share) = (
+    range_list(0, squares.size),
+    squares.find(number) else -1,
+    square_share(pence, squares, number),
+  )
+  sum_of_one_term(slots, held_at, share)
+  sum_same(
+    slots,
+    slot => share_if_held(pence, squares, number, slot),
+    slot => term_if(slot == held_at, share),
+  )
+}
+
+proof fn one_square_fills(pence: Int, squares: [Int], numbers: [Int], slot: Int) {
+  require has_no_repeats(numbers) and 0 <= slot < squares.size
+  claim share_if_among(pence, squares, numbers, slot)
+    == numbers.sum(number => share_if_held(pence, squares, number, slot))
+
+  (held, share) = (squares[slot], slot_share(pence, squares.size, slot))
+  sum_of_one_term(numbers, held, share)
+  sum_same(
+    numbers,
+    number => share_if_held(pence, squares, number, slot),
+    number => term_if(number == held, share),
+  )
+}
+
+// New garments have taken nothing yet, so making them changes no square's earnings.
+pub proof fn remaking_keeps_earnings(before: Shop, after: Shop) {
+  require after.deals == before.deals and after.stock.garments.size >= before.stock.garments.size
+  require every id, garment in before.stock.garments {
+    after.stock.garments[id].squares == garment.squares
+  }
+
+  claim every number in 0..after.stock.squares.size {
+    earned_ever(after, number) == earned_ever(before, number)
+  }
+
+  older = range_list(0, before.stock.garments.size)
+  newer = range_list(before.stock.garments.size, after.stock.garments.size)
+  prove every id in newer { takings(after.deals, id) == 0 }
+  prove range_list(0, after.stock.garments.size) == older + newer
+  prove every number in 0..after.stock.squares.size {
+    earned_ever(after, number) == earned_ever(before, number)
+  } by {
+    sum_same(older, id => earned_in(after, id, number), id => earned_in(before, id, number))
+    sum_bounds(newer, id => earned_in(after, id, number), 0, 0)
+    sum_join(older, newer, id => earned_in(after, id, number))
+  }
+}
