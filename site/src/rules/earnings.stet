@@ -28,6 +28,21 @@ pub spec fn earned_ever(shop: Shop, number: Int) -> Int {
   range_list(0, shop.stock.garments.size).sum(id => earned_in(shop, id, number))
 }
 
+pub spec fn earned_together(shop: Shop, id: Int, numbers: [Int]) -> Int {
+  numbers.sum(number => earned_in(shop, id, number))
+}
+
+pub spec fn has_held_any(shop: Shop, id: Int, numbers: [Int]) -> Bool {
+  shop.stock.garments.get(id) is some(garment)
+    and any number in garment.squares { numbers.has(number) }
+}
+
+// The slots of a garment with these squares that hold one of the numbers.
+pub spec fn slots_among(squares: [Int], numbers: [Int]) -> [Int] {
+  range_list(0, squares.size)
+    .filter(slot => 0 <= slot < squares.size and numbers.has(squares[slot]))
+}
+
 // Every penny in the ledger was earned by exactly one square.
 pub proof fn squares_account_for_ledger(shop: Shop) {
   claim range_list(0, shop.stock.squares.size).sum(number => earned_ever(shop, number))
@@ -203,4 +218,61 @@ pub proof fn remaking_keeps_earnings(before: Shop, after: Shop) {
     sum_bounds(newer, id => earned_in(after, id, number), 0, 0)
     sum_join(older, newer, id => earned_in(after, id, number))
   }
+}
+
+pub proof fn shared_slots_earned(shop: Shop, id: Int, numbers: [Int]) {
+  require 0 <= id < shop.stock.garments.size and has_no_repeats(numbers)
+
+  spec squares = shop.stock.garments[id].squares
+  claim earned_together(shop, id, numbers) == slots_among(squares, numbers)
+    .sum(slot => slot_share(takings(shop.deals, id), squares.size, slot))
+  claim has_held_any(shop, id, numbers) == (slots_among(squares, numbers).size > 0)
+
+  (pence, slots) = (takings(shop.deals, id), range_list(0, squares.size))
+  sum_same(
+    numbers,
+    number => earned_in(shop, id, number),
+    number => square_share(pence, squares, number),
+  )
+  by_square_or_slot(pence, squares, numbers)
+  slots_among_earned(pence, squares, numbers)
+}
+
+proof fn slots_among_earned(pence: Int, squares: [Int], numbers: [Int]) {
+  claim slots_among(squares, numbers).sum(slot => slot_share(pence, squares.size, slot))
+    == range_list(0, squares.size).sum(slot => share_if_among(pence, squares, numbers, slot))
+  claim (slots_among(squares, numbers).size > 0) == any number in squares { numbers.has(number) }
+
+  prove every slot in 0..squares.size { range_list(0, squares.size)[slot] == slot }
+}
+
+// No later garment has had a whole garment's squares, so they've earned nothing anywhere after it.
+pub proof fn whole_garment_is_last(shop: Shop, id: Int) {
+  require 0 <= id < shop.stock.garments.size and not shop.stock.garments[id].is_unpicked
+
+  spec squares = shop.stock.garments[id].squares
+  claim range_list(0, id + 1).sum(other => earned_together(shop, other, squares))
+    == squares.sum(number => earned_ever(shop, number))
+
+  (older, newer) = (range_list(0, id + 1), range_list(id + 1, shop.stock.garments.size))
+  prove every other in newer { earned_together(shop, other, squares) == 0 } by {
+    prove every number in squares { not shop.stock.garments[other].squares.has(number) }
+    sum_bounds(squares, number => earned_in(shop, other, number), 0, 0)
+  }
+
+  prove range_list(0, shop.stock.garments.size) == older + newer
+  by_square_or_garment(shop, squares)
+}
+
+proof fn by_square_or_garment(shop: Shop, numbers: [Int]) {
+  claim numbers.sum(number => earned_ever(shop, number))
+    == range_list(0, shop.stock.garments.size).sum(id => earned_together(shop, id, numbers))
+
+  sum_by_rows_or_columns(
+    numbers,
+    range_list(0, shop.stock.garments.size),
+    (number, id) => earned_in(shop, id, number),
+    number => earned_ever(shop, number),
+    id => earned_together(shop, id, numbers),
+  )
 }

@@ -32,6 +32,12 @@ pub type Stock {
       @squares[@garments[id].squares[slot]].place == :garment(id, slot)
     }
   }
+  // The garment that holds a square is the newest of those that ever have.
+  claim every id, garment in @garments {
+    every number in garment.squares {
+      if @squares[number].place is :garment(holder, _) { id <= holder }
+    }
+  }
   // Every square is in a whole garment that holds it, or is a usable scrap, or is worn out.
   claim every number in 0..@squares.size {
     match @squares[number].place {

@@ -1,5 +1,6 @@
 // Where a garment's cloth has been, and what it has earned. Nothing here is stored. It's all
 // worked out from the ledger and from the squares that each garment remembers.
+import ./earnings { earned_ever, has_held_any, slot_share, takings }
 import ./shop { Deal, Shop }
 
 pub const lives_of_a_cat = 9
@@ -13,10 +14,13 @@ fn shares(pence: Int, count: Size) -> List<Int> {
   require count > 0 and pence >= 0
   claim result.size == count and result.sum() == pence
   claim every share in result { pence / count <= share <= pence / count + 1 }
+  claim every slot, share in result { share == slot_share(pence, count, slot) }
 
   var parts = List<Int>(), carry = 0
   for slot in 0..count {
     invariant 0 <= carry < count and parts.sum() * count + carry == pence * slot
+    invariant parts.size == slot and parts.sum() == pence * slot / count
+    invariant every done, share in parts { share == slot_share(pence, count, done) }
 
     due = pence + carry
     parts.push(due / count)
@@ -27,11 +31,19 @@ fn shares(pence: Int, count: Size) -> List<Int> {
 }
 
 pub fn earned_by(shop: Shop, id: Int) -> Int {
+  claim result == takings(shop.deals, id)
+
   shop.deals.sum(deal => if deal.garment == id { deal.pence } else { 0 })
 }
 
 // The slots of the ancestor whose squares went on to the heir.
 pub fn shared_slots(shop: Shop, ancestor: Int, heir: Int) -> List<Int> {
+  require 0 <= ancestor < shop.stock.garments.size and 0 <= heir < shop.stock.garments.size
+  claim result == earnings.slots_among(
+    shop.stock.garments[ancestor].squares,
+    shop.stock.garments[heir].squares,
+  )
+
   inherited = Set.of(shop.stock.garments[heir].squares)
   var slots = List<Int>()
   for slot, number in shop.stock.garments[ancestor].squares {
@@ -41,16 +53,46 @@ pub fn shared_slots(shop: Shop, ancestor: Int, heir: Int) -> List<Int> {
   slots
 }
 
+// Whether the chapter says where these squares sat in its garment, and what was earned there.
+spec fn is_true_to(shop: Shop, squares: [Int], chapter: Chapter) -> Bool {
+  shop.stock.garments.get(chapter.id) is some(ancestor)
+    and chapter.slots == earnings.slots_among(ancestor.squares, squares)
+    and chapter.deals == shop.deals.filter(deal => deal.garment == chapter.id)
+    and chapter.earned == takings(shop.deals, chapter.id)
+    and chapter.share == earnings.earned_together(shop, chapter.id, squares)
+}
+
 // Every garment that has held any of this one's squares, from the oldest to this one itself.
 pub fn ancestry(shop: Shop, id: Int) -> List<Chapter> {
+  require 0 <= id < shop.stock.garments.size
+  spec squares = shop.stock.garments[id].squares
+  claim result.map(chapter => chapter.id)
+    == range_list(0, id + 1).filter(other => has_held_any(shop, other, squares))
+  claim every chapter in result { is_true_to(shop, squares, chapter) }
+
+  // For a garment that's still whole, the chapters add up to all that its cloth has ever earned.
+  claim if not shop.stock.garments[id].is_unpicked {
+    result.sum(chapter => chapter.share) == squares.sum(number => earned_ever(shop, number))
+  } by {
+    earnings.whole_garment_is_last(shop, id)
+  }
+
   var chapters = List<Chapter>()
-  for ancestor in 0..=id {
+  for ancestor in 0..id + 1 {
+    invariant chapters.map(chapter => chapter.id)
+      == range_list(0, ancestor).filter(other => has_held_any(shop, other, squares))
+    invariant every chapter in chapters { is_true_to(shop, squares, chapter) }
+    invariant chapters.sum(chapter => chapter.share)
+      == range_list(0, ancestor).sum(other => earnings.earned_together(shop, other, squares))
+
+    proof earnings.shared_slots_earned(shop, ancestor, squares)
     slots = shared_slots(shop, ancestor, id)
     if slots.is_empty() { continue }
     deals = shop.deals.filter(deal => deal.garment == ancestor)
     earned = earned_by(shop, ancestor)
     parts = shares(earned, shop.stock.garments[ancestor].squares.size)
     share = slots.sum(slot => parts[slot])
+    prove share == slots.sum(slot => slot_share(earned, parts.size, slot))
     chapters.push(Chapter { id: ancestor, slots, deals, earned, share })
   }
 
