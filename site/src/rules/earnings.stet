@@ -1,6 +1,7 @@
 // What each square of cloth has earned, defined for the proofs. None of this runs: story.stet works
 // out the figures that are shown, and claims that they agree with these.
 import ./shop { Deal, Shop }
+import ./stock { Origin }
 import ./sums { has_no_repeats, range_has, sum_of_one_term, term_if }
 
 pub spec fn takings(deals: [Deal], id: Int) -> Int {
@@ -23,9 +24,27 @@ pub spec fn earned_in(shop: Shop, id: Int, number: Int) -> Int {
   square_share(takings(shop.deals, id), garment.squares, number)
 }
 
+pub spec fn earned_before(shop: Shop, id: Int, number: Int) -> Int {
+  range_list(0, id).sum(older => earned_in(shop, older, number))
+}
+
 // All that a square has earned, in every garment that it has been in.
 pub spec fn earned_ever(shop: Shop, number: Int) -> Int {
-  range_list(0, shop.stock.garments.size).sum(id => earned_in(shop, id, number))
+  earned_before(shop, shop.stock.garments.size, number)
+}
+
+// All that a garment's squares have earned, before it, in it and since.
+pub spec fn cloth_earned(shop: Shop, id: Int) -> Int {
+  garment = shop.stock.garments.get(id) else return 0
+  garment.squares.sum(number => earned_ever(shop, number))
+}
+
+spec fn is_bolt(shop: Shop, id: Int) -> Bool {
+  shop.stock.garments.get(id)?.origin == Origin.bought
+}
+
+pub spec fn bolts(shop: Shop) -> [Int] {
+  range_list(0, shop.stock.garments.size).filter(id => is_bolt(shop, id))
 }
 
 pub spec fn earned_together(shop: Shop, id: Int, numbers: [Int]) -> Int {
@@ -275,4 +294,24 @@ proof fn by_square_or_garment(shop: Shop, numbers: [Int]) {
     number => earned_ever(shop, number),
     id => earned_together(shop, id, numbers),
   )
+}
+
+pub proof fn bolts_account_for_ledger(shop: Shop) {
+  claim bolts(shop).sum(id => cloth_earned(shop, id)) == shop.deals.sum(deal => deal.pence)
+
+  first_bolts_earned(shop, shop.stock.garments.size)
+  prove shop.stock.garments[..shop.stock.garments.size] == shop.stock.garments
+  squares_account_for_ledger(shop)
+}
+
+proof fn first_bolts_earned(shop: Shop, count: Int) {
+  require 0 <= count <= shop.stock.garments.size
+  claim range_list(0, count).sum(id => term_if(is_bolt(shop, id), cloth_earned(shop, id)))
+    == stock.bought_squares(shop.stock.garments[..count]).sum(number => earned_ever(shop, number))
+
+  if count > 0 {
+    first_bolts_earned(shop, count - 1)
+    prove shop.stock.garments[..count]
+      == shop.stock.garments[..count - 1] + [shop.stock.garments[count - 1]]
+  }
 }

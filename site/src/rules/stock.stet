@@ -26,6 +26,8 @@ pub type Stock {
     every number in garment.squares { 0 <= number < @squares.size }
   }
   claim every garment in @garments { has_no_repeats(garment.squares) }
+  // Every square came from exactly one bolt.
+  claim bought_squares(@garments) == range_list(0, @squares.size)
   // Each slot of a whole garment holds a square that's there and nowhere else.
   claim every id in 0..@garments.size {
     @garments[id].is_unpicked or every slot in 0..@garments[id].squares.size {
@@ -50,9 +52,17 @@ pub type Stock {
     }
   }
 
+pub spec fn bought_squares(garments: [Garment]) -> [Int] {
+  garments.flat_map(garment => if garment.origin == :bought { garment.squares } else { [] })
+}
+
 pub fn Stock.new() -> Stock { Stock {} }
 
-pub fn Stock.ids(self) -> List<Int> { List.filled_by(@garments.size, id => id) }
+pub fn Stock.ids(self) -> List<Int> {
+  claim result == range_list(0, @garments.size)
+
+  List.filled_by(@garments.size, id => id)
+}
 
 pub fn Stock.is_whole(self, id: Int) -> Bool {
   0 <= id < @garments.size and not @garments[id].is_unpicked
@@ -127,7 +137,7 @@ pub fn Stock.has_scraps(self, numbers: [Int]) -> Bool {
 
 // Makes a garment of squares from the scrap bag, which are given in the order of its slots.
 pub fn Stock.sew(edit self, pattern: Pattern, numbers: [Int], origin: Origin) {
-  require @has_scraps(numbers) and numbers.size == pattern.square_count()
+  require @has_scraps(numbers) and numbers.size == pattern.square_count() and origin != :bought
   claim is_sewn(old self, self, pattern, origin)
   claim @garments.last()?.squares == numbers
 

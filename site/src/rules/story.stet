@@ -1,7 +1,8 @@
 // Where a garment's cloth has been, and what it has earned. Nothing here is stored. It's all
 // worked out from the ledger and from the squares that each garment remembers.
-import ./earnings { earned_ever, has_held_any, slot_share, takings }
+import ./earnings { earned_before, earned_ever, earned_in, has_held_any, slot_share, takings }
 import ./shop { Deal, Shop }
+import ./sums { term_if }
 
 pub const lives_of_a_cat = 9
 
@@ -121,9 +122,24 @@ pub data Family { key bolt: Int, members: List<Int>, earned: Int }
 
 // A patchwork's takings are divided among the bolts that its squares came from.
 fn earned_by_square(shop: Shop) -> List<Int> {
+  claim result.size == shop.stock.squares.size
+  claim every number, pence in result { pence == earned_ever(shop, number) }
+
   var earned = List.filled(shop.stock.squares.size, 0)
   for id, garment in shop.stock.garments {
+    invariant earned.size == shop.stock.squares.size
+    invariant every number, pence in earned { pence == earned_before(shop, id, number) }
+
     for slot, share in shares(earned_by(shop, id), garment.squares.size) {
+      invariant earned.size == shop.stock.squares.size
+      invariant every number, pence in earned {
+        pence
+          == earned_before(shop, id, number)
+            + term_if(garment.squares[..slot].has(number), earned_in(shop, id, number))
+      }
+
+      prove garment.squares.find(garment.squares[slot]) == slot
+      prove share == earned_in(shop, id, garment.squares[slot])
       earned[garment.squares[slot]] += share
     }
   }
@@ -132,6 +148,12 @@ fn earned_by_square(shop: Shop) -> List<Int> {
 }
 
 pub fn families(shop: Shop) -> List<Family> {
+  claim result.map(family => family.bolt) == earnings.bolts(shop)
+  claim every family in result { family.earned == earnings.cloth_earned(shop, family.bolt) }
+  claim result.sum(family => family.earned) == shop.deals.sum(deal => deal.pence) by {
+    earnings.bolts_account_for_ledger(shop)
+  }
+
   (earned, garments) = (earned_by_square(shop), shop.stock.garments)
   shop.stock.ids().filter(id => garments[id].origin == :bought).map(bolt => {
     squares = Set.of(garments[bolt].squares)
