@@ -147,6 +147,14 @@ fn earned_by_square(shop: Shop) -> List<Int> {
   earned
 }
 
+// All that a garment's squares have earned, which includes its heirs' takings once it's cut up.
+pub fn earned_by_cloth(shop: Shop, id: Int) -> Int {
+  claim result == earnings.cloth_earned(shop, id)
+
+  earned = earned_by_square(shop)
+  shop.stock.garments[id].squares.sum(number => earned[number])
+}
+
 pub fn families(shop: Shop) -> List<Family> {
   claim result.map(family => family.bolt) == earnings.bolts(shop)
   claim every family in result { family.earned == earnings.cloth_earned(shop, family.bolt) }

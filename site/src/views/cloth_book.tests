@@ -33,6 +33,23 @@ test "the map outlines where a garment was cut, and its story follows the tree" 
   expect text_of(tab, "#bolt-1 .total") == "These 46 squares have earned 80p"
 }
 
+test "a garment that's been cut up still shows all that its squares have earned" {
+  tab = open_game([
+    :serve(:tobias, 1),
+    :end_season,
+    :cut(1, [Piece { pattern: :vest, x: 2, y: 2 }]),
+    :serve(:anselm, 4),
+  ])
+  tab.click("Cloth book")
+  expect text_of(tab, "#bolt-1 .story h3") == "Vest no. 5" and tab.count(css(".since")) == 0
+  tab.click(css("#bolt-1 [role=treeitem]", showing: "Cloak no. 2"))
+
+  // The cloak took 80p, and the vest that was cut from it 34p.
+  expect text_of(tab, "#bolt-1 .total") == "These 46 squares have earned 114p"
+  expect text_of(tab, "#bolt-1 .share") == "+0p | +80p"
+  expect text_of(tab, "#bolt-1 .since") == "34p of that came after it was cut up."
+}
+
 test "undoing the garment that's being read about falls back to another" {
   tab = open_game([:sew_patchwork(:cap)])
   tab.click("Cloth book")

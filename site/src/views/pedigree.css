@@ -1,4 +1,4 @@
-.total { font-size: 0.9rem }
+.total, .since { font-size: 0.9rem }
 .total strong { color: var(--madder); font-family: var(--font-heading); font-size: 1.3rem }
 small { display: block; color: var(--faint-ink); font-size: 0.75rem }
 

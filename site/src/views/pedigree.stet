@@ -11,11 +11,16 @@ import ../words { garment_name, pence }
 pub view Pedigree(id: Int) {
   live chapters = story.ancestry(game.shop, id)
   live square_count = game.shop.pattern_of(id).square_count()
+  live total = story.earned_by_cloth(game.shop, id)
+  live since_cut = @total - @chapters.sum(chapter => chapter.share)
 
   <p class="total">
     "These {@square_count} squares have earned "
-    <strong>{pence(@chapters.sum(chapter => chapter.share))}</strong>
+    <strong>{pence(@total)}</strong>
   </p>
+  if @since_cut > 0 {
+    <p class="since muted">"{pence(@since_cut)} of that came after it was cut up."</p>
+  }
   if game.shop.pattern_of(id) != :bolt { <Lives id={id}/> }
   <ol aria-label="Ancestry" tabindex="0">
     for chapter in @chapters { <Ancestor chapter={chapter}/> }
