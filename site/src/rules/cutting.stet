@@ -2,8 +2,13 @@
 import json { Json }
 import ./cloth { Square }
 import ./patterns { Pattern, Point, Shape }
-import ./promises { is_cut, is_point_under, is_square_under }
+import ./promises {
+  can_cut, can_pin, covers, is_cut, is_free, is_in, is_on_cloth, is_point_under, is_square_under,
+}
 import ./stock { Stock }
+import ./sums { has_no_repeats }
+
+part proofs/cutting
 
 // A pattern that's been turned, and laid with its top left corner at x and y.
 pub data Piece { pattern: Pattern, x: u8 = 0, y: u8 = 0, turns: u8 = 0 }
@@ -102,6 +107,8 @@ pub fn Layout.leftovers(self) -> (Int, Int) {
 // The numbers of the garment's squares that lie under the piece.
 fn squares_under(stock: Stock, id: Int, piece: Piece) -> List<Int>? {
   require stock.is_whole(id)
+  claim if is_on_cloth(stock, id, piece) { result is not none }
+  claim if result is some(found) { found.size == piece.pattern.square_count() }
   claim if result is some(found) {
     every slot, number in found { is_square_under(stock, number, id, piece, slot) }
   }
@@ -109,7 +116,18 @@ fn squares_under(stock: Stock, id: Int, piece: Piece) -> List<Int>? {
   garment = stock.garments[id]
   points = garment.pattern.shape().points()
   var numbers = List<Int>()
-  for point in piece.points() { numbers.push(garment.squares[try points.find(point)]) }
+  for slot, point in piece.points() {
+    prove every number in 0..stock.squares.size {
+      if is_square_under(stock, number, id, piece, slot)
+          and stock.squares[number].place is :garment(_, held_at) {
+        points[held_at] == point
+      }
+    }
+
+    prove if is_on_cloth(stock, id, piece) { points.has(point) }
+    numbers.push(garment.squares[try points.find(point)])
+  }
+
   numbers
 }
 
@@ -118,14 +136,17 @@ fn squares_under(stock: Stock, id: Int, piece: Piece) -> List<Int>? {
 pub fn cut(stock: Stock, id: Int, pieces: [Piece]) -> Stock? {
   require stock.is_whole(id)
   claim if result is some(after) { is_cut(stock, after, id, pieces) }
+  claim (result is not none) == can_cut(stock, id, pieces)
 
   var after = copy stock
   after.unpick(id)
   for done, piece in pieces {
     invariant is_cut(stock, after, id, pieces[..done])
+    invariant every position in 0..done { can_pin(stock, id, pieces[..position], pieces[position]) }
 
     if not piece.pattern.is_smaller_than(stock.garments[id].pattern) { return none }
     numbers = try squares_under(stock, id, piece)
+    proof pinnable_squares_are_scraps(stock, after, id, pieces[..done], piece, numbers)
     if not after.has_scraps(numbers) { return none }
     after.sew(piece.pattern, numbers, :cut_from(id))
   }

@@ -70,6 +70,13 @@ const shapes: List<Shape> = Pattern.all.map(pattern => read_chart(chart(pattern)
 
 pub fn Pattern.shape(self) -> read Shape { shapes[Int(self)] }
 
+pub proof fn cells_are_apart(pattern: Pattern) {
+  spec cells = pattern.shape().cells
+  claim every later in 0..cells.size {
+    every earlier in 0..later { cells[earlier].at != cells[later].at }
+  }
+}
+
 pub fn Pattern.square_count(self) -> Size {
   claim result > 0
 

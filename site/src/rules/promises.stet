@@ -65,6 +65,40 @@ pub spec fn is_square_under(stock: Stock, number: Int, id: Int, piece: Piece, sl
     and is_point_under(stock.garments[id].pattern.shape().cells[held_at].at, piece, slot)
 }
 
+pub spec fn covers(stock: Stock, number: Int, id: Int, piece: Piece) -> Bool {
+  any slot in 0..piece.pattern.square_count() { is_square_under(stock, number, id, piece, slot) }
+}
+
+// Each piece has to be smaller than the garment, and lie wholly on cloth that's less than 70% worn
+// and isn't under an earlier piece.
+pub spec fn can_cut(stock: Stock, id: Int, pieces: [Piece]) -> Bool {
+  require 0 <= id < stock.garments.size
+
+  every position, piece in pieces { can_pin(stock, id, pieces[..position], piece) }
+}
+
+pub spec fn can_pin(stock: Stock, id: Int, pinned: [Piece], piece: Piece) -> Bool {
+  require 0 <= id < stock.garments.size
+
+  piece.pattern.square_count() < stock.garments[id].squares.size
+    and is_on_cloth(stock, id, piece)
+    and every number in 0..stock.squares.size {
+      if covers(stock, number, id, piece) { is_free(stock, number, id, pinned) }
+    }
+}
+
+pub spec fn is_free(stock: Stock, number: Int, id: Int, pinned: [Piece]) -> Bool {
+  require 0 <= number < stock.squares.size
+
+  stock.squares[number].wear < 70 and every piece in pinned { not covers(stock, number, id, piece) }
+}
+
+pub spec fn is_on_cloth(stock: Stock, id: Int, piece: Piece) -> Bool {
+  every slot in 0..piece.pattern.square_count() {
+    any number in 0..stock.squares.size { is_square_under(stock, number, id, piece, slot) }
+  }
+}
+
 // Whether the new garment was made of the very squares that lay under the piece.
 pub spec fn is_cut_piece(made: Garment, before: Stock, id: Int, piece: Piece) -> Bool {
   made.pattern == piece.pattern

@@ -6,7 +6,7 @@ import ./cutting { Piece }
 import ./earnings { earned_ever }
 import ./patterns { Pattern }
 import ./promises {
-  is_at_hand, is_bought, is_cut, is_dyed, is_served, is_sewn, is_worn, suits, warmth_today,
+  can_cut, is_at_hand, is_bought, is_cut, is_dyed, is_served, is_sewn, is_worn, suits, warmth_today,
 }
 import ./rent { Objection, Quote }
 import ./stock { Stock }
@@ -225,8 +225,9 @@ pub fn Shop.play(edit self, move: Move) fails Refusal {
           and @stock.squares.count(square => square.place == :scrap_bag) >= pattern.square_count())
       :dye(id, _) =>
         succeeds == old (is_at_hand(self, id) and @purse >= dye_price(@stock.garments[id].pattern))
+      :cut(id, pieces) => succeeds == old (is_at_hand(self, id) and can_cut(@stock, id, pieces))
       :end_season => succeeds
-      else => true
+      :serve(_, _) => true  // The next claim has this.
     }
   }
 
