@@ -23,3 +23,8 @@ test "each habit wears the cloth where its warning says" (seed: u32) {
   expect cloak_wear(:agnes, :hem, seed).all(wear => 20 <= wear <= 23)
   expect Zone.all.any(zone => cloak_wear(:hilda, zone, seed).any(wear => wear > 50))
 }
+
+test "a snagger tears one square of a cap, and up to four of a cloak" (seed: u32, turn: Turn) {
+  expect rubs(seed, turn, :hilda, :cap).count(wear => 51 <= wear <= 80) == 1
+  expect 1 <= rubs(seed, turn, :hilda, :cloak).count(wear => wear > 35) <= 4
+}

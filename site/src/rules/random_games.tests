@@ -1,0 +1,131 @@
+// Whole games of careless play. Generated moves are nearly all refused, and the robot is too tidy,
+// so these are chosen from what's in the shop. They check what the proofs leave out.
+import random
+import ./cloth { Dye, Square }
+import ./cutting { Layout, Piece }
+import ./patterns { cuttable }
+import ./shop { Move, Shop, bolt_price, dye_price, thread_price }
+import ./story
+
+// Pins whatever the cutting table allows.
+fn any_pieces(shop: Shop, id: Int, edit rng: random.Rng) -> List<Piece> {
+  var pinned = List<Piece>()
+  smaller = cuttable.filter(pattern => pattern.is_smaller_than(shop.pattern_of(id)))
+  for _ in 0..12 {
+    pattern = rng.choice(smaller) else break
+    layout = Layout(shop.stock, id, pinned)
+    piece = layout.moved(Piece { pattern, turns: u8(rng.below(4)) }, rng.below(8), rng.below(5))
+    if layout.misfit(piece) is none { pinned.push(piece) }
+  }
+
+  pinned
+}
+
+// Only a move that the page would offer, or none if this throw of the dice didn't find one.
+fn any_move(shop: Shop, edit rng: random.Rng) -> Move? {
+  dye = try rng.choice(Dye.all)
+  match rng.below(24) {
+    0 => Move.end_season
+    1 => if shop.purse >= bolt_price { Move.buy(dye) } else { none }
+    2..=4 => {
+      pattern = try rng.choice(cuttable)
+      has_scraps = shop.stock.scraps().size >= pattern.square_count()
+      if has_scraps and shop.purse >= thread_price(pattern) {
+        Move.sew_patchwork(pattern)
+      } else {
+        none
+      }
+    }
+    5 => {
+      id = try rng.choice(shop.rail())
+      if shop.purse >= dye_price(shop.pattern_of(id)) { Move.dye(id, dye) } else { none }
+    }
+    6..=7 => {
+      id = try rng.choice(shop.rail())
+      Move.cut(id, any_pieces(shop, id, edit rng))
+    }
+    else => {
+      customer = try rng.choice(shop.waiting())
+      id = try rng.choice(shop.rail().filter(offered => shop.objection(customer, offered) is none))
+      Move.serve(customer.villager, id)
+    }
+  }
+}
+
+// Shows `watch` the shop before and after each move. A refused move fails the test.
+fn play_at_random(seed: u32, watch: fn(Shop, Move, Shop)) -> Shop {
+  var rng = random.new(seed), shop = Shop(seed)
+  while not shop.is_closed {
+    move = any_move(shop, edit rng) else continue
+    before = copy shop
+    shop.play(move) catch _ { panic("a move that the page offers was refused") }
+    watch(before, move, shop)
+  }
+
+  shop
+}
+
+test "the cutting table foretells each cut, and patchwork takes the soundest scraps" {
+  _ = play_at_random(u32(each(0..12)), (before, move, after) => {
+    first_new = before.stock.garments.size
+    if move is :cut(id, pieces) {
+      (scraps, waste) = Layout(before.stock, id, pieces).leftovers()
+      expect after.stock.scraps().size == before.stock.scraps().size + scraps
+      expect after.stock.waste().size == before.stock.waste().size + waste
+      for position, piece in pieces {
+        expect looks(after.stock.cloth_of(first_new + position))
+          == looks(Layout(before.stock, id, []).cloth_under(piece))
+      }
+    }
+
+    if move is :sew_patchwork(_) {
+      left = after.stock.squares.filter(square => square.place == :scrap_bag)
+      for used in after.stock.cloth_of(first_new) {
+        expect left.all(scrap => scrap.wear >= used.wear)
+      }
+    }
+  })
+}
+
+fn looks(cloth: [Square]) -> List<(Int, Int, Dye)> {
+  cloth.map(square => (Int(square.wear), Int(square.fade), square.dye))
+}
+
+// What a clerk would write down about a garment on the day that it was made.
+data Entry { founder: Int, is_bolt: Bool, cloth: List<Square>, lives: Int = 0 }
+
+test "each garment's story agrees with notes that were kept as the game went on" {
+  seed = u32(each(0..12))
+  opening = Shop(seed).stock
+  var notes = List.filled_by(4, id => Entry {
+    founder: id,
+    is_bolt: id is 0 | 3,
+    cloth: opening.cloth_of(id),
+  })
+
+  // The first bolt was cut before the shop opened.
+  notes[0].cloth = List.filled_by(84, slot => Square { dye: :madder, place: :garment(0, slot) })
+  shop = play_at_random(seed, (_, move, after) => {
+    if move is :serve(_, id) { notes[notes[id].founder].lives += 1 }
+    for id in notes.size..after.stock.garments.size {
+      founder = if move is :cut(parent, _) and not notes[parent].is_bolt {
+        notes[parent].founder
+      } else {
+        id
+      }
+
+      notes.push(Entry { founder, is_bolt: move is :buy(_), cloth: after.stock.cloth_of(id) })
+    }
+  })
+
+  expect shop.deals.size >= 10 and notes.size >= 20
+  for id, entry in notes {
+    expect story.founder_of(shop, id) == entry.founder
+    expect story.lives_of(shop, id).size == notes[entry.founder].lives
+    expect shop.stock.garments[id].as_made == entry.cloth
+    expect story.ancestry(shop, id).sum(chapter => chapter.share) <= story.earned_by_cloth(shop, id)
+  }
+
+  expect story.longest_lived(shop) is some(best)
+    and notes.all(entry => entry.lives <= notes[best].lives)
+}
