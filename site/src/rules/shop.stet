@@ -6,7 +6,8 @@ import ./cutting { Piece }
 import ./earnings { earned_ever }
 import ./patterns { Pattern }
 import ./promises {
-  can_cut, is_at_hand, is_bought, is_cut, is_dyed, is_served, is_sewn, is_worn, suits, warmth_today,
+  can_cut, is_at_hand, is_bought, is_cut, is_dyed, is_in, is_served, is_sewn, is_worn, suits,
+  warmth_today,
 }
 import ./rent { Objection, Quote }
 import ./stock { Stock }
@@ -112,6 +113,9 @@ pub fn Shop.deal_with(self, villager: Villager) -> Deal? {
 }
 
 pub fn Shop.waiting(self) -> List<Customer> {
+  claim result
+    == village.customers(@seed, @turn).filter(customer => not is_served(self, customer.villager))
+
   @customers().filter(customer => @deal_with(customer.villager) is none)
 }
 
@@ -120,7 +124,11 @@ pub fn Shop.deal_for(self, id: Int) -> Deal? {
   @deals.first_where(deal => deal.keeps(id, @turn) and (deal.pattern == :patch or not @is_closed))
 }
 
-pub fn Shop.is_on_rail(self, id: Int) -> Bool { @stock.is_whole(id) and @deal_for(id) is none }
+pub fn Shop.is_on_rail(self, id: Int) -> Bool {
+  claim if not @is_closed { result == is_at_hand(self, id) }
+
+  @stock.is_whole(id) and @deal_for(id) is none
+}
 
 pub fn Shop.rail(self) -> List<Int> { @stock.ids().filter(id => @is_on_rail(id)) }
 
@@ -201,6 +209,12 @@ pub fn Shop.play(edit self, move: Move) fails Refusal {
     }
   } by {
     earnings.remaking_keeps_earnings(old self, self)
+  }
+
+  // Cloth that's gone to waste, or has been sold, is never touched again.
+  claim every number, square in old @stock.squares {
+    is_sold = any deal in old @deals { deal.pattern == :patch and is_in(square, deal.garment) }
+    if square.place == :waste_pile or is_sold { @stock.squares[number] == square }
   }
 
   // Only wool, thread and dye cost anything.

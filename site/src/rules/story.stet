@@ -158,6 +158,12 @@ pub fn earned_by_cloth(shop: Shop, id: Int) -> Int {
 pub fn families(shop: Shop) -> List<Family> {
   claim result.map(family => family.bolt) == earnings.bolts(shop)
   claim every family in result { family.earned == earnings.cloth_earned(shop, family.bolt) }
+  claim every family in result {
+    shop.stock.garments.get(family.bolt) is some(bolt)
+      and family.members == range_list(0, shop.stock.garments.size)
+        .filter(id => has_held_any(shop, id, bolt.squares))
+  }
+
   claim result.sum(family => family.earned) == shop.deals.sum(deal => deal.pence) by {
     earnings.bolts_account_for_ledger(shop)
   }
