@@ -124,7 +124,6 @@ fn squares_under(stock: Stock, id: Int, piece: Piece) -> List<Int>? {
       }
     }
 
-    prove if is_on_cloth(stock, id, piece) { points.has(point) }
     numbers.push(garment.squares[try points.find(point)])
   }
 
@@ -142,6 +141,8 @@ pub fn cut(stock: Stock, id: Int, pieces: [Piece]) -> Stock? {
   after.unpick(id)
   for done, piece in pieces {
     invariant is_cut(stock, after, id, pieces[..done])
+
+    // Each piece so far could be pinned beside those before it.
     invariant every position in 0..done { can_pin(stock, id, pieces[..position], pieces[position]) }
 
     if not piece.pattern.is_smaller_than(stock.garments[id].pattern) { return none }

@@ -85,9 +85,6 @@ pub proof fn squares_account_for_ledger(shop: Shop) {
     number => earned_ever(shop, number),
     id => takings(shop.deals, id),
   )
-  prove every deal in shop.deals { ids.has(deal.garment) } by {
-    range_has(shop.stock.garments.size, deal.garment)
-  }
 
   garments_account_for_ledger(shop.deals, ids)
 }
@@ -95,12 +92,6 @@ pub proof fn squares_account_for_ledger(shop: Shop) {
 proof fn garments_account_for_ledger(deals: [Deal], ids: [Int]) {
   require has_no_repeats(ids) and every deal in deals { ids.has(deal.garment) }
   claim ids.sum(id => takings(deals, id)) == deals.sum(deal => deal.pence)
-
-  prove every deal in deals {
-    deal.pence == ids.sum(id => term_if(id == deal.garment, deal.pence))
-  } by {
-    sum_of_one_term(ids, deal.garment, deal.pence)
-  }
 
   sum_by_rows_or_columns(
     deals,
@@ -117,11 +108,6 @@ pub proof fn squares_account_for_garment(shop: Shop, id: Int, numbers: [Int]) {
   claim numbers.sum(number => earned_in(shop, id, number)) == takings(shop.deals, id)
 
   (pence, squares) = (takings(shop.deals, id), shop.stock.garments[id].squares)
-  sum_same(
-    numbers,
-    number => earned_in(shop, id, number),
-    number => square_share(pence, squares, number),
-  )
   by_square_or_slot(pence, squares, numbers)
   sum_same(
     range_list(0, squares.size),
@@ -167,13 +153,6 @@ pub proof fn by_square_or_slot(pence: Int, squares: [Int], numbers: [Int]) {
     one_slot_holds(pence, squares, number)
   }
 
-  prove every slot in slots {
-    share_if_among(pence, squares, numbers, slot)
-      == numbers.sum(number => share_if_held(pence, squares, number, slot))
-  } by {
-    one_square_fills(pence, squares, numbers, slot)
-  }
-
   sum_by_rows_or_columns(
     numbers,
     slots,
@@ -201,20 +180,6 @@ proof fn one_slot_holds(pence: Int, squares: [Int], number: Int) {
   )
 }
 
-proof fn one_square_fills(pence: Int, squares: [Int], numbers: [Int], slot: Int) {
-  require has_no_repeats(numbers) and 0 <= slot < squares.size
-  claim share_if_among(pence, squares, numbers, slot)
-    == numbers.sum(number => share_if_held(pence, squares, number, slot))
-
-  (held, share) = (squares[slot], slot_share(pence, squares.size, slot))
-  sum_of_one_term(numbers, held, share)
-  sum_same(
-    numbers,
-    number => share_if_held(pence, squares, number, slot),
-    number => term_if(number == held, share),
-  )
-}
-
 // New garments have taken nothing yet, so making them changes no square's earnings.
 pub proof fn remaking_keeps_earnings(before: Shop, after: Shop) {
   require after.deals == before.deals and after.stock.garments.size >= before.stock.garments.size
@@ -229,13 +194,11 @@ pub proof fn remaking_keeps_earnings(before: Shop, after: Shop) {
   older = range_list(0, before.stock.garments.size)
   newer = range_list(before.stock.garments.size, after.stock.garments.size)
   prove every id in newer { takings(after.deals, id) == 0 }
-  prove range_list(0, after.stock.garments.size) == older + newer
   prove every number in 0..after.stock.squares.size {
     earned_ever(after, number) == earned_ever(before, number)
   } by {
     sum_same(older, id => earned_in(after, id, number), id => earned_in(before, id, number))
     sum_bounds(newer, id => earned_in(after, id, number), 0, 0)
-    sum_join(older, newer, id => earned_in(after, id, number))
   }
 }
 
@@ -247,12 +210,7 @@ pub proof fn shared_slots_earned(shop: Shop, id: Int, numbers: [Int]) {
     .sum(slot => slot_share(takings(shop.deals, id), squares.size, slot))
   claim has_held_any(shop, id, numbers) == (slots_among(squares, numbers).size > 0)
 
-  (pence, slots) = (takings(shop.deals, id), range_list(0, squares.size))
-  sum_same(
-    numbers,
-    number => earned_in(shop, id, number),
-    number => square_share(pence, squares, number),
-  )
+  pence = takings(shop.deals, id)
   by_square_or_slot(pence, squares, numbers)
   slots_among_earned(pence, squares, numbers)
 }
@@ -274,10 +232,7 @@ pub proof fn whole_garment_is_last(shop: Shop, id: Int) {
     == squares.sum(number => earned_ever(shop, number))
 
   (older, newer) = (range_list(0, id + 1), range_list(id + 1, shop.stock.garments.size))
-  prove every other in newer { earned_together(shop, other, squares) == 0 } by {
-    prove every number in squares { not shop.stock.garments[other].squares.has(number) }
-    sum_bounds(squares, number => earned_in(shop, other, number), 0, 0)
-  }
+  prove every other in newer { earned_together(shop, other, squares) == 0 }
 
   prove range_list(0, shop.stock.garments.size) == older + newer
   by_square_or_garment(shop, squares)
@@ -300,7 +255,6 @@ pub proof fn bolts_account_for_ledger(shop: Shop) {
   claim bolts(shop).sum(id => cloth_earned(shop, id)) == shop.deals.sum(deal => deal.pence)
 
   first_bolts_earned(shop, shop.stock.garments.size)
-  prove shop.stock.garments[..shop.stock.garments.size] == shop.stock.garments
   squares_account_for_ledger(shop)
 }
 
@@ -309,9 +263,5 @@ proof fn first_bolts_earned(shop: Shop, count: Int) {
   claim range_list(0, count).sum(id => term_if(is_bolt(shop, id), cloth_earned(shop, id)))
     == stock.bought_squares(shop.stock.garments[..count]).sum(number => earned_ever(shop, number))
 
-  if count > 0 {
-    first_bolts_earned(shop, count - 1)
-    prove shop.stock.garments[..count]
-      == shop.stock.garments[..count - 1] + [shop.stock.garments[count - 1]]
-  }
+  if count > 0 { first_bolts_earned(shop, count - 1) }
 }

@@ -120,10 +120,8 @@ pub fn Shape.turned(self, quarters: Size) -> Shape {
 
   var shape = self
   for done in 0..quarters {
-    invariant shape.cells.size == @cells.size
     invariant (shape.width, shape.height)
       == if done % 2 == 0 { (@width, @height) } else { (@height, @width) }
-    invariant every slot, cell in shape.cells { (cell.at.x, cell.at.y) == @turned_cell(slot, done) }
 
     for edit cell in shape.cells {
       cell.at = Point { x: shape.height - 1 - cell.at.y, y: cell.at.x }

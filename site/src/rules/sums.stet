@@ -21,6 +21,4 @@ pub spec fn term_if(is_counted: Bool, term: Int) -> Int {
 pub proof fn range_has(count: Int, number: Int) {
   require 0 <= number < count
   claim range_list(0, count).has(number)
-
-  prove range_list(0, count)[number] == number
 }

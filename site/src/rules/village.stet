@@ -59,9 +59,6 @@ pub fn customers(seed: u32, turn: Turn) -> List<Customer> {
 
   prove Villager.all.all_distinct(villager => villager)
   proof permutation_distinct(queue, Villager.all, villager => villager)
-  prove every later in 0..queue.size {
-    every earlier in 0..later { queue[earlier] != queue[later] }
-  }
 
   (season, outlook) = (season_of(turn), forecast(turn))
   List.filled_by(outlook.renters + outlook.menders, position => {
@@ -126,7 +123,6 @@ pub fn rubs(seed: u32, turn: Turn, villager: Villager, pattern: Pattern) -> List
 
   if villager.habit == :snagging {
     for snags in 0..amounts.size.ceil_div(squares_per_snag) {
-      invariant amounts.size == cells.size
       invariant every slot, amount in amounts {
         is_in_character(:snagging, cells[slot].zone, amount) and amount <= 70 + snags * snag_wear
       }

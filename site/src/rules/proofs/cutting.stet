@@ -57,8 +57,4 @@ proof fn free_square_is_scrap(stock: Stock, after: Stock, id: Int, pinned: [Piec
   } by {
     covers_just_these(stock, id, piece, after.garments[first_new + position].squares)
   }
-
-  prove if after.squares[number].place is :garment(holder, _) {
-    holder >= first_new and covers(stock, number, id, pinned[holder - first_new])
-  }
 }
