@@ -4,6 +4,8 @@ import ./shop { Deal, Shop }
 import ./stock { Origin }
 import ./sums { has_no_repeats, range_has, sum_of_one_term, term_if }
 
+part proofs/earnings
+
 pub spec fn takings(deals: [Deal], id: Int) -> Int {
   deals.sum(deal => term_if(id == deal.garment, deal.pence))
 }
@@ -60,208 +62,4 @@ pub spec fn has_held_any(shop: Shop, id: Int, numbers: [Int]) -> Bool {
 pub spec fn slots_among(squares: [Int], numbers: [Int]) -> [Int] {
   range_list(0, squares.size)
     .filter(slot => 0 <= slot < squares.size and numbers.has(squares[slot]))
-}
-
-// Every penny in the ledger was earned by exactly one square.
-pub proof fn squares_account_for_ledger(shop: Shop) {
-  claim range_list(0, shop.stock.squares.size).sum(number => earned_ever(shop, number))
-    == shop.deals.sum(deal => deal.pence)
-
-  (numbers, ids) = (range_list(0, shop.stock.squares.size), range_list(0, shop.stock.garments.size))
-  prove every id in ids {
-    takings(shop.deals, id) == numbers.sum(number => earned_in(shop, id, number))
-  } by {
-    prove every number in shop.stock.garments[id].squares { numbers.has(number) } by {
-      range_has(shop.stock.squares.size, number)
-    }
-
-    squares_account_for_garment(shop, id, numbers)
-  }
-
-  sum_by_rows_or_columns(
-    numbers,
-    ids,
-    (number, id) => earned_in(shop, id, number),
-    number => earned_ever(shop, number),
-    id => takings(shop.deals, id),
-  )
-
-  garments_account_for_ledger(shop.deals, ids)
-}
-
-proof fn garments_account_for_ledger(deals: [Deal], ids: [Int]) {
-  require has_no_repeats(ids) and every deal in deals { ids.has(deal.garment) }
-  claim ids.sum(id => takings(deals, id)) == deals.sum(deal => deal.pence)
-
-  sum_by_rows_or_columns(
-    deals,
-    ids,
-    (deal, id) => term_if(id == deal.garment, deal.pence),
-    deal => deal.pence,
-    id => takings(deals, id),
-  )
-}
-
-pub proof fn squares_account_for_garment(shop: Shop, id: Int, numbers: [Int]) {
-  require 0 <= id < shop.stock.garments.size and has_no_repeats(numbers)
-  require every number in shop.stock.garments[id].squares { numbers.has(number) }
-  claim numbers.sum(number => earned_in(shop, id, number)) == takings(shop.deals, id)
-
-  (pence, squares) = (takings(shop.deals, id), shop.stock.garments[id].squares)
-  by_square_or_slot(pence, squares, numbers)
-  sum_same(
-    range_list(0, squares.size),
-    slot => share_if_among(pence, squares, numbers, slot),
-    slot => slot_share(pence, squares.size, slot),
-  )
-  slots_add_up(pence, squares.size, squares.size)
-}
-
-proof fn slots_add_up(pence: Int, count: Int, slots: Int) {
-  require count > 0 and slots >= 0
-  claim range_list(0, slots).sum(slot => slot_share(pence, count, slot)) == pence * slots / count
-
-  if slots > 0 { slots_add_up(pence, count, slots - 1) }
-}
-
-// A slot's share, if the square that's in it is one of these.
-pub spec fn share_if_among(pence: Int, squares: [Int], numbers: [Int], slot: Int) -> Int {
-  term_if(
-    0 <= slot < squares.size and numbers.has(squares[slot]),
-    slot_share(pence, squares.size, slot),
-  )
-}
-
-spec fn share_if_held(pence: Int, squares: [Int], number: Int, slot: Int) -> Int {
-  term_if(
-    0 <= slot < squares.size and number == squares[slot],
-    slot_share(pence, squares.size, slot),
-  )
-}
-
-// What some squares earned in a garment is what the slots that held them earned.
-pub proof fn by_square_or_slot(pence: Int, squares: [Int], numbers: [Int]) {
-  require has_no_repeats(squares) and has_no_repeats(numbers)
-  claim numbers.sum(number => square_share(pence, squares, number))
-    == range_list(0, squares.size).sum(slot => share_if_among(pence, squares, numbers, slot))
-
-  slots = range_list(0, squares.size)
-  prove every number in numbers {
-    square_share(pence, squares, number)
-      == slots.sum(slot => share_if_held(pence, squares, number, slot))
-  } by {
-    one_slot_holds(pence, squares, number)
-  }
-
-  sum_by_rows_or_columns(
-    numbers,
-    slots,
-    (number, slot) => share_if_held(pence, squares, number, slot),
-    number => square_share(pence, squares, number),
-    slot => share_if_among(pence, squares, numbers, slot),
-  )
-}
-
-proof fn one_slot_holds(pence: Int, squares: [Int], number: Int) {
-  require has_no_repeats(squares)
-  claim square_share(pence, squares, number)
-    == range_list(0, squares.size).sum(slot => share_if_held(pence, squares, number, slot))
-
-  (slots, held_at, share) = (
-    range_list(0, squares.size),
-    squares.find(number) else -1,
-    square_share(pence, squares, number),
-  )
-  sum_of_one_term(slots, held_at, share)
-  sum_same(
-    slots,
-    slot => share_if_held(pence, squares, number, slot),
-    slot => term_if(slot == held_at, share),
-  )
-}
-
-// New garments have taken nothing yet, so making them changes no square's earnings.
-pub proof fn remaking_keeps_earnings(before: Shop, after: Shop) {
-  require after.deals == before.deals and after.stock.garments.size >= before.stock.garments.size
-  require every id, garment in before.stock.garments {
-    after.stock.garments[id].squares == garment.squares
-  }
-
-  claim every number in 0..after.stock.squares.size {
-    earned_ever(after, number) == earned_ever(before, number)
-  }
-
-  older = range_list(0, before.stock.garments.size)
-  newer = range_list(before.stock.garments.size, after.stock.garments.size)
-  prove every id in newer { takings(after.deals, id) == 0 }
-  prove every number in 0..after.stock.squares.size {
-    earned_ever(after, number) == earned_ever(before, number)
-  } by {
-    sum_same(older, id => earned_in(after, id, number), id => earned_in(before, id, number))
-    sum_bounds(newer, id => earned_in(after, id, number), 0, 0)
-  }
-}
-
-pub proof fn shared_slots_earned(shop: Shop, id: Int, numbers: [Int]) {
-  require 0 <= id < shop.stock.garments.size and has_no_repeats(numbers)
-
-  spec squares = shop.stock.garments[id].squares
-  claim earned_together(shop, id, numbers) == slots_among(squares, numbers)
-    .sum(slot => slot_share(takings(shop.deals, id), squares.size, slot))
-  claim has_held_any(shop, id, numbers) == (slots_among(squares, numbers).size > 0)
-
-  pence = takings(shop.deals, id)
-  by_square_or_slot(pence, squares, numbers)
-  slots_among_earned(pence, squares, numbers)
-}
-
-proof fn slots_among_earned(pence: Int, squares: [Int], numbers: [Int]) {
-  claim slots_among(squares, numbers).sum(slot => slot_share(pence, squares.size, slot))
-    == range_list(0, squares.size).sum(slot => share_if_among(pence, squares, numbers, slot))
-  claim (slots_among(squares, numbers).size > 0) == any number in squares { numbers.has(number) }
-
-  prove every slot in 0..squares.size { range_list(0, squares.size)[slot] == slot }
-}
-
-// No later garment has had a whole garment's squares, so they've earned nothing anywhere after it.
-pub proof fn whole_garment_is_last(shop: Shop, id: Int) {
-  require 0 <= id < shop.stock.garments.size and not shop.stock.garments[id].is_unpicked
-
-  spec squares = shop.stock.garments[id].squares
-  claim range_list(0, id + 1).sum(other => earned_together(shop, other, squares))
-    == squares.sum(number => earned_ever(shop, number))
-
-  (older, newer) = (range_list(0, id + 1), range_list(id + 1, shop.stock.garments.size))
-  prove every other in newer { earned_together(shop, other, squares) == 0 }
-
-  prove range_list(0, shop.stock.garments.size) == older + newer
-  by_square_or_garment(shop, squares)
-}
-
-proof fn by_square_or_garment(shop: Shop, numbers: [Int]) {
-  claim numbers.sum(number => earned_ever(shop, number))
-    == range_list(0, shop.stock.garments.size).sum(id => earned_together(shop, id, numbers))
-
-  sum_by_rows_or_columns(
-    numbers,
-    range_list(0, shop.stock.garments.size),
-    (number, id) => earned_in(shop, id, number),
-    number => earned_ever(shop, number),
-    id => earned_together(shop, id, numbers),
-  )
-}
-
-pub proof fn bolts_account_for_ledger(shop: Shop) {
-  claim bolts(shop).sum(id => cloth_earned(shop, id)) == shop.deals.sum(deal => deal.pence)
-
-  first_bolts_earned(shop, shop.stock.garments.size)
-  squares_account_for_ledger(shop)
-}
-
-proof fn first_bolts_earned(shop: Shop, count: Int) {
-  require 0 <= count <= shop.stock.garments.size
-  claim range_list(0, count).sum(id => term_if(is_bolt(shop, id), cloth_earned(shop, id)))
-    == stock.bought_squares(shop.stock.garments[..count]).sum(number => earned_ever(shop, number))
-
-  if count > 0 { first_bolts_earned(shop, count - 1) }
 }
