@@ -40,6 +40,10 @@ pub fn date_of(turn: Turn) -> Text { "{season_of(turn).label}, year {turn / 4 + 
 
 expect date_of(0) == "Winter, year 1" and date_of(7) == "Autumn, year 2"
 
+// The claims about warmth take each season's cold from `forecast`, and can't check it.
+expect List.filled_by(turn_count, turn => forecast(turn).cold)
+  == [6, 3, 1, 4, 8, 4, 1, 5, 7, 3, 2, 4]
+
 // No season is too cold for a new garment of the kind that's asked for.
 claim every turn: Turn {
   season = season_of(turn)

@@ -74,6 +74,15 @@ test "a season leaves alone the scraps, the waste and what stayed on the rail" {
   }
 }
 
+test "a cut leaves alone the other garments and the scrap bag" {
+  var shop = shop_after([:serve(:tilly, child_cloak), :serve(:maud, wrap), :end_season])
+  before = copy shop.stock
+  shop.play(:cut(cloak, [Piece { pattern: :vest, x: 2, y: 1 }]))
+  for number, square in before.squares {
+    expect (shop.stock.squares[number] == square) == (square.slot_in(cloak) is none)
+  }
+}
+
 test "a garment that's out can't be rented, cut or dyed" {
   var shop = shop_after([:serve(:tobias, cloak)])
   move = each(Move.serve(:maud, cloak), Move.cut(cloak, []), Move.dye(cloak, :moss))
