@@ -30,22 +30,44 @@ Each garment's label shows its ancestry and what its squares have earned. The cl
 
 ## The rules that it keeps
 
-These are proved, for every sequence of moves:
+These are proved, for every sequence of moves.
 
-- **Every square belongs to exactly one garment, the scrap bag or the waste pile.** No square vanishes, and after the opening stock, new ones come only from buying a bolt. Scraps are always usable, and waste never is.
-- **A square keeps its wear when it's recut,** sewn or dyed. Only the end of a season changes wear, and never for the better. A cut touches no cloth outside its garment.
-- **Customers rent only garments that fit them and are warm enough for the season.** Someone who's waiting to rent always takes such a garment from the rail.
-- No garment is rented twice in a season or cut while it's out, and no patch is sold twice.
-- The purse is the opening money plus the takings less the spending, and is never negative.
-- A move that's refused changes nothing.
+**Cloth**
+
+- **Every square belongs to exactly one garment, the scrap bag or the waste pile.** No square vanishes, and after the opening stock, new ones come only from buying a bolt. Scraps are always usable, and waste never is. Waste and sold patches never change again.
+- **A square keeps its wear when it's recut,** sewn or dyed. Cutting and sewing keep its color and fading too. Dye changes just the color and fading of one garment.
+- A cut gives each new garment the very squares that lay under its pattern, however that was turned, and touches no cloth outside the garment that's cut.
+- A garment on the rail can be cut just when every piece is smaller than it, lies wholly on cloth that's under 70% worn, and overlaps no other.
+- Only the end of a season changes wear, and never for the better. Each rental gains wear within the range for its renter's habit and that part of the garment, or more from a villager who snags. It gains that season's fading too, and both add up as far as 100%. All other cloth is left alone.
+
+**Customers**
+
+- **Customers rent only garments that fit them and are warm enough for the season,** by the wear that the cloth has that day. Someone who's waiting to rent always takes such a garment from the rail, and someone who came for a patch takes any patch and nothing else.
+- No garment is rented twice in a season, or cut or dyed while it's out. No patch is sold twice, and nobody is served twice in a season.
+
+**Money and ancestry**
+
+- **A garment's ancestry has just the garments that held any of its squares before it,** oldest first, and then itself. Each comes with its own rentals, and those squares' share of them.
+- **Its total is all that its squares have ever earned.** While it's whole, the shares in its ancestry add up to that. Once it's cut up, the total goes on to count what its squares earn in later garments.
+- Only serving a customer changes what any square has earned, so a recut neither loses nor doubles a penny. The squares' earnings add up to the ledger, and so do the bolts'. A bolt's family has just the garments that have held its cloth.
 - The shares of a garment's takings add up to them exactly, and differ by a penny at most.
+- The purse is the opening money plus the takings less the spending, and is never negative. Only wool, thread and dye cost anything, and an open shop can have them whenever it has the money and the cloth.
+- A move that's refused changes nothing. Only ending a season moves the calendar, and after the twelfth, every move is refused.
 
-The proofs say nothing about a move that panics, or about what's drawn. These are only tested:
+### Where the proofs stop
 
-- No move panics, and a new garment gets the very squares that lay under its pattern.
-- How much wear a season adds and where, how warmth falls with wear, and the amounts of rents and costs.
-- Tracing ancestry and lives, and adding up what a bolt has earned.
-- What the page shows, and its handling of the mouse, touch, keys, Undo, saving and two tabs.
+They cover `Shop.play`, through which every move goes, and the figures that story.stet gives the page. They say nothing about a call that panics, or about what's drawn. An index or a `require` that the compiler can't prove, such as that a view names a real garment, is checked at run time.
+
+The claims take the village's facts from the same places as the code: each pattern's shape and warmth, each season's cold, each villager's size and habit, who comes, the dice and the prices. A mistake there would change both.
+
+These are only tested:
+
+- No move panics. Whole games are played at random, and by a robot.
+- The amounts of rents and costs, and the number and size of snags.
+- The opening stock, and that patchwork takes the soundest scraps.
+- That the cutting table's preview agrees with the cut, and its hints about where to cut and what to offer.
+- Counting lives, and the record of how each ancestor looked when it was made.
+- What the page shows, and its handling of the mouse, touch, keys, Undo, saving and two tabs. One old save is kept, and has to give the same shop.
 - The balance. In eight villages, a simple robot wins the shop if it recuts, and loses if it doesn't.
 
 ## The code
@@ -53,6 +75,8 @@ The proofs say nothing about a move that panics, or about what's drawn. These ar
 | In site/src | What it has |
 |-|-|
 | rules/ | The game, with no vars or views. stock.stet keeps the squares, and shop.stet has the moves |
+| rules/promises.stet, rules/earnings.stet | The definitions that the claims use. They repeat the rules on purpose, so don't merge them with the code |
+| rules/proofs/, rules/sums.stet | Lemmas |
 | game.stet | The page's state |
 | art/ | The SVG for cloth, people, the village and the cat |
 | views/ | The parts of the page, with their styles and tests |

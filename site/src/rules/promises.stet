@@ -1,5 +1,6 @@
 // The words in which Shop.play's claims are written. They read the ledger and the squares for
 // themselves, and don't call the shop's helpers, so that a slip in one can't change its claim too.
+// They do share the village's facts with the code, which README.md lists.
 import ./calendar { forecast, season_of }
 import ./cloth { Dye, Square }
 import ./cutting { Piece }
