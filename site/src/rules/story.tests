@@ -1,4 +1,5 @@
 import ./cutting { Piece }
+import ./patterns { Pattern }
 import ./robot { play_game }
 
 expect shares(10, 4) == [2, 3, 2, 3]
@@ -34,6 +35,23 @@ test "a patchwork descends from every bolt that it has squares of" {
   expect ancestry(shop, 4).map(chapter => (chapter.id, Int(chapter.slots.size)))
     == [(0, 16), (3, 6), (4, 22)]
   expect families(shop).map(family => family.earned) == [34, 14]
+}
+
+test "renting a patchwork again takes nothing from either of its bolts" {
+  var shop = Shop(2)
+  shop.play(:serve(:tobias, 1))
+  shop.play(:cut(3, [Piece { pattern: :cloak }, Piece { pattern: :child_cloak, x: 7, turns: 3 }]))
+  for pattern in [Pattern.child_cloak, :child_shawl] { shop.play(:sew_patchwork(pattern)) }
+  shop.play(:end_season)
+
+  // The second bolt's last scrap ends up in the middle of a cloak that's otherwise from the first.
+  for id in [1, 2] { shop.play(:cut(id, [])) }
+  for pattern in [Pattern.cap, :child_cap, :cloak] { shop.play(:sew_patchwork(pattern)) }
+  shop.play(:serve(:anselm, 10))
+  expect families(shop).map(family => family.earned) == [80 + 17, 1]
+  shop.play(:end_season)
+  shop.play(:serve(:osric, 10))
+  expect families(shop).map(family => family.earned) == [80 + 17 + 9, 1]
 }
 
 test "after a whole game, the bolts account for every penny and every square" {
