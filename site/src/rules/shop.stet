@@ -211,6 +211,11 @@ pub fn Shop.play(edit self, move: Move) fails Refusal {
     earnings.remaking_keeps_earnings(old self, self)
   }
 
+  // What a square has earned is never taken from it.
+  claim every number in 0..@stock.squares.size {
+    earned_ever(self, number) >= earned_ever(old self, number)
+  }
+
   // Cloth that's gone to waste, or has been sold, is never touched again.
   claim every number, square in old @stock.squares {
     is_sold = any deal in old @deals { deal.pattern == :patch and is_in(square, deal.garment) }
