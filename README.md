@@ -25,7 +25,7 @@ Each garment's label shows its ancestry and what its squares have earned. The cl
 - A customer takes any garment that fits and is warm enough, at half price if it isn't what they came for.
 - Patches are sold, not rented, so they needn't be warm. A sold patch still owns its squares.
 - A square that's 70% worn can't be sewn again, and goes to waste when its garment is cut.
-- A garment's takings are shared evenly among its squares.
+- Each payment is shared evenly among the garment's squares, in whole pence.
 - A garment lives a life each time that it, or anything cut from it, goes home with a customer. A patchwork starts a new count.
 
 ## The rules that it keeps
@@ -50,7 +50,7 @@ These are proved, for every sequence of moves.
 - **A garment's ancestry has just the garments that held any of its squares before it,** oldest first, and then itself. Each comes with its own rentals, and those squares' share of them.
 - **Its total is all that its squares have ever earned.** While it's whole, the shares in its ancestry add up to that. Once it's cut up, the total goes on to count what its squares earn in later garments.
 - Only serving a customer changes what any square has earned, so a recut neither loses nor doubles a penny. The squares' earnings add up to the ledger, and so do the bolts'. A bolt's family has just the garments that have held its cloth.
-- The shares of a garment's takings add up to them exactly, and differ by a penny at most.
+- Each payment goes to that garment's squares alone. Their shares add up to it exactly, and differ by a penny at most. What a square has earned never goes down.
 - The purse is the opening money plus the takings less the spending, and is never negative. Only wool, thread and dye cost anything, and an open shop can have them whenever it has the money and the cloth.
 - A move that's refused changes nothing. Only ending a season moves the calendar, and after the twelfth, every move is refused.
 

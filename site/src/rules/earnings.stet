@@ -10,20 +10,26 @@ pub spec fn takings(deals: [Deal], id: Int) -> Int {
   deals.sum(deal => term_if(id == deal.garment, deal.pence))
 }
 
-// The first n of a garment's slots together get n / count of its takings, rounded down.
+pub spec fn deals_of(deals: [Deal], id: Int) -> [Deal] { deals.filter(deal => deal.garment == id) }
+
+// The first n of a garment's slots together get n / count of a payment, rounded down.
 pub spec fn slot_share(pence: Int, count: Int, slot: Int) -> Int {
   if count > 0 { pence * (slot + 1) / count - pence * slot / count } else { 0 }
 }
 
-// One square's part of the pence that were taken by a garment with these squares.
-pub spec fn square_share(pence: Int, squares: [Int], number: Int) -> Int {
-  if squares.find(number) is some(slot) { slot_share(pence, squares.size, slot) } else { 0 }
+pub spec fn slot_earned(deals: [Deal], count: Int, slot: Int) -> Int {
+  deals.sum(deal => slot_share(deal.pence, count, slot))
+}
+
+// One square's part of what was paid in these deals for a garment with these squares.
+pub spec fn square_share(deals: [Deal], squares: [Int], number: Int) -> Int {
+  if squares.find(number) is some(slot) { slot_earned(deals, squares.size, slot) } else { 0 }
 }
 
 // What a square earned while it was in this garment.
 pub spec fn earned_in(shop: Shop, id: Int, number: Int) -> Int {
   garment = shop.stock.garments.get(id) else return 0
-  square_share(takings(shop.deals, id), garment.squares, number)
+  square_share(deals_of(shop.deals, id), garment.squares, number)
 }
 
 pub spec fn earned_before(shop: Shop, id: Int, number: Int) -> Int {
@@ -33,6 +39,15 @@ pub spec fn earned_before(shop: Shop, id: Int, number: Int) -> Int {
 // All that a square has earned, in every garment that it has been in.
 pub spec fn earned_ever(shop: Shop, number: Int) -> Int {
   earned_before(shop, shop.stock.garments.size, number)
+}
+
+// A payment goes to the garment's own squares, evenly to within a penny, and no others gain or
+// lose.
+pub spec fn is_fair_share(shop: Shop, deal: Deal, number: Int, gain: Int) -> Bool {
+  garment = shop.stock.garments.get(deal.garment) else return false
+  if not garment.squares.has(number) { return gain == 0 }
+  even = deal.pence / garment.squares.size
+  even <= gain <= even + 1
 }
 
 // All that a garment's squares have earned, before it, in it and since.

@@ -3,7 +3,7 @@ import json { Json }
 import ./calendar { Turn, forecast, season_of, turn_count }
 import ./cloth { Dye }
 import ./cutting { Piece }
-import ./earnings { earned_ever }
+import ./earnings { earned_ever, is_fair_share }
 import ./patterns { Pattern }
 import ./promises {
   can_cut, is_at_hand, is_bought, is_cut, is_dyed, is_in, is_served, is_sewn, is_worn, suits,
@@ -209,6 +209,22 @@ pub fn Shop.play(edit self, move: Move) fails Refusal {
     }
   } by {
     earnings.remaking_keeps_earnings(old self, self)
+  }
+
+  // Each payment is shared among the squares that earned it.
+  claim every number in 0..@stock.squares.size {
+    if succeeds and move is :serve(_, _) and @deals.last() is some(deal) {
+      is_fair_share(
+        old self,
+        deal,
+        number,
+        earned_ever(self, number) - earned_ever(old self, number),
+      )
+    }
+  } by {
+    if succeeds and move is :serve(_, _) and @deals.last() is some(deal) {
+      earnings.deal_adds_earnings(old self, self, deal, number)
+    }
   }
 
   // What a square has earned is never taken from it.

@@ -1,6 +1,8 @@
 // Where a garment's cloth has been, and what it has earned. Nothing here is stored. It's all
 // worked out from the ledger and from the squares that each garment remembers.
-import ./earnings { earned_before, earned_ever, earned_in, has_held_any, slot_share, takings }
+import ./earnings {
+  deals_of, earned_before, earned_ever, earned_in, has_held_any, slot_earned, slot_share, takings,
+}
 import ./shop { Deal, Shop }
 import ./sums { term_if }
 
@@ -29,6 +31,28 @@ fn shares(pence: Int, count: Size) -> List<Int> {
   }
 
   parts
+}
+
+// Each payment is divided by itself, so that a later one can't move an earlier one's odd pence.
+fn earned_by_slot(shop: Shop, id: Int) -> List<Int> {
+  require 0 <= id < shop.stock.garments.size
+  claim result.size == shop.stock.garments[id].squares.size
+  claim every slot, pence in result {
+    pence == slot_earned(deals_of(shop.deals, id), result.size, slot)
+  }
+
+  count = shop.stock.garments[id].squares.size
+  deals = shop.deals.filter(deal => deal.garment == id)
+  var earned = List.filled(count, 0)
+  for done, deal in deals {
+    invariant earned.size == count
+    invariant every slot, pence in earned { pence == slot_earned(deals[..done], count, slot) }
+
+    parts = shares(deal.pence, count)
+    for slot, edit pence in earned { pence += parts[slot] }
+  }
+
+  earned
 }
 
 pub fn earned_by(shop: Shop, id: Int) -> Int {
@@ -91,9 +115,9 @@ pub fn ancestry(shop: Shop, id: Int) -> List<Chapter> {
     if slots.is_empty() { continue }
     deals = shop.deals.filter(deal => deal.garment == ancestor)
     earned = earned_by(shop, ancestor)
-    parts = shares(earned, shop.stock.garments[ancestor].squares.size)
+    parts = earned_by_slot(shop, ancestor)
     share = slots.sum(slot => parts[slot])
-    prove share == slots.sum(slot => slot_share(earned, parts.size, slot))
+    prove share == slots.sum(slot => slot_earned(deals_of(shop.deals, ancestor), parts.size, slot))
     chapters.push(Chapter { id: ancestor, slots, deals, earned, share })
   }
 
@@ -130,7 +154,7 @@ fn earned_by_square(shop: Shop) -> List<Int> {
     invariant earned.size == shop.stock.squares.size
     invariant every number, pence in earned { pence == earned_before(shop, id, number) }
 
-    for slot, share in shares(earned_by(shop, id), garment.squares.size) {
+    for slot, share in earned_by_slot(shop, id) {
       invariant earned.size == shop.stock.squares.size
       invariant every number, pence in earned {
         pence

@@ -45,14 +45,35 @@ proof fn squares_account_for_garment(shop: Shop, id: Int, numbers: [Int]) {
   require every number in shop.stock.garments[id].squares { numbers.has(number) }
   claim numbers.sum(number => earned_in(shop, id, number)) == takings(shop.deals, id)
 
-  (pence, squares) = (takings(shop.deals, id), shop.stock.garments[id].squares)
-  by_square_or_slot(pence, squares, numbers)
+  (deals, squares) = (deals_of(shop.deals, id), shop.stock.garments[id].squares)
+  by_square_or_slot(deals, squares, numbers)
   sum_same(
     range_list(0, squares.size),
-    slot => share_if_among(pence, squares, numbers, slot),
-    slot => slot_share(pence, squares.size, slot),
+    slot => share_if_among(deals, squares, numbers, slot),
+    slot => slot_earned(deals, squares.size, slot),
   )
-  slots_add_up(pence, squares.size, squares.size)
+  slots_account_for_deals(deals, squares.size)
+}
+
+proof fn slots_account_for_deals(deals: [Deal], count: Int) {
+  require count > 0
+  claim range_list(0, count).sum(slot => slot_earned(deals, count, slot))
+    == deals.sum(deal => deal.pence)
+
+  slots = range_list(0, count)
+  prove every deal in deals {
+    deal.pence == slots.sum(slot => slot_share(deal.pence, count, slot))
+  } by {
+    slots_add_up(deal.pence, count, count)
+  }
+
+  sum_by_rows_or_columns(
+    deals,
+    slots,
+    (deal, slot) => slot_share(deal.pence, count, slot),
+    deal => deal.pence,
+    slot => slot_earned(deals, count, slot),
+  )
 }
 
 proof fn slots_add_up(pence: Int, count: Int, slots: Int) {
@@ -63,57 +84,57 @@ proof fn slots_add_up(pence: Int, count: Int, slots: Int) {
 }
 
 // A slot's share, if the square that's in it is one of these.
-spec fn share_if_among(pence: Int, squares: [Int], numbers: [Int], slot: Int) -> Int {
+spec fn share_if_among(deals: [Deal], squares: [Int], numbers: [Int], slot: Int) -> Int {
   term_if(
     0 <= slot < squares.size and numbers.has(squares[slot]),
-    slot_share(pence, squares.size, slot),
+    slot_earned(deals, squares.size, slot),
   )
 }
 
-spec fn share_if_held(pence: Int, squares: [Int], number: Int, slot: Int) -> Int {
+spec fn share_if_held(deals: [Deal], squares: [Int], number: Int, slot: Int) -> Int {
   term_if(
     0 <= slot < squares.size and number == squares[slot],
-    slot_share(pence, squares.size, slot),
+    slot_earned(deals, squares.size, slot),
   )
 }
 
 // What some squares earned in a garment is what the slots that held them earned.
-proof fn by_square_or_slot(pence: Int, squares: [Int], numbers: [Int]) {
+proof fn by_square_or_slot(deals: [Deal], squares: [Int], numbers: [Int]) {
   require has_no_repeats(squares) and has_no_repeats(numbers)
-  claim numbers.sum(number => square_share(pence, squares, number))
-    == range_list(0, squares.size).sum(slot => share_if_among(pence, squares, numbers, slot))
+  claim numbers.sum(number => square_share(deals, squares, number))
+    == range_list(0, squares.size).sum(slot => share_if_among(deals, squares, numbers, slot))
 
   slots = range_list(0, squares.size)
   prove every number in numbers {
-    square_share(pence, squares, number)
-      == slots.sum(slot => share_if_held(pence, squares, number, slot))
+    square_share(deals, squares, number)
+      == slots.sum(slot => share_if_held(deals, squares, number, slot))
   } by {
-    one_slot_holds(pence, squares, number)
+    one_slot_holds(deals, squares, number)
   }
 
   sum_by_rows_or_columns(
     numbers,
     slots,
-    (number, slot) => share_if_held(pence, squares, number, slot),
-    number => square_share(pence, squares, number),
-    slot => share_if_among(pence, squares, numbers, slot),
+    (number, slot) => share_if_held(deals, squares, number, slot),
+    number => square_share(deals, squares, number),
+    slot => share_if_among(deals, squares, numbers, slot),
   )
 }
 
-proof fn one_slot_holds(pence: Int, squares: [Int], number: Int) {
+proof fn one_slot_holds(deals: [Deal], squares: [Int], number: Int) {
   require has_no_repeats(squares)
-  claim square_share(pence, squares, number)
-    == range_list(0, squares.size).sum(slot => share_if_held(pence, squares, number, slot))
+  claim square_share(deals, squares, number)
+    == range_list(0, squares.size).sum(slot => share_if_held(deals, squares, number, slot))
 
   (slots, held_at, share) = (
     range_list(0, squares.size),
     squares.find(number) else -1,
-    square_share(pence, squares, number),
+    square_share(deals, squares, number),
   )
   sum_of_one_term(slots, held_at, share)
   sum_same(
     slots,
-    slot => share_if_held(pence, squares, number, slot),
+    slot => share_if_held(deals, squares, number, slot),
     slot => term_if(slot == held_at, share),
   )
 }
@@ -131,7 +152,7 @@ pub proof fn remaking_keeps_earnings(before: Shop, after: Shop) {
 
   older = range_list(0, before.stock.garments.size)
   newer = range_list(before.stock.garments.size, after.stock.garments.size)
-  prove every id in newer { takings(after.deals, id) == 0 }
+  prove every id in newer { deals_of(after.deals, id).size == 0 }
   prove every number in 0..after.stock.squares.size {
     earned_ever(after, number) == earned_ever(before, number)
   } by {
@@ -140,23 +161,57 @@ pub proof fn remaking_keeps_earnings(before: Shop, after: Shop) {
   }
 }
 
+// A new deal adds its shares to its garment's squares, and leaves all earlier shares as they were.
+pub proof fn deal_adds_earnings(before: Shop, after: Shop, deal: Deal, number: Int) {
+  require after.deals == before.deals + [deal] and after.stock == before.stock
+  claim is_fair_share(
+    before,
+    deal,
+    number,
+    earned_ever(after, number) - earned_ever(before, number),
+  )
+
+  prove after.deals[before.deals.size] == deal
+
+  ids = range_list(0, before.stock.garments.size)
+  squares = before.stock.garments[deal.garment].squares
+  gain = square_share([deal], squares, number)
+  if squares.find(number) is some(slot) { slot_share_is_even(deal.pence, squares.size, slot) }
+  prove every id in ids {
+    earned_in(after, id, number)
+      == earned_in(before, id, number) + term_if(id == deal.garment, gain)
+  }
+
+  sum_differs_at(
+    ids,
+    deal.garment,
+    id => earned_in(after, id, number),
+    id => earned_in(before, id, number),
+  )
+}
+
+proof fn slot_share_is_even(pence: Int, count: Int, slot: Int) {
+  require pence >= 0 and 0 <= slot < count
+  claim pence / count <= slot_share(pence, count, slot) <= pence / count + 1
+}
+
 // A chapter's share can be added up over the slots that the heir's squares sat in.
 pub proof fn shared_slots_earned(shop: Shop, id: Int, numbers: [Int]) {
   require 0 <= id < shop.stock.garments.size and has_no_repeats(numbers)
 
   spec squares = shop.stock.garments[id].squares
   claim earned_together(shop, id, numbers) == slots_among(squares, numbers)
-    .sum(slot => slot_share(takings(shop.deals, id), squares.size, slot))
+    .sum(slot => slot_earned(deals_of(shop.deals, id), squares.size, slot))
   claim has_held_any(shop, id, numbers) == (slots_among(squares, numbers).size > 0)
 
-  pence = takings(shop.deals, id)
-  by_square_or_slot(pence, squares, numbers)
-  slots_among_earned(pence, squares, numbers)
+  deals = deals_of(shop.deals, id)
+  by_square_or_slot(deals, squares, numbers)
+  slots_among_earned(deals, squares, numbers)
 }
 
-proof fn slots_among_earned(pence: Int, squares: [Int], numbers: [Int]) {
-  claim slots_among(squares, numbers).sum(slot => slot_share(pence, squares.size, slot))
-    == range_list(0, squares.size).sum(slot => share_if_among(pence, squares, numbers, slot))
+proof fn slots_among_earned(deals: [Deal], squares: [Int], numbers: [Int]) {
+  claim slots_among(squares, numbers).sum(slot => slot_earned(deals, squares.size, slot))
+    == range_list(0, squares.size).sum(slot => share_if_among(deals, squares, numbers, slot))
   claim (slots_among(squares, numbers).size > 0) == any number in squares { numbers.has(number) }
 
   prove every slot in 0..squares.size { range_list(0, squares.size)[slot] == slot }
