@@ -113,6 +113,18 @@ test "in spring, the table warns of next winter's rent" {
   expect tab.has_text(css("#outlook"), "next winter.")
 }
 
+test "once this winter's adults are served, the table warns of next winter's rent" {
+  tab = open_game([
+    :cut(3, []),
+    :serve(:maud, 1),
+    :sew_patchwork(:cloak),
+    :sew_patchwork(:cloak),
+    :serve(:tobias, 4),
+  ])
+  tab.click("Cloak no. 6")
+  expect text_of(tab, "#outlook") == "Left whole, it could earn 92p from Osric next winter."
+}
+
 test "Turn gives the pattern a quarter turn" {
   tab = open_tab("/")
   tab.click("Child's vest pattern")
