@@ -3,6 +3,9 @@ import ./patterns { Pattern }
 
 pub const turn_count = 12
 
+// How many of the coming seasons the player can read about.
+pub const seasons_foreseen = 4
+
 pub type Turn = Int where 0 <= it < turn_count
 
 // `sun` is how much a garment fades when it's worn for the season.

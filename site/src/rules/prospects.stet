@@ -1,5 +1,6 @@
 // What the garments on the rail could earn, now and later.
-import ./calendar { Turn, forecast, turn_count }
+import ./calendar { Turn, forecast, seasons_foreseen, turn_count }
+import ./promises { is_served }
 import ./rent
 import ./shop { Shop }
 import ./village { Customer }
@@ -13,16 +14,42 @@ pub fn best_for(shop: Shop, customer: Customer) -> Int? {
     .max_by(id => (shop.quote(customer, id).total(), -shop.pattern_of(id).square_count()))
 }
 
+// Whether the customer is still to come, in the street or in the almanac.
+spec fn is_expected(shop: Shop, turn: Turn, customer: Customer) -> Bool {
+  shop.turn <= turn <= shop.turn + seasons_foreseen
+    and village.customers(shop.seed, turn).has(customer)
+    and not (turn == shop.turn and is_served(shop, customer.villager))
+}
+
+// What the customer would pay in that season for the garment as it is, if they'd take it.
+fn offer(shop: Shop, id: Int, turn: Turn, customer: Customer) -> Int? {
+  (pattern, cloth) = (shop.pattern_of(id), shop.stock.cloth_of(id))
+  if rent.objection(customer, forecast(turn).cold, pattern, cloth) is not none { return none }
+  rent.quote(customer, pattern, cloth).total()
+}
+
 // The best rent that the garment could fetch as it is, in this season or the next three. Cutting
 // it throws that away.
 pub fn best_rent(shop: Shop, id: Int) -> Prospect? {
-  (pattern, cloth) = (shop.pattern_of(id), shop.stock.cloth_of(id))
+  claim if result is some(best) {
+    is_expected(shop, best.turn, best.customer)
+      and offer(shop, id, best.turn, best.customer) == best.pence
+  }
+
+  // The player is never told that a cut gives up less than it does.
+  claim every turn: Turn {
+    every customer in village.customers(shop.seed, turn) {
+      if is_expected(shop, turn, customer) and offer(shop, id, turn, customer) is some(pence) {
+        result is some(best) and best.pence >= pence
+      }
+    }
+  }
+
   var prospects = List<Prospect>()
   for turn in shop.turn..min(shop.turn + 4, turn_count) {
     queue = if turn == shop.turn { shop.waiting() } else { village.customers(shop.seed, turn) }
     for customer in queue {
-      if rent.objection(customer, forecast(turn).cold, pattern, cloth) is not none { continue }
-      pence = rent.quote(customer, pattern, cloth).total()
+      pence = offer(shop, id, turn, customer) else continue
       prospects.push(Prospect { turn, customer, pence })
     }
   }

@@ -2,14 +2,14 @@
 import ../art/fabric { Swatch }
 import ../art/scenery { Scenery }
 import ../game
-import ../rules/calendar { Turn, date_of, forecast, season_of, turn_count }
+import ../rules/calendar { Turn, date_of, forecast, season_of, seasons_foreseen, turn_count }
 import ../rules/village
 
 pub view Almanac() {
   live next = game.shop.turn + 1
 
   <div class="almanac">
-    for turn in @next..min(@next + 4, turn_count) { <Outlook turn={turn}/> }
+    for turn in @next..min(@next + seasons_foreseen, turn_count) { <Outlook turn={turn}/> }
     if @next == turn_count {
       <p class="panel">"The almanac ends with the last harvest."</p>
     }
