@@ -28,13 +28,20 @@ fn offer(shop: Shop, id: Int, turn: Turn, customer: Customer) -> Int? {
   rent.quote(customer, pattern, cloth).total()
 }
 
-// The best rent that the garment could fetch as it is, in this season or the next three. Cutting
-// it throws that away.
+spec fn is_real(shop: Shop, id: Int, prospect: Prospect) -> Bool {
+  is_expected(shop, prospect.turn, prospect.customer)
+    and offer(shop, id, prospect.turn, prospect.customer) == prospect.pence
+}
+
+spec fn is_matched(offered: Int?, prospects: [Prospect]) -> Bool {
+  pence = offered else return true
+  any prospect in prospects { prospect.pence >= pence }
+}
+
+// The best rent that the garment could fetch as it is, now or in a season that the almanac shows.
+// Cutting it throws that away.
 pub fn best_rent(shop: Shop, id: Int) -> Prospect? {
-  claim if result is some(best) {
-    is_expected(shop, best.turn, best.customer)
-      and offer(shop, id, best.turn, best.customer) == best.pence
-  }
+  claim if result is some(best) { is_real(shop, id, best) }
 
   // The player is never told that a cut gives up less than it does.
   claim every turn: Turn {
@@ -46,9 +53,23 @@ pub fn best_rent(shop: Shop, id: Int) -> Prospect? {
   }
 
   var prospects = List<Prospect>()
-  for turn in shop.turn..min(shop.turn + 4, turn_count) {
+  for turn in shop.turn..min(shop.turn + 1 + seasons_foreseen, turn_count) {
+    invariant every prospect in prospects { is_real(shop, id, prospect) }
+    invariant every earlier: Turn {
+      every customer in village.customers(shop.seed, earlier) {
+        if earlier < turn and is_expected(shop, earlier, customer) {
+          is_matched(offer(shop, id, earlier, customer), prospects)
+        }
+      }
+    }
+
     queue = if turn == shop.turn { shop.waiting() } else { village.customers(shop.seed, turn) }
-    for customer in queue {
+    spec before = prospects
+    for done, customer in queue {
+      invariant every prospect in prospects { is_real(shop, id, prospect) }
+      invariant every prospect in before { prospects.has(prospect) }
+      invariant every other in queue[..done] { is_matched(offer(shop, id, turn, other), prospects) }
+
       pence = offer(shop, id, turn, customer) else continue
       prospects.push(Prospect { turn, customer, pence })
     }
