@@ -1,5 +1,6 @@
 import test_tabs { css }
 import ../helpers { open_game, text_of }
+import ../rules/cutting { Piece }
 import ../rules/robot { play_game }
 import ../rules/shop { Move }
 
@@ -29,4 +30,17 @@ test "a tailor who recuts can buy the shop" {
   expect tab.is_visible("You pay the landlord 1,000p, with {robot.shop.purse - 1000}p to spare.")
   tab.click("Open in a new village")
   expect tab.is_visible("Winter, year 1")
+}
+
+test "the longest-lived garment is a sewn one, however often a bolt went out as a wrap" {
+  moves: List<Move> = [
+    :serve(:tobias, 3),
+    :end_season,
+    :serve(:anselm, 3),
+    :end_season,
+    :cut(3, [Piece { pattern: :cap, x: 1, y: 2 }]),
+    :serve(:hilda, 4),
+  ]
+  tab = open_game(moves + List.filled(10, Move.end_season))
+  expect text_of(tab, ".ending .lives small") == "Cap no. 5 and its heirs: 1 life"
 }
