@@ -129,3 +129,17 @@ test "each garment's story agrees with notes that were kept as the game went on"
   expect story.longest_lived(shop) is some(best)
     and notes.all(entry => entry.lives <= notes[best].lives)
 }
+
+test "the longest-lived garment's count has its every outing, and its heirs'" {
+  // Each garment's list has itself and all that it was cut from.
+  var lines: List<List<Int>> = [[0], [0, 1], [0, 2], [3]]
+  _ = play_at_random(u32(each(0..12)), (_, move, shop) => {
+    for id in lines.size..shop.stock.garments.size {
+      lines.push(if move is :cut(parent, _) { lines[parent] + [id] } else { [id] })
+    }
+
+    if story.longest_lived(shop) is some(best) {
+      expect story.lives_of(shop, best) == shop.deals.filter(deal => lines[deal.garment].has(best))
+    }
+  })
+}
