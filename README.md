@@ -26,7 +26,7 @@ Each garment's label shows its ancestry and what its squares have earned. The cl
 - Patches are sold, not rented, so they needn't be warm. A sold patch still owns its squares.
 - A square that's 70% worn can't be sewn again, and goes to waste when its garment is cut.
 - Each payment is shared evenly among the garment's squares, in whole pence.
-- A garment lives a life each time that it, or anything cut from it, goes home with a customer. A patchwork starts a new count.
+- A garment lives a life each time that it, or anything cut from it, goes home with a customer. A patchwork starts a new count, and so does each garment that's cut from a bolt.
 
 ## The rules that it keeps
 

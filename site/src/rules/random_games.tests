@@ -127,7 +127,8 @@ test "each garment's story agrees with notes that were kept as the game went on"
   }
 
   expect story.longest_lived(shop) is some(best)
-    and notes.all(entry => entry.lives <= notes[best].lives)
+    and not notes[best].is_bolt
+    and notes.all(entry => entry.is_bolt or entry.lives <= notes[best].lives)
 }
 
 test "the longest-lived garment's count has its every outing, and its heirs'" {

@@ -136,9 +136,12 @@ pub fn lives_of(shop: Shop, id: Int) -> List<Deal> {
   shop.deals.filter(deal => founder_of(shop, deal.garment) == founder)
 }
 
-// The founder that has had the most lives.
+// The founder that has had the most lives. A bolt isn't one, since its heirs count for themselves.
 pub fn longest_lived(shop: Shop) -> Int? {
-  shop.deals.map(deal => founder_of(shop, deal.garment)).max_by(id => lives_of(shop, id).size)
+  shop.deals
+    .filter(deal => deal.pattern != :bolt)
+    .map(deal => founder_of(shop, deal.garment))
+    .max_by(id => lives_of(shop, id).size)
 }
 
 // What has become of one bolt. `members` is the bolt and all that's been made of it.
