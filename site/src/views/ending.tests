@@ -44,3 +44,12 @@ test "the longest-lived garment is a sewn one, however often a bolt went out as 
   tab = open_game(moves + List.filled(10, Move.end_season))
   expect text_of(tab, ".ending .lives small") == "Cap no. 5 and its heirs: 1 life"
 }
+
+test "a finished game isn't erased without asking" {
+  tab = open_game([Move.serve(:maud, 1)] + List.filled(12, Move.end_season))
+  finished = tab.stored(:local, "nine-lives")
+  tab.click(each("Try this village again", "Open in a new village"))
+  expect tab.stored(:local, "nine-lives") == finished
+  tab.click("Cancel")
+  expect text_of(tab, "#purse") == "110p"
+}
