@@ -10,6 +10,9 @@ import ./views/rooms { Rooms }
 import ./views/signboard { Signboard }
 import ./views/street { Street }
 
+// A game is never erased unless the player has agreed to it.
+claim before game.start_over(_) { dialog.confirm returned true }
+
 view Page() {
   var shows_help = false
 
