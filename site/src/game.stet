@@ -104,6 +104,15 @@ pub fn close_returns() { @last_season = none }
 
 pub fn any_village() -> u32 { u32(Random.below(1_000_000)) }
 
+// Returns whether a new game was started.
+pub fn ask_to_start_over(seed: u32) -> ignorable Bool {
+  detail = "This shop and its cloth book will be lost."
+  is_sure =
+    await dialog.confirm("Start a new game?", detail, accept: "Start over", is_destructive: true)
+  if is_sure { start_over(seed) }
+  is_sure
+}
+
 pub fn start_over(seed: u32) {
   @saved.set(Diary { seed })
   @chosen = none

@@ -10,7 +10,8 @@ import ./tray { Tray }
 
 pub type Key = nudge(right: Int, down: Int) | turn | pin | take_off
 
-pub const keys: List<Command<Key>> = [
+// As a const, this would stop the proof in app.stet, which can't show that these are valid Keys.
+pub live keys: List<Command<Key>> = [
   Command { id: :nudge(-1, 0), label: "Move the pattern left", keys: "left" },
   Command { id: :nudge(1, 0), label: "Move it right", keys: "right" },
   Command { id: :nudge(0, -1), label: "Move it up", keys: "up" },
@@ -94,7 +95,7 @@ pub view CuttingTable(id: Int) {
       on.point={follow(value)}
       on.press={press(value)}
       on.turn={run(:turn)}
-      on.key={if @listener.press(value, keys) is some(key) { run(key) }}
+      on.key={if @listener.press(value, @keys) is some(key) { run(key) }}
     />
   </div>
   <p id="table-status" role="status">{status(@layout, @pinned, @held, @available.is_empty())}</p>

@@ -36,8 +36,10 @@ pub view Ending() {
     </dl>
     if story.longest_lived(game.shop) is some(id) { <Lives id={id}/> }
     <div class="row">
-      <button on.click={game.start_over(game.shop.seed)}>"Try this village again"</button>
-      <button class="primary" on.click={game.start_over(game.any_village())}>
+      <button on.click={await game.ask_to_start_over(game.shop.seed)}>
+        "Try this village again"
+      </button>
+      <button class="primary" on.click={await game.ask_to_start_over(game.any_village())}>
         "Open in a new village"
       </button>
     </div>

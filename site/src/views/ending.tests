@@ -12,7 +12,7 @@ test "an idle tailor falls short, and can try again" {
   expect text_of(tab, "#margin") == "After three years, you're 890p short of the 1,000p."
   expect text_of(tab, ".ending dd") == "1 | 0.5p | 0 of 168"
   expect tab.count(css(".ending .lived")) == 1 and tab.is_disabled("End autumn")
-  tab.click("Try this village again")
+  for step in ["Try this village again", "Start over"] { tab.click(step) }
   expect text_of(tab, "#purse") == "30p" and tab.is_visible("Rent to Maud for 80p")
 }
 
@@ -28,7 +28,7 @@ test "a tailor who recuts can buy the shop" {
   tab = open_game(robot.moves)
   expect text_of(tab, "#verdict") == "The shop is yours"
   expect tab.is_visible("You pay the landlord 1,000p, with {robot.shop.purse - 1000}p to spare.")
-  tab.click("Open in a new village")
+  for step in ["Open in a new village", "Start over"] { tab.click(step) }
   expect tab.is_visible("Winter, year 1")
 }
 

@@ -11,16 +11,7 @@ pub view Help(on.close) {
   action give_up() {
     skip if running
 
-    detail = "This shop and its cloth book will be lost."
-    if await dialog.confirm(
-      "Start a new game?",
-      detail,
-      accept: "Start over",
-      is_destructive: true,
-    ) {
-      game.start_over(game.any_village())
-      await on.close()
-    }
+    if await game.ask_to_start_over(game.any_village()) { await on.close() }
   }
 
   <dialog.Dialog class="roomy" aria-labelledby="help-title" on.close={on.close()}>
