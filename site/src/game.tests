@@ -1,5 +1,5 @@
 import json
-import test_tabs { BrowserTab, css, open_tab }
+import test_tabs { css, open_tab }
 import ./helpers { open_game, text_of }
 
 with test_tabs
@@ -20,4 +20,36 @@ test "an answer about one game doesn't end a season of the next" {
   for step in ["How to play", "New game", "Start over"] { second.click(step) }
   first.click("End it anyway")
   expect text_of(second, ".date strong") == "Winter, year 1"
+}
+
+test "no button changes a game that the player hasn't seen" {
+  set_time_limit(120s)
+  moves: List<Move> = [:serve(:ned, 2)]
+  tab = open_game(moves)
+  clicks = each(
+    "Rent to Maud for 80p",
+    "Dye it moss green",
+    "Unpick",
+    "Vest pattern, Pin, Cut 1 piece",
+    "Scrap bag: 16, Cap pattern, Sew it for 6p",
+    "Undo",
+    "End winter, End it anyway",
+    "How to play, New game, Start over",
+  )
+    .split_text(", ")
+    .list()
+  for target in clicks[..clicks.size - 1] { tab.click(target) }
+
+  elsewhere = each(
+    Diary { moves: moves + [Move.dye(1, :weld)] },
+    Diary { moves: moves + [Move.end_season, :dye(1, :weld)] },
+    Diary { seed: 7, moves: [:sew_patchwork(:cap)] },
+  )
+
+  // An open question is about the old game, even if the page behind it has caught up.
+  is_heard = tab.count(css("dialog")) > 0 and each(false, true)
+  tab.store(:local, "nine-lives", json.encode(elsewhere), is_heard: is_heard)
+  tab.click(clicks[clicks.size - 1])
+  expect tab.stored(:local, "nine-lives") == json.encode(elsewhere)
+  expect text_of(tab, "#purse") == words.pence(elsewhere.replay().purse)
 }
