@@ -3,6 +3,7 @@ import widgets/toasts
 import widgets/tooltips
 import ./art/fabric { Textures }
 import ./game
+import ./rules/diary { Diary }
 import ./views/ending { Ending }
 import ./views/help { Help }
 import ./views/returns { Returns }
@@ -11,7 +12,7 @@ import ./views/signboard { Signboard }
 import ./views/street { Street }
 
 // A game is never erased unless the player has agreed to it.
-claim before game.start_over(_) { dialog.confirm returned true }
+claim before Diary.start_over(_, _, _) { dialog.confirm returned true }
 
 view Page() {
   var shows_help = false

@@ -2,9 +2,9 @@
 import storage
 import widgets/dialog
 import widgets/toasts
-import ./rules/diary { Diary }
+import ./rules/diary { Diary, OutOfDate }
 import ./rules/prospects
-import ./rules/shop { Move, Shop }
+import ./rules/shop { Move, Refusal, Shop }
 import ./words
 
 pub type Selection = garment(id: Int) | scrap_bag | waste_pile
@@ -58,11 +58,22 @@ pub fn select(selection: Selection) {
   @room = :workshop
 }
 
+fn catch_up() {
+  @saved.read_again()
+  toasts.show("The game has moved on in another tab, so take another look.", kind: :warning)
+}
+
 // Returns false, and tells the player why, if the move is refused.
-pub fn play(move: Move) -> ignorable Bool {
+pub fn play(move: Move) -> ignorable Bool { play_after(@saved.value, move) }
+
+fn play_after(take seen: Diary, move: Move) -> Bool {
   (selected, first_new) = (@selection, @shop.stock.garments.size)
-  @saved.change(diary => diary.record(move)) catch refusal {
-    toasts.show(words.refusal(refusal), kind: :warning)
+  @saved.change(diary => diary.record(seen, move)) catch failure {
+    match failure {
+      OutOfDate(_) => catch_up()
+      Refusal(refusal) => toasts.show(words.refusal(refusal), kind: :warning)
+    }
+
     return false
   }
 
@@ -71,29 +82,28 @@ pub fn play(move: Move) -> ignorable Bool {
 }
 
 pub fn undo() {
-  move = @saved.change(diary => diary.undo()) else return
-  match move {
-    :cut(id, _) | :dye(id, _) | :serve(_, id) => select(:garment(id))
-    else => {}
+  seen = copy @saved.value
+  undone = @saved.change(diary => diary.undo(seen)) catch OutOfDate(_) {
+    catch_up()
+    return
   }
+
+  if undone is some(:cut(id, _) | :dye(id, _) | :serve(_, id)) { select(:garment(id)) }
 }
 
 // A season can't be taken back, so this asks first if it would turn away paying customers.
 pub action end_season() {
   skip if running
 
-  turn = @shop.turn
+  (seen, before) = (copy @saved.value, copy @shop)
   missed = @shop.waiting().count(customer => prospects.best_for(@shop, customer) is not none)
   if missed > 0 {
     detail = "{missed.with_noun("customer", "customers")} would still take something from the rail."
     is_sure = await dialog.confirm("End the season already?", detail, accept: "End it anyway")
-
-    // Another tab may have ended this season while the question was open.
-    if not is_sure or @shop.turn != turn { return }
+    if not is_sure { return }
   }
 
-  before = copy @shop
-  if play(:end_season) {
+  if play_after(seen, :end_season) {
     @last_season = before
     @chosen = none
     @room = if @shop.is_closed { :cloth_book } else { :workshop }
@@ -106,15 +116,17 @@ pub fn any_village() -> u32 { u32(Random.below(1_000_000)) }
 
 // Returns whether a new game was started.
 pub fn ask_to_start_over(seed: u32) -> ignorable Bool {
+  seen = copy @saved.value
   detail = "This shop and its cloth book will be lost."
   is_sure =
     await dialog.confirm("Start a new game?", detail, accept: "Start over", is_destructive: true)
-  if is_sure { start_over(seed) }
-  is_sure
-}
+  if not is_sure { return false }
+  @saved.change(diary => diary.start_over(seen, seed)) catch OutOfDate(_) {
+    catch_up()
+    return false
+  }
 
-pub fn start_over(seed: u32) {
-  @saved.set(Diary { seed })
   @chosen = none
   @room = :workshop
+  true
 }

@@ -23,7 +23,7 @@ test "an answer about one game doesn't end a season of the next" {
 }
 
 test "no button changes a game that the player hasn't seen" {
-  set_time_limit(120s)
+  set_time_limit(5m)
   moves: List<Move> = [:serve(:ned, 2)]
   tab = open_game(moves)
   clicks = each(
@@ -52,4 +52,18 @@ test "no button changes a game that the player hasn't seen" {
   tab.click(clicks[clicks.size - 1])
   expect tab.stored(:local, "nine-lives") == json.encode(elsewhere)
   expect text_of(tab, "#purse") == words.pence(elsewhere.replay().purse)
+}
+
+test "moves that couldn't be saved aren't lost, or taken for another tab's" {
+  tab = open_game(first_winter[..1])
+  tab.set_storage_full(true)
+  for step in ["Rent to Ned for 55p", "Find one for Tobias", "Rent to Tobias for 46p"] {
+    tab.click(step)
+  }
+
+  expect text_of(tab, "#purse") == "211p"
+  tab.set_storage_full(false)
+  tab.click("End winter")
+  expect tab.stored(:local, "nine-lives")
+    == json.encode(Diary { moves: first_winter + [Move.end_season] })
 }

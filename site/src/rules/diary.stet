@@ -9,6 +9,9 @@ const first_village = 2
 pub data Diary { seed: u32 = first_village, moves: List<Move> = [] }
 pub Diary is Json
 
+// Each change names the diary that the player saw, and fails with this if it's no longer the same.
+pub data OutOfDate {}
+
 pub fn Diary.replay(self) -> Shop fails Refusal {
   var shop = Shop(@seed)
   for move in @moves { shop.play(move) }
@@ -21,7 +24,10 @@ pub fn Diary.read(text: Str) -> Diary? {
   diary
 }
 
-pub fn Diary.record(edit self, move: Move) fails Refusal {
+pub fn Diary.record(edit self, seen: Diary, move: Move) fails OutOfDate | Refusal {
+  claim if succeeds { old self == seen } else { self == old self }
+
+  if self != seen { fail OutOfDate {} }
   var shop = @replay()
   shop.play(move)
   @moves.push(move)
@@ -30,6 +36,16 @@ pub fn Diary.record(edit self, move: Move) fails Refusal {
 // A season that has ended can't be taken back.
 pub fn Diary.can_undo(self) -> Bool { @moves.last() is some(move) and move != :end_season }
 
-pub fn Diary.undo(edit self) -> Move? {
+pub fn Diary.undo(edit self, seen: Diary) -> Move? fails OutOfDate {
+  claim if succeeds { old self == seen } else { self == old self }
+
+  if self != seen { fail OutOfDate {} }
   if @can_undo() { @moves.pop() } else { none }
+}
+
+pub fn Diary.start_over(edit self, seen: Diary, seed: u32) fails OutOfDate {
+  claim if succeeds { old self == seen } else { self == old self }
+
+  if self != seen { fail OutOfDate {} }
+  self = Diary { seed }
 }

@@ -60,7 +60,7 @@ test "two tabs share one shop, and can't rent a cloak twice" {
   second.click("Undo")
   second.store(:local, "nine-lives", rented, is_heard: false)
   second.click("Rent to Maud for 80p")
-  expect second.is_visible("That garment isn't on the rail.")
+  expect second.is_visible("The game has moved on in another tab, so take another look.")
   expect second.stored(:local, "nine-lives") == rented
 }
 
