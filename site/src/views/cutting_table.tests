@@ -1,4 +1,4 @@
-import test_tabs { BrowserTab, css, open_blank_tab, open_tab }
+import test_tabs { BrowserTab, css, open_blank_tab, open_tab, wait }
 import ../helpers { open_game, text_of }
 
 with test_tabs
@@ -131,4 +131,21 @@ test "Turn gives the pattern a quarter turn" {
   expect starts_at(tab, ".held", "M0 40h")
   tab.click("Turn")
   expect starts_at(tab, ".held", "M20 40h")
+}
+
+// Clicks twice at this many pixels from the button's left, whatever is there by the second time.
+fn click_twice(tab: BrowserTab, target: Str, x: F64) {
+  tab.point_at(target, x, 15.0)
+  for _ in 0..2 {
+    tab.pointer_down()
+    tab.pointer_up()
+    wait(100ms)
+  }
+}
+
+test "a double click on Cut doesn't unpick the new garment" {
+  tab = open_tab("/")
+  for step in ["Child's vest pattern", "Pin"] { tab.click(step) }
+  click_twice(tab, "Cut 1 piece", 20.0)
+  expect text_of(tab, ".bench h2") == "Child's vest no. 5"
 }
