@@ -149,3 +149,17 @@ test "a double click on Cut doesn't unpick the new garment" {
   click_twice(tab, "Cut 1 piece", 20.0)
   expect text_of(tab, ".bench h2") == "Child's vest no. 5"
 }
+
+test "Unpick never appears where the button that made the garment was" {
+  set_time_limit(120s)
+  tab = open_tab("/")
+  tab.resize(each(360, 700, 1280), 2000)
+  (steps, make) = each(
+    (["Child's vest pattern", "Pin"], "Cut 1 piece"),
+    (["Scrap bag: 16", "Child's vest pattern"], "Sew it for 8p"),
+  )
+  for step in steps { tab.click(step) }
+  pressed = tab.bounding_box(make)
+  tab.click(make)
+  expect not tab.bounding_box("Unpick").overlaps(pressed)
+}
