@@ -23,6 +23,9 @@ header p { flex-basis: 100%; color: var(--brass); font-size: 0.85rem }
 .bench :global(.row button:not(.primary)) { border-color: #ffffff30; background: #ffffff14; color: var(--paper) }
 .bench :global(button:focus-visible) { outline-color: var(--brass) }
 
+/* This is as wide as its longest label, so that Unpick doesn't slide under a double click. */
+.bench :global(.row .primary) { min-width: 8.5rem }
+
 @media (max-width: 480px) {
   .bench :global(.row button) { flex: 1 1 auto }
 }
