@@ -12,3 +12,13 @@ pub fn open_game(moves: [Move]) -> BrowserTab {
 }
 
 pub fn text_of(tab: BrowserTab, selector: Str) -> Text { tab.texts(css(selector)).join(" | ") }
+
+// Presses Tab until the target has the focus, and returns false if it never does.
+pub fn tab_to(tab: BrowserTab, target: Str) -> Bool {
+  for _ in 0..60 {
+    if tab.is_focused(target) { return true }
+    tab.press("tab")
+  }
+
+  false
+}

@@ -1,5 +1,5 @@
-import test_tabs { css, open_tab }
-import ../helpers { open_game, text_of }
+import test_tabs { css, open_tab, role, wait }
+import ../helpers { open_game, tab_to, text_of }
 
 with test_tabs
 
@@ -26,4 +26,12 @@ test "an empty waste pile says so" {
   tab = open_tab("/")
   tab.click("Waste pile: 0")
   expect tab.is_visible("Nothing has been wasted yet.")
+}
+
+test "the keyboard finds out how many scraps a cloak would need" {
+  tab = open_tab("/")
+  tab.click("Scrap bag: 16")
+  expect tab_to(tab, "Cloak pattern")
+  wait(1s)
+  expect tab.texts(role(:tooltip)) == ["46 squares, and 80p at full price"]
 }

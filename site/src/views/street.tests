@@ -1,5 +1,5 @@
 import test_tabs { css, open_tab }
-import ../helpers { open_game, text_of }
+import ../helpers { open_game, tab_to, text_of }
 import ../rules/cutting { Piece }
 
 with test_tabs
@@ -72,4 +72,11 @@ test "a patch is sold at the mending fair, and the signboard keeps count" {
   tab.click(css(".street li:last-child button.answer", text: "Sell for 10p"))
   expect tab.attribute(css("progress"), "value") == "40"
   expect tab.count(css(".seasons .to-come")) == 8
+}
+
+test "the keyboard reaches a queue that has to be scrolled, even if it has no buttons" {
+  tab = open_game([:cut(1, []), :cut(2, []), :cut(3, []), :end_season, :end_season])
+  tab.resize(640, 800)
+  expect tab.overflows_horizontally(css(".street ul")) and tab.count(css(".street button")) == 0
+  expect tab_to(tab, css(".street ul"))
 }
