@@ -82,3 +82,10 @@ test "the cat remarks on a ninth life, and takes it back on Undo" {
   tab.click("Undo")
   expect not tab.has_text(css("#advice"), "has had nine lives!") and tab.count(css(".lived")) == 8
 }
+
+test "no button's tooltip is out of the keyboard's reach" {
+  tab = open_game([:serve(:maud, 1), :dye(2, :moss)])
+  clicks = each("Cloak no. 2", "Child's cloak no. 3, Cap pattern, Pin", "Scrap bag: 16")
+  for target in clicks.split_text(", ") { tab.click(target) }
+  expect tab.count(css("button[data-tip]")) > 0 and tab.count(css("[data-tip]:disabled")) == 0
+}
