@@ -1,5 +1,5 @@
 import test_tabs { css, open_tab }
-import ./helpers { open_game, text_of }
+import ./helpers { open_game, tab_to, text_of }
 import ./rules/robot { play_game }
 import ./rules/shop { Move, Shop }
 import ./rules/story
@@ -88,4 +88,14 @@ test "no button's tooltip is out of the keyboard's reach" {
   clicks = each("Cloak no. 2", "Child's cloak no. 3, Cap pattern, Pin", "Scrap bag: 16")
   for target in clicks.split_text(", ") { tab.click(target) }
   expect tab.count(css("button[data-tip]")) > 0 and tab.count(css("[data-tip]:disabled")) == 0
+}
+
+test "a dimmed button can be reached, but does nothing" {
+  tab = open_tab("/")
+  for step in ["Vest pattern", "Pin", "Cap pattern"] { tab.click(step) }
+  for target in ["Cloak pattern", "Dye it madder red", "Unpick"] {
+    expect tab.is_disabled(target) and tab_to(tab, target)
+    tab.press("enter")
+    expect tab.count(css(".held")) == 1 and tab.is_disabled("Undo")
+  }
 }

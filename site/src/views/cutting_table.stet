@@ -33,6 +33,7 @@ pub view CuttingTable(id: Int) {
   var listener = shortcuts.Listener()
 
   live pattern = game.shop.pattern_of(id)
+  live is_bare = @held is none and @pinned.is_empty()
   live layout = Layout(game.shop.stock, id, @pinned)
   live clashes =
     @held.map(piece => piece.points().filter(at => @layout.misfit_at(at) is not none)) else []
@@ -112,8 +113,8 @@ pub view CuttingTable(id: Int) {
     <button
       class="end"
       data-tip="Take the whole garment apart for the scrap bag"
-      disabled={@held is not none or not @pinned.is_empty()}
-      on.click={if game.play(:cut(id, [])) { game.select(:scrap_bag) }}
+      aria-disabled={not @is_bare}
+      on.click={if @is_bare and game.play(:cut(id, [])) { game.select(:scrap_bag) }}
     >
       "Unpick"
     </button>

@@ -30,12 +30,13 @@ view DyePots(id: Int) {
     <span>"Dye for {pence(@price)}"</span>
     for dye in Dye.all {
       is_fresh = game.shop.stock.cloth_of(id).all(square => square.dye == dye and square.fade == 0)
+      is_open = @can_dye and not is_fresh
       <button
         class="plain"
         aria-label="Dye it {dye.label}"
         data-tip="Dye it {dye.label}. That hides fading, but not wear."
-        disabled={is_fresh or not @can_dye}
-        on.click={game.play(:dye(id, dye))}
+        aria-disabled={not is_open}
+        on.click={if is_open { game.play(:dye(id, dye)) }}
       >
         <Swatch dye={dye}/>
       </button>

@@ -16,7 +16,6 @@ ul {
   margin: 0;
   padding: 0 0.5rem 4px;
   overflow-x: auto;
-  outline: none;
   list-style: none;
 }
 

@@ -12,7 +12,7 @@ import ../words { pence }
 pub view Street() {
   <section class="street" aria-label="Customers">
     <div class="backdrop"><Scenery season={season_of(game.shop.turn)}/></div>
-    <ul key={game.shop.turn} tabindex="-1">
+    <ul key={game.shop.turn} aria-label="The queue" tabindex="0">
       for customer in game.shop.customers() key customer.villager {
         <Caller customer={customer}/>
       }

@@ -17,9 +17,9 @@ button {
   white-space: normal;
 }
 
-button:hover:enabled { background: #ffffff2b }
+button:hover:not([aria-disabled="true"]) { background: #ffffff2b }
 button:enabled[aria-pressed="true"] { background: var(--paper); color: var(--ink) }
-button:disabled { opacity: 0.35 }
+button[aria-disabled="true"] { opacity: 0.35 }
 svg { width: auto; fill: currentColor }
 
 .wanted {

@@ -15,8 +15,8 @@ pub view Tray(available: [Pattern], chosen: Pattern?, on.choose: Pattern) {
         aria-label="{pattern.label} pattern"
         aria-pressed={chosen == pattern}
         data-tip="{pattern.square_count()} squares, and {pattern.price}p at full price"
-        disabled={not available.has(pattern)}
-        on.click={on.choose(pattern)}
+        aria-disabled={not available.has(pattern)}
+        on.click={if available.has(pattern) { on.choose(pattern) }}
       >
         <svg
           viewBox="0 0 {width} {height}"
