@@ -163,3 +163,15 @@ test "Unpick never appears where the button that made the garment was" {
   tab.click(make)
   expect not tab.bounding_box("Unpick").overlaps(pressed)
 }
+
+test "a look in the scrap bag leaves the pins in place" {
+  tab = open_tab("/")
+  for step in ["Vest pattern", "Pin", "Scrap bag: 16", "Cloak no. 2"] { tab.click(step) }
+  expect tab.count(css(".pinned")) == 1
+}
+
+test "a new game starts with no pins" {
+  tab = open_tab("/")
+  for step in ["Vest pattern", "Pin", "How to play", "New game", "Start over"] { tab.click(step) }
+  expect tab.count(css(".pinned")) == 0
+}
