@@ -175,3 +175,32 @@ test "a new game starts with no pins" {
   for step in ["Vest pattern", "Pin", "How to play", "New game", "Start over"] { tab.click(step) }
   expect tab.count(css(".pinned")) == 0
 }
+
+test "pins stay on their garment until its cloth gets more worn" {
+  set_time_limit(120s)
+  tab = open_tab("/")
+  for step in ["Vest pattern", "Pin", "Cap pattern", "Pin"] { tab.click(step) }
+  layout = pinned_shapes(tab)
+  (detour, is_kept) = each(
+    ("Find one for Ned, Rent to Ned for 55p, Undo", true),
+    ("Uncut wrap no. 4, Shawl pattern, Pin, Cut 1 piece", true),
+    ("Dye it moss green", true),
+    ("Cut 2 pieces, Undo", true),
+    ("Rent to Maud for 80p, Undo", true),
+    ("End winter, End it anyway, Open for spring", true),
+    ("Rent to Maud for 80p, End winter, End it anyway, Open for spring", false),
+  )
+  for step in detour.split_text(", ") { tab.click(step) }
+  tab.click("Cloak no. 2")
+  expected: List<Text> = if is_kept { layout } else { [] }
+  expect layout.size == 2 and pinned_shapes(tab) == expected
+  tab.reload()
+  expect pinned_shapes(tab) == expected
+}
+
+fn pinned_shapes(tab: BrowserTab) -> List<Text> {
+  List.filled_by(tab.count(css(".pinned")), position => {
+    tab.attribute(css(".pinned:nth-of-type({position + 1}) .tissue"), "d")
+      else panic("it has a shape")
+  })
+}
