@@ -13,7 +13,7 @@ It's a page of HTML and SVG, written in Stet. Stet's pages are experimental, and
 
 1. **Rent.** Choose a garment on the rail, and each customer says what they'd pay, or why they won't.
 2. **End the season,** and see what comes back worn. A miller ruins shoulders, and a shepherd hems.
-3. **Recut.** Choose a pattern, move it over sound cloth, click to pin it, and cut. R turns it, and the arrow keys and Enter work too. The table says what rent you're giving up, and the almanac says who's coming.
+3. **Recut.** Choose a pattern, move it over sound cloth, click to pin it, and cut. R turns it, and the arrow keys and Enter work too. The table says what rent you're giving up, and the almanac says who's coming. Pins stay in a garment until it's cut or worn.
 4. **Waste nothing.** Offcuts go in the scrap bag, to be sewn as patchwork. Dye hides fading, at a price.
 
 Each garment's label shows its ancestry and what its squares have earned. The cloth book puts each bolt back together, beside its family tree. The game is saved in the browser, and Undo goes back to the start of the season. A tab that has fallen behind another catches up, and asks you to look again before it changes anything.

@@ -2,6 +2,7 @@
 import storage
 import widgets/dialog
 import widgets/toasts
+import ./pins
 import ./rules/diary { Diary, OutOfDate }
 import ./rules/prospects
 import ./rules/shop { Move, Refusal, Shop }
@@ -126,6 +127,7 @@ pub fn ask_to_start_over(seed: u32) -> ignorable Bool {
     return false
   }
 
+  pins.clear()
   @chosen = none
   @room = :workshop
   true

@@ -1,7 +1,8 @@
-// Where patterns are pinned to a garment. Nothing is saved until the player cuts.
+// Where patterns are pinned to a garment. The cloth isn't touched until the player cuts.
 import icons { Icon }
 import widgets/shortcuts { Command }
 import ../game
+import ../pins
 import ../rules/cutting { Layout, Misfit, Piece }
 import ../rules/patterns { Pattern, cuttable }
 import ../rules/rent
@@ -28,11 +29,11 @@ table warning(misfit: Misfit) -> Text {
 }
 
 pub view CuttingTable(id: Int) {
-  var pinned: List<Piece> = []
   var held: Piece? = none
   var listener = shortcuts.Listener()
 
   live pattern = game.shop.pattern_of(id)
+  live pinned = pins.on_garment(game.shop.stock, id)
   live is_bare = @held is none and @pinned.is_empty()
   live layout = Layout(game.shop.stock, id, @pinned)
   live clashes =
@@ -44,6 +45,10 @@ pub view CuttingTable(id: Int) {
   fn pick_up(chosen: Pattern) {
     @held = @layout.soundest_spot(chosen)
     Window.focus("board")
+  }
+
+  fn unpin(position: Int) {
+    pins.set(game.shop.stock, id, @pinned[..position] + @pinned[position + 1..])
   }
 
   // Puts the middle of the held piece under the pointer.
@@ -64,13 +69,14 @@ pub view CuttingTable(id: Int) {
       follow(spot)
       run(:pin)
     } else if @pinned.find_where(piece => piece.points().has(spot.point())) is some(position) {
-      @held = @pinned.remove(position)
+      @held = @pinned[position]
+      unpin(position)
     }
   }
 
   fn run(key: Key) {
     piece = @held else {
-      if key == :take_off { _ = @pinned.pop() }
+      if key == :take_off and not @pinned.is_empty() { unpin(@pinned.size - 1) }
       return
     }
 
@@ -78,7 +84,7 @@ pub view CuttingTable(id: Int) {
       :nudge(right, down) => @held = @layout.moved(piece, piece.x + right, piece.y + down)
       :turn => @held = @layout.turned(piece)
       :pin => if @layout.misfit(piece) is none {
-        @pinned.push(piece)
+        pins.set(game.shop.stock, id, @pinned + [piece])
         @held = none
       }
       :take_off => @held = none
