@@ -13,12 +13,14 @@ pub fn Quote.total(self) -> Int { @price - @off_for_wear - @off_for_fading + @fo
 
 pub fn average_wear(cloth: [Square]) -> Int {
   claim 0 <= result <= 100
+  claim 0 <= cloth.sum(square => square.wear) - result * cloth.size < max(cloth.size, 1)
 
   cloth.sum(square => square.wear) / max(cloth.size, 1)
 }
 
 pub fn average_fade(cloth: [Square]) -> Int {
   claim 0 <= result <= 100
+  claim 0 <= cloth.sum(square => square.fade) - result * cloth.size < max(cloth.size, 1)
 
   cloth.sum(square => square.fade) / max(cloth.size, 1)
 }
@@ -62,6 +64,22 @@ pub fn objection(customer: Customer, cold: Int, pattern: Pattern, cloth: [Square
 pub fn quote(customer: Customer, pattern: Pattern, cloth: [Square]) -> Quote {
   // The shop never pays anyone to take a garment.
   claim result.total() >= 0
+
+  // Nobody who came for a garment gets one for nothing.
+  claim customer.wants == :bolt or result.total() > 0
+
+  // Wear takes off up to a third, and fading up to a half, in step with how bad each is.
+  spec base = if pattern == customer.wants {
+    customer.wants.price
+  } else {
+    customer.wants.price / 2
+  }
+
+  spec is_favorite =
+    cloth.count(square => square.dye == customer.villager.favorite) * 2 > cloth.size
+  claim result.total()
+    == base - base * average_wear(cloth) / 300 - base * average_fade(cloth) / 200 + result.for_color
+  claim result.for_color == if is_favorite { base * 15 / 100 } else { 0 }
 
   asked = Int(customer.wants.price)
   price = if pattern == customer.wants { asked } else { asked / 2 }

@@ -156,6 +156,13 @@ pub fn Shop.objection(self, customer: Customer, id: Int) -> Objection? {
 }
 
 pub fn Shop.quote(self, customer: Customer, id: Int) -> Quote {
+  require 0 <= id < @stock.garments.size
+
+  // The rent goes by the cloth as it is today.
+  spec garment = @stock.garments[id]
+  claim result
+    == rent.quote(customer, garment.pattern, garment.squares.map(number => @stock.squares[number]))
+
   rent.quote(customer, @pattern_of(id), @stock.cloth_of(id))
 }
 
@@ -247,6 +254,10 @@ pub fn Shop.play(edit self, move: Move) fails Refusal {
       else => 0
     }
   }
+
+  // None of them is ever free, and nor is a rental.
+  claim if succeeds and move is :buy(_) | :sew_patchwork(_) | :dye(_, _) { @purse < old @purse }
+  claim if succeeds and move is :serve(_, _) { @purse > old @purse }
 
   // An open shop can do whatever it has the money and the cloth for.
   claim if old @is_closed {

@@ -40,6 +40,10 @@ pub fn customers(seed: u32, turn: Turn) -> List<Customer> {
     (customer.wants == :patch) == (position >= forecast(turn).renters)
   }
 
+  claim every customer in result {
+    customer.wants != :bolt and customer.wants.fits(customer.villager.build)
+  }
+
   claim every later in 0..result.size {
     every earlier in 0..later { result[earlier].villager != result[later].villager }
   }
