@@ -26,6 +26,7 @@ pub fn Diary.read(text: Str) -> Diary? {
 
 pub fn Diary.record(edit self, seen: Diary, move: Move) fails OutOfDate | Refusal {
   claim if succeeds { old self == seen } else { self == old self }
+  claim if succeeds { @seed == old @seed and @moves == old @moves + [move] }
 
   if self != seen { fail OutOfDate {} }
   var shop = @replay()
@@ -38,6 +39,14 @@ pub fn Diary.can_undo(self) -> Bool { @moves.last() is some(move) and move != :e
 
 pub fn Diary.undo(edit self, seen: Diary) -> Move? fails OutOfDate {
   claim if succeeds { old self == seen } else { self == old self }
+
+  // Undo takes back just the last move, unless that ended a season.
+  claim @seed == old @seed
+  claim if old self == seen and old @moves.last() is some(last) and last != :end_season {
+    succeeds and result == last and @moves + [last] == old @moves
+  } else {
+    @moves == old @moves
+  }
 
   if self != seen { fail OutOfDate {} }
   if @can_undo() { @moves.pop() } else { none }
