@@ -1,6 +1,6 @@
 // All the cloth that the shop has ever bought, and the garments that have been made of it. A square
 // or a garment is known by its position in its list, and is never removed.
-import ./cloth { Dye, Square }
+import ./cloth { Dye, Place, Square }
 import ./patterns { Pattern }
 import ./promises { aged, is_bought, is_dyed, is_in, is_sewn }
 import ./sums { has_no_repeats }
@@ -76,9 +76,14 @@ pub fn Stock.cloth_of(self, id: Int) -> List<Square> {
 // The numbers of the squares in the scrap bag, with the soundest first.
 pub fn Stock.scraps(self) -> List<Int> {
   claim result.size == @squares.count(square => square.place == :scrap_bag)
+  claim every number in result { @squares.get(number)?.place == Place.scrap_bag }
+  claim result.all_distinct(number => number)
 
   var numbers = List<Int>()
   for number, square in @squares {
+    invariant every found in numbers { 0 <= found < number and @squares[found].place == :scrap_bag }
+    invariant numbers.all_distinct(found => found)
+
     if square.place == :scrap_bag { numbers.push(number) }
   }
 
@@ -137,7 +142,9 @@ pub fn Stock.has_scraps(self, numbers: [Int]) -> Bool {
 
 // Makes a garment of squares from the scrap bag, which are given in the order of its slots.
 pub fn Stock.sew(edit self, pattern: Pattern, numbers: [Int], origin: Origin) {
-  require @has_scraps(numbers) and numbers.size == pattern.square_count() and origin != :bought
+  proved require @has_scraps(numbers)
+    and numbers.size == pattern.square_count()
+    and origin != :bought
   claim is_sewn(old self, self, pattern, origin)
   claim @garments.last()?.squares == numbers
 
