@@ -66,7 +66,6 @@ pub fn best_rent(shop: Shop, id: Int) -> Prospect? {
     queue = if turn == shop.turn { shop.waiting() } else { village.customers(shop.seed, turn) }
     spec before = prospects
     for done, customer in queue {
-      invariant every prospect in prospects { is_real(shop, id, prospect) }
       invariant every prospect in before { prospects.has(prospect) }
       invariant every other in queue[..done] { is_matched(offer(shop, id, turn, other), prospects) }
 

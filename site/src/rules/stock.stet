@@ -81,9 +81,6 @@ pub fn Stock.scraps(self) -> List<Int> {
 
   var numbers = List<Int>()
   for number, square in @squares {
-    invariant every found in numbers { 0 <= found < number and @squares[found].place == :scrap_bag }
-    invariant numbers.all_distinct(found => found)
-
     if square.place == :scrap_bag { numbers.push(number) }
   }
 

@@ -45,7 +45,6 @@ fn earned_by_slot(shop: Shop, id: Int) -> List<Int> {
   deals = shop.deals.filter(deal => deal.garment == id)
   var earned = List.filled(count, 0)
   for done, deal in deals {
-    invariant earned.size == count
     invariant every slot, pence in earned { pence == slot_earned(deals[..done], count, slot) }
 
     parts = shares(deal.pence, count)

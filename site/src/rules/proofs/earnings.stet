@@ -132,11 +132,6 @@ proof fn one_slot_holds(deals: [Deal], squares: [Int], number: Int) {
     square_share(deals, squares, number),
   )
   sum_of_one_term(slots, held_at, share)
-  sum_same(
-    slots,
-    slot => share_if_held(deals, squares, number, slot),
-    slot => term_if(slot == held_at, share),
-  )
 }
 
 // New garments have taken nothing yet, so making them changes no square's earnings.
@@ -152,7 +147,6 @@ pub proof fn remaking_keeps_earnings(before: Shop, after: Shop) {
 
   older = range_list(0, before.stock.garments.size)
   newer = range_list(before.stock.garments.size, after.stock.garments.size)
-  prove every id in newer { deals_of(after.deals, id).size == 0 }
   prove every number in 0..after.stock.squares.size {
     earned_ever(after, number) == earned_ever(before, number)
   } by {
@@ -171,16 +165,9 @@ pub proof fn deal_adds_earnings(before: Shop, after: Shop, deal: Deal, number: I
     earned_ever(after, number) - earned_ever(before, number),
   )
 
-  prove after.deals[before.deals.size] == deal
-
   ids = range_list(0, before.stock.garments.size)
   squares = before.stock.garments[deal.garment].squares
-  gain = square_share([deal], squares, number)
   if squares.find(number) is some(slot) { slot_share_is_even(deal.pence, squares.size, slot) }
-  prove every id in ids {
-    earned_in(after, id, number)
-      == earned_in(before, id, number) + term_if(id == deal.garment, gain)
-  }
 
   sum_differs_at(
     ids,
