@@ -9,6 +9,12 @@ It's a page of HTML and SVG, written in Stet. Stet's pages are experimental, and
     stet prove
     stet release        # writes the site to site/dist
 
+## Questions for the owner
+
+- **May scraps make something larger than they came from?** The brief recuts garments into smaller ones, and the shears keep to that. But 46 scraps can be sewn into a cloak, even if they were caps. Patchwork could stop at caps and patches instead.
+- **Should every season ask before it ends?** It asks only if someone would take a garment that's on the rail, and not if they could be served by cutting or sewing one.
+- **Should a save outlast a change to the prices, or a browser's crash?** Today the first rewrites it, and the second can lose the last minute of play. Either cure would change how games are stored.
+
 ## How to play
 
 1. **Rent.** Choose a garment on the rail, and each customer says what they'd pay, or why they won't.
@@ -44,6 +50,8 @@ These are proved, for every sequence of moves.
 
 - **Customers rent only garments that fit them and are warm enough for the season,** by the wear that the cloth has that day. Someone who's waiting to rent always takes such a garment from the rail, and someone who came for a patch takes any patch and nothing else.
 - No garment is rented twice in a season, or cut or dyed while it's out. No patch is sold twice, and nobody is served twice in a season.
+- Everyone asks for something in their size. They pay its price, or half if they're making do, less up to a third for that day's wear and up to a half for fading, plus 15% for their favorite color. That never comes to nothing.
+- The rent that the cutting table warns of is the best offer from anyone who's waiting or is due in the next four seasons. Which cloth and which season's cold each offer is worked out from is only tested.
 
 **Money and ancestry**
 
@@ -51,23 +59,29 @@ These are proved, for every sequence of moves.
 - **Its total is all that its squares have ever earned.** While it's whole, the shares in its ancestry add up to that. Once it's cut up, the total goes on to count what its squares earn in later garments.
 - Only serving a customer changes what any square has earned, so a recut neither loses nor doubles a penny. The squares' earnings add up to the ledger, and so do the bolts'. A bolt's family has just the garments that have held its cloth.
 - Each payment goes to that garment's squares alone. Their shares add up to it exactly, and differ by a penny at most. What a square has earned never goes down.
-- The purse is the opening money plus the takings less the spending, and is never negative. Only wool, thread and dye cost anything, and an open shop can have them whenever it has the money and the cloth.
+- The purse is the opening money plus the takings less the spending, and is never negative. Only wool, thread and dye cost anything. None is ever free, and an open shop can have them whenever it has the money and the cloth.
 - A move that's refused changes nothing. Only ending a season moves the calendar, and after the twelfth, every move is refused.
+
+**The saved game**
+
+- A move adds just itself to the saved moves. Undo removes just the last one, and never the end of a season.
+- A move, an Undo or a fresh start does nothing if the saved game differs from the one that it was meant for. That the page names the one that was on the screen is only tested.
+- No button starts over until the player has said yes to a question. This proof rests on Stet's experimental model of pages.
 
 ### Where the proofs stop
 
-They cover `Shop.play`, through which every move goes, and the figures that story.stet gives the page. They say nothing about a call that panics, or about what's drawn. An index or a `require` that the compiler can't prove, such as that a view names a real garment, is checked at run time.
+They cover `Shop.play`, through which every move goes, the changes in diary.stet, and the figures that story.stet and prospects.stet give the page. They say nothing about a call that panics, or about what's drawn. An index or a `require` that the compiler can't prove, such as that a view names a real garment, is checked at run time.
 
 The claims take the village's facts from the same places as the code: each pattern's shape and warmth, each season's cold, each villager's size and habit, who comes, the dice and the prices. A mistake there would change both.
 
 These are only tested:
 
-- No move panics. Whole games are played at random, and by a robot.
-- The amounts of rents and costs, and the number and size of snags.
+- No move panics, though all that the prover leaves open there is overflow. Whole games are played at random, and by a robot.
+- The amounts that dye and thread cost, and the number and size of snags.
 - The opening stock, and that patchwork takes the soundest scraps.
 - That the cutting table's preview agrees with the cut, and its hints about where to cut and what to offer.
 - Counting lives, and the record of how each ancestor looked when it was made.
-- What the page shows, and its handling of the mouse, touch, keys, Undo, saving and two tabs. One old save is kept, and has to give the same shop.
+- What the page shows, and its handling of the mouse, touch, keys, pins, Undo, saving and two tabs. One old save is kept, and has to give the same shop.
 - The balance. In eight villages, a simple robot wins the shop if it recuts, and loses if it doesn't.
 
 ## The code
@@ -77,7 +91,7 @@ These are only tested:
 | rules/ | The game, with no vars or views. stock.stet keeps the squares, and shop.stet has the moves |
 | rules/promises.stet, rules/earnings.stet | The definitions that the claims use. They repeat the rules on purpose, so don't merge them with the code |
 | rules/proofs/, rules/sums.stet | Lemmas |
-| game.stet | The page's state |
+| game.stet, pins.stet | The page's state |
 | art/ | The SVG for cloth, people, the village and the cat |
 | views/ | The parts of the page, with their styles and tests |
 
