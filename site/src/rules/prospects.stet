@@ -43,7 +43,7 @@ spec fn is_matched(offered: Int?, prospects: [Prospect]) -> Bool {
 pub fn best_rent(shop: Shop, id: Int) -> Prospect? {
   claim if result is some(best) { is_real(shop, id, best) }
 
-  // The player is never told that a cut gives up less than it does.
+  // Nobody who's expected would pay more than the player is told.
   claim every turn: Turn {
     every customer in village.customers(shop.seed, turn) {
       if is_expected(shop, turn, customer) and offer(shop, id, turn, customer) is some(pence) {
