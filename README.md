@@ -9,20 +9,21 @@ It's a page of HTML and SVG, written in Stet. Stet's pages are experimental, and
     stet prove
     stet release        # writes the site to site/dist
 
-## Questions for the owner
-
-- **May scraps make something larger than they came from?** The brief recuts garments into smaller ones, and the shears keep to that. But 46 scraps can be sewn into a cloak, even if they were caps. Patchwork could stop at caps and patches instead.
-- **Should every season ask before it ends?** It asks only if someone would take a garment that's on the rail, and not if they could be served by cutting or sewing one.
-- **Should a save outlast a change to the prices, or a browser's crash?** Today the first rewrites it, and the second can lose the last minute of play. Either cure would change how games are stored.
-
 ## How to play
 
 1. **Rent.** Choose a garment on the rail, and each customer says what they'd pay, or why they won't.
-2. **End the season,** and see what comes back worn. A miller ruins shoulders, and a shepherd hems.
+2. **End the season,** and see what comes back worn. A miller ruins shoulders, and a shepherd hems. That can't be undone, so the game asks first if anyone is still waiting.
 3. **Recut.** Choose a pattern, move it over sound cloth, click to pin it, and cut. R turns it, and the arrow keys and Enter work too. The table says what rent you're giving up, and the almanac says who's coming. Pins stay in a garment until it's cut or worn.
 4. **Waste nothing.** Offcuts go in the scrap bag, to be sewn as patchwork. Dye hides fading, at a price.
 
+**Cloth only gets smaller.** A scrap can be sewn only into a pattern with fewer squares than the last garment that held it. So a bolt's offcuts can make a cloak, and a cloak's scraps can't. Sewing takes the soundest of the scraps that will do, and of equals, those that came first on the oldest bolt. Nothing is smaller than a patch, so a patch can't be unpicked.
+
 Each garment's label shows its ancestry and what its squares have earned. The cloth book puts each bolt back together, beside its family tree. The game is saved in the browser, and Undo goes back to the start of the season. A tab that has fallen behind another catches up, and asks you to look again before it changes anything.
+
+A save has two limits:
+
+- **It may not outlast a change of rules.** Its moves are played again under today's rules, even if that gives a different shop. If one of them is refused, the page says so and starts a new game.
+- **It may not outlast a crash.** If the browser crashes, the last minute of play can be lost.
 
 ## Where the brief was silent
 
@@ -95,6 +96,6 @@ These are only tested:
 | art/ | The SVG for cloth, people, the village and the cat |
 | views/ | The parts of the page, with their styles and tests |
 
-A save is a seed and a list of moves, which are played again on loading. So a change to the prices or the villagers changes saved games too. If a saved move is no longer legal, the page says so and starts a new game.
+A save is a seed and a list of moves, which are played again on loading. So a change to the rules, the prices or the villagers changes saved games too.
 
 The page uses Stet's look, icons, dialog, toasts, tabs, tooltips, shortcuts, data_table and tree_view. It leaves out extra/undo, since dropping the last saved move also works after a reload; extra/sortable, since patterns are placed on a grid and not put in order; and extra/zoomable and extra/panes, since a whole bolt fits on a phone.
