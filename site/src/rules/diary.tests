@@ -13,6 +13,12 @@ test "a move that the rules refuse is neither recorded nor read" {
   expect Diary.read(json.encode(Diary { moves: [:buy(:moss)] })) is none
 }
 
+test "an old save that sewed a cloak from a cloak's scraps isn't read" {
+  moves: List<Move> = [:serve(:ned, 2), :cut(1, []), :sew_patchwork(:cloak)]
+  expect Diary.read(json.encode(Diary { moves: moves[..2] })) is not none
+  expect Diary.read(json.encode(Diary { moves })) is none
+}
+
 test "Undo goes back as far as the start of the season" {
   var diary = Diary { moves: [:serve(:tobias, 1), :end_season, :dye(1, :moss)] }
   expect diary.undo(copy diary) == Move.dye(1, :moss)

@@ -150,6 +150,28 @@ pub spec fn is_bought(before: Stock, after: Stock, dye: Dye) -> Bool {
     }
 }
 
+// Whether this garment held the square, and no later one did until the one that's named `before`.
+pub spec fn is_last_holder(stock: Stock, id: Int, number: Int, before: Int) -> Bool {
+  0 <= id < before <= stock.garments.size
+    and stock.garments[id].squares.has(number)
+    and every later in id + 1..before { not stock.garments[later].squares.has(number) }
+}
+
+// A scrap will do for a pattern that has fewer squares than the last garment that held it.
+pub spec fn will_do(stock: Stock, number: Int, pattern: Pattern) -> Bool {
+  0 <= number < stock.squares.size
+    and stock.squares[number].place == :scrap_bag
+    and any id in 0..stock.garments.size {
+      is_last_holder(stock, id, number, stock.garments.size)
+        and pattern.square_count() < stock.garments[id].squares.size
+    }
+}
+
+pub spec fn has_enough_scraps(stock: Stock, pattern: Pattern) -> Bool {
+  range_list(0, stock.squares.size).count(number => will_do(stock, number, pattern))
+    >= pattern.square_count()
+}
+
 // Sewing moves squares from the scrap bag into a new garment, and changes nothing else.
 pub spec fn is_sewn(before: Stock, after: Stock, pattern: Pattern, origin: Origin) -> Bool {
   adds_garment(before, after, pattern, origin)

@@ -4,7 +4,7 @@ import random
 import ./cloth { Dye, Square }
 import ./cutting { Layout, Piece }
 import ./patterns { cuttable }
-import ./shop { Move, Shop, bolt_price, dye_price, thread_price }
+import ./shop { Move, Refusal, Shop, bolt_price, dye_price, thread_price }
 import ./story
 
 // Pins whatever the cutting table allows.
@@ -29,7 +29,7 @@ fn any_move(shop: Shop, edit rng: random.Rng) -> Move? {
     1 => if shop.purse >= bolt_price { Move.buy(dye) } else { none }
     2..=4 => {
       pattern = try rng.choice(cuttable)
-      has_scraps = shop.stock.scraps().size >= pattern.square_count()
+      has_scraps = shop.stock.patchwork_for(pattern) is not none
       if has_scraps and shop.purse >= thread_price(pattern) {
         Move.sew_patchwork(pattern)
       } else {
@@ -65,7 +65,7 @@ fn play_at_random(seed: u32, watch: fn(Shop, Move, Shop)) -> Shop {
   shop
 }
 
-test "the cutting table foretells each cut, and patchwork takes the soundest scraps" {
+test "the cutting table foretells each cut" {
   _ = play_at_random(u32(each(0..12)), (before, move, after) => {
     first_new = before.stock.garments.size
     if move is :cut(id, pieces) {
@@ -77,11 +77,41 @@ test "the cutting table foretells each cut, and patchwork takes the soundest scr
           == looks(Layout(before.stock, id, []).cloth_under(piece))
       }
     }
+  })
+}
 
-    if move is :sew_patchwork(_) {
-      left = after.stock.squares.filter(square => square.place == :scrap_bag)
-      for used in after.stock.cloth_of(first_new) {
-        expect left.all(scrap => scrap.wear >= used.wear)
+test "patchwork takes the soundest scraps that came from something larger, or is refused" {
+  // The size of the garment that each square is in, or was in last.
+  var sizes = Shop(0).stock.squares.map(square => match square.place {
+    :garment(1, _) => 46
+    :garment(2, _) => 22
+    else => 84
+  })
+
+  _ = play_at_random(u32(each(0..12)), (before, move, after) => {
+    squares = before.stock.squares
+    for pattern in cuttable {
+      size = pattern.square_count()
+      usable = List
+        .filled_by(squares.size, number => number)
+        .filter(number => squares[number].place == :scrap_bag and sizes[number] > size)
+        .sorted_by(number => (squares[number].wear, number))
+      expect before.stock.scraps_for(pattern) == usable
+      if move == :sew_patchwork(pattern) {
+        expect after.stock.garments.last()?.squares == usable[..size]
+      }
+
+      if usable.size < size {
+        var shop = copy before
+        expect shop.play(:sew_patchwork(pattern)) fails Refusal.too_few_scraps
+      }
+    }
+
+    sizes.grow_by(after.stock.squares.size - sizes.size, 85)
+    for garment in after.stock.garments[before.stock.garments.size..] {
+      for number in garment.squares {
+        expect garment.squares.size < sizes[number]
+        sizes[number] = garment.squares.size
       }
     }
   })

@@ -42,7 +42,7 @@ fn Robot.cut_to_order(edit self, id: Int) {
 
 fn Robot.sew_to_order(edit self) {
   for customer in @shop.waiting() {
-    has_scraps = @shop.stock.scraps().size >= customer.wants.square_count()
+    has_scraps = @shop.stock.patchwork_for(customer.wants) is not none
     if has_scraps and @shop.purse >= shop.thread_price(customer.wants) {
       @play(:sew_patchwork(customer.wants))
     }

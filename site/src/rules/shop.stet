@@ -6,8 +6,8 @@ import ./cutting { Piece }
 import ./earnings { earned_ever, is_fair_share }
 import ./patterns { Pattern }
 import ./promises {
-  can_cut, is_at_hand, is_bought, is_cut, is_dyed, is_in, is_served, is_sewn, is_worn, suits,
-  warmth_today,
+  can_cut, has_enough_scraps, is_at_hand, is_bought, is_cut, is_dyed, is_in, is_served, is_sewn,
+  is_worn, suits, warmth_today,
 }
 import ./rent { Objection, Quote }
 import ./stock { Stock }
@@ -268,7 +268,7 @@ pub fn Shop.play(edit self, move: Move) fails Refusal {
       :sew_patchwork(pattern) => succeeds
         == old (pattern != :bolt
           and @purse >= thread_price(pattern)
-          and @stock.squares.count(square => square.place == :scrap_bag) >= pattern.square_count())
+          and has_enough_scraps(@stock, pattern))
       :dye(id, _) =>
         succeeds == old (is_at_hand(self, id) and @purse >= dye_price(@stock.garments[id].pattern))
       :cut(id, pieces) => succeeds == old (is_at_hand(self, id) and can_cut(@stock, id, pieces))
@@ -332,10 +332,9 @@ fn Shop.cut(edit self, id: Int, pieces: [Piece]) {
 
 fn Shop.sew_patchwork(edit self, pattern: Pattern) {
   if pattern == :bolt { fail Refusal.misfit }
-  scraps = @stock.scraps()
-  if scraps.size < pattern.square_count() { fail Refusal.too_few_scraps }
+  numbers = @stock.patchwork_for(pattern) else fail Refusal.too_few_scraps
   @pay(thread_price(pattern))
-  @stock.sew(pattern, scraps[..pattern.square_count()], :patchwork)
+  @stock.sew(pattern, numbers, :patchwork)
 }
 
 fn Shop.dye(edit self, id: Int, dye: Dye) {

@@ -1,4 +1,5 @@
 import ./patterns { Zone }
+import ./story
 
 // In this village the first winter brings Tobias, Tilly, Maud and Ned, and the first spring brings
 // Anselm, Pip, Agnes, Ned and Maud.
@@ -119,6 +120,36 @@ test "wool, dye and thread are paid for" {
   expect shop.play(:sew_patchwork(:vest)) fails Refusal.too_few_scraps
   move = each(Move.buy(:weld), Move.dye(cloak, :woad), Move.sew_patchwork(:child_vest))
   expect shop.play(move) fails Refusal.too_poor
+}
+
+test "a cloak's scraps make a child's cloak, and never another cloak" {
+  var shop = shop_after([:serve(:ned, child_cloak), :cut(cloak, [])])
+  before = copy shop
+  expect shop.purse == 85 and shop.stock.scraps().size == 62
+  expect shop.stock.scraps_for(:cloak).size == 16
+  expect shop.play(:sew_patchwork(:cloak)) fails Refusal.too_few_scraps
+  expect shop == before
+  shop.play(:sew_patchwork(:child_cloak))
+  expect shop.purse == 63 and shop.stock.scraps().size == 40
+}
+
+test "unworn scraps are passed over if they came from something too small" {
+  var shop = shop_after([:serve(:tobias, cloak), :end_season])
+  for pattern in [Pattern.cap, :cap, :child_cap] { shop.play(:sew_patchwork(pattern)) }
+  for id in 4..=6 { shop.play(:cut(id, [])) }
+  expect shop.purse == 94
+  expect shop.stock.scraps().map(number => shop.stock.squares[number].wear) == [0; 16]
+  expect shop.stock.scraps_for(:cap).is_empty()
+  expect shop.play(:sew_patchwork(:cap)) fails Refusal.too_few_scraps
+
+  shop.play(:cut(cloak, []))
+  shop.play(:sew_patchwork(:child_vest))
+  expect shop.stock.cloth_of(7).map(square => square.wear) == [6, 7, 7, 7, 8, 8, 8, 8]
+  expect story.ancestry(shop, 7).map(chapter => chapter.id + 1) == [1, 2, 8]
+  shop.play(:sew_patchwork(:child_cap))
+  expect shop.stock.cloth_of(8).all(square => square.wear == 0)
+  expect story.ancestry(shop, 8).map(chapter => chapter.id + 1) == [1, 5, 9]
+  expect shop.purse == 82 and shop.stock.scraps().size == 50
 }
 
 test "a patch that's sold never comes back, and gets no wear" {

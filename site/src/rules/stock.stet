@@ -40,6 +40,17 @@ pub type Stock {
       if @squares[number].place is :garment(holder, _) { id <= holder }
     }
   }
+  // Cloth only gets smaller: a garment is smaller than each one that held any of its squares
+  // before.
+  claim every later in 0..@garments.size {
+    every earlier in 0..later {
+      every number in @garments[later].squares {
+        if @garments[earlier].squares.has(number) {
+          @garments[later].squares.size < @garments[earlier].squares.size
+        }
+      }
+    }
+  }
   // Every square is in a whole garment that holds it, or is a usable scrap, or is worn out.
   claim every number in 0..@squares.size {
     match @squares[number].place {
@@ -85,6 +96,34 @@ pub fn Stock.scraps(self) -> List<Int> {
   }
 
   numbers.sorted_by(number => @squares[number].wear)
+}
+
+// For each square, the last garment to hold it, of those that were made before this one.
+pub fn Stock.last_holders(self, before: Int) -> List<Int?> {
+  require 0 <= before <= @garments.size
+
+  var holders = List<Int?>.filled(@squares.size, none)
+  for id, garment in @garments[..before] {
+    for number in garment.squares { holders[number] = id }
+  }
+
+  holders
+}
+
+// The scraps that may be sewn into this pattern, with the soundest first.
+pub fn Stock.scraps_for(self, pattern: Pattern) -> List<Int> {
+  holders = @last_holders(@garments.size)
+  @scraps().filter(number => {
+    holders[number] is some(holder) and pattern.is_smaller_than(@garments[holder].pattern)
+  })
+}
+
+// The scraps that sewing this pattern takes, in the order of its slots, or none if too few will do.
+pub fn Stock.patchwork_for(self, pattern: Pattern) -> List<Int>? {
+  var numbers = @scraps_for(pattern)
+  if numbers.size < pattern.square_count() { return none }
+  numbers.truncate(pattern.square_count())
+  numbers
 }
 
 pub fn Stock.waste(self) -> List<Square> { @squares.filter(square => square.place == :waste_pile) }

@@ -1,4 +1,4 @@
-import ./cutting { Piece }
+import ./cutting { Layout, Piece }
 import ./patterns { Pattern }
 import ./robot { play_game }
 
@@ -38,20 +38,28 @@ test "a patchwork descends from every bolt that it has squares of" {
 }
 
 test "renting a patchwork again takes nothing from either of its bolts" {
-  var shop = Shop(2)
+  var shop = Shop(2), pieces = List<Piece>()
   shop.play(:serve(:tobias, 1))
-  shop.play(:cut(3, [Piece { pattern: :cloak }, Piece { pattern: :child_cloak, x: 7, turns: 3 }]))
-  for pattern in [Pattern.child_cloak, :child_shawl] { shop.play(:sew_patchwork(pattern)) }
+  for pattern in [Pattern.vest, :child_shawl, :child_cap] + List.filled(28, Pattern.patch) {
+    pieces.push(Layout(shop.stock, 3, pieces).soundest_spot(pattern) else panic("there's room"))
+  }
+
+  shop.play(:cut(3, pieces))
   shop.play(:end_season)
 
-  // The second bolt's last scrap ends up in the middle of a cloak that's otherwise from the first.
-  for id in [1, 2] { shop.play(:cut(id, [])) }
-  for pattern in [Pattern.cap, :child_cap, :cloak] { shop.play(:sew_patchwork(pattern)) }
-  shop.play(:serve(:anselm, 10))
-  expect families(shop).map(family => family.earned) == [80 + 17, 1]
+  // The second bolt's one offcut ends up in the middle of a garment that's otherwise from the
+  // first.
+  shop.play(:cut(1, []))
+  for pattern in [Pattern.child_shawl, :child_cloak] { shop.play(:sew_patchwork(pattern)) }
+  expect shared_slots(shop, 36, 3) == [7]
+  shop.play(:serve(:pip, 36))
+  expect families(shop).map(family => family.earned) == [80 + 11, 1]
   shop.play(:end_season)
-  shop.play(:serve(:osric, 10))
-  expect families(shop).map(family => family.earned) == [80 + 17 + 9, 1]
+  shop.play(:serve(:pip, 36))
+
+  // If both payments were shared as one, that square would get nothing.
+  expect shares(12 + 7, 22)[7] == 0
+  expect families(shop).map(family => family.earned) == [80 + 11 + 7, 1]
 }
 
 test "after a whole game, the bolts account for every penny and every square" {

@@ -19,7 +19,9 @@ pub view Bench() {
       :scrap_bag => {
         <header>
           <h2>"The scrap bag"</h2>
-          <p>"Any pattern can be sewn as patchwork. Thread is a penny a square."</p>
+          <p>
+            "A scrap makes only something smaller than it came from. Thread is a penny a square."
+          </p>
         </header>
         <ScrapBag/>
       }

@@ -30,6 +30,10 @@ pub view Help(on.close) {
         "Offcuts go in the scrap bag, to be sewn as patchwork. Dye hides fading, and people pay "
         "extra for their favorite color. Patches are sold for good."
       </Lesson>
+      <Lesson title="Cloth only gets smaller">
+        "A scrap can be sewn only into a pattern with fewer squares than the last garment that held "
+        "it. So a bolt's offcuts can make a cloak, and a cloak's scraps can't."
+      </Lesson>
       <Lesson title="Count the lives">
         "A garment lives a life each time that it, or anything cut from it, goes home with a "
         "customer. The cat will be impressed by nine."

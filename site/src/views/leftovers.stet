@@ -12,17 +12,21 @@ import ./tray { Tray }
 pub view ScrapBag() {
   var wish: Pattern? = none
 
-  live scraps = game.shop.stock.scraps().map(number => game.shop.stock.squares[number])
-  live available =
-    cuttable.filter(pattern => pattern.square_count() <= @scraps.size and not game.shop.is_closed)
+  live stock = game.shop.stock
+  live scraps = @stock.scraps().map(number => @stock.squares[number])
+  live available = cuttable.filter(
+    pattern => @stock.patchwork_for(pattern) is not none and not game.shop.is_closed
+  )
   live chosen = @available.first_where(pattern => pattern == @wish)
 
   <Tray available={@available} chosen={@chosen} on.choose={@wish = value}/>
-  if @chosen is some(pattern) {
-    (cloth, price) = (@scraps[..pattern.square_count()], thread_price(pattern))
+  if @chosen is some(pattern) and @stock.patchwork_for(pattern) is some(numbers) {
+    (cloth, price) = (numbers.map(number => @stock.squares[number]), thread_price(pattern))
     <div class="stage"><div class="exhibit"><Picture pattern={pattern} cloth={cloth}/></div></div>
     <p role="status">
-      "The soundest {cloth.size} scraps make a {pattern.noun()}"
+      "The soundest {cloth.size} scraps "
+      if @stock.scraps_for(pattern).size < @scraps.size { "from larger garments " }
+      "make a {pattern.noun()}"
       if pattern == :patch { "." } else { " of warmth {rent.warmth(pattern, cloth)}." }
     </p>
     <div class="row">

@@ -1,4 +1,4 @@
-import test_tabs { css, open_tab, role, wait }
+import test_tabs { BrowserTab, css, open_tab, role, wait }
 import ../helpers { open_game, tab_to, text_of }
 
 with test_tabs
@@ -34,4 +34,41 @@ test "the keyboard finds out how many scraps a cloak would need" {
   expect tab_to(tab, "Cloak pattern")
   wait(1s)
   expect tab.texts(role(:tooltip)) == ["46 squares, and 80p at full price"]
+}
+
+// The color of each square, which tells faded cloth from new.
+fn colors(tab: BrowserTab, selector: Str) -> List<Text?> {
+  List.filled_by(tab.count(css("{selector} .square")), slot => {
+    tab.attribute(css("{selector} .square:nth-of-type({slot + 1})"), "fill")
+  })
+}
+
+test "the preview leaves out the unworn scraps of caps, just as sewing does" {
+  tab = open_game([
+    :serve(:tobias, 1),
+    :end_season,
+    :sew_patchwork(:cap),
+    :sew_patchwork(:cap),
+    :sew_patchwork(:child_cap),
+    :cut(4, []),
+    :cut(5, []),
+    :cut(6, []),
+  ])
+  tab.click("Scrap bag: 16")
+  expect tab.is_disabled("Cap pattern") and tab.is_enabled("Child's cap pattern")
+  for step in ["Cloak no. 2", "Unpick", "Child's vest pattern"] { tab.click(step) }
+  expect tab.is_visible(
+    "The soundest 8 scraps from larger garments make a child's vest of warmth 5."
+  )
+  preview = colors(tab, ".exhibit")
+  expect preview == List.filled(8, some("hsl(5 55% 49%)"))
+  tab.click("Sew it for 8p")
+  expect colors(tab, "#board") == preview
+  expect text_of(tab, ".label li strong") == "Uncut wrap no. 1 | Cloak no. 2 | Child's vest no. 8"
+}
+
+test "How to play says what scraps can make" {
+  tab = open_tab("/")
+  tab.click("How to play")
+  expect tab.has_text(css("dialog"), "fewer squares than the last garment that held it")
 }
