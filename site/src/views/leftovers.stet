@@ -5,7 +5,7 @@ import ../game
 import ../rules/cloth { Square }
 import ../rules/patterns { Pattern, Point, cuttable }
 import ../rules/rent
-import ../rules/shop { thread_price }
+import ../rules/shop { Shop, thread_price }
 import ../words { pence }
 import ./tray { Tray }
 
@@ -19,16 +19,21 @@ pub view ScrapBag() {
   )
   live chosen = @available.first_where(pattern => pattern == @wish)
 
-  <Tray available={@available} chosen={@chosen} on.choose={@wish = value}/>
+  <Tray
+    available={@available}
+    chosen={@chosen}
+    on.choose={@wish = value}
+    on.refuse={@wish = value}
+  />
   if @chosen is some(pattern) and @stock.patchwork_for(pattern) is some(numbers) {
-    (cloth, price) = (numbers.map(number => @stock.squares[number]), thread_price(pattern))
+    cloth = numbers.map(number => @stock.squares[number])
     <div class="stage"><div class="exhibit"><Picture pattern={pattern} cloth={cloth}/></div></div>
-    <p role="status">
-      "The soundest {cloth.size} scraps "
-      if @stock.scraps_for(pattern).size < @scraps.size { "from larger garments " }
-      "make a {pattern.noun()}"
-      if pattern == :patch { "." } else { " of warmth {rent.warmth(pattern, cloth)}." }
-    </p>
+  } else {
+    <Heap cloth={@scraps} if_empty="The bag is empty. Offcuts end up here."/>
+  }
+  <p id="bag-status" role="status">{status(game.shop, @wish)}</p>
+  if @chosen is some(pattern) {
+    price = thread_price(pattern)
     <div class="row">
       <button on.click={@wish = none}>"Back in the bag"</button>
       <button
@@ -39,9 +44,31 @@ pub view ScrapBag() {
         "Sew it for {pence(price)}"
       </button>
     </div>
-  } else {
-    <Heap cloth={@scraps} if_empty="The bag is empty. Offcuts end up here."/>
   }
+}
+
+// Says what the scraps would make, or why they can't.
+fn status(shop: Shop, wish: Pattern?) -> Text {
+  if shop.is_closed { return words.refusal(:closed) }
+  pattern = wish else return "Choose a pattern to see what the scraps would make."
+  (needed, usable) = (pattern.square_count(), shop.stock.scraps_for(pattern).size)
+  numbers = shop.stock.patchwork_for(pattern) else {
+    count = if usable == 0 { "none" } else { "{usable}" }
+    return "A {pattern.noun()} needs {needed} scraps from larger garments, and {count} will do."
+  }
+
+  source = if usable < shop.stock.scraps().size { " from larger garments" } else { "" }
+  var text = "The soundest {needed} scraps{source} make a {pattern.noun()}"
+  if pattern != :patch {
+    text.add(" of warmth {rent.warmth(pattern, numbers.map(number => shop.stock.squares[number]))}")
+  }
+
+  shortfall = thread_price(pattern) - shop.purse
+  if shortfall > 0 {
+    text.add(", but you're {pence(shortfall)} short for the thread")
+  }
+
+  text + "."
 }
 
 pub view WastePile() {

@@ -1,5 +1,6 @@
-import test_tabs { BrowserTab, css, open_tab, role, wait }
+import test_tabs { BrowserTab, css, open_blank_tab, open_tab, role, wait }
 import ../helpers { open_game, tab_to, text_of }
+import ../rules/shop { Move }
 
 with test_tabs
 
@@ -56,6 +57,8 @@ test "the preview leaves out the unworn scraps of caps, just as sewing does" {
   ])
   tab.click("Scrap bag: 16")
   expect tab.is_disabled("Cap pattern") and tab.is_enabled("Child's cap pattern")
+  tab.press_in("Cap pattern", "enter")
+  expect tab.is_visible("A cap needs 6 scraps from larger garments, and none will do.")
   for step in ["Cloak no. 2", "Unpick", "Child's vest pattern"] { tab.click(step) }
   expect tab.is_visible(
     "The soundest 8 scraps from larger garments make a child's vest of warmth 5."
@@ -71,4 +74,48 @@ test "How to play says what scraps can make" {
   tab = open_tab("/")
   tab.click("How to play")
   expect tab.has_text(css("dialog"), "fewer squares than the last garment that held it")
+}
+
+type Device = mouse | finger | keyboard
+
+test "a dimmed pattern says how many scraps it needs, and how many will do" {
+  tab = open_blank_tab()
+  device = each(Device.all)
+  if device == :finger { tab.add_touch_screen() }
+  tab.visit("/")
+  for step in ["Child's cloak no. 3", "Rent to Ned for 55p", "Cloak no. 2", "Unpick"] {
+    tab.click(step)
+  }
+
+  expect text_of(tab, "#purse, #scraps") == "85p | Scrap bag: 62"
+    and tab.is_disabled("Cloak pattern")
+  match device {
+    :mouse => tab.click("Cloak pattern")
+    :finger => tab.tap("Cloak pattern")
+    :keyboard => {
+      expect tab_to(tab, "Cloak pattern")
+      tab.press("enter")
+    }
+  }
+
+  expect text_of(tab, "#bag-status")
+    == "A cloak needs 46 scraps from larger garments, and 16 will do."
+  expect tab.count(css(".bench .primary")) == 0
+  for step in ["Child's cloak pattern", "Sew it for 22p"] { tab.click(step) }
+  expect text_of(tab, "#purse, #scraps") == "63p | Scrap bag: 40"
+}
+
+test "the bag says so when it's the thread that can't be had" {
+  tab = open_game([:cut(3, [])])
+  for step in ["Scrap bag: 100", "Cloak pattern"] { tab.click(step) }
+  expect tab.is_disabled("Sew it for 46p")
+  expect text_of(tab, "#bag-status")
+    == "The soundest 46 scraps make a cloak of warmth 10, but you're 16p short for the thread."
+}
+
+test "a closed shop doesn't blame the scraps" {
+  tab = open_game(List.filled(12, Move.end_season))
+  tab.click("Scrap bag: 16")
+  tab.press_in("Cap pattern", "enter")
+  expect text_of(tab, "#bag-status") == "The three years are over."
 }

@@ -3,7 +3,8 @@ import ../art/paths { unit }
 import ../game
 import ../rules/patterns { Pattern, cuttable }
 
-pub view Tray(available: [Pattern], chosen: Pattern?, on.choose: Pattern) {
+// A pattern that isn't available is dimmed, and a press on it is heard as `refuse`.
+pub view Tray(available: [Pattern], chosen: Pattern?, on.choose: Pattern, on.refuse: Pattern) {
   live waiting = game.shop.waiting()
 
   <div class="tray" role="group" aria-label="Patterns">
@@ -16,7 +17,7 @@ pub view Tray(available: [Pattern], chosen: Pattern?, on.choose: Pattern) {
         aria-pressed={chosen == pattern}
         data-tip="{pattern.square_count()} squares, and {pattern.price}p at full price"
         aria-disabled={not available.has(pattern)}
-        on.click={if available.has(pattern) { on.choose(pattern) }}
+        on.click={if available.has(pattern) { on.choose(pattern) } else { on.refuse(pattern) }}
       >
         <svg
           viewBox="0 0 {width} {height}"
