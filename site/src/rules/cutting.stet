@@ -131,12 +131,13 @@ fn squares_under(stock: Stock, id: Int, piece: Piece) -> List<Int>? {
 }
 
 // Returns the stock after the garment has been cut into these pieces, or none if one doesn't fit.
-// With no pieces, the garment is just unpicked.
+// With no pieces, the garment is just unpicked, unless it's a patch.
 pub fn cut(stock: Stock, id: Int, pieces: [Piece]) -> Stock? {
   require stock.is_whole(id)
   claim if result is some(after) { is_cut(stock, after, id, pieces) }
   claim (result is not none) == can_cut(stock, id, pieces)
 
+  if not stock.garments[id].pattern.can_be_unpicked() { return none }
   var after = copy stock
   after.unpick(id)
   for done, piece in pieces {

@@ -87,6 +87,13 @@ pub fn Pattern.is_smaller_than(self, other: Pattern) -> Bool {
   @square_count() < other.square_count()
 }
 
+// A patch's scraps could never be sewn again, since nothing is smaller.
+pub fn Pattern.can_be_unpicked(self) -> Bool {
+  claim result == any other: Pattern { other.is_smaller_than(self) }
+
+  self != :patch
+}
+
 pub fn Pattern.fits(self, build: Build) -> Bool { @build is none or @build == build }
 
 // No adult is squeezed into a child's garment, and no child is lost in an adult's.

@@ -71,11 +71,12 @@ pub spec fn covers(stock: Stock, number: Int, id: Int, piece: Piece) -> Bool {
 }
 
 // Each piece has to be smaller than the garment, and lie wholly on cloth that's less than 70% worn
-// and isn't under an earlier piece.
+// and isn't under an earlier piece. A patch can't be taken apart at all.
 pub spec fn can_cut(stock: Stock, id: Int, pieces: [Piece]) -> Bool {
   require 0 <= id < stock.garments.size
 
-  every position, piece in pieces { can_pin(stock, id, pieces[..position], piece) }
+  stock.garments[id].pattern != :patch
+    and every position, piece in pieces { can_pin(stock, id, pieces[..position], piece) }
 }
 
 pub spec fn can_pin(stock: Stock, id: Int, pinned: [Piece], piece: Piece) -> Bool {

@@ -42,6 +42,7 @@ fn any_move(shop: Shop, edit rng: random.Rng) -> Move? {
     }
     6..=7 => {
       id = try rng.choice(shop.rail())
+      if shop.pattern_of(id) == :patch { return none }
       Move.cut(id, any_pieces(shop, id, edit rng))
     }
     else => {

@@ -152,6 +152,13 @@ test "unworn scraps are passed over if they came from something too small" {
   expect shop.purse == 82 and shop.stock.scraps().size == 50
 }
 
+test "a patch can't be unpicked, whether it was sewn or cut" {
+  var shop = shop_after([each(Move.sew_patchwork(:patch), :cut(wrap, [Piece { pattern: :patch }]))])
+  before = copy shop
+  expect shop.play(:cut(4, [])) fails Refusal.misfit
+  expect shop == before and shop.is_on_rail(4)
+}
+
 test "a patch that's sold never comes back, and gets no wear" {
   var shop = shop_after([:sew_patchwork(:patch), :end_season, :end_season, :end_season])
   shop.play(:serve(shop.customers()[5].villager, 4))

@@ -51,6 +51,8 @@ pub type Stock {
       }
     }
   }
+  // A patch stays a patch.
+  claim every garment in @garments { not (garment.pattern == :patch and garment.is_unpicked) }
   // Every square is in a whole garment that holds it, or is a usable scrap, or is worn out.
   claim every number in 0..@squares.size {
     match @squares[number].place {
@@ -140,7 +142,7 @@ pub fn Stock.add_bolt(edit self, dye: Dye) {
 
 // Takes a garment apart. Its usable squares go in the scrap bag, and the rest on the waste pile.
 pub fn Stock.unpick(edit self, id: Int) {
-  require @is_whole(id)
+  require @is_whole(id) and @garments[id].pattern.can_be_unpicked()
   claim @squares.size == old @squares.size
   claim every i in 0..@squares.size {
     @squares[i] == Square { ..old @squares[i], place: @squares[i].place }

@@ -34,7 +34,7 @@ pub view CuttingTable(id: Int) {
 
   live pattern = game.shop.pattern_of(id)
   live pinned = pins.on_garment(game.shop.stock, id)
-  live is_bare = @held is none and @pinned.is_empty()
+  live can_unpick = @pattern.can_be_unpicked() and @held is none and @pinned.is_empty()
   live layout = Layout(game.shop.stock, id, @pinned)
   live clashes =
     @held.map(piece => piece.points().filter(at => @layout.misfit_at(at) is not none)) else []
@@ -105,7 +105,13 @@ pub view CuttingTable(id: Int) {
       on.key={if @listener.press(value, @keys) is some(key) { run(key) }}
     />
   </div>
-  <p id="table-status" role="status">{status(@layout, @pinned, @held, @available.is_empty())}</p>
+  <p id="table-status" role="status">
+    if @pattern.can_be_unpicked() {
+      {status(@layout, @pinned, @held, @available.is_empty())}
+    } else {
+      "Nothing is smaller than a patch, so it can't be cut or unpicked."
+    }
+  </p>
   <div class="row">
     <button disabled={@held is none} on.click={run(:turn)}>
       <Icon name={icons.rotate_cw}/>"Turn"
@@ -119,8 +125,8 @@ pub view CuttingTable(id: Int) {
     <button
       class="end"
       data-tip="Take the whole garment apart for the scrap bag"
-      aria-disabled={not @is_bare}
-      on.click={if @is_bare and game.play(:cut(id, [])) { game.select(:scrap_bag) }}
+      aria-disabled={not @can_unpick}
+      on.click={if @can_unpick and game.play(:cut(id, [])) { game.select(:scrap_bag) }}
     >
       "Unpick"
     </button>

@@ -32,7 +32,8 @@ pub view Help(on.close) {
       </Lesson>
       <Lesson title="Cloth only gets smaller">
         "A scrap can be sewn only into a pattern with fewer squares than the last garment that held "
-        "it. So a bolt's offcuts can make a cloak, and a cloak's scraps can't."
+        "it. So a bolt's offcuts can make a cloak, and a cloak's scraps can't. "
+        "Nothing is smaller than a patch, so a patch can't be unpicked."
       </Lesson>
       <Lesson title="Count the lives">
         "A garment lives a life each time that it, or anything cut from it, goes home with a "

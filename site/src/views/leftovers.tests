@@ -119,3 +119,12 @@ test "a closed shop doesn't blame the scraps" {
   tab.press_in("Cap pattern", "enter")
   expect text_of(tab, "#bag-status") == "The three years are over."
 }
+
+test "a patch stays on the rail, and the table says why" {
+  tab = open_tab("/")
+  for step in ["Scrap bag: 16", "Patch pattern", "Sew it for 2p", "Unpick"] { tab.click(step) }
+  expect tab.is_disabled("Unpick") and tab.is_visible("Patch no. 5")
+  expect text_of(tab, "#table-status")
+    == "Nothing is smaller than a patch, so it can't be cut or unpicked."
+  expect text_of(tab, "#purse, #state-4, #scraps") == "28p | for sale | Scrap bag: 14"
+}
