@@ -92,14 +92,15 @@ pub fn undo() {
   if undone is some(:cut(id, _) | :dye(id, _) | :serve(_, id)) { select(:garment(id)) }
 }
 
-// A season can't be taken back, so this asks first if it would turn away paying customers.
+// A season can't be taken back, so this asks first if anyone is still waiting.
 pub action end_season() {
   skip if running
 
   (seen, before) = (copy @saved.value, copy @shop)
-  missed = @shop.waiting().count(customer => prospects.best_for(@shop, customer) is not none)
-  if missed > 0 {
-    detail = "{missed.with_noun("customer", "customers")} would still take something from the rail."
+  waiting = before.waiting()
+  if not waiting.is_empty() {
+    takers = waiting.count(customer => prospects.best_for(before, customer) is not none)
+    detail = words.still_waiting(waiting.size, takers)
     is_sure = await dialog.confirm("End the season already?", detail, accept: "End it anyway")
     if not is_sure { return }
   }

@@ -1,6 +1,7 @@
 import json
 import test_tabs { css, open_tab }
 import ./helpers { open_game, text_of }
+import ./rules/cutting { Piece }
 
 with test_tabs
 
@@ -10,8 +11,19 @@ test "End winter doesn't end spring, in a tab that missed the news" {
   tab = open_game(first_winter)
   spring = Diary { moves: first_winter + [Move.end_season] }
   tab.store(:local, "nine-lives", json.encode(spring), is_heard: false)
-  tab.click("End winter")
+  for step in ["End winter", "End it anyway"] { tab.click(step) }
   expect text_of(tab, ".date strong") == "Spring, year 1"
+}
+
+test "a tab that saw everyone served doesn't end the season on someone who's waiting again" {
+  cloaks = [Piece { pattern: :cloak }, Piece { pattern: :child_cloak, x: 7, turns: 3 }]
+  moves = first_winter[..2] + [Move.cut(3, cloaks), :serve(:tobias, 4)]
+  tab = open_game(moves + [Move.serve(:tilly, 5)])
+  tab.store(:local, "nine-lives", json.encode(Diary { moves }), is_heard: false)
+  tab.click("End winter")
+  expect tab.stored(:local, "nine-lives") == json.encode(Diary { moves })
+  tab.click("End winter")
+  expect tab.is_visible("1 customer is waiting, and 1 would take something from the rail.")
 }
 
 test "an answer about one game doesn't end a season of the next" {
@@ -63,7 +75,7 @@ test "moves that couldn't be saved aren't lost, or taken for another tab's" {
 
   expect text_of(tab, "#purse") == "211p"
   tab.set_storage_full(false)
-  tab.click("End winter")
+  for step in ["End winter", "End it anyway"] { tab.click(step) }
   expect tab.stored(:local, "nine-lives")
     == json.encode(Diary { moves: first_winter + [Move.end_season] })
 }

@@ -6,6 +6,12 @@ pub fn pence(amount: Int) -> Text { "{amount.with_commas()}p" }
 
 pub fn garment_name(shop: Shop, id: Int) -> Text { "{shop.pattern_of(id).label} no. {id + 1}" }
 
+// `takers` are those of the waiting customers who would take something from the rail.
+pub fn still_waiting(waiting: Int, takers: Int) -> Text {
+  queue = "{waiting.with_noun("customer is", "customers are")} waiting"
+  if takers == 0 { "{queue}." } else { "{queue}, and {takers} would take something from the rail." }
+}
+
 pub table refusal(reason: Refusal) -> Str {
   :closed         => "The three years are over."
   :too_poor       => "There isn't enough in the purse."

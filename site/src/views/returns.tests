@@ -1,11 +1,12 @@
 import test_tabs { css, open_tab }
 import ../helpers { open_game, text_of }
+import ../rules/cutting { Piece }
 
 with test_tabs
 
 test "the returns show the takings, and where each garment wore" {
   tab = open_game([:serve(:maud, 1), :serve(:ned, 2), :serve(:tobias, 3)])
-  tab.click("End winter")
+  for step in ["End winter", "End it anyway"] { tab.click(step) }
   expect tab.is_visible("You served 3 of 4 customers, and took {80 + 55 + 46}p.")
   expect text_of(tab, "dialog li strong") == "Cloak no. 2 | Child's cloak no. 3 | Uncut wrap no. 4"
 
@@ -20,9 +21,40 @@ test "the returns show the takings, and where each garment wore" {
 test "ending a season asks first if customers could still be served" {
   tab = open_game([:serve(:maud, 1)])
   tab.click("End winter")
-  expect tab.is_visible("3 customers would still take something from the rail.")
+  expect tab.is_visible("3 customers are waiting, and 3 would take something from the rail.")
   tab.click("Cancel")
   expect tab.is_visible("Winter, year 1")
+}
+
+test "the question counts those who'd take something apart from those who wouldn't" {
+  tab = open_game([:serve(:maud, 1), :cut(3, [])])
+  tab.click("End winter")
+  expect tab.is_visible("3 customers are waiting, and 2 would take something from the rail.")
+}
+
+test "ending a season asks first even if the rail is empty" {
+  tab = open_game([:serve(:tobias, 1), :serve(:ned, 2), :serve(:maud, 3)])
+  tab.click("End winter")
+  expect tab.is_visible("1 customer is waiting.")
+  if each(true, false) { tab.click("Cancel") } else { tab.press("escape") }
+  expect text_of(tab, ".date strong") == "Winter, year 1"
+  tab.click("Undo")
+  expect text_of(tab, "#purse") == "165p"
+  for step in ["Rent to Maud for 40p", "End winter", "End it anyway"] { tab.click(step) }
+  expect text_of(tab, ".date strong, #purse") == "Spring, year 1 | 205p"
+}
+
+test "with everyone served, a season ends at once" {
+  tab = open_game([
+    :serve(:tobias, 1),
+    :serve(:ned, 2),
+    :cut(3, [Piece { pattern: :cloak }, Piece { pattern: :child_cloak, x: 7, turns: 3 }]),
+    :serve(:maud, 4),
+    :serve(:tilly, 5),
+  ])
+  tab.click("End winter")
+  expect text_of(tab, "dialog h2") == "Winter is over"
+  expect text_of(tab, ".date strong, #purse") == "Spring, year 1 | 293p"
 }
 
 test "a season that two tabs end together ends once" {
