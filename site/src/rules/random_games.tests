@@ -54,7 +54,7 @@ fn any_move(shop: Shop, edit rng: random.Rng) -> Move? {
 }
 
 // Shows `watch` the shop before and after each move. A refused move fails the test.
-fn play_at_random(seed: u32, watch: fn(Shop, Move, Shop)) -> Shop {
+pub fn play_at_random(seed: u32, watch: fn(Shop, Move, Shop)) -> Shop {
   var rng = random.new(seed), shop = Shop(seed)
   while not shop.is_closed {
     move = any_move(shop, edit rng) else continue

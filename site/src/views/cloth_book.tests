@@ -1,6 +1,7 @@
 import test_tabs { css, wait }
 import ../helpers { open_game, text_of }
 import ../rules/cutting { Piece }
+import ../rules/random_games { play_at_random }
 import ../rules/robot { play_game }
 import ../rules/shop { Move }
 
@@ -80,4 +81,24 @@ test "a garment of two bolts shows each bolt's part of what it took" {
   ]
   expect tab.texts(css("#bolt-2 [role=treeitem]"))
     == ["Uncut wrap no. 4 0p", "Cloak no. 5 0p", "Cloak no. 6 53p of 80p, patchwork"]
+}
+
+fn rows_of(item: Item) -> List<Item> { [item] + item.children.flat_map(child => rows_of(child)) }
+
+test "each row of a family tree has that bolt's part, and the rows add up to the bolt's earnings" {
+  shop = play_at_random(u32(each(0..12)), (_, _, _) => {})
+  var parts = Map<Text, Int>()
+  for family in story.families(shop) {
+    var total = 0
+    for row in rows_of(branch(shop, family, family.bolt)) {
+      part = row.detail.cut('p').0.to_int() else panic("a row begins with pence")
+      total += part
+      parts.get_or_insert(row.id, 0) += part
+    }
+
+    expect total == family.earned
+  }
+
+  // Over all the bolts, each garment's takings are counted just once.
+  for id in shop.stock.ids() { expect parts.get("{id}") == story.earned_by(shop, id) }
 }
