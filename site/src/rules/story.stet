@@ -8,8 +8,8 @@ import ./sums { term_if }
 
 pub const lives_of_a_cat = 9
 
-// One garment in another's ancestry. `slots` are where the heir's squares sat in it, `earned` is
-// all that it took, and `share` is the part of that which those squares earned.
+// One garment in the story of another's squares. `slots` are where those squares sat in it,
+// `earned` is all that it took, and `share` is the part of that which those squares earned.
 pub data Chapter { key id: Int, slots: List<Int>, deals: List<Deal>, earned: Int, share: Int }
 
 // Divides a payment among a garment's squares as evenly as whole pence allow.
@@ -101,23 +101,36 @@ pub fn ancestry(shop: Shop, id: Int) -> List<Chapter> {
     earnings.whole_garment_is_last(shop, id)
   }
 
+  chapters_before(shop, id, id + 1)
+}
+
+// A chapter for each garment that has held any of this one's squares, and was made before `end`.
+fn chapters_before(shop: Shop, id: Int, end: Int) -> List<Chapter> {
+  require 0 <= id < end <= shop.stock.garments.size
+  spec squares = shop.stock.garments[id].squares
+  claim result.map(chapter => chapter.id)
+    == range_list(0, end).filter(other => has_held_any(shop, other, squares))
+  claim every chapter in result { is_true_to(shop, squares, chapter) }
+  claim result.sum(chapter => chapter.share)
+    == range_list(0, end).sum(other => earnings.earned_together(shop, other, squares))
+
   var chapters = List<Chapter>()
-  for ancestor in 0..id + 1 {
+  for holder in 0..end {
     invariant chapters.map(chapter => chapter.id)
-      == range_list(0, ancestor).filter(other => has_held_any(shop, other, squares))
+      == range_list(0, holder).filter(other => has_held_any(shop, other, squares))
     invariant every chapter in chapters { is_true_to(shop, squares, chapter) }
     invariant chapters.sum(chapter => chapter.share)
-      == range_list(0, ancestor).sum(other => earnings.earned_together(shop, other, squares))
+      == range_list(0, holder).sum(other => earnings.earned_together(shop, other, squares))
 
-    proof earnings.shared_slots_earned(shop, ancestor, squares)
-    slots = shared_slots(shop, ancestor, id)
+    proof earnings.shared_slots_earned(shop, holder, squares)
+    slots = shared_slots(shop, holder, id)
     if slots.is_empty() { continue }
-    deals = shop.deals.filter(deal => deal.garment == ancestor)
-    earned = earned_by(shop, ancestor)
-    parts = earned_by_slot(shop, ancestor)
+    deals = shop.deals.filter(deal => deal.garment == holder)
+    earned = earned_by(shop, holder)
+    parts = earned_by_slot(shop, holder)
     share = slots.sum(slot => parts[slot])
-    prove share == slots.sum(slot => slot_earned(deals_of(shop.deals, ancestor), parts.size, slot))
-    chapters.push(Chapter { id: ancestor, slots, deals, earned, share })
+    prove share == slots.sum(slot => slot_earned(deals_of(shop.deals, holder), parts.size, slot))
+    chapters.push(Chapter { id: holder, slots, deals, earned, share })
   }
 
   chapters
@@ -143,10 +156,6 @@ pub fn longest_lived(shop: Shop) -> Int? {
     .max_by(id => lives_of(shop, id).size)
 }
 
-// What has become of one bolt. `members` is the bolt and all that's been made of it.
-pub data Family { key bolt: Int, members: List<Int>, earned: Int }
-
-// A patchwork's takings are divided among the bolts that its squares came from.
 fn earned_by_square(shop: Shop) -> List<Int> {
   claim result.size == shop.stock.squares.size
   claim every number, pence in result { pence == earned_ever(shop, number) }
@@ -181,26 +190,38 @@ pub fn earned_by_cloth(shop: Shop, id: Int) -> Int {
   shop.stock.garments[id].squares.sum(number => earned[number])
 }
 
+// What has become of one bolt. `members` is the bolt and all that's been made of it.
+pub data Family { key bolt: Int, members: List<Chapter>, earned: Int }
+
+// A patchwork's takings are divided among the bolts that its squares came from.
 pub fn families(shop: Shop) -> List<Family> {
   claim result.map(family => family.bolt) == earnings.bolts(shop)
   claim every family in result { family.earned == earnings.cloth_earned(shop, family.bolt) }
   claim every family in result {
     shop.stock.garments.get(family.bolt) is some(bolt)
-      and family.members == range_list(0, shop.stock.garments.size)
+      and family.members.map(member => member.id) == range_list(0, shop.stock.garments.size)
         .filter(id => has_held_any(shop, id, bolt.squares))
+      and every member in family.members { is_true_to(shop, bolt.squares, member) }
   }
+
+  // The rows of a family tree add up to what the bolt has earned.
+  claim every family in result { family.members.sum(member => member.share) == family.earned }
 
   claim result.sum(family => family.earned) == shop.deals.sum(deal => deal.pence) by {
     earnings.bolts_account_for_ledger(shop)
   }
 
-  (earned, garments) = (earned_by_square(shop), shop.stock.garments)
-  shop.stock.ids().filter(id => garments[id].origin == :bought).map(bolt => {
-    squares = Set.of(garments[bolt].squares)
-    Family {
-      bolt,
-      members: shop.stock.ids().filter(id => garments[id].squares.any(it => squares.has(it))),
-      earned: garments[bolt].squares.sum(number => earned[number]),
-    }
-  })
+  shop.stock.ids()
+    .filter(id => shop.stock.garments[id].origin == :bought)
+    .map(bolt => family_of(shop, bolt))
+}
+
+fn family_of(shop: Shop, bolt: Int) -> Family {
+  require 0 <= bolt < shop.stock.garments.size
+  claim result.earned == earnings.cloth_earned(shop, bolt) by {
+    earnings.by_square_or_garment(shop, shop.stock.garments[bolt].squares)
+  }
+
+  members = chapters_before(shop, bolt, shop.stock.garments.size)
+  Family { bolt, members, earned: members.sum(member => member.share) }
 }

@@ -5,7 +5,7 @@ import ../art/paths
 import ../game
 import ../rules/patterns { Pattern, Point }
 import ../rules/shop { Shop, bolt_price }
-import ../rules/story { Family }
+import ../rules/story { Chapter, Family }
 import ../words { garment_name, pence }
 import ./pedigree { Pedigree }
 import ./tally { Tally }
@@ -22,8 +22,8 @@ view BoltPage(number: Int, family: Family) {
   var chosen: Int? = none
 
   live chosen_row: Text? = @chosen.map(id => "{id}")
-  live shown =
-    family.members.first_where(id => id == @chosen) else family.members.last() else family.bolt
+  live ids = family.members.map(member => member.id)
+  live shown = @ids.first_where(id => id == @chosen) else @ids.last() else family.bolt
 
   <section class="panel bolt" id="bolt-{number}" aria-label="Bolt {number}">
     <div>
@@ -36,7 +36,7 @@ view BoltPage(number: Int, family: Family) {
       <h3>"Family tree"</h3>
       // A tree scrolls the page to its selection, so it has none until the player chooses.
       <tree_view.Tree
-        items={[branch(game.shop, family, family.bolt)]}
+        items={branches(game.shop, family, none)}
         label="Family tree of bolt {number}"
         selected={@chosen_row}
         selects_branches={true}
@@ -55,7 +55,8 @@ view BoltPage(number: Int, family: Family) {
 view BoltMap(family: Family, shown: Int, on.choose: Int) {
   <svg viewBox="-4 -4 128 78" role="img" aria-label="The bolt's squares as they are today">
     <Squares points={Pattern.bolt.shape().points()} cloth={game.shop.stock.cloth_of(family.bolt)}/>
-    for id in family.members {
+    for member in family.members {
+      id = member.id
       points = points_on_bolt(game.shop, family.bolt, id)
       <path class="piece" role="presentation" d={paths.filled(points)} on.click={on.choose(id)}/>
       <path class="cut" d={paths.outline(points)}/>
@@ -68,20 +69,26 @@ fn points_on_bolt(shop: Shop, bolt: Int, id: Int) -> List<Point> {
   story.shared_slots(shop, bolt, id).map(slot => Pattern.bolt.shape().cells[slot].at)
 }
 
-// A patchwork has no single parent, so it hangs from the bolt.
-fn branch(shop: Shop, family: Family, id: Int) -> Item {
-  children = family.members.filter(member => match shop.stock.garments[member].origin {
-    :cut_from(parent) => parent == id
-    :patchwork => id == family.bolt
-    :bought => false
+// The rows that hang from this parent. A patchwork has no single parent, so it hangs from the bolt.
+fn branches(shop: Shop, family: Family, parent: Int?) -> List<Item> {
+  children = family.members.filter(member => match shop.stock.garments[member.id].origin {
+    :cut_from(id) => parent == id
+    :patchwork => parent == family.bolt
+    :bought => parent is none
   })
 
-  note = if shop.stock.garments[id].origin == :patchwork { ", patchwork" } else { "" }
-  Item {
-    id: "{id}",
-    label: garment_name(shop, id),
-    detail: "{pence(story.earned_by(shop, id))}{note}",
-    children: children.map(child => branch(shop, family, child)),
+  children.map(child => Item {
+    id: "{child.id}",
+    label: garment_name(shop, child.id),
+    detail: detail(shop, child),
+    children: branches(shop, family, child.id),
     starts_open: true,
-  }
+  })
+}
+
+fn detail(shop: Shop, member: Chapter) -> Text {
+  var text = pence(member.share)
+  if member.share != member.earned { text.add(" of {pence(member.earned)}") }
+  if shop.stock.garments[member.id].origin == :patchwork { text.add(", patchwork") }
+  text
 }

@@ -83,14 +83,14 @@ test "a garment of two bolts shows each bolt's part of what it took" {
     == ["Uncut wrap no. 4 0p", "Cloak no. 5 0p", "Cloak no. 6 53p of 80p, patchwork"]
 }
 
-fn rows_of(item: Item) -> List<Item> { [item] + item.children.flat_map(child => rows_of(child)) }
+fn rows_of(items: [Item]) -> List<Item> { items.flat_map(item => [item] + rows_of(item.children)) }
 
 test "each row of a family tree has that bolt's part, and the rows add up to the bolt's earnings" {
   shop = play_at_random(u32(each(0..12)), (_, _, _) => {})
   var parts = Map<Text, Int>()
   for family in story.families(shop) {
     var total = 0
-    for row in rows_of(branch(shop, family, family.bolt)) {
+    for row in rows_of(branches(shop, family, none)) {
       part = row.detail.cut('p').0.to_int() else panic("a row begins with pence")
       total += part
       parts.get_or_insert(row.id, 0) += part

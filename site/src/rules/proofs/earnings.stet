@@ -219,7 +219,7 @@ pub proof fn whole_garment_is_last(shop: Shop, id: Int) {
   by_square_or_garment(shop, squares)
 }
 
-proof fn by_square_or_garment(shop: Shop, numbers: [Int]) {
+pub proof fn by_square_or_garment(shop: Shop, numbers: [Int]) {
   claim numbers.sum(number => earned_ever(shop, number))
     == range_list(0, shop.stock.garments.size).sum(id => earned_together(shop, id, numbers))
 
