@@ -83,6 +83,19 @@ test "a garment of two bolts shows each bolt's part of what it took" {
     == ["Uncut wrap no. 4 0p", "Cloak no. 5 0p", "Cloak no. 6 53p of 80p, patchwork"]
 }
 
+test "a patchwork of a cloak's scraps hangs from the cloak, and not from the bolt" {
+  tab = open_game([
+    :sew_patchwork(:vest),
+    :sew_patchwork(:patch),
+    :cut(1, []),
+    :sew_patchwork(:cap),
+  ])
+  tab.click("Cloth book")
+  expect text_of(tab, "#bolt-1 [role=treeitem][aria-level='3']") == "Cap no. 7 0p, patchwork"
+  expect tab.texts(css("#bolt-1 [role=treeitem]"))[1..3]
+    == ["Cloak no. 2 0p", "Cap no. 7 0p, patchwork"]
+}
+
 fn rows_of(items: [Item]) -> List<Item> { items.flat_map(item => [item] + rows_of(item.children)) }
 
 test "each row of a family tree has that bolt's part, and the rows add up to the bolt's earnings" {

@@ -53,3 +53,15 @@ test "the dye pots are closed to an empty purse, and to a garment that's out" {
   tab.click("Rent to Maud for 92p")
   expect tab.is_disabled("Dye it weld yellow")
 }
+
+test "a patchwork names the garments that last held its scraps, and doesn't join two of those" {
+  tab = open_game([:cut(1, []), :cut(2, []), :sew_patchwork(:vest)])
+  tab.click("Vest no. 5")
+  expect text_of(tab, ".label li strong")
+    == "Uncut wrap no. 1 | Cloak no. 2 | Child's cloak no. 3 | Vest no. 5"
+
+  // Each of these has a thread to the garment above it.
+  expect text_of(tab, ".label .descended strong") == "Cloak no. 2 | Vest no. 5"
+  expect text_of(tab, ".label li small")
+    == "A new bolt | Cut from no. 1 | Cut from no. 1 | Sewn from scraps of nos. 1, 2 and 3"
+}
