@@ -3,10 +3,10 @@ import test_tabs { BrowserTab, css, open_tab }
 import ./rules/diary { Diary }
 import ./rules/shop { Move }
 
-// Opens the first village's game, with these moves already made.
-pub fn open_game(moves: [Move]) -> BrowserTab {
+// Opens a game with these moves already made, in the first village unless it's given another.
+pub fn open_game(moves: [Move], seed: u32 = 2) -> BrowserTab {
   tab = open_tab("/")
-  tab.store(:local, "nine-lives", json.encode(Diary { moves }))
+  tab.store(:local, "nine-lives", json.encode(Diary { seed, moves }))
   tab.reload()
   tab
 }

@@ -175,3 +175,30 @@ test "the longest-lived garment's count has its every outing, and its heirs'" {
     }
   })
 }
+
+// A square's move from one garment to the next, directly or through the scrap bag.
+pub data Handover { square: Int, from: Int, to: Int }
+pub data History { shop: Shop, moves: List<Move>, handovers: List<Handover> }
+
+// Plays a game, and notes each square that turns up in a different garment.
+pub fn watch_handovers(seed: u32) -> History {
+  var moves = List<Move>(), handovers = List<Handover>()
+
+  // The first bolt was cut before the shop opened.
+  var holders = Map.of(Shop(seed).stock.garments[0].squares, square => (square, 0))
+  shop = play_at_random(seed, (before, move, after) => {
+    moves.push(move)
+    for stock in [before.stock, after.stock] {
+      for square, cloth in stock.squares {
+        :garment(to, _) = cloth.place else continue
+        if holders.get(square) is some(from) and from != to {
+          handovers.push(Handover { square, from, to })
+        }
+
+        holders[square] = to
+      }
+    }
+  })
+
+  History { shop, moves, handovers }
+}

@@ -1,7 +1,7 @@
 import test_tabs { css, wait }
 import ../helpers { open_game, text_of }
 import ../rules/cutting { Piece }
-import ../rules/random_games { play_at_random }
+import ../rules/random_games { play_at_random, watch_handovers }
 import ../rules/robot { play_game }
 import ../rules/shop { Move }
 
@@ -114,4 +114,17 @@ test "each row of a family tree has that bolt's part, and the rows add up to the
 
   // Over all the bolts, each garment's takings are counted just once.
   for id in shop.stock.ids() { expect parts.get("{id}") == story.earned_by(shop, id) }
+}
+
+test "each row of a family tree hangs from a garment that handed it some of that bolt" {
+  history = watch_handovers(u32(each(0..12)))
+  for family in story.families(history.shop) {
+    bolt = history.shop.stock.garments[family.bolt].squares
+    links = history.handovers.filter(it => bolt.has(it.square)).map(it => ("{it.from}", "{it.to}"))
+    rows = rows_of(branches(history.shop, family, none))
+    expect rows.map(row => row.id).sorted() == family.members.map(member => "{member.id}").sorted()
+    for row in rows {
+      for child in row.children { expect links.has((row.id, child.id)) }
+    }
+  }
 }

@@ -1,6 +1,8 @@
 import test_tabs { css }
 import ../helpers { open_game, text_of }
 import ../rules/cutting { Piece }
+import ../rules/random_games { watch_handovers }
+import ../words { garment_name }
 
 with test_tabs
 
@@ -64,4 +66,25 @@ test "a patchwork names the garments that last held its scraps, and doesn't join
   expect text_of(tab, ".label .descended strong") == "Cloak no. 2 | Vest no. 5"
   expect text_of(tab, ".label li small")
     == "A new bolt | Cut from no. 1 | Cut from no. 1 | Sewn from scraps of nos. 1, 2 and 3"
+}
+
+fn numbers_in(text: Str) -> List<Int> {
+  text.replace(",", "").words().list().filter_map(word => word.to_int())
+}
+
+test "every ancestry joins and names garments just as their squares were handed on" {
+  set_time_limit(120s)
+  history = watch_handovers(u32(each(0..4)))
+  tab = open_game(history.moves, seed: history.shop.seed)
+  for id in history.shop.wardrobe() {
+    tab.click(garment_name(history.shop, id))
+    listed = tab.texts(css(".label li strong")).flat_map(name => numbers_in(name))
+    joined = tab.texts(css(".label .descended strong")).flat_map(name => numbers_in(name))
+    origins = tab.texts(css(".label li small:first-of-type"))
+    for position, number in listed {
+      parents = history.handovers.filter(it => it.to + 1 == number).map(it => it.from + 1)
+      expect joined.has(number) == (position > 0 and parents.has(listed[position - 1]))
+      expect numbers_in(origins[position]) == Set.of(parents).keys().sorted()
+    }
+  }
 }
