@@ -158,6 +158,11 @@ pub spec fn is_last_holder(stock: Stock, id: Int, number: Int, before: Int) -> B
     and every later in id + 1..before { not stock.garments[later].squares.has(number) }
 }
 
+// Whether one of these squares went from the parent to the heir, with no garment in between.
+pub spec fn hands_on(stock: Stock, parent: Int, numbers: [Int], heir: Int) -> Bool {
+  any number in numbers { is_last_holder(stock, parent, number, heir) }
+}
+
 // A scrap will do for a pattern that has fewer squares than the last garment that held it.
 pub spec fn will_do(stock: Stock, number: Int, pattern: Pattern) -> Bool {
   0 <= number < stock.squares.size

@@ -3,6 +3,7 @@
 import ./earnings {
   deals_of, earned_before, earned_ever, earned_in, has_held_any, slot_earned, slot_share, takings,
 }
+import ./promises { hands_on }
 import ./shop { Deal, Shop }
 import ./sums { term_if }
 
@@ -134,6 +135,35 @@ fn chapters_before(shop: Shop, id: Int, end: Int) -> List<Chapter> {
   }
 
   chapters
+}
+
+// The garments that were the last to hold any of these squares before this one, oldest first.
+fn last_to_hold(shop: Shop, numbers: [Int], id: Int) -> List<Int> {
+  require 0 <= id < shop.stock.garments.size
+  require every number in numbers { 0 <= number < shop.stock.squares.size }
+  claim result == range_list(0, id).filter(other => hands_on(shop.stock, other, numbers, id))
+
+  holders = shop.stock.last_holders(id)
+  var found = List<Int>()
+  for other in 0..id {
+    if numbers.any(number => holders[number] == other) { found.push(other) }
+  }
+
+  found
+}
+
+// The garments whose squares passed to this one, directly or through the scrap bag, oldest first.
+pub fn parents(shop: Shop, id: Int) -> List<Int> {
+  require 0 <= id < shop.stock.garments.size
+  claim result == range_list(0, id).filter(other => hands_on(shop.stock, other, shop.stock.garments[id].squares, id))
+
+  last_to_hold(shop, shop.stock.garments[id].squares, id)
+}
+
+// A member has one row in its family's tree, under the oldest parent that gave it any of that bolt.
+pub fn parent_in_family(shop: Shop, member: Chapter) -> Int? {
+  squares = shop.stock.garments[member.id].squares
+  last_to_hold(shop, member.slots.map(slot => squares[slot]), member.id).first()
 }
 
 // The first sewn garment in this one's line, such as the cloak that a cap was cut down from.

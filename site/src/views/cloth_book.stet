@@ -36,7 +36,7 @@ view BoltPage(number: Int, family: Family) {
       <h3>"Family tree"</h3>
       // A tree scrolls the page to its selection, so it has none until the player chooses.
       <tree_view.Tree
-        items={branches(game.shop, family, none)}
+        items={family_tree(game.shop, family)}
         label="Family tree of bolt {number}"
         selected={@chosen_row}
         selects_branches={true}
@@ -69,19 +69,17 @@ fn points_on_bolt(shop: Shop, bolt: Int, id: Int) -> List<Point> {
   story.shared_slots(shop, bolt, id).map(slot => Pattern.bolt.shape().cells[slot].at)
 }
 
-// The rows that hang from this parent. A patchwork has no single parent, so it hangs from the bolt.
-fn branches(shop: Shop, family: Family, parent: Int?) -> List<Item> {
-  children = family.members.filter(member => match shop.stock.garments[member.id].origin {
-    :cut_from(id) => parent == id
-    :patchwork => parent == family.bolt
-    :bought => parent is none
-  })
+fn family_tree(shop: Shop, family: Family) -> List<Item> {
+  branches(shop, family.members.map(member => (story.parent_in_family(shop, member), member)), none)
+}
 
-  children.map(child => Item {
+// The rows that hang from this parent. Each link is a parent and a member.
+fn branches(shop: Shop, links: [(Int?, Chapter)], parent: Int?) -> List<Item> {
+  links.filter(link => link.0 == parent).map(((_, child)) => Item {
     id: "{child.id}",
     label: garment_name(shop, child.id),
     detail: detail(shop, child),
-    children: branches(shop, family, child.id),
+    children: branches(shop, links, child.id),
     starts_open: true,
   })
 }

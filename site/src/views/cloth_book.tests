@@ -103,7 +103,7 @@ test "each row of a family tree has that bolt's part, and the rows add up to the
   var parts = Map<Text, Int>()
   for family in story.families(shop) {
     var total = 0
-    for row in rows_of(branches(shop, family, none)) {
+    for row in rows_of(family_tree(shop, family)) {
       part = row.detail.cut('p').0.to_int() else panic("a row begins with pence")
       total += part
       parts.get_or_insert(row.id, 0) += part
@@ -121,7 +121,7 @@ test "each row of a family tree hangs from a garment that handed it some of that
   for family in story.families(history.shop) {
     bolt = history.shop.stock.garments[family.bolt].squares
     links = history.handovers.filter(it => bolt.has(it.square)).map(it => ("{it.from}", "{it.to}"))
-    rows = rows_of(branches(history.shop, family, none))
+    rows = rows_of(family_tree(history.shop, family))
     expect rows.map(row => row.id).sorted() == family.members.map(member => "{member.id}").sorted()
     for row in rows {
       for child in row.children { expect links.has((row.id, child.id)) }

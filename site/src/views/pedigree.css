@@ -20,7 +20,7 @@ li {
   line-height: 1.25;
 }
 
-/* A thread runs from each garment to the next. */
+/* A thread runs up to the garment above, if that was one of its parents. */
 .descended::before { position: absolute; top: -7px; left: 1.85rem; height: 14px; border-left: 2px dotted var(--madder); content: "" }
 
 .thumb { height: 2.9rem }

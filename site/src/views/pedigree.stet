@@ -23,17 +23,20 @@ pub view Pedigree(id: Int) {
   }
   if game.shop.pattern_of(id) != :bolt { <Lives id={id}/> }
   <ol aria-label="Ancestry" tabindex="0">
-    for chapter in @chapters { <Ancestor chapter={chapter}/> }
+    for position, chapter in @chapters {
+      <Ancestor chapter={chapter} above={@chapters[..position].last()?.id}/>
+    }
   </ol>
 }
 
 // The ancestor is drawn as it was when it was made, with all but the heir's squares veiled.
-view Ancestor(chapter: Chapter) {
+view Ancestor(chapter: Chapter, above: Int?) {
   live garment = game.shop.stock.garments[chapter.id]
+  live parents = story.parents(game.shop, chapter.id)
   live points = @garment.pattern.shape().points()
   live passed_on = chapter.slots.filter_map(slot => @points.get(slot))
 
-  <li class.descended={@garment.origin != :bought}>
+  <li class.descended={@parents.any(parent => parent == above)}>
     <span class="thumb">
       <Picture pattern={@garment.pattern} cloth={@garment.as_made}>
         <path class="veil" d={paths.filled(@points.filter(at => not @passed_on.has(at)))}/>
@@ -41,7 +44,7 @@ view Ancestor(chapter: Chapter) {
     </span>
     <div>
       <strong>{garment_name(game.shop, chapter.id)}</strong>
-      <small>{describe_origin(@garment.origin)}</small>
+      <small>{describe_origin(@garment.origin, @parents)}</small>
       for deal in chapter.deals key deal.turn { <small>{describe_deal(deal)}</small> }
     </div>
     <span class="share" data-tip="These squares' part of the {pence(chapter.earned)} that it took">
@@ -50,13 +53,21 @@ view Ancestor(chapter: Chapter) {
   </li>
 }
 
-fn describe_origin(origin: Origin) -> Text {
+fn describe_origin(origin: Origin, parents: [Int]) -> Text {
   match origin {
     :bought => "A new bolt"
     :cut_from(parent) => "Cut from no. {parent + 1}"
-    :patchwork => "Sewn from scraps"
+    :patchwork => "Sewn from scraps of {numbered(parents)}"
   }
 }
+
+fn numbered(ids: [Int]) -> Text {
+  var numbers = ids.map(id => "{id + 1}")
+  last = numbers.pop() else panic("every scrap came from a garment")
+  if numbers.is_empty() { "no. {last}" } else { "nos. {numbers.join(", ")} and {last}" }
+}
+
+expect numbered([1]) == "no. 2" and numbered([0, 3]) == "nos. 1 and 4"
 
 fn describe_deal(deal: Deal) -> Text {
   "{deal.villager.label}, {date_of(deal.turn).lower_ascii()}: {pence(deal.pence)}"
