@@ -1,4 +1,4 @@
-import test_tabs { css, open_tab }
+import test_tabs { BrowserTab, css, open_tab, wait }
 import ../helpers { open_game, text_of }
 
 with test_tabs
@@ -30,4 +30,26 @@ test "the ledger lists each deal, newest first, and adds up to the purse" {
   expect text_of(tab, "#purse") == "117p"
   expect text_of(tab, "tbody tr > *")
     == "Spring, year 1 | Pip | Child's cloak no. 3 | 12p | Winter, year 1 | Maud | Cloak no. 2 | 92p"
+}
+
+// Those of the targets that are missing, or aren't wholly in a window of this size.
+fn out_of_view(tab: BrowserTab, targets: [Text], width: Int, height: Int) -> List<Text> {
+  wait(1s)
+  targets.filter(target => {
+    boxes = tab.bounding_boxes(target)
+    boxes.is_empty() or boxes.any(box => {
+      box.x < 0.0
+        or box.y < 0.0
+        or box.x + box.width > F64(width)
+        or box.y + box.height > F64(height)
+    })
+  })
+}
+
+test "a laptop shows the customers, the cloak and the buttons that cut it, all at once" {
+  tab = open_tab("/")
+  tab.resize(1366, 768)
+  expect tab.count(css(".street li")) == 4 and text_of(tab, ".bench h2") == "Cloak no. 2"
+  targets = [css(".street li"), css("#board"), "Turn", "Pin", "Cut", "Buy wool, 252p a bolt"]
+  expect out_of_view(tab, targets, 1366, 768) == []
 }
