@@ -1,5 +1,8 @@
 import test_tabs { BrowserTab, css, open_tab, wait }
 import ../helpers { open_game, text_of }
+import ../rules/patterns { Pattern }
+import ../rules/robot { play_game }
+import ../words { garment_name }
 
 with test_tabs
 
@@ -52,4 +55,30 @@ test "a laptop shows the customers, the cloak and the buttons that cut it, all a
   expect tab.count(css(".street li")) == 4 and text_of(tab, ".bench h2") == "Cloak no. 2"
   targets = [css(".street li"), css("#board"), "Turn", "Pin", "Cut", "Buy wool, 252p a bolt"]
   expect out_of_view(tab, targets, 1366, 768) == []
+}
+
+test "the whole workshop fits a laptop, whatever is on the table and however full the rail is" {
+  set_time_limit(120s)
+  robot = play_game(2, seasons: each(0, 6))
+  tab = open_game(robot.moves)
+
+  // The second is what's left of the first, once a browser has drawn its own bars.
+  height = each(768, 660)
+  tab.resize(1366, height)
+  targets = [
+    css("#purse"),
+    css(".street li"),
+    css(".stage > *"),
+    css(".bench button, .stores button"),
+  ]
+  for pattern in Pattern.all {
+    id = robot.shop.rail().first_where(id => robot.shop.pattern_of(id) == pattern) else continue
+    for step in [garment_name(robot.shop, id), "Patch pattern"] { tab.click(step) }
+    expect out_of_view(tab, targets, 1366, height) == []
+  }
+
+  for step in [css("#scraps"), "Patch pattern"] {
+    tab.click(step)
+    expect out_of_view(tab, targets, 1366, height) == []
+  }
 }
