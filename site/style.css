@@ -41,6 +41,13 @@ dialog h2 { font-size: 1.5rem }
   from { opacity: 0; translate: 0 -10px }
 }
 
+/* In a short window, the street and the cloth give up height, so that Cut stays in view. */
+.page { --squeeze: 0px; --cloth-height: calc(16rem - var(--squeeze) * 0.7) }
+
+@media (min-width: 1021px) {
+  .page { --squeeze: clamp(0px, 51rem - 100dvh, 10rem) }
+}
+
 @media (max-width: 1020px) {
   main { padding-inline: 0.5rem }
 }

@@ -17,7 +17,7 @@ header p { flex-basis: 100%; color: var(--brass); font-size: 0.85rem }
 .legend :global(svg) { font-size: 1.1rem }
 
 .bench :global(.stage) { display: flex; flex: 1; align-items: center; justify-content: center; overflow: hidden }
-.bench :global(.exhibit) { width: 100%; height: 16rem }
+.bench :global(.exhibit) { width: 100%; height: var(--cloth-height) }
 .bench :global([role="status"]) { color: #e4d5b8; font-size: 0.85rem; text-align: center }
 .bench :global(.row) { --gap: 0.35rem }
 .bench :global(.row button:not(.primary)) { border-color: #ffffff30; background: #ffffff14; color: var(--paper) }

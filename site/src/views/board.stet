@@ -41,7 +41,7 @@ pub view Board(
     id="board"
     class.holding={held is not none}
     viewBox="{-margin} {-margin} {@width} {@height}"
-    style.width="{@width * 256 / max(@height, 46)}px"
+    style.width="calc(var(--cloth-height) * {@width} / {max(@height, 46)})"
     role="button"
     aria-label="The cloth. Arrow keys move the pattern, R turns it, and Enter pins it."
     tabindex="0"

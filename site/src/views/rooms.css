@@ -6,7 +6,7 @@
   display: grid;
   grid-template-columns: 19.5rem minmax(0, 1fr) 19.5rem;
   gap: 0.7rem;
-  min-height: 29rem;
+  min-height: calc(var(--cloth-height) + 13rem);
 }
 
 .workshop[hidden] { display: none }

@@ -1,4 +1,4 @@
-.street { --scene-height: 8.6rem; position: relative }
+.street { --scene-height: calc(8.6rem - var(--squeeze) * 0.3); position: relative }
 
 .backdrop {
   position: absolute;
