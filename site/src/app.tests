@@ -9,6 +9,7 @@ with test_tabs
 test "the shop opens with two cloaks and an uncut bolt" {
   tab = open_tab("/")
   expect tab.texts(css(".rail li strong")) == ["Cloak", "Child's cloak", "Uncut wrap"]
+  expect tab.texts(css(".rail .number")) == ["no. 2", "no. 3", "no. 4"]
   expect tab.texts(css(".rail li small")) == ["warmth 10", "warmth 10", "warmth 7"]
   expect tab.count(css(".rail li .square")) == 46 + 22 + 84
 }

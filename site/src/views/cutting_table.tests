@@ -28,6 +28,7 @@ test "a bolt is cut into two cloaks with the keys" {
   expect tab.is_visible("Squares left over: 16 for the scrap bag, and 0 for the waste pile.")
   tab.click("Cut 2 pieces")
   expect text_of(tab, ".rail li strong") == "Cloak | Cloak | Child's cloak | Child's cloak"
+  expect text_of(tab, ".rail .number") == "no. 2 | no. 5 | no. 3 | no. 6"
   expect text_of(tab, ".bench h2") == "Cloak no. 5" and tab.count(css(".pinned")) == 0
   expect tab.is_visible("Rent to Tobias for 92p")
 }

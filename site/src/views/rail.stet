@@ -61,6 +61,7 @@ view Hanger(id: Int) {
   >
     <span class="thumb"><Picture pattern={@pattern} cloth={game.shop.stock.cloth_of(id)}/></span>
     <strong>{@pattern.label}</strong>
+    <span class="number">{words.garment_number(id)}</span>
     <small id="state-{id}">
       match @deal {
         some(deal) if @pattern == :patch => "sold to {deal.villager.label}"
