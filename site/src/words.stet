@@ -6,7 +6,9 @@ pub fn pence(amount: Int) -> Text { "{amount.with_commas()}p" }
 
 pub fn garment_number(id: Int) -> Text { "no. {id + 1}" }
 
-pub fn garment_name(shop: Shop, id: Int) -> Text { "{shop.pattern_of(id).label} {garment_number(id)}" }
+pub fn garment_name(shop: Shop, id: Int) -> Text {
+  "{shop.pattern_of(id).label} {garment_number(id)}"
+}
 
 // `takers` are those of the waiting customers who would take something from the rail.
 pub fn still_waiting(waiting: Int, takers: Int) -> Text {

@@ -155,7 +155,8 @@ fn last_to_hold(shop: Shop, numbers: [Int], id: Int) -> List<Int> {
 // The garments whose squares passed to this one, directly or through the scrap bag, oldest first.
 pub fn parents(shop: Shop, id: Int) -> List<Int> {
   require 0 <= id < shop.stock.garments.size
-  claim result == range_list(0, id).filter(other => hands_on(shop.stock, other, shop.stock.garments[id].squares, id))
+  claim result == range_list(0, id)
+    .filter(other => hands_on(shop.stock, other, shop.stock.garments[id].squares, id))
 
   last_to_hold(shop, shop.stock.garments[id].squares, id)
 }

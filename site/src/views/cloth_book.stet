@@ -42,7 +42,13 @@ view BoltPage(number: Int, family: Family) {
         selects_branches={true}
         on.select={@chosen = value.to_int()}
         style.max-height="20rem"
-      />
+      >
+        view text(row) {
+          <span class="name">{row.label}</span>
+          " "
+          <span class="part muted">{row.detail}</span>
+        }
+      </tree_view.Tree>
     </div>
     <div class="story">
       <h3>{garment_name(game.shop, @shown)}</h3>

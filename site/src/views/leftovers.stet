@@ -25,13 +25,13 @@ pub view ScrapBag() {
     on.choose={@wish = value}
     on.refuse={@wish = value}
   />
+  <p id="bag-status" role="status">{status(game.shop, @wish)}</p>
   if @chosen is some(pattern) and @stock.patchwork_for(pattern) is some(numbers) {
     cloth = numbers.map(number => @stock.squares[number])
     <div class="stage"><div class="exhibit"><Picture pattern={pattern} cloth={cloth}/></div></div>
   } else {
     <Heap cloth={@scraps} if_empty="The bag is empty. Offcuts end up here."/>
   }
-  <p id="bag-status" role="status">{status(game.shop, @wish)}</p>
   if @chosen is some(pattern) {
     price = thread_price(pattern)
     <div class="row">
