@@ -4,6 +4,7 @@ import widgets/tooltips
 import ./art/fabric { Textures }
 import ./game
 import ./rules/diary { Diary }
+import ./rules/promises { is_everyone_served }
 import ./views/ending { Ending }
 import ./views/help { Help }
 import ./views/returns { Returns }
@@ -13,6 +14,11 @@ import ./views/street { Street }
 
 // A game is never erased unless the player has agreed to it.
 claim before Diary.start_over(_, _, _) { dialog.confirm returned true }
+
+// No season ends with a customer waiting unless the player has said yes.
+claim before Diary.record(_, seen, move) {
+  move != :end_season or is_everyone_served(seen) or dialog.confirm returned true
+}
 
 view Page() {
   var shows_help = false

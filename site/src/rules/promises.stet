@@ -4,6 +4,7 @@
 import ./calendar { forecast, season_of }
 import ./cloth { Dye, Square }
 import ./cutting { Piece }
+import ./diary { Diary }
 import ./patterns { Pattern, Point }
 import ./shop { Deal, Shop }
 import ./stock { Garment, Origin, Stock }
@@ -45,6 +46,12 @@ pub spec fn suits(shop: Shop, customer: Customer, id: Int) -> Bool {
 
 pub spec fn is_served(shop: Shop, villager: Villager) -> Bool {
   any deal in shop.deals { deal.turn == shop.turn and deal.villager == villager }
+}
+
+pub spec fn is_everyone_served(diary: Diary) -> Bool {
+  diary.replay() returns shop and every customer in village.customers(shop.seed, shop.turn) {
+    is_served(shop, customer.villager)
+  }
 }
 
 pub spec fn is_in(square: Square, id: Int) -> Bool {
@@ -176,6 +183,31 @@ pub spec fn will_do(stock: Stock, number: Int, pattern: Pattern) -> Bool {
 pub spec fn has_enough_scraps(stock: Stock, pattern: Pattern) -> Bool {
   range_list(0, stock.squares.size).count(number => will_do(stock, number, pattern))
     >= pattern.square_count()
+}
+
+// Of two squares that are equally worn, the one with the lower number counts as sounder.
+spec fn is_sounder(stock: Stock, first: Int, second: Int) -> Bool {
+  stock.squares.get(first) is some(one)
+    and stock.squares.get(second) is some(other)
+    and (one.wear < other.wear or (one.wear == other.wear and first < second))
+}
+
+pub spec fn is_soundest_first(stock: Stock, numbers: [Int]) -> Bool {
+  every later in 0..numbers.size {
+    every earlier in 0..later { is_sounder(stock, numbers[earlier], numbers[later]) }
+  }
+}
+
+// Whether these scraps fill the pattern, all will do, and none that's sounder was passed over.
+pub spec fn are_soundest_for(stock: Stock, numbers: [Int], pattern: Pattern) -> Bool {
+  numbers.size == pattern.square_count()
+    and is_soundest_first(stock, numbers)
+    and every number in numbers { will_do(stock, number, pattern) }
+    and every other in 0..stock.squares.size {
+      if will_do(stock, other, pattern) and not numbers.has(other) {
+        every number in numbers { is_sounder(stock, number, other) }
+      }
+    }
 }
 
 // Sewing moves squares from the scrap bag into a new garment, and changes nothing else.

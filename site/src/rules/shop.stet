@@ -6,8 +6,8 @@ import ./cutting { Piece }
 import ./earnings { earned_ever, is_fair_share }
 import ./patterns { Pattern }
 import ./promises {
-  can_cut, has_enough_scraps, is_at_hand, is_bought, is_cut, is_dyed, is_in, is_served, is_sewn,
-  is_worn, suits, warmth_today,
+  are_soundest_for, can_cut, has_enough_scraps, is_at_hand, is_bought, is_cut, is_dyed, is_in,
+  is_served, is_sewn, is_worn, suits, warmth_today,
 }
 import ./rent { Objection, Quote }
 import ./stock { Stock }
@@ -207,6 +207,11 @@ pub fn Shop.play(edit self, move: Move) fails Refusal {
       :serve(_, _) => @stock == old @stock
       :end_season => is_worn(old self, @stock, @deals)
     }
+  }
+
+  // Patchwork is made of the soundest scraps that may go into its pattern.
+  claim if succeeds and move is :sew_patchwork(pattern) {
+    @stock.garments.last() is some(made) and are_soundest_for(old @stock, made.squares, pattern)
   }
 
   // A recut neither loses nor doubles a penny of what any square has earned.

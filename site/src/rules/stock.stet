@@ -2,7 +2,10 @@
 // or a garment is known by its position in its list, and is never removed.
 import ./cloth { Dye, Place, Square }
 import ./patterns { Pattern }
-import ./promises { aged, is_bought, is_dyed, is_in, is_sewn }
+import ./promises {
+  aged, are_soundest_for, has_enough_scraps, is_bought, is_dyed, is_in, is_last_holder, is_sewn,
+  is_soundest_first, will_do,
+}
 import ./sums { has_no_repeats }
 
 pub type Origin = bought | cut_from(id: Int) | patchwork
@@ -103,10 +106,35 @@ pub fn Stock.scraps(self) -> List<Int> {
 // For each square, the last garment to hold it, of those that were made before this one.
 pub fn Stock.last_holders(self, before: Int) -> List<Int?> {
   require 0 <= before <= @garments.size
+  claim result.size == @squares.size
+  claim every number, holder in result {
+    every id in 0..before { (holder == id) == is_last_holder(self, id, number, before) }
+  }
+
+  claim every holder in result {
+    if holder is some(id) { 0 <= id < before }
+  }
 
   var holders = List<Int?>.filled(@squares.size, none)
   for id, garment in @garments[..before] {
-    for number in garment.squares { holders[number] = id }
+    invariant holders.size == @squares.size
+    invariant every holder in holders {
+      if holder is some(last) { 0 <= last < id }
+    }
+
+    invariant every number, holder in holders {
+      every other in 0..id { (holder == other) == is_last_holder(self, other, number, id) }
+    }
+
+    spec earlier = holders
+    for slot, number in garment.squares {
+      invariant holders.size == @squares.size
+      invariant every other, holder in holders {
+        holder == if garment.squares[..slot].has(other) { some(id) } else { earlier[other] }
+      }
+
+      holders[number] = id
+    }
   }
 
   holders
@@ -114,14 +142,36 @@ pub fn Stock.last_holders(self, before: Int) -> List<Int?> {
 
 // The scraps that may be sewn into this pattern, with the soundest first.
 pub fn Stock.scraps_for(self, pattern: Pattern) -> List<Int> {
+  claim result.size == range_list(0, @squares.size).count(number => will_do(self, number, pattern))
+  claim every number in result { will_do(self, number, pattern) }
+  claim every number in 0..@squares.size {
+    if will_do(self, number, pattern) { result.has(number) }
+  }
+
+  claim is_soundest_first(self, result)
+
   holders = @last_holders(@garments.size)
-  @scraps().filter(number => {
-    holders[number] is some(holder) and pattern.is_smaller_than(@garments[holder].pattern)
-  })
+  var numbers = List<Int>()
+  for number, square in @squares {
+    invariant numbers == range_list(0, number).filter(other => will_do(self, other, pattern))
+    invariant every later in 0..numbers.size {
+      every earlier in 0..later { numbers[earlier] < numbers[later] }
+    }
+
+    holder = holders[number] else continue
+    if square.place == :scrap_bag and pattern.is_smaller_than(@garments[holder].pattern) {
+      numbers.push(number)
+    }
+  }
+
+  numbers.sorted_by(number => @squares[number].wear)
 }
 
 // The scraps that sewing this pattern takes, in the order of its slots, or none if too few will do.
 pub fn Stock.patchwork_for(self, pattern: Pattern) -> List<Int>? {
+  claim (result is not none) == has_enough_scraps(self, pattern)
+  claim if result is some(numbers) { are_soundest_for(self, numbers, pattern) }
+
   var numbers = @scraps_for(pattern)
   if numbers.size < pattern.square_count() { return none }
   numbers.truncate(pattern.square_count())
@@ -183,6 +233,12 @@ pub fn Stock.sew(edit self, pattern: Pattern, numbers: [Int], origin: Origin) {
   proved require @has_scraps(numbers)
     and numbers.size == pattern.square_count()
     and origin != :bought
+  proved require every garment in @garments {
+    every number in numbers {
+      if garment.squares.has(number) { numbers.size < garment.squares.size }
+    }
+  }
+
   claim is_sewn(old self, self, pattern, origin)
   claim @garments.last()?.squares == numbers
 

@@ -163,6 +163,11 @@ pub fn parents(shop: Shop, id: Int) -> List<Int> {
 
 // A member has one row in its family's tree, under the oldest parent that gave it any of that bolt.
 pub fn parent_in_family(shop: Shop, member: Chapter) -> Int? {
+  claim if result is some(parent) {
+    shop.stock.garments.get(member.id) is some(garment)
+      and hands_on(shop.stock, parent, garment.squares, member.id)
+  }
+
   squares = shop.stock.garments[member.id].squares
   last_to_hold(shop, member.slots.map(slot => squares[slot]), member.id).first()
 }
