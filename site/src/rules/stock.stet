@@ -117,18 +117,17 @@ pub fn Stock.last_holders(self, before: Int) -> List<Int?> {
 
   var holders = List<Int?>.filled(@squares.size, none)
   for id, garment in @garments[..before] {
-    invariant holders.size == @squares.size
     invariant every holder in holders {
       if holder is some(last) { 0 <= last < id }
     }
 
+    // Each square is marked with its last holder so far.
     invariant every number, holder in holders {
       every other in 0..id { (holder == other) == is_last_holder(self, other, number, id) }
     }
 
     spec earlier = holders
     for slot, number in garment.squares {
-      invariant holders.size == @squares.size
       invariant every other, holder in holders {
         holder == if garment.squares[..slot].has(other) { some(id) } else { earlier[other] }
       }

@@ -198,19 +198,15 @@ fn earned_by_square(shop: Shop) -> List<Int> {
 
   var earned = List.filled(shop.stock.squares.size, 0)
   for id, garment in shop.stock.garments {
-    invariant earned.size == shop.stock.squares.size
     invariant every number, pence in earned { pence == earned_before(shop, id, number) }
 
     for slot, share in earned_by_slot(shop, id) {
-      invariant earned.size == shop.stock.squares.size
       invariant every number, pence in earned {
         pence
           == earned_before(shop, id, number)
             + term_if(garment.squares[..slot].has(number), earned_in(shop, id, number))
       }
 
-      prove garment.squares.find(garment.squares[slot]) == slot
-      prove share == earned_in(shop, id, garment.squares[slot])
       earned[garment.squares[slot]] += share
     }
   }
