@@ -16,9 +16,11 @@ It's a page of HTML and SVG, written in Stet. Stet's pages are experimental, and
 3. **Recut.** Choose a pattern, move it over sound cloth, click to pin it, and cut. R turns it, and the arrow keys and Enter work too. The table says what rent you're giving up, and the almanac says who's coming. Pins stay in a garment until it's cut or worn.
 4. **Waste nothing.** Offcuts go in the scrap bag, to be sewn as patchwork. Dye hides fading, at a price.
 
-**Cloth only gets smaller.** A scrap can be sewn only into a pattern with fewer squares than the last garment that held it. So a bolt's offcuts can make a cloak, and a cloak's scraps can't. Sewing takes the soundest of the scraps that will do, and of equals, those that came first on the oldest bolt. Nothing is smaller than a patch, so a patch can't be unpicked.
+**Cloth only gets smaller.** A scrap can be sewn only into a pattern with fewer squares than the last garment that held it. So a bolt's offcuts can make a cloak, and a cloak's scraps can't. Sewing takes the soundest of the scraps that will do, and of equals, those that came first on the oldest bolt. Press a dimmed pattern in the bag to see how many scraps it needs, and how many will do. Nothing is smaller than a patch, so a patch can't be unpicked.
 
-Each garment's label shows its ancestry and what its squares have earned. The cloth book puts each bolt back together, beside its family tree. The game is saved in the browser, and Undo goes back to the start of the season. A tab that has fallen behind another catches up, and asks you to look again before it changes anything.
+Each garment's label shows its ancestry and what its squares have earned. A thread joins two garments there only if squares passed from one to the other, and a patchwork names the garments that last held its scraps. The cloth book puts each bolt back together, beside its family tree, whose rows give what that bolt's squares earned in each garment.
+
+The game is saved in the browser, and Undo goes back to the start of the season. A tab that has fallen behind another catches up, and asks you to look again before it changes anything.
 
 A save has two limits:
 
@@ -33,6 +35,7 @@ A save has two limits:
 - Patches are sold, not rented, so they needn't be warm. A sold patch still owns its squares.
 - A square that's 70% worn can't be sewn again, and goes to waste when its garment is cut.
 - Each payment is shared evenly among the garment's squares, in whole pence.
+- A garment has one row in a bolt's family tree, under the oldest garment that handed it any of that bolt. The row also gives all that the garment took, if other bolts earned some of that.
 - A garment lives a life each time that it, or anything cut from it, goes home with a customer. A patchwork starts a new count, and so does each garment that's cut from a bolt.
 
 ## The rules that it keeps
@@ -42,9 +45,11 @@ These are proved, for every sequence of moves.
 **Cloth**
 
 - **Every square belongs to exactly one garment, the scrap bag or the waste pile.** No square vanishes, and after the opening stock, new ones come only from buying a bolt. Scraps are always usable, and waste never is. Waste and sold patches never change again.
+- **Every garment is smaller than each garment that held any of its squares before it.** A patch is never unpicked.
+- A patchwork is made of the soundest scraps whose last garment had more squares than its pattern. An open shop that can pay for the thread can sew one just when there are enough of those.
 - **A square keeps its wear when it's recut,** sewn or dyed. Cutting and sewing keep its color and fading too. Dye changes just the color and fading of one garment.
 - A cut gives each new garment the very squares that lay under its pattern, however that was turned, and touches no cloth outside the garment that's cut.
-- A garment on the rail can be cut just when every piece is smaller than it, lies wholly on cloth that's under 70% worn, and overlaps no other.
+- Any garment on the rail but a patch can be cut just when every piece is smaller than it, lies wholly on cloth that's under 70% worn, and overlaps no other.
 - Only the end of a season changes wear, and never for the better. Each rental gains wear within the range for its renter's habit and that part of the garment, or more from a villager who snags. It gains that season's fading too, and both add up as far as 100%. All other cloth is left alone.
 
 **Customers**
@@ -57,8 +62,10 @@ These are proved, for every sequence of moves.
 **Money and ancestry**
 
 - **A garment's ancestry has just the garments that held any of its squares before it,** oldest first, and then itself. Each comes with its own rentals, and those squares' share of them.
+- A garment's parents are just the garments that last held its squares before it. That the page draws its threads from those is only tested.
 - **Its total is all that its squares have ever earned.** While it's whole, the shares in its ancestry add up to that. Once it's cut up, the total goes on to count what its squares earn in later garments.
-- Only serving a customer changes what any square has earned, so a recut neither loses nor doubles a penny. The squares' earnings add up to the ledger, and so do the bolts'. A bolt's family has just the garments that have held its cloth.
+- Only serving a customer changes what any square has earned, so a recut neither loses nor doubles a penny. The squares' earnings add up to the ledger, and so do the bolts'.
+- **The rows of a bolt's family tree add up to what the bolt has earned.** There's one for each garment that has held its cloth, with what the bolt's squares earned there. A row hangs only from one of its parents. That each is drawn once, under a parent that gave it some of that bolt, is only tested.
 - Each payment goes to that garment's squares alone. Their shares add up to it exactly, and differ by a penny at most. What a square has earned never goes down.
 - The purse is the opening money plus the takings less the spending, and is never negative. Only wool, thread and dye cost anything. None is ever free, and an open shop can have them whenever it has the money and the cloth.
 - A move that's refused changes nothing. Only ending a season moves the calendar, and after the twelfth, every move is refused.
@@ -67,7 +74,7 @@ These are proved, for every sequence of moves.
 
 - A move adds just itself to the saved moves. Undo removes just the last one, and never the end of a season.
 - A move, an Undo or a fresh start does nothing if the saved game differs from the one that it was meant for. That the page names the one that was on the screen is only tested.
-- No button starts over until the player has said yes to a question. This proof rests on Stet's experimental model of pages.
+- **No season ends with a customer waiting unless the player has said yes** to a question, and no button starts over without a yes. These two proofs rest on Stet's experimental model of pages. The questions' words and counts are only tested, and so is ending at once when everyone's served.
 
 ### Where the proofs stop
 
@@ -79,10 +86,11 @@ These are only tested:
 
 - No move panics, though all that the prover leaves open there is overflow. Whole games are played at random, and by a robot.
 - The amounts that dye and thread cost, and the number and size of snags.
-- The opening stock, and that patchwork takes the soundest scraps.
-- That the cutting table's preview agrees with the cut, and its hints about where to cut and what to offer.
+- The opening stock.
+- That the previews agree with the cut and the sewing, and the hints about where to cut and what to offer.
 - Counting lives, and the record of how each ancestor looked when it was made.
 - What the page shows, and its handling of the mouse, touch, keys, pins, Undo, saving and two tabs. One old save is kept, and has to give the same shop.
+- That the customers and the workshop's cloth and buttons fit a window of 1366 by 768.
 - The balance. In eight villages, a simple robot wins the shop if it recuts, and loses if it doesn't.
 
 ## The code
