@@ -45,7 +45,8 @@ dialog h2 { font-size: 1.5rem }
 .page { --squeeze: 0px; --cloth-height: calc(16rem - var(--squeeze) * 0.7) }
 
 @media (min-width: 1021px) {
-  .page { --squeeze: clamp(0px, 51rem - 100dvh, 10rem) }
+  .page { --full-height: 51rem; --squeeze: clamp(0px, var(--full-height) - 100dvh, 10rem) }
+  .page:has(main > .alert) { --full-height: 55rem }
 }
 
 @media (max-width: 1020px) {

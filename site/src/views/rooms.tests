@@ -50,7 +50,13 @@ fn out_of_view(tab: BrowserTab, targets: [Text], width: Int, height: Int) -> Lis
 }
 
 test "a laptop shows the customers, the cloak and the buttons that cut it, all at once" {
-  tab = open_tab("/")
+  // A save that the rules refuse gives a new game too, with a notice above the street.
+  tab = if each(true, false) {
+    open_tab("/")
+  } else {
+    open_game([:sew_patchwork(:patch), :cut(4, [])])
+  }
+
   tab.resize(1366, 768)
   expect tab.count(css(".street li")) == 4 and text_of(tab, ".bench h2") == "Cloak no. 2"
   targets = [css(".street li"), css("#board"), "Turn", "Pin", "Cut", "Buy wool, 252p a bolt"]
