@@ -1,6 +1,6 @@
 # Nine Lives of a Cloak
 
-A game about making cloth last. You run a village rental shop for twelve seasons, and need 1,000p at the end to buy it. Wool is dear, so winter's cloaks have to become spring's vests, summer's caps and autumn's patches.
+A game about making cloth last. You run a village rental shop for twelve seasons, and need 1,400p at the end to buy it. Wool is dear, so winter's cloaks have to become spring's vests, summer's caps and autumn's patches.
 
 It's a page of HTML and SVG, written in Stet. Stet's pages are experimental, and this one has been tried only in Chromium.
 
@@ -17,6 +17,10 @@ It's a page of HTML and SVG, written in Stet. Stet's pages are experimental, and
 4. **Waste nothing.** Offcuts go in the scrap bag, to be sewn as patchwork. Dye hides fading, at a price.
 
 **Cloth only gets smaller.** A scrap can be sewn only into a pattern with fewer squares than the last garment that held it. So a bolt's offcuts can make a cloak, and a cloak's scraps can't. Sewing takes the soundest of the scraps that will do, and of equals, those that came first on the oldest bolt. Press a dimmed pattern in the bag to see how many scraps it needs, and how many will do. Nothing is smaller than a patch, so a patch can't be unpicked.
+
+**Orders.** Renting any garment but an uncut wrap places an order, if that villager's next visit is within four seasons and is for a pattern with fewer squares. A garment fills the order if it has that pattern, and every one of its squares was in the garment that they rented. It must still fit and be warm enough, and they pay exactly twice what they otherwise would. If they take something else, or their season ends with them unserved, the order lapses at no cost. Choose an order in the workshop to mark its squares. The scrap bag can then sew for it, early or not, from the soundest scraps of that cloth that will do.
+
+**Nine lives.** Whoever takes a garment home for its line's ninth life pays 90p more, added after any doubling. An uncut wrap never wins this. The double and the prize are part of the payment, in the ledger, the ancestry and the cloth book.
 
 Each garment's label shows its ancestry and what its squares have earned. A thread joins two garments there only if squares passed from one to the other, and a patchwork names the garments that last held its scraps. The cloth book puts each bolt back together, beside its family tree, whose rows give what that bolt's squares earned in each garment.
 
@@ -37,6 +41,9 @@ A save has two limits:
 - Each payment is shared evenly among the garment's squares, in whole pence.
 - A garment has one row in a bolt's family tree, under the oldest garment that handed it any of that bolt. The row also gives all that the garment took, if other bolts earned some of that.
 - A garment lives a life each time that it, or anything cut from it, goes home with a customer. A patchwork starts a new count, and so does each garment that's cut from a bolt.
+- An order is for fewer squares than the garment that was rented, so someone who makes do with a cloak can order the vest that they'd come for.
+- An order stays open until its season, even if its cloth has all been sold or wasted. The ending counts every order that was placed.
+- The ending names a line that reached nine lives by its first garment, as the label does.
 
 ## The rules that it keeps
 
