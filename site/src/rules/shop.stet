@@ -4,6 +4,7 @@ import ./calendar { Turn, forecast, season_of, turn_count }
 import ./cloth { Dye }
 import ./cutting { Piece }
 import ./earnings { earned_ever, is_fair_share }
+import ./orders { Order }
 import ./patterns { Pattern }
 import ./promises {
   are_soundest_for, can_cut, has_enough_scraps, is_at_hand, is_bought, is_cut, is_dyed, is_in,
@@ -56,6 +57,8 @@ pub type Shop {
   pub readonly spent: Int = 0,
   pub readonly stock: Stock,
   pub readonly deals: List<Deal> = [],
+  // Every order that was ever placed, whether it's open, was filled or has lapsed.
+  pub readonly orders: List<Order> = [],
 }
   // Every penny is accounted for, and the shop is never in debt.
   claim @purse == opening_purse + @deals.sum(deal => deal.pence) - @spent
@@ -117,6 +120,19 @@ pub fn Shop.waiting(self) -> List<Customer> {
     == village.customers(@seed, @turn).filter(customer => not is_served(self, customer.villager))
 
   @customers().filter(customer => @deal_with(customer.villager) is none)
+}
+
+// An order is open until its customer is served in its season, or that season ends.
+fn Shop.is_open(self, order: Order) -> Bool {
+  if @is_closed { return false }
+  order.turn > @turn or (order.turn == @turn and @deal_with(order.villager) is none)
+}
+
+pub fn Shop.open_orders(self) -> List<Order> { @orders.filter(order => @is_open(order)) }
+
+// The order that renting this garment to the villager would place today.
+pub fn Shop.order_placed_by(self, villager: Villager, id: Int) -> Order? {
+  orders.placed_by(@seed, @turn, villager, id, @pattern_of(id))
 }
 
 // The deal under which the garment is away from the shop, if it is.
@@ -356,8 +372,10 @@ fn Shop.serve(edit self, villager: Villager, id: Int) {
   if not @is_on_rail(id) { fail Refusal.not_on_rail }
   if @objection(customer, id) is not none { fail Refusal.unwanted }
   (pattern, warmth, pence) = (@pattern_of(id), @warmth_of(id), @quote(customer, id).total())
+  placed = @order_placed_by(villager, id)
   @deals.push(Deal { turn: @turn, villager, garment: id, pattern, warmth, pence })
   @purse += pence
+  if placed is some(order) { @orders.push(order) }
 }
 
 fn Shop.end_season(edit self) {
