@@ -1,6 +1,7 @@
 // A villager who has worn a garment may order something smaller, to be made from the same cloth.
 import ./calendar { Turn, turn_count }
 import ./patterns { Pattern }
+import ./stock { Stock }
 import ./village { Villager }
 
 // Nobody orders for a visit that's further off than this.
@@ -8,6 +9,11 @@ const seasons_of_notice = 4
 
 // The villager will come for the pattern on this turn. `source` is the garment that they wore.
 pub data Order { villager: Villager, turn: Turn, pattern: Pattern, source: Int }
+
+// Whether a garment of this pattern and these squares is what was ordered.
+pub fn Order.is_met_by(self, stock: Stock, pattern: Pattern, numbers: [Int]) -> Bool {
+  pattern == @pattern and numbers.all(number => stock.garments[@source].squares.has(number))
+}
 
 // The order that the villager places by renting this garment on this turn, if they place one.
 pub fn placed_by(seed: u32, turn: Turn, villager: Villager, id: Int, rented: Pattern) -> Order? {

@@ -1,4 +1,7 @@
-import ./shop { Move, Shop }
+import ./cutting { Piece }
+import ./shop { Move, Refusal, Shop }
+import ./village { Customer }
+import ./story
 
 // Ids count from 0, and the page's numbers from 1, so this is Cloak no. 2.
 const cloak = 1
@@ -52,4 +55,86 @@ test "a closed shop has no open orders" {
   expect shop.open_orders().size == 1
   shop.play(:end_season)
   expect shop.open_orders().is_empty() and shop.orders.size == 1
+}
+
+// Places are counted from 1, as a player would.
+fn at(pattern: Pattern, column: u8, row: u8) -> Piece {
+  Piece { pattern, x: column - 1, y: row - 1 }
+}
+
+fn offer(shop: Shop, villager: Villager, id: Int) -> Int {
+  customer = shop.waiting().first_where(it => it.villager == villager) else panic("they're waiting")
+  expect shop.objection(customer, id) is none
+  shop.quote(customer, id).total()
+}
+
+const maud_in_spring: List<Move> = [:serve(:maud, cloak), :end_season]
+
+test "only the customer who ordered it pays double, and dye makes no difference to that" {
+  var shop = shop_after(maud_in_spring + [Move.cut(cloak, [at(:vest, 3, 3)])])
+  expect [Villager.maud, :agnes, :anselm].map(villager => offer(shop, villager, 4)) == [68, 39, 34]
+  shop.play(:dye(4, :moss))
+  expect offer(shop, :maud, 4) == 82
+  shop.play(:serve(:maud, 4))
+  expect shop.purse == 186 and shop.open_orders().is_empty()
+  expect shop.deals.map(deal => deal.filled) == [none, some(shop.orders[0])]
+  expect story.ancestry(shop, 4).last()?.share == 82
+}
+
+test "two squares that were never in the cloak spoil the order, which then lapses" {
+  var shop =
+    shop_after(maud_in_spring + [Move.sew_patchwork(:vest), :cut(cloak, []), :sew_patchwork(:vest)])
+  expect story.shared_slots(shop, 5, cloak).size == 12 and offer(shop, :maud, 5) == 34
+  shop.play(:serve(:maud, 5))
+  expect shop.purse == 116 and shop.open_orders().is_empty()
+  expect shop.deals.all(deal => deal.filled is none)
+}
+
+test "filling an order places the next, which is for the smaller garment's cloth alone" {
+  var shop = shop_after([
+    :serve(:ned, child_cloak),
+    :end_season,
+    :cut(child_cloak, [at(:child_vest, 2, 3)]),
+    :serve(:ned, 4),
+  ])
+  expect shop.deals[1].pence == 50
+  expect shop.open_orders() == [Order { villager: :ned, turn: 2, pattern: :child_cap, source: 4 }]
+  shop.play(:end_season)
+  for _ in 0..5 { shop.play(:sew_patchwork(:child_cap)) }
+  expect story.shared_slots(shop, 9, child_cloak).size == 4 and offer(shop, :ned, 9) == 17
+  shop.play(:cut(4, [at(:child_cap, 1, 2)]))
+  expect offer(shop, :ned, 10) == 28 and offer(shop, :pip, 10) == 12
+}
+
+test "the right cloth in another pattern doesn't fill an order" {
+  shop = shop_after(maud_in_spring + [Move.cut(cloak, [at(:shawl, 2, 3)])])
+  expect offer(shop, :maud, 4) == offer(shop, :anselm, 4)
+}
+
+test "another wearer in between makes no difference" {
+  shop = shop_after([
+    :serve(:tobias, cloak),
+    :end_season,
+    :serve(:anselm, cloak),
+    :end_season,
+    :end_season,
+    :cut(cloak, [at(:patch, 4, 3)]),
+  ])
+  expect offer(shop, :tobias, 4) == 18 and offer(shop, :pip, 4) == 9
+}
+
+test "what was ordered is still refused if it's too cold" {
+  var shop = shop_after([:sew_patchwork(:vest), :sew_patchwork(:patch)])
+  for villager in [Villager.tobias, :maud, :hilda] {
+    shop.play(:serve(villager, cloak))
+    shop.play(:end_season)
+  }
+
+  for move in [Move.end_season, :end_season, :cut(cloak, [])] { shop.play(move) }
+  for _ in 0..2 { shop.play(:sew_patchwork(:vest)) }
+  [order] = shop.open_orders() else panic("Hilda has ordered a vest")
+  expect order.is_met_by(shop.stock, :vest, shop.stock.garments[7].squares)
+  expect shop.play(:serve(:hilda, 7)) fails Refusal.unwanted
+  shop.play(:serve(:hilda, 6))
+  expect shop.deals.last()?.filled == order
 }

@@ -25,7 +25,7 @@ spec fn is_expected(shop: Shop, turn: Turn, customer: Customer) -> Bool {
 fn offer(shop: Shop, id: Int, turn: Turn, customer: Customer) -> Int? {
   (pattern, cloth) = (shop.pattern_of(id), shop.stock.cloth_of(id))
   if rent.objection(customer, forecast(turn).cold, pattern, cloth) is not none { return none }
-  rent.quote(customer, pattern, cloth).total()
+  shop.quote_on(turn, customer, id).total()
 }
 
 spec fn is_real(shop: Shop, id: Int, prospect: Prospect) -> Bool {

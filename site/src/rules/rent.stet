@@ -7,9 +7,20 @@ pub type Objection = too_big | too_small | too_cold | wants_a_patch | wants_clot
 
 // These are in pence. A customer starts from the price of what they came for, or from half of
 // that if they're making do with something else.
-pub data Quote { price: Int, off_for_wear: Int, off_for_fading: Int, for_color: Int }
+pub data Quote {
+  price: Int,
+  off_for_wear: Int,
+  off_for_fading: Int,
+  for_color: Int,
+  fills_order: Bool = false,
+}
 
-pub fn Quote.total(self) -> Int { @price - @off_for_wear - @off_for_fading + @for_color }
+// What the customer would pay for the same cloth if it had no past.
+pub fn Quote.usual(self) -> Int { @price - @off_for_wear - @off_for_fading + @for_color }
+
+pub fn Quote.total(self) -> Int {
+  if @fills_order { 2 * @usual() } else { @usual() }
+}
 
 pub fn average_wear(cloth: [Square]) -> Int {
   claim 0 <= result <= 100
@@ -61,6 +72,7 @@ pub fn objection(customer: Customer, cold: Int, pattern: Pattern, cloth: [Square
   if warmth(pattern, cloth) < cold { :too_cold } else { none }
 }
 
+// This goes by the cloth's condition alone. Shop.quote_on adds what its past is worth.
 pub fn quote(customer: Customer, pattern: Pattern, cloth: [Square]) -> Quote {
   // The shop never pays anyone to take a garment.
   claim result.total() >= 0

@@ -40,6 +40,7 @@ pub type Refusal =
   | unwanted
 
 // A season's rental, or the sale of a patch. `warmth` is the garment's on the day that it left.
+// `pence` is the whole payment, and `filled` is the order that doubled it.
 pub data Deal {
   turn: Turn,
   villager: Villager,
@@ -47,6 +48,7 @@ pub data Deal {
   pattern: Pattern,
   warmth: Int,
   pence: Int,
+  filled: Order?,
 }
 
 pub type Shop {
@@ -171,15 +173,31 @@ pub fn Shop.objection(self, customer: Customer, id: Int) -> Objection? {
   rent.objection(customer, forecast(@turn).cold, @pattern_of(id), @stock.cloth_of(id))
 }
 
-pub fn Shop.quote(self, customer: Customer, id: Int) -> Quote {
+// The customer's order for this turn, if the garment fills it.
+fn Shop.order_filled_by(self, turn: Turn, villager: Villager, id: Int) -> Order? {
+  garment = @stock.garments[id]
+  @orders.first_where(order => {
+    (order.turn, order.villager) == (turn, villager)
+      and @is_open(order)
+      and order.is_met_by(@stock, garment.pattern, garment.squares)
+  })
+}
+
+pub fn Shop.quote(self, customer: Customer, id: Int) -> Quote { @quote_on(@turn, customer, id) }
+
+// What the customer would pay on that turn, if the garment stayed on the rail until then.
+pub fn Shop.quote_on(self, turn: Turn, customer: Customer, id: Int) -> Quote {
   require 0 <= id < @stock.garments.size
 
   // The rent goes by the cloth as it is today.
   spec garment = @stock.garments[id]
-  claim result
+  claim Quote { ..result, fills_order: false }
     == rent.quote(customer, garment.pattern, garment.squares.map(number => @stock.squares[number]))
 
-  rent.quote(customer, @pattern_of(id), @stock.cloth_of(id))
+  Quote {
+    ..rent.quote(customer, @pattern_of(id), @stock.cloth_of(id)),
+    fills_order: @order_filled_by(turn, customer.villager, id) is not none,
+  }
 }
 
 // This is the only way in which another file can change a shop.
@@ -372,8 +390,8 @@ fn Shop.serve(edit self, villager: Villager, id: Int) {
   if not @is_on_rail(id) { fail Refusal.not_on_rail }
   if @objection(customer, id) is not none { fail Refusal.unwanted }
   (pattern, warmth, pence) = (@pattern_of(id), @warmth_of(id), @quote(customer, id).total())
-  placed = @order_placed_by(villager, id)
-  @deals.push(Deal { turn: @turn, villager, garment: id, pattern, warmth, pence })
+  (filled, placed) = (@order_filled_by(@turn, villager, id), @order_placed_by(villager, id))
+  @deals.push(Deal { turn: @turn, villager, garment: id, pattern, warmth, pence, filled })
   @purse += pence
   if placed is some(order) { @orders.push(order) }
 }
