@@ -8,7 +8,7 @@ const cloak = 1
 const child_cloak = 2
 const wrap = 3
 
-fn shop_after(moves: [Move]) -> Shop {
+pub fn shop_after(moves: [Move]) -> Shop {
   var shop = Shop(2)
   for move in moves { shop.play(move) }
   shop
@@ -58,11 +58,11 @@ test "a closed shop has no open orders" {
 }
 
 // Places are counted from 1, as a player would.
-fn at(pattern: Pattern, column: u8, row: u8) -> Piece {
+pub fn at(pattern: Pattern, column: u8, row: u8) -> Piece {
   Piece { pattern, x: column - 1, y: row - 1 }
 }
 
-fn offer(shop: Shop, villager: Villager, id: Int) -> Int {
+pub fn offer(shop: Shop, villager: Villager, id: Int) -> Int {
   customer = shop.waiting().first_where(it => it.villager == villager) else panic("they're waiting")
   expect shop.objection(customer, id) is none
   shop.quote(customer, id).total()

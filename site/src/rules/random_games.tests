@@ -3,9 +3,11 @@
 import random
 import ./cloth { Dye, Square }
 import ./cutting { Layout, Piece }
-import ./patterns { cuttable }
+import ./patterns { Pattern, cuttable }
 import ./shop { Move, Refusal, Shop, bolt_price, dye_price, thread_price }
+import ./rent
 import ./story
+import ./village { Villager }
 
 // Pins whatever the cutting table allows.
 fn any_pieces(shop: Shop, id: Int, edit rng: random.Rng) -> List<Piece> {
@@ -174,6 +176,60 @@ test "the longest-lived garment's count has its every outing, and its heirs'" {
       expect story.lives_of(shop, best) == shop.deals.filter(deal => lines[deal.garment].has(best))
     }
   })
+}
+
+// An order as a clerk would write it down, with the squares that were on the customer's back.
+data Slip { turn: Int, pattern: Pattern, squares: Set<Int> }
+
+fn slip_for(shop: Shop, villager: Villager, id: Int) -> Slip? {
+  visits = List.filled_by(12, turn => turn).flat_map(turn => {
+    village.customers(shop.seed, turn)
+      .filter(customer => turn > shop.turn and customer.villager == villager)
+      .map(customer => (turn, customer.wants))
+  })
+
+  (turn, pattern) = try visits.first()
+  squares = Set.of(shop.stock.garments[id].squares)
+  is_placed = turn - shop.turn <= 4 and pattern.square_count() < squares.size < 84
+  if is_placed { Slip { turn, pattern, squares } } else { none }
+}
+
+test "every payment and open order agrees with slips that were kept as the game went on" {
+  var doubles = 0, prizes = 0
+  for seed in 0..40 {
+    var slips = Map<Villager, Slip>()
+    _ = play_at_random(u32(seed), (before, move, after) => {
+      if move is :serve(villager, id) {
+        customer = before.waiting().first_where(it => it.villager == villager) else panic("served")
+        garment = before.stock.garments[id]
+        var pence = rent.quote(customer, garment.pattern, before.stock.cloth_of(id)).total()
+        if slips.swap_remove(villager) is some(slip)
+            and slip.pattern == garment.pattern
+            and garment.squares.all(number => slip.squares.has(number)) {
+          pence *= 2
+          doubles += 1
+        }
+
+        if garment.pattern != :bolt and story.lives_of(after, id).size == 9 {
+          pence += 90
+          prizes += 1
+        }
+
+        expect after.purse == before.purse + pence
+        if slip_for(before, villager, id) is some(slip) { slips[villager] = slip }
+      }
+
+      if move == :end_season { slips.retain((_, slip) => slip.turn > before.turn) }
+      expect after.open_orders().size == slips.size
+      for order in after.open_orders() {
+        squares = Set.of(after.stock.garments[order.source].squares)
+        expect slips.get(order.villager)
+          == Slip { turn: order.turn, pattern: order.pattern, squares }
+      }
+    })
+  }
+
+  expect doubles > 0 and prizes > 0
 }
 
 // A square's move from one garment to the next, directly or through the scrap bag.

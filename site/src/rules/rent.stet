@@ -3,6 +3,9 @@ import ./cloth { Dye, Square }
 import ./patterns { Pattern }
 import ./village { Customer }
 
+// Whoever takes a garment home for its line's ninth life pays this much more.
+pub const prize = 90
+
 pub type Objection = too_big | too_small | too_cold | wants_a_patch | wants_clothes
 
 // These are in pence. A customer starts from the price of what they came for, or from half of
@@ -13,13 +16,15 @@ pub data Quote {
   off_for_fading: Int,
   for_color: Int,
   fills_order: Bool = false,
+  wins_prize: Bool = false,
 }
 
 // What the customer would pay for the same cloth if it had no past.
 pub fn Quote.usual(self) -> Int { @price - @off_for_wear - @off_for_fading + @for_color }
 
 pub fn Quote.total(self) -> Int {
-  if @fills_order { 2 * @usual() } else { @usual() }
+  pence = if @fills_order { 2 * @usual() } else { @usual() }
+  if @wins_prize { pence + prize } else { pence }
 }
 
 pub fn average_wear(cloth: [Square]) -> Int {

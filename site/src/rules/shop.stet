@@ -16,6 +16,7 @@ import ./village { Customer, Villager }
 
 pub const opening_purse = 30
 pub const bolt_price = 252
+pub const lives_of_a_cat = 9
 
 // The game is won by having this much in the purse when the three years are over.
 pub const shop_price = 1000
@@ -45,10 +46,12 @@ pub data Deal {
   turn: Turn,
   villager: Villager,
   garment: Int,
+  founder: Int,
   pattern: Pattern,
   warmth: Int,
   pence: Int,
   filled: Order?,
+  won_prize: Bool,
 }
 
 pub type Shop {
@@ -183,6 +186,13 @@ fn Shop.order_filled_by(self, turn: Turn, villager: Villager, id: Int) -> Order?
   })
 }
 
+// Whether the garment's line has had just eight lives. An uncut wrap is in no line.
+fn Shop.is_due_ninth_life(self, id: Int) -> Bool {
+  garment = @stock.garments[id]
+  lives = @deals.count(deal => deal.founder == garment.founder)
+  garment.pattern != :bolt and lives + 1 == lives_of_a_cat
+}
+
 pub fn Shop.quote(self, customer: Customer, id: Int) -> Quote { @quote_on(@turn, customer, id) }
 
 // What the customer would pay on that turn, if the garment stayed on the rail until then.
@@ -191,12 +201,13 @@ pub fn Shop.quote_on(self, turn: Turn, customer: Customer, id: Int) -> Quote {
 
   // The rent goes by the cloth as it is today.
   spec garment = @stock.garments[id]
-  claim Quote { ..result, fills_order: false }
+  claim Quote { ..result, fills_order: false, wins_prize: false }
     == rent.quote(customer, garment.pattern, garment.squares.map(number => @stock.squares[number]))
 
   Quote {
     ..rent.quote(customer, @pattern_of(id), @stock.cloth_of(id)),
     fills_order: @order_filled_by(turn, customer.villager, id) is not none,
+    wins_prize: @is_due_ninth_life(id),
   }
 }
 
@@ -389,10 +400,20 @@ fn Shop.serve(edit self, villager: Villager, id: Int) {
     @waiting().first_where(other => other.villager == villager) else fail Refusal.not_waiting
   if not @is_on_rail(id) { fail Refusal.not_on_rail }
   if @objection(customer, id) is not none { fail Refusal.unwanted }
-  (pattern, warmth, pence) = (@pattern_of(id), @warmth_of(id), @quote(customer, id).total())
-  (filled, placed) = (@order_filled_by(@turn, villager, id), @order_placed_by(villager, id))
-  @deals.push(Deal { turn: @turn, villager, garment: id, pattern, warmth, pence, filled })
-  @purse += pence
+  (quote, placed) = (@quote(customer, id), @order_placed_by(villager, id))
+  @deals.push(Deal {
+    turn: @turn,
+    villager,
+    garment: id,
+    founder: @stock.garments[id].founder,
+    pattern: @pattern_of(id),
+    warmth: @warmth_of(id),
+    pence: quote.total(),
+    filled: @order_filled_by(@turn, villager, id),
+    won_prize: quote.wins_prize,
+  })
+
+  @purse += quote.total()
   if placed is some(order) { @orders.push(order) }
 }
 

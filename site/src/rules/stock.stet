@@ -11,10 +11,12 @@ import ./sums { has_no_repeats }
 pub type Origin = bought | cut_from(id: Int) | patchwork
 
 // A garment that's been unpicked still remembers its squares, which is how ancestry is traced.
-// `as_made` is a record of how they looked on the day that it was made.
+// `as_made` is a record of how they looked on the day that it was made. `founder` is the first sewn
+// garment in its line, such as the cloak that a cap was cut down from.
 pub data Garment {
   pattern: Pattern,
   origin: Origin,
+  founder: Int,
   squares: List<Int>,
   as_made: List<Square>,
   is_unpicked: Bool = false,
@@ -186,7 +188,7 @@ pub fn Stock.add_bolt(edit self, dye: Dye) {
   as_made = List.filled_by(count, slot => Square { dye, place: :garment(id, slot) })
   @squares.extend(as_made)
   squares: List<Int> = List.filled_by(count, slot => first + slot)
-  @garments.push(Garment { pattern: :bolt, origin: :bought, squares, as_made })
+  @garments.push(Garment { pattern: :bolt, origin: :bought, founder: id, squares, as_made })
 }
 
 // Takes a garment apart. Its usable squares go in the scrap bag, and the rest on the waste pile.
@@ -247,7 +249,12 @@ pub fn Stock.sew(edit self, pattern: Pattern, numbers: [Int], origin: Origin) {
   }
 
   as_made = numbers.map(number => @squares[number])
-  @garments.push(Garment { pattern, origin, squares: numbers, as_made })
+  founder = match origin {
+    :cut_from(parent) if @garments[parent].pattern != :bolt => @garments[parent].founder
+    else => id
+  }
+
+  @garments.push(Garment { pattern, origin, founder, squares: numbers, as_made })
 }
 
 // Dye hides fading, and mends nothing.

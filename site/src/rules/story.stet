@@ -7,8 +7,6 @@ import ./promises { hands_on }
 import ./shop { Deal, Shop }
 import ./sums { term_if }
 
-pub const lives_of_a_cat = 9
-
 // One garment in the story of another's squares. `slots` are where those squares sat in it,
 // `earned` is all that it took, and `share` is the part of that which those squares earned.
 pub data Chapter { key id: Int, slots: List<Int>, deals: List<Deal>, earned: Int, share: Int }
@@ -173,22 +171,18 @@ pub fn parent_in_family(shop: Shop, member: Chapter) -> Int? {
 }
 
 // The first sewn garment in this one's line, such as the cloak that a cap was cut down from.
-pub fn founder_of(shop: Shop, id: Int) -> Int {
-  :cut_from(parent) = shop.stock.garments[id].origin else return id
-  if shop.pattern_of(parent) == :bolt { id } else { founder_of(shop, parent) }
-}
+pub fn founder_of(shop: Shop, id: Int) -> Int { shop.stock.garments[id].founder }
 
 // A founder lives a life each time that it, or anything cut from it, goes home with a customer.
 pub fn lives_of(shop: Shop, id: Int) -> List<Deal> {
-  founder = founder_of(shop, id)
-  shop.deals.filter(deal => founder_of(shop, deal.garment) == founder)
+  shop.deals.filter(deal => deal.founder == founder_of(shop, id))
 }
 
 // The founder that has had the most lives. A bolt isn't one, since its heirs count for themselves.
 pub fn longest_lived(shop: Shop) -> Int? {
   shop.deals
     .filter(deal => deal.pattern != :bolt)
-    .map(deal => founder_of(shop, deal.garment))
+    .map(deal => deal.founder)
     .max_by(id => lives_of(shop, id).size)
 }
 

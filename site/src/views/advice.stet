@@ -4,7 +4,6 @@ import ../game
 import ../rules/calendar { Turn, forecast }
 import ../rules/prospects
 import ../rules/shop { Shop, shop_price }
-import ../rules/story { lives_of_a_cat }
 import ../words { garment_name, pence }
 
 pub view Advice() {
@@ -33,8 +32,7 @@ fn advice(shop: Shop) -> Text {
 // The garment whose ninth life began with the latest deal of this season.
 fn ninth_life(shop: Shop) -> Int? {
   deal = try shop.deals.last()
-  is_ninth = deal.turn == shop.turn and story.lives_of(shop, deal.garment).size == lives_of_a_cat
-  if is_ninth { story.founder_of(shop, deal.garment) } else { none }
+  if deal.turn == shop.turn and deal.won_prize { deal.founder } else { none }
 }
 
 fn first_lesson(shop: Shop) -> Text {

@@ -3,9 +3,9 @@ import ../art/fabric { Picture }
 import ../art/paths
 import ../game
 import ../rules/calendar { date_of }
-import ../rules/shop { Deal }
+import ../rules/shop { Deal, lives_of_a_cat }
 import ../rules/stock { Origin }
-import ../rules/story { Chapter, lives_of_a_cat }
+import ../rules/story { Chapter }
 import ../words { garment_name, pence }
 
 pub view Pedigree(id: Int) {
