@@ -24,6 +24,7 @@ pub table refusal(reason: Refusal) -> Str {
   :too_few_scraps => "There aren't enough scraps."
   :not_waiting    => "That customer isn't waiting."
   :unwanted       => "The customer won't take that."
+  :no_order       => "That villager has no open order."
 }
 
 pub table objection(reason: Objection) -> Text {

@@ -138,3 +138,39 @@ test "what was ordered is still refused if it's too cold" {
   shop.play(:serve(:hilda, 6))
   expect shop.deals.last()?.filled == order
 }
+
+test "the bag sews for an order from that cloth alone, and passes over sounder scraps" {
+  var shop = shop_after(maud_in_spring)
+  expect shop.play(:sew_order(:maud)) fails Refusal.too_few_scraps
+  expect shop.stock.scraps_for(:vest, source: cloak).is_empty()
+  shop.play(:cut(cloak, []))
+  expect shop.stock.scraps().size == 62 and shop.stock.scraps_for(:vest, source: cloak).size == 46
+  shop.play(:sew_order(:maud))
+  expect shop.stock.cloth_of(4).map(square => square.wear)
+    == [6, 6, 6, 6, 6, 6, 7, 7, 7, 7, 7, 8, 9, 9]
+  expect shop.stock.scraps().count(number => shop.stock.squares[number].wear == 0) == 16
+  expect shop.purse == 96 and offer(shop, :maud, 4) == 68
+}
+
+test "an order can be sewn early, and not once it's over" {
+  var shop = shop_after([:serve(:tobias, cloak), :end_season, :cut(cloak, []), :sew_order(:tobias)])
+  expect shop.play(:sew_order(:maud)) fails Refusal.no_order
+  for _ in 0..2 { shop.play(:end_season) }
+  expect offer(shop, :tobias, 4) == 20
+  shop.play(each(Move.serve(:tobias, 4), Move.end_season))
+  expect shop.play(:sew_order(:tobias)) fails Refusal.no_order
+}
+
+test "scraps of the right cloth won't do for an order if they've been in something too small" {
+  var shop = shop_after([:serve(:ned, child_cloak), :end_season, :sew_patchwork(:vest)])
+  for move in [Move.sew_patchwork(:patch), :cut(child_cloak, [])] { shop.play(move) }
+  for id in 6..=8 {
+    shop.play(:sew_patchwork(:cap))
+    shop.play(:cut(id, []))
+  }
+
+  // Eighteen of the cloak's squares have now been in caps.
+  expect shop.stock.scraps().size == 22
+  expect shop.stock.scraps_for(:child_vest, source: child_cloak).size == 4
+  expect shop.play(:sew_order(:ned)) fails Refusal.too_few_scraps
+}

@@ -5,6 +5,7 @@ import ./calendar { forecast, season_of }
 import ./cloth { Dye, Square }
 import ./cutting { Piece }
 import ./diary { Diary }
+import ./orders { Order }
 import ./patterns { Pattern, Point }
 import ./shop { Deal, Shop }
 import ./stock { Garment, Origin, Stock }
@@ -46,6 +47,14 @@ pub spec fn suits(shop: Shop, customer: Customer, id: Int) -> Bool {
 
 pub spec fn is_served(shop: Shop, villager: Villager) -> Bool {
   any deal in shop.deals { deal.turn == shop.turn and deal.villager == villager }
+}
+
+// An order is open until its customer is served in its season, or that season ends.
+pub spec fn is_open(shop: Shop, order: Order) -> Bool {
+  shop.orders.has(order)
+    and not shop.is_closed
+    and shop.turn <= order.turn
+    and not (shop.turn == order.turn and is_served(shop, order.villager))
 }
 
 pub spec fn is_everyone_served(diary: Diary) -> Bool {
@@ -170,18 +179,24 @@ pub spec fn hands_on(stock: Stock, parent: Int, numbers: [Int], heir: Int) -> Bo
   any number in numbers { is_last_holder(stock, parent, number, heir) }
 }
 
-// A scrap will do for a pattern that has fewer squares than the last garment that held it.
-pub spec fn will_do(stock: Stock, number: Int, pattern: Pattern) -> Bool {
+pub spec fn was_in(stock: Stock, number: Int, id: Int) -> Bool {
+  0 <= id < stock.garments.size and stock.garments[id].squares.has(number)
+}
+
+// A scrap will do for a pattern that has fewer squares than the last garment that held it. For an
+// order, it must also have been in the source, which is the garment that was rented.
+pub spec fn will_do(stock: Stock, number: Int, pattern: Pattern, source: Int?) -> Bool {
   0 <= number < stock.squares.size
     and stock.squares[number].place == :scrap_bag
+    and (if source is some(rented) { was_in(stock, number, rented) })
     and any id in 0..stock.garments.size {
       is_last_holder(stock, id, number, stock.garments.size)
         and pattern.square_count() < stock.garments[id].squares.size
     }
 }
 
-pub spec fn has_enough_scraps(stock: Stock, pattern: Pattern) -> Bool {
-  range_list(0, stock.squares.size).count(number => will_do(stock, number, pattern))
+pub spec fn has_enough_scraps(stock: Stock, pattern: Pattern, source: Int?) -> Bool {
+  range_list(0, stock.squares.size).count(number => will_do(stock, number, pattern, source))
     >= pattern.square_count()
 }
 
@@ -199,12 +214,12 @@ pub spec fn is_soundest_first(stock: Stock, numbers: [Int]) -> Bool {
 }
 
 // Whether these scraps fill the pattern, all will do, and none that's sounder was passed over.
-pub spec fn are_soundest_for(stock: Stock, numbers: [Int], pattern: Pattern) -> Bool {
+pub spec fn are_soundest_for(stock: Stock, numbers: [Int], pattern: Pattern, source: Int?) -> Bool {
   numbers.size == pattern.square_count()
     and is_soundest_first(stock, numbers)
-    and every number in numbers { will_do(stock, number, pattern) }
+    and every number in numbers { will_do(stock, number, pattern, source) }
     and every other in 0..stock.squares.size {
-      if will_do(stock, other, pattern) and not numbers.has(other) {
+      if will_do(stock, other, pattern, source) and not numbers.has(other) {
         every number in numbers { is_sounder(stock, number, other) }
       }
     }

@@ -4,8 +4,10 @@ import random
 import ./cloth { Dye, Square }
 import ./cutting { Layout, Piece }
 import ./patterns { Pattern, cuttable }
-import ./shop { Move, Refusal, Shop, bolt_price, dye_price, thread_price }
+import ./shop { Deal, Move, Refusal, Shop, bolt_price, dye_price, thread_price }
+import ./prospects
 import ./rent
+import ./robot
 import ./story
 import ./village { Villager }
 
@@ -26,7 +28,7 @@ fn any_pieces(shop: Shop, id: Int, edit rng: random.Rng) -> List<Piece> {
 // Only a move that the page would offer, or none if this throw of the dice didn't find one.
 fn any_move(shop: Shop, edit rng: random.Rng) -> Move? {
   dye = try rng.choice(Dye.all)
-  match rng.below(24) {
+  match rng.below(28) {
     0 => Move.end_season
     1 => if shop.purse >= bolt_price { Move.buy(dye) } else { none }
     2..=4 => {
@@ -46,6 +48,20 @@ fn any_move(shop: Shop, edit rng: random.Rng) -> Move? {
       id = try rng.choice(shop.rail())
       if shop.pattern_of(id) == :patch { return none }
       Move.cut(id, any_pieces(shop, id, edit rng))
+    }
+    8..=9 => {
+      order = try rng.choice(shop.open_orders())
+      if shop.is_on_rail(order.source) {
+        return Move.cut(order.source, any_pieces(shop, order.source, edit rng))
+      }
+
+      has_scraps = shop.stock.patchwork_for(order.pattern, source: order.source) is not none
+      can_pay = shop.purse >= thread_price(order.pattern)
+      if has_scraps and can_pay { Move.sew_order(order.villager) } else { none }
+    }
+    10..=15 => {
+      customer = try rng.choice(shop.waiting())
+      Move.serve(customer.villager, try prospects.best_for(shop, customer))
     }
     else => {
       customer = try rng.choice(shop.waiting())
@@ -107,6 +123,17 @@ test "patchwork takes the soundest scraps that came from something larger, or is
       if usable.size < size {
         var shop = copy before
         expect shop.play(:sew_patchwork(pattern)) fails Refusal.too_few_scraps
+      }
+    }
+
+    for order in before.open_orders() {
+      size = order.pattern.square_count()
+      usable = before.stock.garments[order.source].squares
+        .filter(number => squares[number].place == :scrap_bag and sizes[number] > size)
+        .sorted_by(number => (squares[number].wear, number))
+      expect before.stock.scraps_for(order.pattern, source: order.source) == usable
+      if move == :sew_order(order.villager) {
+        expect after.stock.garments.last()?.squares == usable[..size]
       }
     }
 
@@ -194,42 +221,51 @@ fn slip_for(shop: Shop, villager: Villager, id: Int) -> Slip? {
   if is_placed { Slip { turn, pattern, squares } } else { none }
 }
 
-test "every payment and open order agrees with slips that were kept as the game went on" {
-  var doubles = 0, prizes = 0
-  for seed in 0..40 {
-    var slips = Map<Villager, Slip>()
-    _ = play_at_random(u32(seed), (before, move, after) => {
-      if move is :serve(villager, id) {
-        customer = before.waiting().first_where(it => it.villager == villager) else panic("served")
-        garment = before.stock.garments[id]
-        var pence = rent.quote(customer, garment.pattern, before.stock.cloth_of(id)).total()
-        if slips.swap_remove(villager) is some(slip)
-            and slip.pattern == garment.pattern
-            and garment.squares.all(number => slip.squares.has(number)) {
-          pence *= 2
-          doubles += 1
-        }
-
-        if garment.pattern != :bolt and story.lives_of(after, id).size == 9 {
-          pence += 90
-          prizes += 1
-        }
-
-        expect after.purse == before.purse + pence
-        if slip_for(before, villager, id) is some(slip) { slips[villager] = slip }
+// Plays the moves again, and checks each payment and the open orders against the clerk's slips.
+fn audit(seed: u32, moves: [Move]) -> List<Deal> {
+  var shop = Shop(seed), slips = Map<Villager, Slip>()
+  for move in moves {
+    before = copy shop
+    shop.play(move)
+    if move is :serve(villager, id) {
+      customer = before.waiting().first_where(it => it.villager == villager) else panic("served")
+      garment = before.stock.garments[id]
+      var pence = rent.quote(customer, garment.pattern, before.stock.cloth_of(id)).total()
+      if slips.swap_remove(villager) is some(slip)
+          and slip.pattern == garment.pattern
+          and garment.squares.all(number => slip.squares.has(number)) {
+        pence *= 2
       }
 
-      if move == :end_season { slips.retain((_, slip) => slip.turn > before.turn) }
-      expect after.open_orders().size == slips.size
-      for order in after.open_orders() {
-        squares = Set.of(after.stock.garments[order.source].squares)
-        expect slips.get(order.villager)
-          == Slip { turn: order.turn, pattern: order.pattern, squares }
-      }
-    })
+      if garment.pattern != :bolt and story.lives_of(shop, id).size == 9 { pence += 90 }
+      expect shop.purse == before.purse + pence
+      if slip_for(before, villager, id) is some(slip) { slips[villager] = slip }
+    }
+
+    if move == :end_season { slips.retain((_, slip) => slip.turn > before.turn) }
+    expect shop.open_orders().size == slips.size
+    for order in shop.open_orders() {
+      squares = Set.of(shop.stock.garments[order.source].squares)
+      expect slips.get(order.villager) == Slip { turn: order.turn, pattern: order.pattern, squares }
+    }
   }
 
-  expect doubles > 0 and prizes > 0
+  shop.deals
+}
+
+test "every payment and open order agrees with slips that were kept as the game went on" {
+  var deals = List<Deal>()
+  for seed in 0..40 {
+    deals.append(audit(u32(seed), watch_handovers(u32(seed)).moves))
+  }
+
+  // Careless play hardly ever reaches a ninth life.
+  for seed in 0..8 {
+    deals.append(audit(u32(seed), robot.play_game(u32(seed)).moves))
+  }
+
+  expect deals.count(deal => deal.filled is not none) >= 20
+  expect deals.count(deal => deal.won_prize) >= 8
 }
 
 // A square's move from one garment to the next, directly or through the scrap bag.

@@ -8,7 +8,7 @@ import ./orders { Order }
 import ./patterns { Pattern }
 import ./promises {
   are_soundest_for, can_cut, has_enough_scraps, is_at_hand, is_bought, is_cut, is_dyed, is_in,
-  is_served, is_sewn, is_worn, suits, warmth_today,
+  is_open, is_served, is_sewn, is_worn, suits, warmth_today,
 }
 import ./rent { Objection, Quote }
 import ./stock { Stock }
@@ -28,6 +28,7 @@ pub type Move =
   | dye(id: Int, dye: Dye)
   | serve(villager: Villager, id: Int)
   | end_season
+  | sew_order(villager: Villager)
 
 pub Move is Json
 
@@ -39,6 +40,7 @@ pub type Refusal =
   | too_few_scraps
   | not_waiting
   | unwanted
+  | no_order
 
 // A season's rental, or the sale of a patch. `warmth` is the garment's on the day that it left.
 // `pence` is the whole payment, and `filled` is the order that doubled it.
@@ -134,6 +136,10 @@ fn Shop.is_open(self, order: Order) -> Bool {
 }
 
 pub fn Shop.open_orders(self) -> List<Order> { @orders.filter(order => @is_open(order)) }
+
+pub fn Shop.order_of(self, villager: Villager) -> Order? {
+  @open_orders().first_where(order => order.villager == villager)
+}
 
 // The order that renting this garment to the villager would place today.
 pub fn Shop.order_placed_by(self, villager: Villager, id: Int) -> Order? {
@@ -248,6 +254,7 @@ pub fn Shop.play(edit self, move: Move) fails Refusal {
       :buy(dye) => is_bought(old @stock, @stock, dye)
       :cut(id, pieces) => is_cut(old @stock, @stock, id, pieces)
       :sew_patchwork(pattern) => is_sewn(old @stock, @stock, pattern, :patchwork)
+      :sew_order(_) => true  // The claim after next has this.
       :dye(id, dye) => is_dyed(old @stock, @stock, id, dye)
       :serve(_, _) => @stock == old @stock
       :end_season => is_worn(old self, @stock, @deals)
@@ -256,7 +263,22 @@ pub fn Shop.play(edit self, move: Move) fails Refusal {
 
   // Patchwork is made of the soundest scraps that may go into its pattern.
   claim if succeeds and move is :sew_patchwork(pattern) {
-    @stock.garments.last() is some(made) and are_soundest_for(old @stock, made.squares, pattern)
+    @stock.garments.last() is some(made)
+      and are_soundest_for(old @stock, made.squares, pattern, none)
+  }
+
+  // Sewing for an order is the same, but for taking only scraps of the garment that was rented.
+  claim every order in old @orders {
+    if move == :sew_order(order.villager) and is_open(old self, order) {
+      succeeds
+          == old (@purse >= thread_price(order.pattern)
+            and has_enough_scraps(@stock, order.pattern, order.source))
+        and if succeeds {
+          is_sewn(old @stock, @stock, order.pattern, :patchwork)
+            and @stock.garments.last() is some(made)
+            and are_soundest_for(old @stock, made.squares, order.pattern, order.source)
+        }
+    }
   }
 
   // A recut neither loses nor doubles a penny of what any square has earned.
@@ -300,13 +322,17 @@ pub fn Shop.play(edit self, move: Move) fails Refusal {
     @spent - old @spent == match move {
       :buy(_) => bolt_price
       :sew_patchwork(pattern) => thread_price(pattern)
+      :sew_order(_) => thread_price(@stock.garments[old @stock.garments.size].pattern)
       :dye(id, _) => dye_price(old @stock.garments[id].pattern)
       else => 0
     }
   }
 
   // None of them is ever free, and nor is a rental.
-  claim if succeeds and move is :buy(_) | :sew_patchwork(_) | :dye(_, _) { @purse < old @purse }
+  claim if succeeds and move is :buy(_) | :sew_patchwork(_) | :sew_order(_) | :dye(_, _) {
+    @purse < old @purse
+  }
+
   claim if succeeds and move is :serve(_, _) { @purse > old @purse }
 
   // An open shop can do whatever it has the money and the cloth for.
@@ -318,10 +344,12 @@ pub fn Shop.play(edit self, move: Move) fails Refusal {
       :sew_patchwork(pattern) => succeeds
         == old (pattern != :bolt
           and @purse >= thread_price(pattern)
-          and has_enough_scraps(@stock, pattern))
+          and has_enough_scraps(@stock, pattern, none))
       :dye(id, _) =>
         succeeds == old (is_at_hand(self, id) and @purse >= dye_price(@stock.garments[id].pattern))
       :cut(id, pieces) => succeeds == old (is_at_hand(self, id) and can_cut(@stock, id, pieces))
+      :sew_order(villager) => fails
+        or any order in old @orders { order.villager == villager and is_open(old self, order) }
       :end_season => succeeds
       :serve(_, _) => true  // The next claim has this.
     }
@@ -355,7 +383,11 @@ pub fn Shop.play(edit self, move: Move) fails Refusal {
   match move {
     :buy(dye) => @buy(dye)
     :cut(id, pieces) => @cut(id, pieces)
-    :sew_patchwork(pattern) => @sew_patchwork(pattern)
+    :sew_patchwork(pattern) => @sew_patchwork(pattern, none)
+    :sew_order(villager) => {
+      order = @order_of(villager) else fail Refusal.no_order
+      @sew_patchwork(order.pattern, order.source)
+    }
     :dye(id, dye) => @dye(id, dye)
     :serve(villager, id) => @serve(villager, id)
     :end_season => @end_season()
@@ -380,9 +412,9 @@ fn Shop.cut(edit self, id: Int, pieces: [Piece]) {
   @stock = cutting.cut(@stock, id, pieces) else fail Refusal.misfit
 }
 
-fn Shop.sew_patchwork(edit self, pattern: Pattern) {
+fn Shop.sew_patchwork(edit self, pattern: Pattern, source: Int?) {
   if pattern == :bolt { fail Refusal.misfit }
-  numbers = @stock.patchwork_for(pattern) else fail Refusal.too_few_scraps
+  numbers = @stock.patchwork_for(pattern, source: source) else fail Refusal.too_few_scraps
   @pay(thread_price(pattern))
   @stock.sew(pattern, numbers, :patchwork)
 }

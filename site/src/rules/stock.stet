@@ -141,12 +141,14 @@ pub fn Stock.last_holders(self, before: Int) -> List<Int?> {
   holders
 }
 
-// The scraps that may be sewn into this pattern, with the soundest first.
-pub fn Stock.scraps_for(self, pattern: Pattern) -> List<Int> {
-  claim result.size == range_list(0, @squares.size).count(number => will_do(self, number, pattern))
-  claim every number in result { will_do(self, number, pattern) }
+// The scraps that may be sewn into this pattern, with the soundest first. If there's a source,
+// they're only those that were once in that garment.
+pub fn Stock.scraps_for(self, pattern: Pattern, source: Int? = none) -> List<Int> {
+  claim result.size
+    == range_list(0, @squares.size).count(number => will_do(self, number, pattern, source))
+  claim every number in result { will_do(self, number, pattern, source) }
   claim every number in 0..@squares.size {
-    if will_do(self, number, pattern) { result.has(number) }
+    if will_do(self, number, pattern, source) { result.has(number) }
   }
 
   claim is_soundest_first(self, result)
@@ -154,12 +156,14 @@ pub fn Stock.scraps_for(self, pattern: Pattern) -> List<Int> {
   holders = @last_holders(@garments.size)
   var numbers = List<Int>()
   for number, square in @squares {
-    invariant numbers == range_list(0, number).filter(other => will_do(self, other, pattern))
+    invariant numbers
+      == range_list(0, number).filter(other => will_do(self, other, pattern, source))
     invariant every later in 0..numbers.size {
       every earlier in 0..later { numbers[earlier] < numbers[later] }
     }
 
     holder = holders[number] else continue
+    if source is some(id) and not @garments[id].squares.has(number) { continue }
     if square.place == :scrap_bag and pattern.is_smaller_than(@garments[holder].pattern) {
       numbers.push(number)
     }
@@ -169,11 +173,11 @@ pub fn Stock.scraps_for(self, pattern: Pattern) -> List<Int> {
 }
 
 // The scraps that sewing this pattern takes, in the order of its slots, or none if too few will do.
-pub fn Stock.patchwork_for(self, pattern: Pattern) -> List<Int>? {
-  claim (result is not none) == has_enough_scraps(self, pattern)
-  claim if result is some(numbers) { are_soundest_for(self, numbers, pattern) }
+pub fn Stock.patchwork_for(self, pattern: Pattern, source: Int? = none) -> List<Int>? {
+  claim (result is not none) == has_enough_scraps(self, pattern, source)
+  claim if result is some(numbers) { are_soundest_for(self, numbers, pattern, source) }
 
-  var numbers = @scraps_for(pattern)
+  var numbers = @scraps_for(pattern, source: source)
   if numbers.size < pattern.square_count() { return none }
   numbers.truncate(pattern.square_count())
   numbers
