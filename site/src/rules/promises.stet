@@ -7,7 +7,7 @@ import ./cutting { Piece }
 import ./diary { Diary }
 import ./orders { Order }
 import ./patterns { Pattern, Point }
-import ./shop { Deal, Shop }
+import ./shop { Deal, Goods, Purchase, Shop }
 import ./stock { Garment, Origin, Stock }
 import ./village { Customer, Villager }
 
@@ -61,6 +61,10 @@ pub spec fn is_everyone_served(diary: Diary) -> Bool {
   diary.replay() returns shop and every customer in village.customers(shop.seed, shop.turn) {
     is_served(shop, customer.villager)
   }
+}
+
+pub spec fn is_purchase(purchase: Purchase, goods: Goods, id: Int, pence: Int) -> Bool {
+  purchase.goods == goods and purchase.garment == id and purchase.pence == pence
 }
 
 pub spec fn is_in(square: Square, id: Int) -> Bool {

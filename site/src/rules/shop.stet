@@ -8,7 +8,7 @@ import ./orders { Order }
 import ./patterns { Pattern }
 import ./promises {
   are_soundest_for, can_cut, has_enough_scraps, is_at_hand, is_bought, is_cut, is_dyed, is_in,
-  is_open, is_served, is_sewn, is_worn, suits, warmth_today,
+  is_open, is_purchase, is_served, is_sewn, is_worn, suits, warmth_today,
 }
 import ./rent { Objection, Quote }
 import ./stock { Stock }
@@ -56,19 +56,28 @@ pub data Deal {
   won_prize: Bool,
 }
 
+pub table Goods | label: Str {
+  wool          | "Wool"
+  thread        | "Thread"
+  dye           | "Dye"
+}
+
+// `garment` is the one that was bought, sewn or dyed. `deals_before` is its place in the ledger.
+pub data Purchase { turn: Turn, deals_before: Int, goods: Goods, garment: Int, pence: Int }
+
 pub type Shop {
   pub readonly seed: u32,
   pub readonly turn: Turn = 0,
   pub readonly is_closed: Bool = false,
   pub readonly purse: Int = opening_purse,
-  pub readonly spent: Int = 0,
   pub readonly stock: Stock,
   pub readonly deals: List<Deal> = [],
+  pub readonly purchases: List<Purchase> = [],
   // Every order that was ever placed, whether it's open, was filled or has lapsed.
   pub readonly orders: List<Order> = [],
 }
   // Every penny is accounted for, and the shop is never in debt.
-  claim @purse == opening_purse + @deals.sum(deal => deal.pence) - @spent
+  claim @purse == opening_purse + @deals.sum(deal => deal.pence) - @purchases.sum(it => it.pence)
   claim @purse >= 0
   // Nobody has ever rented a garment that didn't fit, or was too cold for the season.
   claim every deal in @deals {
@@ -317,15 +326,20 @@ pub fn Shop.play(edit self, move: Move) fails Refusal {
     if square.place == :waste_pile or is_sold { @stock.squares[number] == square }
   }
 
-  // Only wool, thread and dye cost anything.
-  claim if succeeds {
-    @spent - old @spent == match move {
-      :buy(_) => bolt_price
-      :sew_patchwork(pattern) => thread_price(pattern)
-      :sew_order(_) => thread_price(@stock.garments[old @stock.garments.size].pattern)
-      :dye(id, _) => dye_price(old @stock.garments[id].pattern)
-      else => 0
-    }
+  // Only wool, thread and dye cost anything, and each purchase is written down.
+  claim if succeeds and move is :buy(_) | :sew_patchwork(_) | :sew_order(_) | :dye(_, _) {
+    newest = old @stock.garments.size
+    @purchases.last() is some(purchase)
+      and @purchases == old @purchases + [purchase]
+      and (purchase.turn, purchase.deals_before) == (@turn, @deals.size)
+      and match move {
+        :buy(_) => is_purchase(purchase, :wool, newest, bolt_price)
+        :dye(id, _) => is_purchase(purchase, :dye, id, dye_price(old @stock.garments[id].pattern))
+        else =>
+          is_purchase(purchase, :thread, newest, thread_price(@stock.garments[newest].pattern))
+      }
+  } else {
+    @purchases == old @purchases
   }
 
   // None of them is ever free, and nor is a rental.
@@ -394,14 +408,14 @@ pub fn Shop.play(edit self, move: Move) fails Refusal {
   }
 }
 
-fn Shop.pay(edit self, pence: Size) {
+fn Shop.pay(edit self, pence: Size, goods: Goods, garment: Int) {
   if pence > @purse { fail Refusal.too_poor }
   @purse -= pence
-  @spent += pence
+  @purchases.push(Purchase { turn: @turn, deals_before: @deals.size, goods, garment, pence })
 }
 
 fn Shop.buy(edit self, dye: Dye) {
-  @pay(bolt_price)
+  @pay(bolt_price, :wool, @stock.garments.size)
   @stock.add_bolt(dye)
 }
 
@@ -415,13 +429,13 @@ fn Shop.cut(edit self, id: Int, pieces: [Piece]) {
 fn Shop.sew_patchwork(edit self, pattern: Pattern, source: Int?) {
   if pattern == :bolt { fail Refusal.misfit }
   numbers = @stock.patchwork_for(pattern, source: source) else fail Refusal.too_few_scraps
-  @pay(thread_price(pattern))
+  @pay(thread_price(pattern), :thread, @stock.garments.size)
   @stock.sew(pattern, numbers, :patchwork)
 }
 
 fn Shop.dye(edit self, id: Int, dye: Dye) {
   if not @is_on_rail(id) { fail Refusal.not_on_rail }
-  @pay(dye_price(@pattern_of(id)))
+  @pay(dye_price(@pattern_of(id)), :dye, id)
   @stock.dye(id, dye)
 }
 

@@ -1,49 +1,98 @@
-// Every rental and sale so far.
+// Every rental, sale and purchase so far.
 import fields
 import extra/data_table { DataTable, column }
 import ../game
 import ../rules/calendar { Turn, date_of }
-import ../rules/shop { opening_purse }
+import ../rules/shop { Deal, Purchase, Shop, opening_purse }
 import ../words { garment_name, pence }
 
 // `season` is only for sorting. It's text, because the table sets a column of numbers to the right.
-data Entry { turn: Turn, season: Text, customer: Text, garment: Text, paid: Int }
+// A purchase has no customer, and a negative amount.
+data Entry {
+  id: Text,
+  turn: Turn,
+  season: Text,
+  customer: Text,
+  garment: Text,
+  reason: Text,
+  amount: Int,
+}
+
 Entry is fields.Fields
 
 pub view Ledger() {
-  live entries = game.shop.deals.reversed().map(deal => Entry {
-    turn: deal.turn,
-    season: deal.turn.zero_pad(2),
-    customer: deal.villager.label,
-    garment: garment_name(game.shop, deal.garment),
-    paid: deal.pence,
-  })
+  live entries = entries_of(game.shop).reversed()
+  live taken = game.shop.deals.sum(deal => deal.pence)
+  live spent = game.shop.purchases.sum(purchase => purchase.pence)
 
   live columns = [
     column("season", "Season", searchable: false),
     column("customer", "Customer", filter: true),
     column("garment", "Garment"),
-    column("paid", "Paid", numeric: true),
+    column("reason", "For"),
+    column("amount", "Amount", numeric: true),
   ]
-  live table = data_table.table(@entries, entry => "{entry.turn} {entry.customer}", @columns)
+  live table = data_table.table(@entries, entry => entry.id, @columns)
 
   <section class="panel stack" aria-label="Ledger">
     <p id="accounts">
-      "You began with {pence(opening_purse)}, took {pence(@entries.sum(entry => entry.paid))}, "
-      "and spent {pence(game.shop.spent)} on wool, dye and thread."
+      "You began with {pence(opening_purse)}, took {pence(@taken)}, "
+      "and spent {pence(@spent)} on wool, dye and thread."
     </p>
     if @entries.is_empty() {
-      <p class="muted">"Your first rental will be written here."</p>
+      <p class="muted">"Your first rental or purchase will be written here."</p>
     } else {
-      <DataTable table={@table} label="Rentals and sales">
+      <DataTable table={@table} label="Rentals, sales and purchases">
         view cell(entry, field) {
           match field {
             "season" => "{date_of(entry.turn)}"
-            "paid" => "{pence(entry.paid)}"
+            "amount" if entry.amount < 0 => <span class="spent">"−{pence(-entry.amount)}"</span>
+            "amount" => "{pence(entry.amount)}"
             else => "{@table.cell_text(entry, field)}"
           }
         }
       </DataTable>
     }
   </section>
+}
+
+// The deals and the purchases, in the order that they were made.
+fn entries_of(shop: Shop) -> List<Entry> {
+  var entries = List<Entry>()
+  for position in 0..=shop.deals.size {
+    for number, purchase in shop.purchases {
+      if purchase.deals_before == position { entries.push(purchase_entry(shop, number, purchase)) }
+    }
+
+    if shop.deals.get(position) is some(deal) { entries.push(deal_entry(shop, position, deal)) }
+  }
+
+  entries
+}
+
+fn deal_entry(shop: Shop, number: Int, deal: Deal) -> Entry {
+  var reason: Text = if deal.pattern == :patch { "Sale" } else { "Rent" }
+  if deal.filled is not none { reason.add(", order filled") }
+  if deal.won_prize { reason.add(", ninth-life prize") }
+  Entry {
+    id: "deal {number}",
+    turn: deal.turn,
+    season: deal.turn.zero_pad(2),
+    customer: deal.villager.label,
+    garment: garment_name(shop, deal.garment),
+    reason,
+    amount: deal.pence,
+  }
+}
+
+fn purchase_entry(shop: Shop, number: Int, purchase: Purchase) -> Entry {
+  Entry {
+    id: "purchase {number}",
+    turn: purchase.turn,
+    season: purchase.turn.zero_pad(2),
+    customer: "—",
+    garment: garment_name(shop, purchase.garment),
+    reason: purchase.goods.label,
+    amount: -purchase.pence,
+  }
 }

@@ -25,14 +25,17 @@ test "a look at the almanac leaves the pins in place" {
   expect tab.is_enabled("Cut 1 piece")
 }
 
-test "the ledger lists each deal, newest first, and adds up to the purse" {
+test "the ledger lists each deal and purchase, newest first, and adds up to the purse" {
   tab = open_game([:dye(1, :moss), :serve(:maud, 1), :end_season, :serve(:pip, 2)])
   tab.click("Ledger")
   expect text_of(tab, "#accounts")
     == "You began with 30p, took 104p, and spent 17p on wool, dye and thread."
   expect text_of(tab, "#purse") == "117p"
-  expect text_of(tab, "tbody tr > *")
-    == "Spring, year 1 | Pip | Child's cloak no. 3 | 12p | Winter, year 1 | Maud | Cloak no. 2 | 92p"
+  expect tab.texts(css("tbody tr > *")).chunks(5).map(row => row.join(" | ")) == [
+    "Spring, year 1 | Pip | Child's cloak no. 3 | Rent | 12p",
+    "Winter, year 1 | Maud | Cloak no. 2 | Rent | 92p",
+    "Winter, year 1 | — | Cloak no. 2 | Dye | −17p",
+  ]
 }
 
 // Those of the targets that are missing, or aren't wholly in a window of this size.

@@ -1,0 +1,53 @@
+import test_tabs { css }
+import ../helpers { open_game, text_of }
+import ../rules/cutting { Piece }
+import ../rules/prize { eight_lives }
+import ../rules/random_games { play_at_random }
+import ../rules/shop { Move }
+
+with test_tabs
+
+fn rows_after(moves: [Move]) -> List<Text> {
+  tab = open_game(moves)
+  tab.click("Ledger")
+  tab.texts(css("tbody tr > *")).chunks(5).map(row => row.join(" | "))
+}
+
+test "the ledger has the thread for an order, and then marks the order as filled" {
+  moves: List<Move> = [:serve(:maud, 1), :end_season, :cut(1, []), :sew_order(:maud)]
+  expect rows_after(moves) == [
+    "Spring, year 1 | — | Vest no. 5 | Thread | −14p",
+    "Winter, year 1 | Maud | Cloak no. 2 | Rent | 80p",
+  ]
+  expect rows_after(moves + [Move.serve(:maud, 4)])[0]
+    == "Spring, year 1 | Maud | Vest no. 5 | Rent, order filled | 68p"
+}
+
+test "the ledger marks a prize, with or without an order" {
+  expect rows_after(eight_lives + [Move.serve(:tobias, 11)])[..2] == [
+    "Autumn, year 1 | Tobias | Patch no. 12 | Sale, order filled, ninth-life prize | 110p",
+    "Autumn, year 1 | Pip | Patch no. 11 | Sale | 10p",
+  ]
+  expect rows_after(eight_lives + [Move.end_season, :serve(:pip, 11)])[0]
+    == "Winter, year 2 | Pip | Patch no. 12 | Sale, ninth-life prize | 100p"
+}
+
+test "the ledger has a row for wool" {
+  moves: List<Move> = [
+    :serve(:maud, 1),
+    :serve(:ned, 2),
+    :cut(3, [Piece { pattern: :cloak }]),
+    :serve(:tobias, 4),
+    :buy(:moss),
+  ]
+  expect rows_after(moves)[0] == "Winter, year 1 | — | Uncut wrap no. 6 | Wool | −252p"
+}
+
+test "the ledger's rows are every change to the purse, in order" {
+  var changes = List<Int>()
+  shop = play_at_random(u32(each(0..12)), (before, _, after) => {
+    if after.purse != before.purse { changes.push(after.purse - before.purse) }
+  })
+
+  expect entries_of(shop).map(entry => entry.amount) == changes
+}
