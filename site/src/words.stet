@@ -10,6 +10,14 @@ pub fn garment_name(shop: Shop, id: Int) -> Text {
   "{shop.pattern_of(id).label} {garment_number(id)}"
 }
 
+// As in "Maud, Ned or Pip", where "or" is the last word.
+pub fn listed(items: [Text], last_word: Str) -> Text {
+  if items.size < 2 { return items.join("") }
+  "{items[..items.size - 1].join(", ")} {last_word} {items[items.size - 1]}"
+}
+
+expect listed(["a"], "or") == "a" and listed(["a", "b", "c"], "and") == "a, b and c"
+
 // `takers` are those of the waiting customers who would take something from the rail.
 pub fn still_waiting(waiting: Int, takers: Int) -> Text {
   queue = "{waiting.with_noun("customer is", "customers are")} waiting"

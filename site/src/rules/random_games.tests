@@ -261,7 +261,7 @@ test "every payment and open order agrees with slips that were kept as the game 
 
   // Careless play hardly ever reaches a ninth life.
   for seed in 0..8 {
-    deals.append(audit(u32(seed), robot.play_game(u32(seed)).moves))
+    deals.append(audit(u32(seed), robot.play_game(u32(seed), :minds_orders).moves))
   }
 
   expect deals.count(deal => deal.filled is not none) >= 20

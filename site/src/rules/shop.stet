@@ -19,7 +19,7 @@ pub const bolt_price = 252
 pub const lives_of_a_cat = 9
 
 // The game is won by having this much in the purse when the three years are over.
-pub const shop_price = 1000
+pub const shop_price = 1400
 
 pub type Move =
   | buy(dye: Dye)

@@ -2,7 +2,7 @@
 import ../art/cat { Cat }
 import ../art/scenery { Scenery }
 import ../game
-import ../rules/shop { shop_price }
+import ../rules/shop { Shop, shop_price }
 import ../rules/story
 import ../words { pence }
 import ./pedigree { Lives }
@@ -34,6 +34,8 @@ pub view Ending() {
       </div>
       <div><dt>"Squares wasted"</dt><dd>"{game.shop.stock.waste().size} of {@squares}"</dd></div>
     </dl>
+    <p id="orders-filled">{orders_filled(game.shop)}</p>
+    <p id="nine-lives">{nine_lives(game.shop)}</p>
     if story.longest_lived(game.shop) is some(id) { <Lives id={id}/> }
     <div class="row">
       <button on.click={await game.ask_to_start_over(game.shop.seed)}>
@@ -44,4 +46,17 @@ pub view Ending() {
       </button>
     </div>
   </section>
+}
+
+fn orders_filled(shop: Shop) -> Text {
+  if shop.orders.is_empty() { return "Nobody placed an order." }
+  filled = shop.deals.count(deal => deal.filled is not none)
+  verb = if filled == 1 { "was" } else { "were" }
+  "{filled.with_noun("order", "orders")} of {shop.orders.size} {verb} filled."
+}
+
+fn nine_lives(shop: Shop) -> Text {
+  names =
+    shop.deals.filter(deal => deal.won_prize).map(deal => words.garment_name(shop, deal.founder))
+  "{if names.is_empty() { "No garment" } else { words.listed(names, "and") }} reached nine lives."
 }

@@ -1,15 +1,19 @@
 import test_tabs { css }
 import ../helpers { open_game, text_of }
 import ../rules/cutting { Piece }
+import ../rules/prize { eight_lives }
 import ../rules/robot { play_game }
 import ../rules/shop { Move }
+import ../rules/story
 
 with test_tabs
 
 test "an idle tailor falls short, and can try again" {
   tab = open_game([Move.serve(:maud, 1)] + List.filled(11, Move.end_season))
   for step in ["End autumn", "End it anyway", "Count the purse"] { tab.click(step) }
-  expect text_of(tab, "#margin") == "After three years, you're 890p short of the 1,000p."
+  expect text_of(tab, "#margin") == "After three years, you're 1,290p short of the 1,400p."
+  expect text_of(tab, "#orders-filled, #nine-lives")
+    == "0 orders of 1 were filled. | No garment reached nine lives."
   expect text_of(tab, ".ending dd") == "1 | 0.5p | 0 of 168"
   expect tab.count(css(".ending .lived")) == 1 and tab.is_disabled("End autumn")
   for step in ["Try this village again", "Start over"] { tab.click(step) }
@@ -23,11 +27,11 @@ test "the last season's rentals come back too" {
   expect tab.count(css(".rail .away")) == 4
 }
 
-test "a tailor who recuts can buy the shop" {
-  robot = play_game(2)
+test "a tailor who recuts, dyes and minds the orders can buy the shop" {
+  robot = play_game(2, :minds_orders)
   tab = open_game(robot.moves)
   expect text_of(tab, "#verdict") == "The shop is yours"
-  expect tab.is_visible("You pay the landlord 1,000p, with {robot.shop.purse - 1000}p to spare.")
+  expect tab.is_visible("You pay the landlord 1,400p, with {robot.shop.purse - 1400}p to spare.")
   for step in ["Open in a new village", "Start over"] { tab.click(step) }
   expect tab.is_visible("Winter, year 1")
 }
@@ -52,4 +56,41 @@ test "a finished game isn't erased without asking" {
   expect tab.stored(:local, "nine-lives") == finished
   tab.click("Cancel")
   expect text_of(tab, "#purse") == "110p"
+}
+
+test "the ending counts the orders that were filled" {
+  moves: List<Move> = [
+    :serve(:maud, 1),
+    :end_season,
+    :cut(1, [Piece { pattern: :vest, x: 2, y: 2 }]),
+    :dye(4, :moss),
+    :serve(:maud, 4),
+  ]
+  tab = open_game(moves + List.filled(11, Move.end_season))
+  expect text_of(tab, "#orders-filled") == "1 order of 1 was filled."
+  expect text_of(tab, "#margin") == "After three years, you're 1,214p short of the 1,400p."
+}
+
+test "the ending says so if there were no orders" {
+  expect open_game(List.filled(12, Move.end_season)).is_visible("Nobody placed an order.")
+}
+
+test "the ending names each garment that reached nine lives, and none that stopped at eight" {
+  rest = List.filled(9, Move.end_season)
+  (moves, names) = each(
+    (eight_lives + rest, "No garment"),
+    (eight_lives + [Move.serve(:tobias, 11)] + rest, "Cloak no. 2"),
+  )
+  expect text_of(open_game(moves), "#nine-lives") == "{names} reached nine lives."
+}
+
+test "the ending names several garments, if several reached nine lives" {
+  robot = play_game(0)
+  shop = robot.shop
+  [first, second] = shop.stock.ids()
+      .filter(id => story.founder_of(shop, id) == id and story.lives_of(shop, id).size >= 9)
+      .map(id => words.garment_name(shop, id))
+    else panic("two lines reach nine in this game")
+  expect text_of(open_game(robot.moves, seed: 0), "#nine-lives")
+    == "{first} and {second} reached nine lives."
 }

@@ -62,9 +62,8 @@ fn describe_origin(origin: Origin, parents: [Int]) -> Text {
 }
 
 fn numbered(ids: [Int]) -> Text {
-  var numbers = ids.map(id => "{id + 1}")
-  last = numbers.pop() else panic("every scrap came from a garment")
-  if numbers.is_empty() { "no. {last}" } else { "nos. {numbers.join(", ")} and {last}" }
+  numbers = words.listed(ids.map(id => "{id + 1}"), "and")
+  if ids.size == 1 { "no. {numbers}" } else { "nos. {numbers}" }
 }
 
 expect numbered([1]) == "no. 2" and numbered([0, 3]) == "nos. 1 and 4"
