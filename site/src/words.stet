@@ -1,4 +1,6 @@
 // Wording that several views share.
+import ./rules/calendar { Turn, season_of }
+import ./rules/orders { Order }
 import ./rules/rent { Objection }
 import ./rules/shop { Refusal, Shop }
 
@@ -8,6 +10,15 @@ pub fn garment_number(id: Int) -> Text { "no. {id + 1}" }
 
 pub fn garment_name(shop: Shop, id: Int) -> Text {
   "{shop.pattern_of(id).label} {garment_number(id)}"
+}
+
+// This names a turn that's no more than a year away.
+pub fn when(shop: Shop, turn: Turn) -> Text {
+  "{if turn == shop.turn { "this" } else { "next" }} {season_of(turn).name}"
+}
+
+pub fn ordered(order: Order) -> Text {
+  "{order.pattern.noun()} from {garment_number(order.source)}"
 }
 
 // As in "Maud, Ned or Pip", where "or" is the last word.

@@ -1,7 +1,6 @@
 // The middle of the workshop, which holds whatever is selected.
 import ../art/fabric { Picture, Swatch }
 import ../game
-import ../rules/calendar { season_of }
 import ../rules/cloth { Percent, condition_of }
 import ../rules/prospects
 import ../rules/shop { Shop }
@@ -65,7 +64,6 @@ fn outlook(shop: Shop, id: Int) -> Text {
   if shop.is_closed { return "Folded away, now that the three years are over." }
   prospect =
     prospects.best_rent(shop, id) else return "Nobody who's expected would take this as it is."
-  when =
-    "{if prospect.turn == shop.turn { "this" } else { "next" }} {season_of(prospect.turn).name}"
+  when = words.when(shop, prospect.turn)
   "Left whole, it could earn {pence(prospect.pence)} from {prospect.customer.villager.label} {when}."
 }

@@ -20,7 +20,29 @@ ul {
 }
 
 li { position: relative; flex: 1 0 9.7rem; max-width: 12rem; margin-inline: auto; animation: arrive 0.6s }
-.figure { height: calc(var(--scene-height) - 0.4rem); padding-top: 0.3rem }
+.figure { height: calc(var(--scene-height) - 0.4rem); padding-top: 0.3rem; transition: translate 0.2s }
+
+/* Orders are drawn over the scenery, since the workshop has no height to spare for them. */
+li:has(.would-order) .figure { translate: -29% }
+.ordered, .would-order { position: absolute; box-shadow: 0 1px 3px #35261d50; font-size: 0.72rem; line-height: 1.15 }
+
+.ordered {
+  top: calc(var(--scene-height) - 1.1rem);
+  left: 50%;
+  padding: 0.1rem 0.25rem;
+  border-radius: 4px;
+  background: var(--brass);
+  white-space: nowrap;
+  translate: -50%;
+}
+
+.would-order {
+  inset: calc(var(--scene-height) - 1.5rem) 0 auto 42%;
+  padding: 0.3rem 0.25rem;
+  border-radius: 8px 8px 8px 0;
+  background: var(--paper);
+  translate: 0 -100%;
+}
 
 .ticket {
   display: grid;
@@ -47,6 +69,12 @@ small { margin-bottom: 0.25rem; color: var(--faint-ink); font-size: 0.75rem }
   white-space: nowrap;
 }
 
+button.answer { flex-direction: column; gap: 0; padding-block: 0; line-height: 1.05 }
+.extras { font-size: 0.68rem; font-weight: 700 }
 .link { font-size: inherit }
 .complaint { color: var(--faint-ink); font-style: italic }
 .paid { border-radius: var(--radius); background: #e3ecd2; color: var(--moss); font-weight: 700; animation: arrive 0.3s }
+
+@media (max-width: 1120px) {
+  .ordered { font-size: 0.66rem }
+}

@@ -5,7 +5,7 @@ import ../art/scenery { Scenery }
 import ../game
 import ../rules/calendar { season_of }
 import ../rules/prospects
-import ../rules/rent { Quote }
+import ../rules/rent { Quote, prize }
 import ../rules/village { Customer }
 import ../words { pence }
 
@@ -28,6 +28,9 @@ view Caller(customer: Customer) {
   <li id="caller-{@villager.name}">
     <div class="figure"><Person villager={@villager} wearing={@deal?.pattern} cloth={@cloth}/></div>
     <div class="ticket">
+      if game.shop.order_of(@villager) is some(order) {
+        <p class="ordered">"Order: {words.ordered(order)}"</p>
+      }
       <p><strong>{@villager.label}</strong> " the {@villager.trade}"</p>
       <p class="wish" data-tip="{@villager.label} pays extra for {@villager.favorite.label}.">
         "{customer.wants.label}, likes "
@@ -55,10 +58,15 @@ view Answer(customer: Customer) {
     quote = game.shop.quote(customer, id)
     verb = if customer.wants == :patch { "Sell" } else { "Rent" }
     is_asked_for = game.shop.pattern_of(id) == customer.wants
+    if game.shop.order_placed_by(customer.villager, id) is some(order) {
+      <p class="would-order">
+        "Would order a {order.pattern.noun()} for {words.when(game.shop, order.turn)}"
+      </p>
+    }
     <button
       class="answer"
       class.primary={is_asked_for}
-      aria-label="{verb} to {@name} for {pence(quote.total())}"
+      aria-label="{verb} to {@name} for {pence(quote.total())}{extras(quote).map(it => ", {it}").join("")}"
       data-tip={breakdown(quote, is_asked_for)}
       on.click={game.play(:serve(customer.villager, id))}
     >
@@ -66,6 +74,9 @@ view Answer(customer: Customer) {
         "{verb} for {pence(quote.total())}"
       } else {
         "Make do for {pence(quote.total())}"
+      }
+      if quote.fills_order or quote.wins_prize {
+        <span class="extras">{extras(quote).join(", ")}</span>
       }
     </button>
   } else {
@@ -84,11 +95,20 @@ view Answer(customer: Customer) {
   }
 }
 
+fn extras(quote: Quote) -> List<Text> {
+  var found = List<Text>()
+  if quote.fills_order { found.push("doubled") }
+  if quote.wins_prize { found.push("with the prize") }
+  found
+}
+
 fn breakdown(quote: Quote, is_asked_for: Bool) -> Text {
   var text = "{if is_asked_for { "Full" } else { "Half" }} price is {pence(quote.price)}"
   if quote.off_for_wear > 0 { text.add(", less {pence(quote.off_for_wear)} for wear") }
   if quote.off_for_fading > 0 { text.add(", less {pence(quote.off_for_fading)} for fading") }
   if quote.for_color > 0 { text.add(", plus {pence(quote.for_color)} for the color") }
+  if quote.fills_order { text.add(", all doubled for the order") }
+  if quote.wins_prize { text.add(", and {pence(prize)} more for the ninth life") }
   text + "."
 }
 

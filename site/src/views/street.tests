@@ -1,6 +1,7 @@
 import test_tabs { css, open_tab }
 import ../helpers { open_game, tab_to, text_of }
 import ../rules/cutting { Piece }
+import ../rules/prize { eight_lives }
 
 with test_tabs
 
@@ -79,4 +80,43 @@ test "the keyboard reaches a queue that has to be scrolled, even if it has no bu
   tab.resize(640, 800)
   expect tab.overflows_horizontally(css(".street ul")) and tab.count(css(".street button")) == 0
   expect tab_to(tab, css(".street ul"))
+}
+
+test "an offer says what order it would place, and the customer then shows that order" {
+  tab = open_tab("/")
+  expect text_of(tab, ".would-order")
+    == "Would order a patch for next autumn | Would order a vest for next spring"
+  tab.click("Rent to Tobias for 80p")
+  expect text_of(tab, "#caller-tobias .ordered") == "Order: patch from no. 2"
+  tab.click("Uncut wrap no. 4")
+  expect tab.count(css("button.answer")) == 3 and tab.count(css(".would-order")) == 0
+  tab.click("Child's cloak no. 3")
+  expect text_of(tab, "#caller-ned .would-order") == "Would order a child's vest for next spring"
+  expect tab.count(css("#caller-tilly .would-order")) == 0
+}
+
+test "a customer who comes for an order shows it, and says when an offer is doubled" {
+  tab = open_game([:serve(:maud, 1), :end_season, :cut(1, [Piece { pattern: :vest, x: 2, y: 2 }])])
+  tab.click("Vest no. 5")
+  expect text_of(tab, "#caller-maud .ordered") == "Order: vest from no. 2"
+  expect text_of(tab, ".extras") == "doubled" and tab.count(css(".ordered")) == 1
+  for offer in ["Maud for 68p, doubled", "Agnes for 39p", "Anselm for 34p"] {
+    expect tab.is_visible("Rent to {offer}")
+  }
+
+  for step in ["Dye it moss green", "Rent to Maud for 82p, doubled"] { tab.click(step) }
+  expect text_of(tab, "#purse") == "186p" and tab.count(css(".ordered")) == 0
+  expect tab.texts(css(".share")).last() == "+82p"
+}
+
+test "an offer says when it has the prize" {
+  tab = open_game(eight_lives)
+  tab.click("Patch no. 12")
+  expect text_of(tab, ".extras") == "doubled, with the prize"
+  expect tab.attribute(css("#caller-tobias button"), "data-tip")
+    == "Full price is 10p, all doubled for the order, and 90p more for the ninth life."
+  tab.click("Sell to Tobias for 110p, doubled, with the prize")
+  expect text_of(tab, "#purse") == "325p"
+  for step in ["End autumn", "End it anyway", "Open for winter", "Patch no. 13"] { tab.click(step) }
+  expect tab.is_visible("Sell to Pip for 10p") and tab.count(css(".extras")) == 0
 }
