@@ -4,6 +4,7 @@ import widgets/dialog
 import widgets/toasts
 import ./pins
 import ./rules/diary { Diary, OutOfDate }
+import ./rules/orders { Order }
 import ./rules/prospects
 import ./rules/shop { Move, Refusal, Shop }
 import ./words
@@ -21,6 +22,7 @@ live saved =
   storage.slot("nine-lives", Diary {}, from_text: Diary.read, on.outside_change: close_returns())
 
 var chosen: Selection? = none
+var chosen_order: Order? = none
 pub var room = Room.workshop
 
 // The shop on the last day of the season that just ended, for as long as its returns are shown.
@@ -41,6 +43,15 @@ pub live in_hand: Int? = match @selection {
   else => none
 }
 
+// The order whose cloth is marked, for as long as it's open.
+pub live order: Order? = @shop.open_orders().first_where(open => open == @chosen_order)
+
+// The numbers of that order's squares.
+pub live marked: List<Int> = match @order {
+  some(open) => @shop.stock.garments[open.source].squares
+  none => []
+}
+
 pub live is_save_unreadable = @saved.is_unreadable
 pub live can_undo = @saved.value.can_undo()
 
@@ -58,6 +69,8 @@ pub fn select(selection: Selection) {
   @chosen = selection
   @room = :workshop
 }
+
+pub fn choose_order(choice: Order?) { @chosen_order = choice }
 
 fn catch_up() {
   @saved.read_again()
@@ -130,6 +143,7 @@ pub fn ask_to_start_over(seed: u32) -> ignorable Bool {
 
   pins.clear()
   @chosen = none
+  @chosen_order = none
   @room = :workshop
   true
 }

@@ -16,3 +16,4 @@
 .fringe { stroke: #c9a25a; stroke-width: 1 }
 .brass { fill: #f0c75e; stroke: #6b4a12; stroke-width: 0.5 }
 .bobble { fill: #fbf1dc; stroke: #2b1c12; stroke-width: 0.7 }
+.mark { fill: #fff; stroke: #2b1c12; stroke-width: 0.6; stroke-linejoin: round }

@@ -139,3 +139,18 @@ pub view Swatch(dye: Dye, wear: cloth.Percent = 0) {
     <Squares points={[Point { x: 0, y: 0 }]} cloth={[Square { dye, wear, place: :scrap_bag }]}/>
   </svg>
 }
+
+// A chalk mark on each of a garment's squares that's among the marked ones, for use inside an <svg>.
+pub view Marks(pattern: Pattern, numbers: [Int], marked: [Int]) {
+  for slot, at in pattern.shape().points() key slot {
+    if numbers.get(slot) is some(number) and marked.has(number) { <Mark at={at}/> }
+  }
+}
+
+pub view Mark(at: Point = Point { x: 0, y: 0 }) {
+  <path class="mark" d="M{at.x * unit + 5} {at.y * unit + 3}l2 2-2 2-2-2z"/>
+}
+
+pub view MarkIcon() {
+  <svg class="swatch" viewBox="2.5 2.5 5 5" aria-hidden="true"><Mark/></svg>
+}

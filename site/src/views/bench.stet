@@ -1,5 +1,5 @@
 // The middle of the workshop, which holds whatever is selected.
-import ../art/fabric { Picture, Swatch }
+import ../art/fabric { Marks, Picture, Swatch }
 import ../game
 import ../rules/cloth { Percent, condition_of }
 import ../rules/prospects
@@ -33,6 +33,7 @@ pub view Bench() {
 }
 
 view GarmentOnBench(id: Int) {
+  live garment = game.shop.stock.garments[id]
   live cloth = game.shop.stock.cloth_of(id)
 
   <header>
@@ -48,7 +49,11 @@ view GarmentOnBench(id: Int) {
     <CuttingTable id={id}/>
   } else {
     <div class="stage">
-      <div class="exhibit"><Picture pattern={game.shop.pattern_of(id)} cloth={@cloth}/></div>
+      <div class="exhibit">
+        <Picture pattern={@garment.pattern} cloth={@cloth}>
+          <Marks pattern={@garment.pattern} numbers={@garment.squares} marked={game.marked}/>
+        </Picture>
+      </div>
     </div>
   }
 }

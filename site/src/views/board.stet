@@ -14,13 +14,15 @@ pub fn Spot.point(self) -> Point {
   Point { x: @x.floor().to_int_clamped(-99, 99), y: @y.floor().to_int_clamped(-99, 99) }
 }
 
-// `clashes` are the points of the held piece that stop it from being pinned.
+// `clashes` are the points of the held piece that stop it from being pinned. `children` is drawn on
+// the cloth, under the patterns.
 pub view Board(
   pattern: Pattern,
   cloth: [Square],
   pinned: [Piece],
   held: Piece?,
   clashes: [Point],
+  children: view(),
   on.point: Spot,
   on.press: Spot,
   on.turn,
@@ -51,6 +53,7 @@ pub view Board(
     on.keydown={on.key(event)}
   >
     <Sewn pattern={pattern} cloth={cloth}/>
+    children()
     for position, piece in pinned key position {
       <g class="pinned"><Paper piece={piece}/></g>
     }

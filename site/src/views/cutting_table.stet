@@ -1,6 +1,7 @@
 // Where patterns are pinned to a garment. The cloth isn't touched until the player cuts.
 import icons { Icon }
 import widgets/shortcuts { Command }
+import ../art/fabric { Marks }
 import ../game
 import ../pins
 import ../rules/cutting { Layout, Misfit, Piece }
@@ -103,7 +104,9 @@ pub view CuttingTable(id: Int) {
       on.press={press(value)}
       on.turn={run(:turn)}
       on.key={if @listener.press(value, @keys) is some(key) { run(key) }}
-    />
+    >
+      <Marks pattern={@pattern} numbers={game.shop.stock.garments[id].squares} marked={game.marked}/>
+    </Board>
   </div>
   <p id="table-status" role="status">
     if @pattern.can_be_unpicked() {

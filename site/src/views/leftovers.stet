@@ -1,5 +1,5 @@
 // The scrap bag, whose squares can be sewn into patchwork, and the waste pile, whose squares can't.
-import ../art/fabric { Picture, Squares }
+import ../art/fabric { Mark, Marks, Picture, Squares }
 import ../art/paths { unit }
 import ../game
 import ../rules/cloth { Square }
@@ -13,7 +13,7 @@ pub view ScrapBag() {
   var wish: Pattern? = none
 
   live stock = game.shop.stock
-  live scraps = @stock.scraps().map(number => @stock.squares[number])
+  live scraps = @stock.scraps()
   live available = cuttable.filter(
     pattern => @stock.patchwork_for(pattern) is not none and not game.shop.is_closed
   )
@@ -28,9 +28,19 @@ pub view ScrapBag() {
   <p id="bag-status" role="status">{status(game.shop, @wish)}</p>
   if @chosen is some(pattern) and @stock.patchwork_for(pattern) is some(numbers) {
     cloth = numbers.map(number => @stock.squares[number])
-    <div class="stage"><div class="exhibit"><Picture pattern={pattern} cloth={cloth}/></div></div>
+    <div class="stage">
+      <div class="exhibit">
+        <Picture pattern={pattern} cloth={cloth}>
+          <Marks pattern={pattern} numbers={numbers} marked={game.marked}/>
+        </Picture>
+      </div>
+    </div>
   } else {
-    <Heap cloth={@scraps} if_empty="The bag is empty. Offcuts end up here."/>
+    <Heap
+      cloth={@scraps.map(number => @stock.squares[number])}
+      marks={@scraps.map(number => game.marked.has(number))}
+      if_empty="The bag is empty. Offcuts end up here."
+    />
   }
   if @chosen is some(pattern) {
     price = thread_price(pattern)
@@ -75,8 +85,9 @@ pub view WastePile() {
   <Heap cloth={game.shop.stock.waste()} if_empty="Nothing has been wasted yet."/>
 }
 
-// Loose squares, piled so that each row is one shorter than the row beneath.
-view Heap(cloth: [Square], if_empty: Str) {
+// Loose squares, piled so that each row is one shorter than the row beneath. `marks` says which of
+// them are marked.
+view Heap(cloth: [Square], if_empty: Str, marks: [Bool] = []) {
   live base = (F64(cloth.size) * 2.0).sqrt().ceil().to_int_clamped(0, 999) + 3
   live places = heap_places(cloth.size, @base)
   live top = (@places.last()?.y else 0) - unit
@@ -94,6 +105,7 @@ view Heap(cloth: [Square], if_empty: Str) {
         for position, at in @places key position {
           <g transform="translate({at.x} {at.y}) rotate({position * 47 % 60 - 30} 5 5)">
             <Squares points={[Point { x: 0, y: 0 }]} cloth={cloth[position..position + 1]}/>
+            if marks.get(position) == true { <Mark/> }
           </g>
         }
       </svg>

@@ -14,6 +14,7 @@ ul {
 }
 
 .hanger {
+  position: relative;
   display: grid;
   justify-items: center;
   gap: 0;
@@ -31,6 +32,7 @@ ul {
 .hanger[aria-pressed="true"] { border: 2px dashed var(--madder); background: var(--linen) }
 .hanger small { color: var(--faint-ink); font-size: 0.75rem }
 .thumb { width: 4.4rem; height: 3.3rem }
+.holds { position: absolute; top: 0; right: 0; padding: 0.05rem 0.3rem; border-radius: 1rem; background: var(--brass); font-weight: 700 }
 .away .thumb { opacity: 0.35 }
 
 .stores { display: flex; flex-wrap: wrap; gap: 0.35rem }

@@ -1,5 +1,5 @@
 // The shop's garments, to choose one from.
-import ../art/fabric { Picture }
+import ../art/fabric { MarkIcon, Picture }
 import ../game
 import ../rules/shop { bolt_price }
 import ../words
@@ -50,12 +50,13 @@ view Stores() {
 view Hanger(id: Int) {
   live deal = game.shop.deal_for(id)
   live pattern = game.shop.pattern_of(id)
+  live marked = game.shop.stock.garments[id].squares.count(number => game.marked.has(number))
 
   <button
     class="plain hanger"
     class.away={@deal is not none}
     aria-label={words.garment_name(game.shop, id)}
-    aria-describedby="state-{id}"
+    aria-describedby="state-{id} holds-{id}"
     aria-pressed={game.selection == :garment(id)}
     on.click={game.select(:garment(id))}
   >
@@ -70,5 +71,12 @@ view Hanger(id: Int) {
         none => "warmth {game.shop.warmth_of(id)}"
       }
     </small>
+    <span id="holds-{id}" class="holds" hidden={@marked == 0}>
+      if @marked > 0 {
+        <MarkIcon/>
+        "{@marked}"
+        <span class="sr-only">" of its squares are for the chosen order"</span>
+      }
+    </span>
   </button>
 }

@@ -4,15 +4,21 @@
 
 .workshop {
   display: grid;
-  grid-template-columns: 19.5rem minmax(0, 1fr) 19.5rem;
+  grid-template-columns: 19.5rem 10.5rem minmax(0, 1fr) 18rem;
   gap: 0.7rem;
   min-height: calc(var(--cloth-height) + 13rem);
 }
 
 .workshop[hidden] { display: none }
 
-@media (max-width: 1220px) {
-  .workshop { grid-template-columns: 13.8rem minmax(0, 1fr) 18rem }
+@media (max-width: 1340px) {
+  .workshop { grid-template-columns: 13.8rem 10.5rem minmax(0, 1fr) 18rem }
+}
+
+/* The orders go under the rail. */
+@media (min-width: 1021px) and (max-width: 1250px) {
+  .workshop { grid-template: 1fr 8.5rem / 13.8rem minmax(0, 1fr) 18rem; grid-auto-flow: column }
+  .workshop > :global(:nth-child(n + 3)) { grid-row: span 2 }
 }
 
 @media (max-width: 1020px) {

@@ -7,6 +7,7 @@ import ./bench { Bench }
 import ./cloth_book { ClothBook }
 import ./label { Label }
 import ./ledger { Ledger }
+import ./order_list { OrderList }
 import ./rail { Rail }
 import ./tally { Stocktaking }
 
@@ -27,6 +28,7 @@ pub view Rooms() {
     // The workshop is only hidden, so that a look at the almanac doesn't lose what's pinned.
     <div class="workshop" hidden={game.room != :workshop}>
       <Rail/>
+      <OrderList/>
       <Bench/>
       if game.selection is :garment(id) { <Label id={id}/> } else { <Stocktaking/> }
     </div>

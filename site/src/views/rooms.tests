@@ -66,6 +66,19 @@ test "a laptop shows the customers, the cloak and the buttons that cut it, all a
   expect out_of_view(tab, targets, 1366, 768) == []
 }
 
+test "a laptop shows the orders too" {
+  tab = open_game([:serve(:tobias, 1), :serve(:maud, 3), :serve(:ned, 2), :end_season])
+  tab.resize(1366, 768)
+  tab.click("Child's cloak no. 3")
+  expect tab.count(css(".street li")) == 5 and tab.count(css(".slip")) == 2
+  targets = [css(".street li, .slip, #board"), "Turn", "Pin", "Cut", "Buy wool, 252p a bolt"]
+  expect out_of_view(tab, targets, 1366, 768) == []
+
+  // Nor is either order scrolled out of its list.
+  list = tab.bounding_box(css(".orders ul"))
+  expect tab.bounding_boxes(css(".slip")).all(box => box.y + box.height <= list.y + list.height)
+}
+
 test "the whole workshop fits a laptop, whatever is on the table and however full the rail is" {
   set_time_limit(120s)
   robot = play_game(2, seasons: each(0, 6))

@@ -1,0 +1,87 @@
+import test_tabs { css, open_blank_tab, open_tab }
+import ../helpers { open_game, tab_to, text_of }
+import ../rules/cutting { Piece }
+
+with test_tabs
+
+test "the workshop lists the open orders, soonest first, and Undo takes one back" {
+  tab = open_tab("/")
+  expect tab.is_visible("None are open.")
+  for step in [
+    "Rent to Tobias for 80p",
+    "Uncut wrap no. 4",
+    "Rent to Maud for 40p",
+    "Child's cloak no. 3",
+    "Rent to Ned for 55p",
+  ] {
+    tab.click(step)
+  }
+
+  tobias = "Tobias, next autumn patch from no. 2"
+  expect text_of(tab, "#purse") == "205p"
+  expect text_of(tab, ".slip") == "Ned, next spring child's vest from no. 3 | {tobias}"
+  tab.click("Undo")
+  expect text_of(tab, ".slip") == tobias
+  tab.click("Rent to Tilly for 48p")
+  expect text_of(tab, ".slip") == tobias
+}
+
+type Device = mouse | finger | keyboard
+
+test "choosing an order marks its squares in the scrap bag, and choosing it again doesn't" {
+  tab = open_blank_tab()
+  device = each(Device.all)
+  if device == :finger { tab.add_touch_screen() }
+  tab.visit("/")
+  for step in ["Rent to Maud for 80p", "End winter", "End it anyway", "Open for spring", "Unpick"] {
+    tab.click(step)
+  }
+
+  order = css("#order-maud")
+  for marks in [46, 0] {
+    match device {
+      :mouse => tab.click(order)
+      :finger => tab.tap(order)
+      :keyboard => {
+        expect tab_to(tab, order)
+        tab.press("enter")
+      }
+    }
+
+    expect tab.count(css(".bench .square")) == 62 and tab.count(css(".bench .mark")) == marks
+    expect tab.attribute(order, "aria-pressed") == "{marks > 0}"
+  }
+}
+
+test "an order marks just its own squares of a patchwork, and the garments that hold any" {
+  tab = open_game([
+    :serve(:maud, 1),
+    :serve(:ned, 2),
+    :end_season,
+    :sew_patchwork(:vest),
+    :cut(1, [Piece { pattern: :cap, x: 2, y: 3 }]),
+    :sew_patchwork(:child_cap),
+  ])
+  tab.click("Child's cap no. 7")
+  expect tab.count(css(".mark")) == 0
+  tab.click(css("#order-maud"))
+
+  // The cap's first two squares are the bolt's last offcuts.
+  expect tab.count(css("#board .mark")) == 2
+  expect tab.attribute(css("#board > :nth-child(1 of .mark)"), "d") == "M15 13l2 2-2 2-2-2z"
+  expect tab.count(css(".holds .mark")) == 2
+  expect text_of(tab, "#holds-5") == "6 of its squares are for the chosen order"
+  expect text_of(tab, "#holds-6") == "2 of its squares are for the chosen order"
+
+  tab.click(css("#order-ned"))
+  expect tab.count(css("#board .mark")) == 0 and tab.count(css(".holds .mark")) == 1
+  expect text_of(tab, "#holds-2") == "22 of its squares are for the chosen order"
+}
+
+test "the marks show on a garment that's out, and go when the order does" {
+  tab = open_tab("/")
+  for step in ["Rent to Maud for 80p", css("#order-maud")] { tab.click(step) }
+  expect tab.count(css(".bench .mark")) == 46
+  tab.click("Undo")
+  expect tab.count(css(".mark")) == 0
+}
