@@ -21,6 +21,11 @@ pub fn ordered(order: Order) -> Text {
   "{order.pattern.noun()} from {garment_number(order.source)}"
 }
 
+// One garment can suit several orders, though it goes to only one customer at a time.
+pub fn whose(orders: [Order]) -> Text {
+  "{listed(orders.map(order => "{order.villager.label}'s"), "or")} order"
+}
+
 // As in "Maud, Ned or Pip", where "or" is the last word.
 pub fn listed(items: [Text], last_word: Str) -> Text {
   if items.size < 2 { return items.join("") }

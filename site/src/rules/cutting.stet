@@ -105,7 +105,7 @@ pub fn Layout.leftovers(self) -> (Int, Int) {
 }
 
 // The numbers of the garment's squares that lie under the piece.
-fn squares_under(stock: Stock, id: Int, piece: Piece) -> List<Int>? {
+pub fn squares_under(stock: Stock, id: Int, piece: Piece) -> List<Int>? {
   require stock.is_whole(id)
   claim if is_on_cloth(stock, id, piece) { result is not none }
   claim if result is some(found) { found.size == piece.pattern.square_count() }

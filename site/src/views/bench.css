@@ -26,6 +26,11 @@ header p { flex-basis: 100%; color: var(--brass); font-size: 0.85rem }
 /* This is as wide as its longest label, so that Unpick doesn't slide under a double click. */
 .bench :global(.row .primary) { min-width: 8.5rem }
 
+/* A second line grows up into the cloth's margin, so that nothing moves under the pointer. */
+@media (min-width: 1021px) {
+  .bench :global(#table-status) { display: grid; align-content: end; height: 1.25rem; line-height: 1.15 }
+}
+
 @media (max-width: 480px) {
   .bench :global(.row button) { flex: 1 1 auto }
 }

@@ -6,7 +6,10 @@ import ../game
 import ../pins
 import ../rules/cutting { Layout, Misfit, Piece }
 import ../rules/patterns { Pattern, cuttable }
+import ../rules/prospects
 import ../rules/rent
+import ../rules/shop { Shop }
+import ../words
 import ./board { Board, Spot }
 import ./tray { Tray }
 
@@ -105,12 +108,20 @@ pub view CuttingTable(id: Int) {
       on.turn={run(:turn)}
       on.key={if @listener.press(value, @keys) is some(key) { run(key) }}
     >
-      <Marks pattern={@pattern} numbers={game.shop.stock.garments[id].squares} marked={game.marked}/>
+      <Marks
+        pattern={@pattern}
+        numbers={game.shop.stock.garments[id].squares}
+        marked={game.marked}
+      />
     </Board>
   </div>
   <p id="table-status" role="status">
     if @pattern.can_be_unpicked() {
-      {status(@layout, @pinned, @held, @available.is_empty())}
+      if @held is some(piece) {
+        {describe_held(game.shop, id, @layout, piece)}
+      } else {
+        {status(@layout, @pinned, @available.is_empty())}
+      }
     } else {
       "Nothing is smaller than a patch, so it can't be cut or unpicked."
     }
@@ -144,14 +155,28 @@ pub view CuttingTable(id: Int) {
   </div>
 }
 
-fn status(layout: Layout, pinned: [Piece], held: Piece?, is_full: Bool) -> Text {
-  if held is some(piece) {
-    if layout.misfit(piece) is some(misfit) { return warning(misfit) }
-    if piece.pattern == :patch { return "Click to pin the patch." }
-    warmth = rent.warmth(piece.pattern, layout.cloth_under(piece))
-    return "This {piece.pattern.noun()} would have warmth {warmth}. Click to pin it."
+// Says what the piece that's being placed would make, or why it can't be pinned there.
+fn describe_held(shop: Shop, id: Int, layout: Layout, piece: Piece) -> Text {
+  if layout.misfit(piece) is some(misfit) { return warning(misfit) }
+  numbers = cutting.squares_under(shop.stock, id, piece) else panic("the piece is on the cloth")
+  (filled, too_cold) = prospects.orders_for(shop, piece.pattern, numbers)
+  if piece.pattern == :patch {
+    if filled.is_empty() { return "Click to pin the patch." }
+    return "This patch would fill {words.whose(filled)}. Click to pin it."
   }
 
+  warmth = rent.warmth(piece.pattern, layout.cloth_under(piece))
+  var text = "This {piece.pattern.noun()} would have warmth {warmth}"
+  if not filled.is_empty() {
+    text.add(", and fill {words.whose(filled)}")
+  } else if not too_cold.is_empty() {
+    text.add(", too cold for {words.whose(too_cold)}")
+  }
+
+  text + ". Click to pin it."
+}
+
+fn status(layout: Layout, pinned: [Piece], is_full: Bool) -> Text {
   if pinned.is_empty() {
     return if is_full {
       "No pattern fits on this cloth."

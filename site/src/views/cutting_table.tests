@@ -1,5 +1,7 @@
 import test_tabs { BrowserTab, css, open_blank_tab, open_tab, wait }
 import ../helpers { open_game, text_of }
+import ../rules/shop { Move }
+import ../rules/village { Villager }
 
 with test_tabs
 
@@ -204,4 +206,52 @@ fn pinned_shapes(tab: BrowserTab) -> List<Text> {
     tab.attribute(css(".pinned:nth-of-type({position + 1}) .tissue"), "d")
       else panic("it has a shape")
   })
+}
+
+// Takes the held pattern to a column and a row, which are counted from 1.
+fn move_to(tab: BrowserTab, column: Int, row: Int) {
+  for key in ["left", "up"] {
+    for _ in 0..7 { tab.press(key) }
+  }
+
+  for _ in 1..column { tab.press("right") }
+  for _ in 1..row { tab.press("down") }
+}
+
+test "the table says whose order a piece would fill" {
+  tab = open_game([:serve(:maud, 1), :end_season])
+  tab.click("Vest pattern")
+  move_to(tab, 3, 3)
+  expect text_of(tab, "#table-status")
+    == "This vest would have warmth 5, and fill Maud's order. Click to pin it."
+  for step in ["Pin", "Cut 1 piece"] { tab.click(step) }
+  expect tab.is_visible("Rent to Maud for 68p, doubled")
+  for step in ["Uncut wrap no. 4", "Vest pattern"] { tab.click(step) }
+  expect text_of(tab, "#table-status") == "This vest would have warmth 5. Click to pin it."
+}
+
+test "the table counts the double that a patch will earn in autumn" {
+  tab = open_game([:serve(:tobias, 1), :end_season])
+  tab.click("Patch pattern")
+  expect text_of(tab, "#table-status") == "This patch would fill Tobias's order. Click to pin it."
+  move_to(tab, 4, 3)
+  for step in ["Pin", "Cut 1 piece"] { tab.click(step) }
+  expect text_of(tab, ".bench h2") == "Patch no. 5"
+  expect text_of(tab, "#outlook") == "Left whole, it could earn 20p from Tobias next autumn."
+}
+
+test "the table names everyone who has ordered that piece" {
+  tab = open_game([:serve(:tobias, 1), :end_season, :serve(:anselm, 1), :end_season])
+  tab.click("Patch pattern")
+  expect text_of(tab, "#table-status")
+    == "This patch would fill Tobias's or Anselm's order. Click to pin it."
+}
+
+test "the table doesn't promise an order a piece that would be too cold for its season" {
+  // Rowan orders a vest for the late thaw, which needs warmth 4.
+  wearers: List<Villager> = [:tobias, :maud, :rowan, :petra]
+  tab = open_game(wearers.flat_map(villager => [Move.serve(villager, 1), :end_season]))
+  tab.click("Vest pattern")
+  expect text_of(tab, "#table-status")
+    == "This vest would have warmth 3, too cold for Rowan's order. Click to pin it."
 }
