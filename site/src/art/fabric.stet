@@ -142,9 +142,12 @@ pub view Swatch(dye: Dye, wear: cloth.Percent = 0) {
 
 // A chalk mark on each of a garment's squares that's among the marked ones, for use inside an <svg>.
 pub view Marks(pattern: Pattern, numbers: [Int], marked: [Int]) {
-  for slot, at in pattern.shape().points() key slot {
-    if numbers.get(slot) is some(number) and marked.has(number) { <Mark at={at}/> }
-  }
+  // They're in the corners, so that the wear still shows.
+  <g transform="translate(-2.3 -2.3)">
+    for slot, at in pattern.shape().points() key slot {
+      if numbers.get(slot) is some(number) and marked.has(number) { <Mark at={at}/> }
+    }
+  </g>
 }
 
 pub view Mark(at: Point = Point { x: 0, y: 0 }) {

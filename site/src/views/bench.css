@@ -21,13 +21,18 @@ header p { flex-basis: 100%; color: var(--brass); font-size: 0.85rem }
 .bench :global([role="status"]) { color: #e4d5b8; font-size: 0.85rem; text-align: center }
 .bench :global(.row) { --gap: 0.35rem }
 .bench :global(.row button:not(.primary)) { border-color: #ffffff30; background: #ffffff14; color: var(--paper) }
+.bench :global(.row button[aria-pressed="true"]) { background: var(--paper); color: var(--ink) }
 .bench :global(button:focus-visible) { outline-color: var(--brass) }
 
 /* This is as wide as its longest label, so that Unpick doesn't slide under a double click. */
 .bench :global(.row .primary) { min-width: 8.5rem }
 
-/* A second line grows up into the cloth's margin, so that nothing moves under the pointer. */
 @media (min-width: 1021px) {
+  /* A picture takes the height that the words leave, so that the buttons stay in view. */
+  .bench :global(.stage) { position: relative }
+  .bench :global(.exhibit) { position: absolute; height: 100% }
+
+  /* A second line grows up into the cloth's margin, so that nothing moves under the pointer. */
   .bench :global(#table-status) { display: grid; align-content: end; height: 1.25rem; line-height: 1.15 }
 }
 

@@ -167,6 +167,16 @@ test "Unpick never appears where the button that made the garment was" {
   expect not tab.bounding_box("Unpick").overlaps(pressed)
 }
 
+test "nor does Unpick appear where the button that sewed an order was" {
+  set_time_limit(120s)
+  tab = open_game([:serve(:maud, 1), :end_season, :cut(1, [])])
+  tab.resize(each(360, 1366), 2000)
+  for step in ["Scrap bag: 62", css("#order-maud"), "Sew for Maud's order"] { tab.click(step) }
+  pressed = tab.bounding_box("Sew it for 14p")
+  tab.click("Sew it for 14p")
+  expect not tab.bounding_box("Unpick").overlaps(pressed)
+}
+
 test "a look in the scrap bag leaves the pins in place" {
   tab = open_tab("/")
   for step in ["Vest pattern", "Pin", "Scrap bag: 16", "Cloak no. 2"] { tab.click(step) }

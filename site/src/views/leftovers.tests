@@ -128,3 +128,38 @@ test "a patch stays on the rail, and the table says why" {
     == "Nothing is smaller than a patch, so it can't be cut or unpicked."
   expect text_of(tab, "#purse, #state-4, #scraps") == "28p | for sale | Scrap bag: 14"
 }
+
+test "the bag refuses an order until its cloth is unpicked, and then sews it from that alone" {
+  tab = open_game([:serve(:maud, 1), :end_season])
+  for step in ["Scrap bag: 16", css("#order-maud"), "Sew for Maud's order"] { tab.click(step) }
+  expect text_of(tab, "#bag-status") == "A vest needs 14 scraps from no. 2, and none will do."
+  expect tab.count(css(".bench .primary")) == 0
+  for step in ["Cloak no. 2", "Unpick"] { tab.click(step) }
+  expect text_of(tab, "#bag-status") == "The cloth of no. 2 is marked: 46 of 62 scraps."
+  tab.click("Sew for Maud's order")
+  expect text_of(tab, "#bag-status")
+    == "The soundest 14 scraps from no. 2 make a vest of warmth 5. It would fill Maud's order."
+  preview = colors(tab, ".exhibit")
+  expect preview == List.filled(14, some("hsl(5 55% 49%)"))
+  tab.click("Sew it for 14p")
+  expect colors(tab, "#board") == preview and tab.is_visible("Rent to Maud for 68p, doubled")
+  expect text_of(tab, "#purse, #scraps, .bench h2") == "96p | Scrap bag: 48 | Vest no. 5"
+}
+
+test "the tray sews in the ordinary way, even while an order is chosen" {
+  tab = open_game([:serve(:maud, 1), :end_season, :sew_patchwork(:vest), :cut(1, [])])
+  for step in ["Scrap bag: 48", css("#order-maud"), "Vest pattern"] { tab.click(step) }
+  expect text_of(tab, "#bag-status") == "The soundest 14 scraps make a vest of warmth 5."
+  expect tab.count(css(".exhibit .mark")) == 12
+  for step in ["Sew it for 14p", "Rent to Maud for 34p"] { tab.click(step) }
+  expect text_of(tab, "#purse") == "116p" and tab.is_visible("None are open.")
+}
+
+test "an order's preview goes when another order is chosen" {
+  tab = open_game([:serve(:tobias, 1), :serve(:ned, 2), :end_season, :cut(1, [])])
+  for step in ["Scrap bag: 62", css("#order-tobias"), "Sew for Tobias's order"] { tab.click(step) }
+  expect tab.is_enabled("Sew it for 2p")
+  tab.click(css("#order-ned"))
+  expect tab.count(css(".bench .primary")) == 0
+  expect text_of(tab, "#bag-status") == "The cloth of no. 3 is marked: 0 of 62 scraps."
+}

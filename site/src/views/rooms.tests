@@ -104,3 +104,22 @@ test "the whole workshop fits a laptop, whatever is on the table and however ful
     expect out_of_view(tab, targets, 1366, height) == []
   }
 }
+
+test "the wordiest orders push nothing off a laptop, or off the side of a phone" {
+  set_time_limit(120s)
+  tab = open_game([:serve(:ned, 2), :end_season, :serve(:pip, 2), :end_season])
+  (width, height) = each((1366, 768), (1366, 660), (360, 2000))
+  tab.resize(width, height)
+  for step in [
+    css("#order-pip"),
+    "Child's cloak no. 3",
+    "Child's cap pattern",
+    "Take off",
+    "Unpick",
+    "Sew for Pip's order",
+  ] {
+    tab.click(step)
+    expect out_of_view(tab, [css(".stage > *, .bench button, .stores button")], width, height) == []
+    expect not tab.overflows_horizontally(css("html"))
+  }
+}
