@@ -140,18 +140,18 @@ pub view Swatch(dye: Dye, wear: cloth.Percent = 0) {
   </svg>
 }
 
-// A chalk mark on each of a garment's squares that's among the marked ones, for use inside an <svg>.
+// A chalk mark on each of a garment's squares that's among the marked ones, for use inside an
+// <svg>. It's in the square's corner, so that the wear still shows.
 pub view Marks(pattern: Pattern, numbers: [Int], marked: [Int]) {
-  // They're in the corners, so that the wear still shows.
-  <g transform="translate(-2.3 -2.3)">
-    for slot, at in pattern.shape().points() key slot {
-      if numbers.get(slot) is some(number) and marked.has(number) { <Mark at={at}/> }
+  for slot, at in pattern.shape().points() key slot {
+    if numbers.get(slot) is some(number) and marked.has(number) {
+      <Mark x={at.x * unit + 3} y={at.y * unit + 3}/>
     }
-  </g>
+  }
 }
 
-pub view Mark(at: Point = Point { x: 0, y: 0 }) {
-  <path class="mark" d="M{at.x * unit + 5} {at.y * unit + 3}l2 2-2 2-2-2z"/>
+pub view Mark(x: Int = unit / 2, y: Int = unit / 2) {
+  <path class="mark" d="M{x} {y - 2}l2 2-2 2-2-2z"/>
 }
 
 pub view MarkIcon() {

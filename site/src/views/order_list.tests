@@ -68,7 +68,7 @@ test "an order marks just its own squares of a patchwork, and the garments that 
 
   // The cap's first two squares are the bolt's last offcuts.
   expect tab.count(css("#board .mark")) == 2
-  expect tab.attribute(css("#board .mark:first-child"), "d") == "M15 13l2 2-2 2-2-2z"
+  expect tab.attribute(css("#board > :nth-child(1 of .mark)"), "d") == "M13 11l2 2-2 2-2-2z"
   expect tab.count(css(".holds .mark")) == 2
   expect text_of(tab, "#holds-5") == "6 of its squares are for the chosen order"
   expect text_of(tab, "#holds-6") == "2 of its squares are for the chosen order"
