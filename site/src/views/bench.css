@@ -30,7 +30,7 @@ header p { flex-basis: 100%; color: var(--brass); font-size: 0.85rem }
 @media (min-width: 1021px) {
   /* A picture takes the height that the words leave, so that the buttons stay in view. */
   .bench :global(.stage) { position: relative }
-  .bench :global(.exhibit) { position: absolute; height: 100% }
+  .bench :global(.exhibit) { position: absolute; height: min(100%, var(--cloth-height)) }
 
   /* A second line grows up into the cloth's margin, so that nothing moves under the pointer. */
   .bench :global(#table-status) { display: grid; align-content: end; height: 1.25rem; line-height: 1.15 }

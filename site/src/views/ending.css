@@ -1,5 +1,5 @@
 .ending { display: grid; justify-items: center; gap: 0.5rem; margin-bottom: 0.5rem; padding-bottom: 1.3rem; text-align: center }
-.view { width: 100%; height: 8rem; overflow: hidden; border-radius: 6px }
+.view { width: 100%; height: 6.2rem; overflow: hidden; border-radius: 6px }
 .cat { position: relative; width: 8.5rem; margin-top: -6rem }
 h2 { font-size: 2.1rem; line-height: 1.1 }
 dl { display: flex; flex-wrap: wrap; justify-content: center; gap: 0.5rem 2.5rem; margin: 0.3rem 0 }

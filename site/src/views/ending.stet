@@ -34,8 +34,11 @@ pub view Ending() {
       </div>
       <div><dt>"Squares wasted"</dt><dd>"{game.shop.stock.waste().size} of {@squares}"</dd></div>
     </dl>
-    <p id="orders-filled">{orders_filled(game.shop)}</p>
-    <p id="nine-lives">{nine_lives(game.shop)}</p>
+    <p>
+      <span id="orders-filled">{orders_filled(game.shop)}</span>
+      " "
+      <span id="nine-lives">{nine_lives(game.shop)}</span>
+    </p>
     if story.longest_lived(game.shop) is some(id) { <Lives id={id}/> }
     <div class="row">
       <button on.click={await game.ask_to_start_over(game.shop.seed)}>
