@@ -20,7 +20,7 @@ test "following the cat's advice serves everyone in the first winter" {
     ("Begin by renting out a cloak", "Rent to Maud for 80p"),
     ("Choose the child's cloak", "Child's cloak no. 3, Rent to Ned for 55p"),
     (
-      "pin both patterns",
+      "has room for a cloak and a child's cloak. Choose it, pin both patterns",
       "Uncut wrap no. 4, Cloak pattern, Pin, Child's cloak pattern, Pin, Cut 2 pieces",
     ),
     ("Choose the cloak", "Rent to Tobias for 92p"),
@@ -32,6 +32,32 @@ test "following the cat's advice serves everyone in the first winter" {
   }
 
   expect tab.has_text(css("#advice"), "Everyone's served") and text_of(tab, "#purse") == "305p"
+}
+
+test "the cat explains the first order, and no other" {
+  tab = open_tab("/")
+  tab.click("Rent to Maud for 80p")
+  expect text_of(tab, "#advice")
+    == "Maud has ordered a vest for next spring, and will pay double if it's all made from no. 2. "
+      + "Choose the child's cloak on the rail, and see who'll pay most for it."
+  for step in each(
+    "Find one for Ned, Rent to Ned for 55p",
+    "Find one for Tilly, Rent to Tilly for 48p",
+    "End winter, End it anyway, Open for spring",
+    "End winter, End it anyway, Open for spring, Rent to Maud for 16p",
+  ).split_text(", ") {
+    tab.click(step)
+  }
+
+  expect not tab.has_text(css("#advice"), "has ordered")
+}
+
+test "How to play gives the goal, the orders and the prize" {
+  tab = open_tab("/")
+  tab.click("How to play")
+  for rule in ["Have 1,400p", "They pay double", "lapses, at no cost", "ninth life pays 90p more"] {
+    expect tab.has_text(css("dialog"), rule)
+  }
 }
 
 test "both cloaks fit where they're first laid, even if the child's comes first" {

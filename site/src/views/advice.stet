@@ -9,8 +9,19 @@ import ../words { garment_name, pence }
 pub view Advice() {
   <div class="advice">
     <span><Cat/></span>
-    <p id="advice" aria-live="polite">{advice(game.shop)}</p>
+    <p id="advice" aria-live="polite">{first_order(game.shop)}{advice(game.shop)}</p>
   </div>
+}
+
+// The cat explains the game's first order from when it's placed until the next deal or season.
+fn first_order(shop: Shop) -> Text {
+  [order] = shop.orders else return ""
+  deal = shop.deals.last() else return ""
+  is_new =
+    deal.turn == shop.turn and (deal.villager, deal.garment) == (order.villager, order.source)
+  if not is_new or shop.turn >= order.turn { return "" }
+  "{order.villager.label} has ordered a {order.pattern.noun()} for {words.when(shop, order.turn)}, "
+    + "and will pay double if it's all made from {words.garment_number(order.source)}. "
 }
 
 fn advice(shop: Shop) -> Text {
@@ -43,7 +54,7 @@ fn first_lesson(shop: Shop) -> Text {
   }
 
   if shop.rail().any(id => shop.pattern_of(id) == :bolt) {
-    "The uncut wrap has room for two cloaks. Choose it, pin both patterns, and then cut."
+    "The uncut wrap has room for a cloak and a child's cloak. Choose it, pin both patterns, and then cut."
   } else {
     "Out of cloaks? Undo takes a cut back, or you can end the season."
   }

@@ -4,6 +4,7 @@ import ../art/scenery { Scenery }
 import ../game
 import ../rules/calendar { Turn, date_of, forecast, season_of, seasons_foreseen, turn_count }
 import ../rules/village
+import ../words
 
 pub view Almanac() {
   live next = game.shop.turn + 1
@@ -28,6 +29,12 @@ view Outlook(turn: Turn) {
           <span class="order">"{customer.villager.label}: {customer.wants.noun()}"</span>
           <span class="sr-only">"Likes {customer.villager.favorite.label}"</span>
           <b>"{customer.wants.price}p"</b>
+          <p class="notes">
+            <span class="habit">{customer.villager.habit.warning}</span>
+            if game.shop.order_of(customer.villager) is some(order) and order.turn == turn {
+              <span class="ordered">"Order: {words.ordered(order)}"</span>
+            }
+          </p>
         </li>
       }
     </ul>

@@ -3,6 +3,7 @@ import widgets/dialog
 import widgets/shortcuts
 import ../game
 import ../rules/cloth { threadbare_wear }
+import ../rules/rent { prize }
 import ../rules/shop { shop_price }
 import ../words { pence }
 import ./cutting_table
@@ -35,9 +36,19 @@ pub view Help(on.close) {
         "it. So a bolt's offcuts can make a cloak, and a cloak's scraps can't. "
         "Nothing is smaller than a patch, so a patch can't be unpicked."
       </Lesson>
+      <Lesson title="Take orders">
+        "Rent out anything but an uncut wrap, and if that villager's next visit is within four "
+        "seasons and for something smaller, they order it. They pay double if its every square was "
+        "in the garment that they wore. It must still fit and be warm enough."
+      </Lesson>
+      <Lesson title="Fill them">
+        "Choose an order to mark its squares, and cut from those, or have the scrap bag sew for it. "
+        "If the customer takes something else or isn't served, the order lapses, at no cost."
+      </Lesson>
       <Lesson title="Count the lives">
         "A garment lives a life each time that it, or anything cut from it, goes home with a "
-        "customer. The cat will be impressed by nine."
+        "customer, and a patchwork starts afresh. Whoever takes it for its ninth life pays "
+        "{pence(prize)} more, after any doubling. An uncut wrap never wins that."
       </Lesson>
     </div>
     <details>

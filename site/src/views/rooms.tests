@@ -19,6 +19,19 @@ test "the almanac names the very customers who then come" {
   expect text_of(tab, ".ticket strong") == "Anselm | Pip | Agnes | Ned | Maud"
 }
 
+test "the almanac gives each visitor's habit, and their order in the season that it's for" {
+  tab = open_game([:serve(:tobias, 1), :serve(:ned, 2), :end_season, :serve(:pip, 2)])
+  tab.click("Almanac")
+  expect text_of(tab, ".almanac section:first-child li:nth-child(4) :is(.order, .habit)")
+    == "Osric: cap | Hard on shoulders"
+  expect tab.count(css(".almanac .habit")) == tab.count(css(".almanac li"))
+
+  // Pip comes in each of the four seasons, and Ned's order is for this one.
+  expect text_of(tab, ".almanac li:has(.ordered) :is(.order, .ordered)")
+    == "Pip: child's cap | Order: child's cap from no. 3 | Tobias: patch | Order: patch from no. 2"
+  expect tab.has_text(css(".almanac section:nth-child(2)"), "Order: patch from no. 2")
+}
+
 test "a look at the almanac leaves the pins in place" {
   tab = open_tab("/")
   for step in ["Vest pattern", "Pin", "Almanac", "Workshop"] { tab.click(step) }
@@ -66,7 +79,27 @@ test "a laptop shows the customers, the cloak and the buttons that cut it, all a
   expect out_of_view(tab, targets, 1366, 768) == []
 }
 
+test "a laptop shows everyone in the almanac, and all of How to play" {
+  set_time_limit(120s)
+  tab = open_game(play_game(2, :minds_orders, seasons: 6).moves)
+  tab.resize(1366, 768)
+  tab.click("Almanac")
+  expect out_of_view(tab, [css(".almanac li")], 1366, 768) == []
+  tab.click("How to play")
+  expect out_of_view(tab, [css("dialog section"), "Back to the shop"], 1366, 768) == []
+}
+
+test "the cat's longest lesson pushes nothing off a laptop" {
+  set_time_limit(120s)
+  tab = open_game([:cut(1, []), :serve(:ned, 2)])
+  tab.resize(1366, 660)
+  expect tab.has_text(css("#advice"), "Ned has ordered")
+    and tab.has_text(css("#advice"), "has room")
+  expect out_of_view(tab, [css(".bench button, .stores button")], 1366, 660) == []
+}
+
 test "a laptop shows the orders too" {
+  set_time_limit(120s)
   tab = open_game([:serve(:tobias, 1), :serve(:maud, 3), :serve(:ned, 2), :end_season])
   tab.resize(1366, 768)
   tab.click("Child's cloak no. 3")
