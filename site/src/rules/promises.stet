@@ -1,7 +1,7 @@
 // The words in which Shop.play's claims are written. They read the ledger and the squares for
 // themselves, and don't call the shop's helpers, so that a slip in one can't change its claim too.
 // They do share the village's facts with the code, which README.md lists.
-import ./calendar { forecast, season_of }
+import ./calendar { Turn, forecast, season_of }
 import ./cloth { Dye, Square }
 import ./cutting { Piece }
 import ./diary { Diary }
@@ -45,8 +45,12 @@ pub spec fn suits(shop: Shop, customer: Customer, id: Int) -> Bool {
     and warmth_today(shop.stock, id) >= forecast(shop.turn).cold
 }
 
+pub spec fn has_dealt(deals: [Deal], turn: Turn, villager: Villager) -> Bool {
+  any deal in deals { deal.turn == turn and deal.villager == villager }
+}
+
 pub spec fn is_served(shop: Shop, villager: Villager) -> Bool {
-  any deal in shop.deals { deal.turn == shop.turn and deal.villager == villager }
+  has_dealt(shop.deals, shop.turn, villager)
 }
 
 // An order is open until its customer is served in its season, or that season ends.
@@ -55,6 +59,58 @@ pub spec fn is_open(shop: Shop, order: Order) -> Bool {
     and not shop.is_closed
     and shop.turn <= order.turn
     and not (shop.turn == order.turn and is_served(shop, order.villager))
+}
+
+// Whether the garment has the pattern that was ordered, and only squares of the one that was
+// rented.
+pub spec fn fills(stock: Stock, id: Int, order: Order) -> Bool {
+  stock.garments.get(id) is some(garment)
+    and garment.pattern == order.pattern
+    and every number in garment.squares { was_in(stock, number, order.source) }
+}
+
+// Whether the garment fills an open order that the villager has for this turn.
+pub spec fn fills_open_order(shop: Shop, turn: Turn, villager: Villager, id: Int) -> Bool {
+  any order in shop.orders {
+    order.turn == turn
+      and order.villager == villager
+      and is_open(shop, order)
+      and fills(shop.stock, id, order)
+  }
+}
+
+pub spec fn comes(seed: u32, turn: Turn, villager: Villager) -> Bool {
+  any customer in village.customers(seed, turn) { customer.villager == villager }
+}
+
+// Whether the villager's next visit is on the order's turn, and is for its pattern.
+pub spec fn is_next_visit(seed: u32, turn: Turn, order: Order) -> Bool {
+  turn < order.turn
+    and village.customers(seed, order.turn)
+      .has(Customer { villager: order.villager, wants: order.pattern })
+    and every between: Turn {
+      if turn < between < order.turn { not comes(seed, between, order.villager) }
+    }
+}
+
+// Whether renting this garment to the order's villager, on this turn, places that order.
+pub spec fn places(seed: u32, turn: Turn, id: Int, rented: Pattern, order: Order) -> Bool {
+  rented != :bolt
+    and order.source == id
+    and order.turn <= turn + 4
+    and order.pattern.square_count() < rented.square_count()
+    and is_next_visit(seed, turn, order)
+}
+
+// How many of these deals were for a garment in this founder's line.
+pub spec fn lives_in(deals: [Deal], founder: Int) -> Int {
+  deals.count(deal => deal.founder == founder)
+}
+
+pub spec fn is_ninth_life(shop: Shop, id: Int) -> Bool {
+  shop.stock.garments.get(id) is some(garment)
+    and garment.pattern != :bolt
+    and lives_in(shop.deals, garment.founder) == 8
 }
 
 pub spec fn is_everyone_served(diary: Diary) -> Bool {

@@ -82,6 +82,8 @@ pub fn quote(customer: Customer, pattern: Pattern, cloth: [Square]) -> Quote {
   // The shop never pays anyone to take a garment.
   claim result.total() >= 0
 
+  claim not result.fills_order and not result.wins_prize
+
   // Nobody who came for a garment gets one for nothing.
   claim customer.wants == :bolt or result.total() > 0
 

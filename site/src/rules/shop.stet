@@ -7,11 +7,13 @@ import ./earnings { earned_ever, is_fair_share }
 import ./orders { Order }
 import ./patterns { Pattern }
 import ./promises {
-  are_soundest_for, can_cut, has_enough_scraps, is_at_hand, is_bought, is_cut, is_dyed, is_in,
-  is_open, is_purchase, is_served, is_sewn, is_worn, suits, warmth_today,
+  are_soundest_for, can_cut, comes, fills, fills_open_order, has_dealt, is_ninth_life, lives_in,
+  places, has_enough_scraps, is_at_hand, is_bought, is_cut, is_dyed, is_in, is_open, is_purchase,
+  is_served, is_sewn, is_worn, suits, warmth_today,
 }
 import ./rent { Objection, Quote }
 import ./stock { Stock }
+import ./sums { term_if }
 import ./village { Customer, Villager }
 
 pub const opening_purse = 30
@@ -103,7 +105,50 @@ pub type Shop {
   claim every deal in @deals {
     @stock.garments.get(deal.garment) is some(garment)
       and garment.pattern == deal.pattern
+      and garment.founder == deal.founder
       and if deal.turn == @turn or deal.pattern == :patch { not garment.is_unpicked }
+  }
+  // An order is filled only by its own customer, in its own season, and so never twice.
+  claim every deal in @deals {
+    if deal.filled is some(order) { order.villager == deal.villager and order.turn == deal.turn }
+  }
+  claim every later in 0..@deals.size {
+    every earlier in 0..later {
+      @deals[later].filled is none or @deals[later].filled != @deals[earlier].filled
+    }
+  }
+  // The prize goes to each line's ninth life, and to no other. So no line wins it twice.
+  claim every position, deal in @deals {
+    deal.won_prize == (deal.pattern != :bolt and lives_in(@deals[..position], deal.founder) == 8)
+  }
+  claim every deal in @deals {
+    if deal.won_prize { lives_in(@deals, deal.founder) >= 9 }
+  }
+  claim every later in 0..@deals.size {
+    every earlier in 0..later {
+      (first, second) = (@deals[earlier], @deals[later])
+      if first.won_prize and second.won_prize { first.founder != second.founder }
+    }
+  }
+  // An order names a real garment, and something that can be sewn.
+  claim every order in @orders {
+    0 <= order.source < @stock.garments.size and order.pattern != :bolt
+  }
+  // An order is for its customer's next visit, so nobody has two open at once.
+  claim every order in @orders {
+    every turn: Turn {
+      if @turn <= turn < order.turn and comes(@seed, turn, order.villager) {
+        has_dealt(@deals, turn, order.villager)
+      }
+    }
+  }
+  claim every later in 0..@orders.size {
+    every earlier in 0..later {
+      first = @orders[earlier]
+      if first.villager == @orders[later].villager {
+        first.turn < @turn or (first.turn == @turn and has_dealt(@deals, @turn, first.villager))
+      }
+    }
   }
 
 pub fn dye_price(pattern: Pattern) -> Size { 2 + pattern.square_count() / 3 }
@@ -144,9 +189,18 @@ fn Shop.is_open(self, order: Order) -> Bool {
   order.turn > @turn or (order.turn == @turn and @deal_with(order.villager) is none)
 }
 
-pub fn Shop.open_orders(self) -> List<Order> { @orders.filter(order => @is_open(order)) }
+pub fn Shop.open_orders(self) -> List<Order> {
+  claim result == @orders.filter(order => is_open(self, order))
+
+  @orders.filter(order => @is_open(order))
+}
 
 pub fn Shop.order_of(self, villager: Villager) -> Order? {
+  claim if result is some(order) { order.villager == villager and is_open(self, order) }
+  claim every order in @orders {
+    if order.villager == villager and is_open(self, order) { result == order }
+  }
+
   @open_orders().first_where(order => order.villager == villager)
 }
 
@@ -193,6 +247,15 @@ pub fn Shop.objection(self, customer: Customer, id: Int) -> Objection? {
 
 // The customer's order for this turn, if the garment fills it.
 fn Shop.order_filled_by(self, turn: Turn, villager: Villager, id: Int) -> Order? {
+  require 0 <= id < @stock.garments.size
+  claim (result is not none) == fills_open_order(self, turn, villager, id)
+  claim if result is some(order) {
+    order.turn == turn
+      and order.villager == villager
+      and is_open(self, order)
+      and fills(@stock, id, order)
+  }
+
   garment = @stock.garments[id]
   @orders.first_where(order => {
     (order.turn, order.villager) == (turn, villager)
@@ -218,6 +281,10 @@ pub fn Shop.quote_on(self, turn: Turn, customer: Customer, id: Int) -> Quote {
   spec garment = @stock.garments[id]
   claim Quote { ..result, fills_order: false, wins_prize: false }
     == rent.quote(customer, garment.pattern, garment.squares.map(number => @stock.squares[number]))
+
+  // It's doubled just for an open order, and has the prize just for a ninth life.
+  claim result.fills_order == fills_open_order(self, turn, customer.villager, id)
+  claim result.wins_prize == is_ninth_life(self, id)
 
   Quote {
     ..rent.quote(customer, @pattern_of(id), @stock.cloth_of(id)),
@@ -393,6 +460,38 @@ pub fn Shop.play(edit self, move: Move) fails Refusal {
     @deals == old @deals
   }
 
+  // A customer pays exactly twice the usual rent just when the garment fills their open order, and
+  // 90p on top of that just when it's the ninth life of the garment's line.
+  claim if succeeds and move is :serve(villager, id) and @deals.last() is some(deal) {
+    is_doubled = any order in old @orders {
+      order.villager == villager and is_open(old self, order) and fills(old @stock, id, order)
+    }
+
+    (deal.filled is not none) == is_doubled
+      and deal.won_prize == is_ninth_life(old self, id)
+      and every customer in village.customers(@seed, @turn) {
+        if customer.villager == villager {
+          usual = rent.quote(customer, deal.pattern, old @stock.cloth_of(id)).total()
+          deal.pence == (if is_doubled { 2 * usual } else { usual }) + term_if(deal.won_prize, 90)
+        }
+      }
+  }
+
+  // Only a rental places an order, and it places just the one that the rule gives.
+  claim if succeeds and move is :serve(villager, id) {
+    rented = old @stock.garments[id].pattern
+    (@orders == old @orders or any order in @orders {
+      order.villager == villager and places(@seed, @turn, id, rented, order)
+    })
+      and every order: Order {
+        if order.villager == villager and places(@seed, @turn, id, rented, order) {
+          @orders == old @orders + [order]
+        }
+      }
+  } else {
+    @orders == old @orders
+  }
+
   if @is_closed { fail Refusal.closed }
   match move {
     :buy(dye) => @buy(dye)
@@ -441,6 +540,11 @@ fn Shop.dye(edit self, id: Int, dye: Dye) {
 
 fn Shop.serve(edit self, villager: Villager, id: Int) {
   require not @is_closed
+  claim if succeeds and @deals.last() is some(deal) {
+    every customer in village.customers(@seed, @turn) {
+      if customer.villager == villager { deal.pence == old @quote(customer, id).total() }
+    }
+  }
 
   customer =
     @waiting().first_where(other => other.villager == villager) else fail Refusal.not_waiting
@@ -465,6 +569,18 @@ fn Shop.serve(edit self, villager: Villager, id: Int) {
 
 fn Shop.end_season(edit self) {
   require not @is_closed
+  claim is_worn(old self, @stock, @deals)
+  claim every i in 0..old @stock.squares.size {
+    @stock.squares[i].wear >= old @stock.squares[i].wear
+  }
+
+  claim @seed == old @seed and @purse == old @purse
+  claim @deals == old @deals and @purchases == old @purchases and @orders == old @orders
+  claim if old @turn == turn_count - 1 {
+    @is_closed and @turn == old @turn
+  } else {
+    not @is_closed and @turn == old @turn + 1
+  }
 
   for done, deal in @deals {
     invariant is_worn(old self, @stock, @deals[..done])

@@ -56,6 +56,17 @@ pub type Stock {
       }
     }
   }
+  // A garment is in the line of the one that it was cut from, unless that was a bolt. Any other
+  // founds a line of its own.
+  claim every id, garment in @garments {
+    if garment.origin is :cut_from(parent) {
+      0 <= parent < id
+        and garment.founder
+          == if @garments[parent].pattern == :bolt { id } else { @garments[parent].founder }
+    } else {
+      garment.founder == id
+    }
+  }
   // A patch stays a patch.
   claim every garment in @garments { not (garment.pattern == :patch and garment.is_unpicked) }
   // Every square is in a whole garment that holds it, or is a usable scrap, or is worn out.
@@ -238,6 +249,7 @@ pub fn Stock.sew(edit self, pattern: Pattern, numbers: [Int], origin: Origin) {
   proved require @has_scraps(numbers)
     and numbers.size == pattern.square_count()
     and origin != :bought
+  proved require if origin is :cut_from(parent) { 0 <= parent < @garments.size }
   proved require every garment in @garments {
     every number in numbers {
       if garment.squares.has(number) { numbers.size < garment.squares.size }
