@@ -385,6 +385,13 @@ pub fn Shop.play(edit self, move: Move) fails Refusal {
   // What a square has earned is never taken from it.
   claim every number in 0..@stock.squares.size {
     earned_ever(self, number) >= earned_ever(old self, number)
+  } by {
+    // Without these, the search is a long one.
+    if succeeds and move is :serve(_, _) and @deals.last() is some(deal) {
+      earnings.deal_adds_earnings(old self, self, deal, number)
+    } else {
+      earnings.remaking_keeps_earnings(old self, self)
+    }
   }
 
   // Cloth that's gone to waste, or has been sold, is never touched again.
@@ -543,6 +550,13 @@ fn Shop.serve(edit self, villager: Villager, id: Int) {
   claim if succeeds and @deals.last() is some(deal) {
     every customer in village.customers(@seed, @turn) {
       if customer.villager == villager { deal.pence == old @quote(customer, id).total() }
+    }
+  }
+
+  // The customer has come today, so an open order of theirs can't be for a later season.
+  claim if succeeds {
+    every order in old @orders {
+      if order.villager == villager and is_open(old self, order) { order.turn == @turn }
     }
   }
 
