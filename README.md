@@ -13,7 +13,7 @@ It's a page of HTML and SVG, written in Stet. Stet's pages are experimental, and
 
 1. **Rent.** Choose a garment on the rail, and each customer says what they'd pay, or why they won't.
 2. **End the season,** and see what comes back worn. A miller ruins shoulders, and a shepherd hems. That can't be undone, so the game asks first if anyone is still waiting.
-3. **Recut.** Choose a pattern, move it over sound cloth, click to pin it, and cut. R turns it, and the arrow keys and Enter work too. The table says what rent you're giving up, and the almanac says who's coming. Pins stay in a garment until it's cut or worn.
+3. **Recut.** Choose a pattern, move it over sound cloth, click to pin it, and cut. R turns it, and the arrow keys and Enter work too. The table says what rent you're giving up, and the almanac says who's coming, with their habits and orders. Pins stay in a garment until it's cut or worn.
 4. **Waste nothing.** Offcuts go in the scrap bag, to be sewn as patchwork. Dye hides fading, at a price.
 
 **Cloth only gets smaller.** A scrap can be sewn only into a pattern with fewer squares than the last garment that held it. So a bolt's offcuts can make a cloak, and a cloak's scraps can't. Sewing takes the soundest of the scraps that will do, and of equals, those that came first on the oldest bolt. Press a dimmed pattern in the bag to see how many scraps it needs, and how many will do. Nothing is smaller than a patch, so a patch can't be unpicked.
@@ -42,6 +42,7 @@ A save has two limits:
 - A garment has one row in a bolt's family tree, under the oldest garment that handed it any of that bolt. The row also gives all that the garment took, if other bolts earned some of that.
 - A garment lives a life each time that it, or anything cut from it, goes home with a customer. A patchwork starts a new count, and so does each garment that's cut from a bolt.
 - An order is for fewer squares than the garment that was rented, so someone who makes do with a cloak can order the vest that they'd come for.
+- The table and the bag don't say that a piece would fill an order if it would be too cold for that order's season.
 - An order stays open until its season, even if its cloth has all been sold or wasted. The ending counts every order that was placed.
 - The ending names a line that reached nine lives by its first garment, as the label does.
 
@@ -53,7 +54,7 @@ These are proved, for every sequence of moves.
 
 - **Every square belongs to exactly one garment, the scrap bag or the waste pile.** No square vanishes, and after the opening stock, new ones come only from buying a bolt. Scraps are always usable, and waste never is. Waste and sold patches never change again.
 - **Every garment is smaller than each garment that held any of its squares before it.** A patch is never unpicked.
-- A patchwork is made of the soundest scraps whose last garment had more squares than its pattern. An open shop that can pay for the thread can sew one just when there are enough of those.
+- A patchwork is made of the soundest scraps whose last garment had more squares than its pattern. For an order, they're the soundest of those that were in the garment that was rented. An open shop that can pay for the thread can sew one just when there are enough of those, and for an order, just while that's open.
 - **A square keeps its wear when it's recut,** sewn or dyed. Cutting and sewing keep its color and fading too. Dye changes just the color and fading of one garment.
 - A cut gives each new garment the very squares that lay under its pattern, however that was turned, and touches no cloth outside the garment that's cut.
 - Any garment on the rail but a patch can be cut just when every piece is smaller than it, lies wholly on cloth that's under 70% worn, and overlaps no other.
@@ -63,8 +64,15 @@ These are proved, for every sequence of moves.
 
 - **Customers rent only garments that fit them and are warm enough for the season,** by the wear that the cloth has that day. Someone who's waiting to rent always takes such a garment from the rail, and someone who came for a patch takes any patch and nothing else.
 - No garment is rented twice in a season, or cut or dyed while it's out. No patch is sold twice, and nobody is served twice in a season.
-- Everyone asks for something in their size. They pay its price, or half if they're making do, less up to a third for that day's wear and up to a half for fading, plus 15% for their favorite color. That never comes to nothing.
-- The rent that the cutting table warns of is the best offer from anyone who's waiting or is due in the next four seasons. Which cloth and which season's cold each offer is worked out from is only tested.
+- Everyone asks for something in their size. The usual rent is its price, or half if they're making do, less up to a third for that day's wear and up to a half for fading, plus 15% for their favorite color. That never comes to nothing.
+- The rent that the cutting table warns of is the best offer from anyone who's waiting or is due in the next four seasons. Which cloth and which season's cold each offer is worked out from, and that it counts the double and the prize, is only tested.
+
+**Orders and the prize**
+
+- A rental places an order just when it isn't an uncut wrap, and that villager's next visit is within four seasons and is for fewer squares. The order is for that visit's pattern and that garment's cloth. No other move places, changes or removes an order, and nobody has two open at once.
+- **A customer pays exactly twice the usual rent just when the garment fills their open order, and no order is filled twice.**
+- **A garment and its heirs win the prize once at most, and only for their ninth life.** They always win it then, unless the garment is an uncut wrap. It's 90p, added after any doubling, and nothing else is ever added to a rent.
+- A garment is in the line of the one that it was cut from, unless that was a bolt. Any other starts a line of its own.
 
 **Money and ancestry**
 
@@ -73,8 +81,8 @@ These are proved, for every sequence of moves.
 - **Its total is all that its squares have ever earned.** While it's whole, the shares in its ancestry add up to that. Once it's cut up, the total goes on to count what its squares earn in later garments.
 - Only serving a customer changes what any square has earned, so a recut neither loses nor doubles a penny. The squares' earnings add up to the ledger, and so do the bolts'.
 - **The rows of a bolt's family tree add up to what the bolt has earned.** There's one for each garment that has held its cloth, with what the bolt's squares earned there. A row hangs only from one of its parents. That each is drawn once, under a parent that gave it some of that bolt, is only tested.
-- Each payment goes to that garment's squares alone. Their shares add up to it exactly, and differ by a penny at most. What a square has earned never goes down.
-- The purse is the opening money plus the takings less the spending, and is never negative. Only wool, thread and dye cost anything. None is ever free, and an open shop can have them whenever it has the money and the cloth.
+- **Each payment, with any double and prize, goes to that garment's squares alone.** Their shares add up to it exactly, and differ by a penny at most. What a square has earned never goes down.
+- The purse is the opening money plus the takings less the purchases, and is never negative. Only wool, thread and dye cost anything, and each purchase is recorded with its price, its season and its garment. None is ever free, and an open shop can have them whenever it has the money and the cloth.
 - A move that's refused changes nothing. Only ending a season moves the calendar, and after the twelfth, every move is refused.
 
 **The saved game**
@@ -94,17 +102,18 @@ These are only tested:
 - No move panics, though all that the prover leaves open there is overflow. Whole games are played at random, and by a robot.
 - The amounts that dye and thread cost, and the number and size of snags.
 - The opening stock.
-- That the previews agree with the cut and the sewing, and the hints about where to cut and what to offer.
-- Counting lives, and the record of how each ancestor looked when it was made.
+- That the previews agree with the cut and the sewing, and the hints about where to cut, what to offer and whose order a piece would fill.
+- The ledger's rows, the ending's counts and the marks for an order.
+- The count of lives that a label shows, and the record of how each ancestor looked when it was made.
 - What the page shows, and its handling of the mouse, touch, keys, pins, Undo, saving and two tabs. One old save is kept, and has to give the same shop.
-- That the customers and the workshop's cloth and buttons fit a window of 1366 by 768.
-- The balance. In eight villages, a simple robot wins the shop if it recuts, and loses if it doesn't.
+- That the customers, the almanac and the workshop's orders, cloth and buttons fit a window of 1366 by 768.
+- The balance. In eight villages, a simple robot wins the shop if it recuts, dyes and minds the orders. Robots that never recut lose, even if they dye and buy up to three bolts. A cleverer player hasn't been ruled out.
 
 ## The code
 
 | In site/src | What it has |
 |-|-|
-| rules/ | The game, with no vars or views. stock.stet keeps the squares, and shop.stet has the moves |
+| rules/ | The game, with no vars or views. stock.stet keeps the squares, orders.stet says what's ordered, and shop.stet has the moves |
 | rules/promises.stet, rules/earnings.stet | The definitions that the claims use. They repeat the rules on purpose, so don't merge them with the code |
 | rules/proofs/, rules/sums.stet | Lemmas |
 | game.stet, pins.stet | The page's state |
@@ -113,4 +122,4 @@ These are only tested:
 
 A save is a seed and a list of moves, which are played again on loading. So a change to the rules, the prices or the villagers changes saved games too.
 
-The page uses Stet's look, icons, dialog, toasts, tabs, tooltips, shortcuts, data_table and tree_view. It leaves out extra/undo, since dropping the last saved move also works after a reload; extra/sortable, since patterns are placed on a grid and not put in order; and extra/zoomable and extra/panes, since a whole bolt fits on a phone.
+The page uses Stet's look, icons, dialog, toasts, tabs, tooltips, shortcuts, data_table and tree_view. It leaves out extra/undo, since dropping the last saved move also works after a reload; extra/sortable, since patterns are placed on a grid and not put in order; and extra/zoomable and extra/panes, since a whole bolt fits on a phone. The open orders are a few buttons, like the rail, and not a data_table, since they have no columns to sort or search.
