@@ -69,6 +69,12 @@ pub spec fn fills(stock: Stock, id: Int, order: Order) -> Bool {
     and every number in garment.squares { was_in(stock, number, order.source) }
 }
 
+pub spec fn is_ordered_by(shop: Shop, villager: Villager, id: Int) -> Bool {
+  any order in shop.orders {
+    order.villager == villager and is_open(shop, order) and fills(shop.stock, id, order)
+  }
+}
+
 // Whether the garment fills an open order that the villager has for this turn.
 pub spec fn fills_open_order(shop: Shop, turn: Turn, villager: Villager, id: Int) -> Bool {
   any order in shop.orders {

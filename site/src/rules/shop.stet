@@ -7,9 +7,9 @@ import ./earnings { earned_ever, is_fair_share }
 import ./orders { Order }
 import ./patterns { Pattern }
 import ./promises {
-  are_soundest_for, can_cut, comes, fills, fills_open_order, has_dealt, is_ninth_life, lives_in,
-  places, has_enough_scraps, is_at_hand, is_bought, is_cut, is_dyed, is_in, is_open, is_purchase,
-  is_served, is_sewn, is_worn, suits, warmth_today,
+  are_soundest_for, can_cut, comes, fills, fills_open_order, has_dealt, is_ninth_life,
+  is_ordered_by, lives_in, places, has_enough_scraps, is_at_hand, is_bought, is_cut, is_dyed, is_in,
+  is_open, is_purchase, is_served, is_sewn, is_worn, suits, warmth_today,
 }
 import ./rent { Objection, Quote }
 import ./stock { Stock }
@@ -470,10 +470,7 @@ pub fn Shop.play(edit self, move: Move) fails Refusal {
   // A customer pays exactly twice the usual rent just when the garment fills their open order, and
   // 90p on top of that just when it's the ninth life of the garment's line.
   claim if succeeds and move is :serve(villager, id) and @deals.last() is some(deal) {
-    is_doubled = any order in old @orders {
-      order.villager == villager and is_open(old self, order) and fills(old @stock, id, order)
-    }
-
+    is_doubled = is_ordered_by(old self, villager, id)
     (deal.filled is not none) == is_doubled
       and deal.won_prize == is_ninth_life(old self, id)
       and every customer in village.customers(@seed, @turn) {
@@ -554,9 +551,13 @@ fn Shop.serve(edit self, villager: Villager, id: Int) {
   }
 
   // The customer has come today, so an open order of theirs can't be for a later season.
-  claim if succeeds {
-    every order in old @orders {
-      if order.villager == villager and is_open(old self, order) { order.turn == @turn }
+  claim if succeeds and @deals.last() is some(deal) {
+    (deal.filled is not none) == is_ordered_by(old self, villager, id)
+  } by {
+    prove if succeeds {
+      every order in old @orders {
+        if order.villager == villager and is_open(old self, order) { order.turn == @turn }
+      }
     }
   }
 
