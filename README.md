@@ -22,6 +22,11 @@ It's a page of HTML and SVG, written in Stet. Stet's pages are experimental, and
 
 **Nine lives.** Whoever takes a garment home for its line's ninth life pays 90p more, added after any doubling. An uncut wrap never wins this. The double and the prize are part of the payment, in the ledger, the ancestry and the cloth book.
 
+**Taking back.** Until the season ends, "Take back" beside a payment returns all of it. The customer waits again, and the garment is on the rail and the table. The season stands as if that rental or sale had never happened, orders included. Every other move stays, and Undo goes back through those alone. It's refused, and the page says what to do first, in two cases:
+
+- **The money was needed.** Without it, some wool, thread or dye that was bought since couldn't have been paid for. That holds even if later rentals have filled the purse again, since Undo would go back through them into debt.
+- **The prize would move.** This life or a later one won its line's prize, and this isn't the line's latest. Someone else's price would have to change, or the prize would no longer be for the ninth life. Take back the later ones first.
+
 Each garment's label shows its ancestry and what its squares have earned. A thread joins two garments there only if squares passed from one to the other, and a patchwork names the garments that last held its scraps. The cloth book puts each bolt back together, beside its family tree, whose rows give what that bolt's squares earned in each garment.
 
 The game is saved in the browser, and Undo goes back to the start of the season. A tab that has fallen behind another catches up, and asks you to look again before it changes anything.
