@@ -1,7 +1,8 @@
 // A game is saved as its seed and its moves. The shop is rebuilt by playing them again, so a save
-// can't hold a shop that the rules wouldn't allow, and Undo only has to drop a move.
+// can't hold a shop that the rules wouldn't allow, and Undo and taking back only have to drop a move.
 import json { Json }
-import ./shop { Move, Refusal, Shop }
+import ./shop { Deal, Move, Refusal, Shop }
+import ./village { Villager }
 
 // Everyone's first game is in this village, whose first customers can all be served.
 const first_village = 2
@@ -11,6 +12,9 @@ pub Diary is Json
 
 // Each change names the diary that the player saw, and fails with this if it's no longer the same.
 pub data OutOfDate {}
+
+// Why a rental can't be taken back. `latest` has the last life of the garment's line.
+pub type Obstacle = not_served | money_needed(deal: Deal) | prize_would_move(latest: Villager)
 
 pub fn Diary.replay(self) -> Shop fails Refusal {
   var shop = Shop(@seed)
@@ -50,6 +54,35 @@ pub fn Diary.undo(edit self, seen: Diary) -> Move? fails OutOfDate {
 
   if self != seen { fail OutOfDate {} }
   if @can_undo() { @moves.pop() } else { none }
+}
+
+// Drops this season's rental or sale to the villager, as if it had never happened, and returns it.
+pub fn Diary.take_back(edit self, seen: Diary, villager: Villager) -> Deal
+    fails OutOfDate | Obstacle | Refusal {
+  if self != seen { fail OutOfDate {} }
+  before = @replay()
+  if before.is_closed { fail Refusal.closed }
+  deal = before.deal_with(villager) else fail Obstacle.not_served
+
+  // Each later life of the line moves up a place, which mustn't make or unmake a ninth.
+  lives = before.deals.filter(other => other.founder == deal.founder)
+  since = lives[(lives.find(deal) else panic("a deal is in its own line"))..]
+  if since.size > 1 and since.any(life => life.won_prize) {
+    fail Obstacle.prize_would_move(since[since.size - 1].villager)
+  }
+
+  position = @moves.find_last_where(move => move == :serve(villager, deal.garment))
+    else panic("each deal was a move")
+  var shorter = copy self
+  _ = shorter.moves.remove(position)
+
+  // Undo can stop at any of the later moves, so each has to be paid for without this money.
+  after = shorter.replay() catch :too_poor { fail Obstacle.money_needed(deal) }
+  is_exact = after.purse == before.purse - deal.pence
+    and after.deals == before.deals.filter(other => other != deal)
+  if not is_exact { panic("taking back changes no other payment") }
+  self = shorter
+  deal
 }
 
 pub fn Diary.start_over(edit self, seen: Diary, seed: u32) fails OutOfDate {
