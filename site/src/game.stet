@@ -3,10 +3,11 @@ import storage
 import widgets/dialog
 import widgets/toasts
 import ./pins
-import ./rules/diary { Diary, OutOfDate }
+import ./rules/diary { Diary, Obstacle, OutOfDate }
 import ./rules/orders { Order }
 import ./rules/prospects
 import ./rules/shop { Move, Refusal, Shop }
+import ./rules/village { Villager }
 import ./words
 
 pub type Selection = garment(id: Int) | scrap_bag | waste_pile
@@ -103,6 +104,21 @@ pub fn undo() {
   }
 
   if undone is some(:cut(id, _) | :dye(id, _) | :serve(_, id)) { select(:garment(id)) }
+}
+
+pub fn take_back(villager: Villager) {
+  seen = copy @saved.value
+  deal = @saved.change(diary => diary.take_back(seen, villager)) catch failure {
+    match failure {
+      OutOfDate(_) => catch_up()
+      Obstacle(obstacle) => toasts.show(words.obstacle(obstacle), kind: :warning)
+      Refusal(refusal) => toasts.show(words.refusal(refusal), kind: :warning)
+    }
+
+    return
+  }
+
+  select(:garment(deal.garment))
 }
 
 // A season can't be taken back, so this asks first if anyone is still waiting.

@@ -45,6 +45,7 @@ test "no button changes a game that the player hasn't seen" {
     "Vest pattern, Pin, Cut 1 piece",
     "Scrap bag: 16, Cap pattern, Sew it for 6p",
     "Undo",
+    "Take back from Ned",
     "End winter, End it anyway",
     "How to play, New game, Start over",
   )

@@ -1,5 +1,6 @@
 // Wording that several views share.
 import ./rules/calendar { Turn, season_of }
+import ./rules/diary { Obstacle }
 import ./rules/orders { Order }
 import ./rules/rent { Objection }
 import ./rules/shop { Refusal, Shop }
@@ -49,6 +50,18 @@ pub table refusal(reason: Refusal) -> Str {
   :not_waiting    => "That customer isn't waiting."
   :unwanted       => "The customer won't take that."
   :no_order       => "That villager has no open order."
+}
+
+pub fn obstacle(reason: Obstacle) -> Text {
+  match reason {
+    :not_served => "That customer hasn't been served this season."
+    :money_needed(deal) =>
+      "You needed {deal.villager.label}'s {pence(deal.pence)} for wool, thread or dye that you bought since. "
+        + "Undo that purchase first."
+    :prize_would_move(latest) =>
+      "That would move the ninth-life prize, and change someone else's price. "
+        + "Take back from {latest.label} first."
+  }
 }
 
 pub table objection(reason: Objection) -> Text {

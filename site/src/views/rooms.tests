@@ -1,5 +1,5 @@
 import test_tabs { BrowserTab, css, open_tab, wait }
-import ../helpers { open_game, text_of }
+import ../helpers { open_game, tab_to, text_of }
 import ../rules/patterns { Pattern }
 import ../rules/robot { play_game }
 import ../words { garment_name }
@@ -77,6 +77,17 @@ test "a laptop shows the customers, the cloak and the buttons that cut it, all a
   expect tab.count(css(".street li")) == 4 and text_of(tab, ".bench h2") == "Cloak no. 2"
   targets = [css(".street li"), css("#board"), "Turn", "Pin", "Cut", "Buy wool, 252p a bolt"]
   expect out_of_view(tab, targets, 1366, 768) == []
+}
+
+test "a laptop shows each Take back button, and the keyboard can press one" {
+  set_time_limit(120s)
+  tab = open_game([:serve(:tobias, 1), :serve(:maud, 3), :serve(:ned, 2)])
+  tab.resize(1366, 768)
+  targets = ["Tobias", "Maud", "Ned"].map(name => "Take back from {name}")
+  expect out_of_view(tab, targets + ["Buy wool, 252p a bolt"], 1366, 768) == []
+  expect tab_to(tab, "Take back from Maud")
+  tab.press(each("enter", "space"))
+  expect text_of(tab, "#purse") == "165p" and tab.is_focused(css(".street ul"))
 }
 
 test "a laptop shows everyone in the almanac, and all of How to play" {

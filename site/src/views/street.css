@@ -73,7 +73,9 @@ button.answer { flex-direction: column; gap: 0; padding-block: 0; line-height: 1
 .extras { font-size: 0.68rem; font-weight: 700 }
 .link { font-size: inherit }
 .complaint { color: var(--faint-ink); font-style: italic }
-.paid { border-radius: var(--radius); background: #e3ecd2; color: var(--moss); font-weight: 700; animation: arrive 0.3s }
+.receipt { gap: 0; border-radius: var(--radius); background: #e3ecd2; animation: arrive 0.3s }
+.paid { flex: 1; color: var(--moss); font-weight: 700 }
+.take-back { height: 100%; min-height: 0; padding: 0 0.3rem; border: 1px solid var(--stitch); font-size: 0.75rem }
 
 @media (max-width: 1120px) {
   .ordered { font-size: 0.66rem }

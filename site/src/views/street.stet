@@ -41,7 +41,16 @@ view Caller(customer: Customer) {
         if customer.wants == :patch { "Buys it to keep" } else { {@villager.habit.warning} }
       </small>
       if @deal is some(deal) {
-        <p class="answer paid">"Paid {pence(deal.pence)}"</p>
+        <p class="answer receipt">
+          <span class="paid">"Paid {pence(deal.pence)}"</span>
+          <button
+            class="take-back"
+            aria-label="Take back from {@villager.label}"
+            on.click={game.take_back(@villager)}
+          >
+            "Take back"
+          </button>
+        </p>
       } else if not game.shop.is_closed {
         <Answer customer={customer}/>
       }
