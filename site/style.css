@@ -25,6 +25,7 @@ p { margin: 0 }
 main { max-width: 86rem; margin: 0 auto; padding: 0.6rem 1rem 1.5rem }
 dialog { background: var(--paper); color: var(--ink) }
 dialog.roomy { width: min(46rem, 100vw - 1.5rem); max-width: none }
+dialog.wide { width: min(54rem, 100vw - 1.5rem) }
 dialog h2 { font-size: 1.5rem }
 
 .panel {

@@ -60,6 +60,12 @@ test "How to play gives the goal, the orders and the prize" {
   }
 }
 
+test "How to play mentions taking back" {
+  tab = open_tab("/")
+  tab.click("How to play")
+  expect tab.has_text(css("dialog"), "Until the season ends, Take back refunds a rental or a patch")
+}
+
 test "both cloaks fit where they're first laid, even if the child's comes first" {
   tab = open_tab("/")
   for step in ["Uncut wrap no. 4", "Child's cloak pattern", "Pin"] { tab.click(step) }

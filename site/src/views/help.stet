@@ -15,7 +15,7 @@ pub view Help(on.close) {
     if await game.ask_to_start_over(game.any_village()) { await on.close() }
   }
 
-  <dialog.Dialog class="roomy" aria-labelledby="help-title" on.close={on.close()}>
+  <dialog.Dialog class="roomy wide" aria-labelledby="help-title" on.close={on.close()}>
     <h2 id="help-title" tabindex="-1" autofocus>"Make every bolt last"</h2>
     <p>"Have {pence(shop_price)} in the purse after twelve seasons, and the shop is yours."</p>
     <div class="lessons">
@@ -49,6 +49,11 @@ pub view Help(on.close) {
         "A garment lives a life each time that it, or anything cut from it, goes home with a "
         "customer, and a patchwork starts afresh. Whoever takes it for its ninth life pays "
         "{pence(prize)} more, after any doubling. An uncut wrap never wins that."
+      </Lesson>
+      <Lesson title="Change your mind">
+        "Until the season ends, Take back refunds a rental or a patch, and keeps your other moves. "
+        "It's refused if you needed that money for something since, or if it would move the "
+        "ninth-life prize."
       </Lesson>
     </div>
     <details>
