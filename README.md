@@ -53,7 +53,7 @@ A save has two limits:
 
 ## The rules that it keeps
 
-These are proved, for every sequence of moves.
+These are proved, for every sequence of moves. Undo and taking back aren't moves: each drops one, and the rules hold of the moves that are left.
 
 **Cloth**
 
@@ -93,7 +93,9 @@ These are proved, for every sequence of moves.
 **The saved game**
 
 - A move adds just itself to the saved moves. Undo removes just the last one, and never the end of a season.
-- A move, an Undo or a fresh start does nothing if the saved game differs from the one that it was meant for. That the page names the one that was on the screen is only tested.
+- **Nothing from an earlier season can be taken back.** Taking back removes just one move, which served that customer after the last season ended. What's left can still be played, and a refusal changes nothing.
+- **Taking back returns exactly what that customer paid, and every other customer keeps what they took, at the price that they paid.** The cloth and the garments' numbers stay too. These are checked on every call, before anything is saved, and the proof is that nothing gets past that check.
+- A move, an Undo, a take-back or a fresh start does nothing if the saved game differs from the one that it was meant for. That the page names the one that was on the screen is only tested.
 - **No season ends with a customer waiting unless the player has said yes** to a question, and no button starts over without a yes. These two proofs rest on Stet's experimental model of pages. The questions' words and counts are only tested, and so is ending at once when everyone's served.
 
 ### Where the proofs stop
@@ -105,12 +107,13 @@ The claims take the village's facts from the same places as the code: each patte
 These are only tested:
 
 - No move panics, though all that the prover leaves open there is overflow. Whole games are played at random, and by a robot.
+- Taking back is refused only for the money or the prize, never trips its own check, and leaves the orders and purchases as they should be. Each deal of forty whole games is tried, on its season's last day.
 - The amounts that dye and thread cost, and the number and size of snags.
 - The opening stock.
 - That the previews agree with the cut and the sewing, and the hints about where to cut, what to offer and whose order a piece would fill.
 - The ledger's rows, the ending's counts and the marks for an order.
 - The count of lives that a label shows, and the record of how each ancestor looked when it was made.
-- What the page shows, and its handling of the mouse, touch, keys, pins, Undo, saving and two tabs. One old save is kept, and has to give the same shop.
+- What the page shows, and its handling of the mouse, touch, keys, pins, Undo, Take back, saving and two tabs. One old save is kept, and has to give the same shop.
 - That the customers, the almanac and the workshop's orders, cloth and buttons fit a window of 1366 by 768.
 - The balance. In eight villages, a simple robot wins the shop if it recuts, dyes and minds the orders. Robots that never recut lose, even if they dye and buy up to three bolts. A cleverer player hasn't been ruled out.
 

@@ -1,6 +1,7 @@
 // A game is saved as its seed and its moves. The shop is rebuilt by playing them again, so a save
-// can't hold a shop that the rules wouldn't allow, and Undo and taking back only have to drop a move.
+// can't hold a shop that the rules wouldn't allow. Undo and taking back only have to drop a move.
 import json { Json }
+import ./promises { is_taken_back }
 import ./shop { Deal, Move, Refusal, Shop }
 import ./village { Villager }
 
@@ -59,10 +60,32 @@ pub fn Diary.undo(edit self, seen: Diary) -> Move? fails OutOfDate {
 // Drops this season's rental or sale to the villager, as if it had never happened, and returns it.
 pub fn Diary.take_back(edit self, seen: Diary, villager: Villager) -> Deal
     fails OutOfDate | Obstacle | Refusal {
+  claim if succeeds { old self == seen } else { self == old self }
+
+  // Just that one move goes, and no season has ended since it was made.
+  claim @seed == old @seed
+  claim if succeeds {
+    any position in 0..old @moves.size {
+      old @moves[position] is :serve(served, _)
+        and served == villager
+        and not old @moves[position..].has(:end_season)
+        and @moves == old @moves[..position] + old @moves[position + 1..]
+    }
+  }
+
+  // The save can still be read. The customer has all of their money back, and nobody else's deal
+  // has changed.
+  claim if succeeds {
+    seen.replay() returns before
+      and self.replay() returns after
+      and result.villager == villager
+      and is_taken_back(before, after, result)
+  }
+
   if self != seen { fail OutOfDate {} }
+  position = @last_serving(villager) else fail Obstacle.not_served
   before = @replay()
-  if before.is_closed { fail Refusal.closed }
-  deal = before.deal_with(villager) else fail Obstacle.not_served
+  deal = before.deal_with(villager) else panic("they were served this season")
 
   // Each later life of the line moves up a place, which mustn't make or unmake a ninth.
   lives = before.deals.filter(other => other.founder == deal.founder)
@@ -71,8 +94,6 @@ pub fn Diary.take_back(edit self, seen: Diary, villager: Villager) -> Deal
     fail Obstacle.prize_would_move(since[since.size - 1].villager)
   }
 
-  position = @moves.find_last_where(move => move == :serve(villager, deal.garment))
-    else panic("each deal was a move")
   var shorter = copy self
   _ = shorter.moves.remove(position)
 
@@ -80,9 +101,20 @@ pub fn Diary.take_back(edit self, seen: Diary, villager: Villager) -> Deal
   after = shorter.replay() catch :too_poor { fail Obstacle.money_needed(deal) }
   is_exact = after.purse == before.purse - deal.pence
     and after.deals == before.deals.filter(other => other != deal)
-  if not is_exact { panic("taking back changes no other payment") }
+    and after.stock == before.stock
+  if not is_exact { panic("taking back changes no other payment, and no cloth") }
   self = shorter
   deal
+}
+
+// The position of the move that served the villager, if that was in this season.
+fn Diary.last_serving(self, villager: Villager) -> Int? {
+  for position, move in reverse @moves {
+    if move == :end_season { break }
+    if move is :serve(served, _) and served == villager { return position }
+  }
+
+  none
 }
 
 pub fn Diary.start_over(edit self, seen: Diary, seed: u32) fails OutOfDate {

@@ -125,6 +125,20 @@ pub spec fn is_everyone_served(diary: Diary) -> Bool {
   }
 }
 
+// Whether this season's deal is gone, with just its money, and every other deal and all the cloth
+// are as they were.
+pub spec fn is_taken_back(before: Shop, after: Shop, deal: Deal) -> Bool {
+  before.deals.has(deal)
+    and deal.turn == before.turn
+    and after.purse == before.purse - deal.pence
+    and after.stock == before.stock
+    and not has_dealt(after.deals, deal.turn, deal.villager)
+    and every other in before.deals {
+      (other.turn == deal.turn and other.villager == deal.villager) or after.deals.has(other)
+    }
+    and every other in after.deals { before.deals.has(other) }
+}
+
 pub spec fn is_purchase(purchase: Purchase, goods: Goods, id: Int, pence: Int) -> Bool {
   purchase.goods == goods and purchase.garment == id and purchase.pence == pence
 }

@@ -2,7 +2,7 @@ import ./diary { Diary, Obstacle, OutOfDate }
 import ./prize { eight_lives }
 import ./random_games { watch_handovers }
 import ./robot { play_game }
-import ./shop { Move, Purchase, Refusal, Shop }
+import ./shop { Move, Purchase, Shop }
 import ./story
 import ./village { Villager }
 
@@ -24,7 +24,7 @@ test "nothing is taken back from an earlier season, a finished game or a game th
 
   last_season = List.filled(11, Move.end_season) + [Move.serve(:rowan, 1)]
   expect without(last_season, :rowan).moves.size == 11
-  expect without(last_season + [Move.end_season], :rowan) fails Refusal.closed
+  expect without(last_season + [Move.end_season], :rowan) fails Obstacle.not_served
 
   var diary = Diary { moves: [:serve(:ned, 2)] }
   expect diary.take_back(Diary {}, :ned) fails OutOfDate {}
