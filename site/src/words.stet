@@ -55,9 +55,8 @@ pub table refusal(reason: Refusal) -> Str {
 pub fn obstacle(reason: Obstacle) -> Text {
   match reason {
     :not_served => "That customer hasn't been served this season."
-    :money_needed(deal) =>
-      "You needed {deal.villager.label}'s {pence(deal.pence)} for wool, thread or dye that you bought since. "
-        + "Undo that purchase first."
+    :money_needed(deal) => "You needed {deal.villager.label}'s {pence(deal.pence)} "
+      + "for wool, thread or dye that you bought since. Undo that purchase first."
     :prize_would_move(latest) =>
       "That would move the ninth-life prize, and change someone else's price. "
         + "Take back from {latest.label} first."

@@ -77,7 +77,7 @@ pub fn Diary.take_back(edit self, seen: Diary, villager: Villager) -> Deal
   // has changed.
   claim if succeeds {
     seen.replay() returns before
-      and self.replay() returns after
+      and @replay() returns after
       and result.villager == villager
       and is_taken_back(before, after, result)
   }
