@@ -53,67 +53,70 @@ A save has two limits:
 
 ## The rules that it keeps
 
-These are proved, for every sequence of moves. Undo and taking back aren't moves: each drops one, and the rules hold of the moves that are left.
+These are proved for every game, except where a line says otherwise. A move is buying, cutting, sewing, dyeing, serving a customer or ending a season. Undo and taking back each erase a move, and the rules hold as if it had never been made.
 
 **Cloth**
 
-- **Every square belongs to exactly one garment, the scrap bag or the waste pile.** No square vanishes, and after the opening stock, new ones come only from buying a bolt. Scraps are always usable, and waste never is. Waste and sold patches never change again.
+- **Every square belongs to exactly one garment, the scrap bag or the waste pile.** No square vanishes, and after the opening stock, new ones come only from buying a bolt. Scraps are always under 70% worn, and waste never is. Waste and sold patches never change again.
 - **Every garment is smaller than each garment that held any of its squares before it.** A patch is never unpicked.
-- A patchwork is made of the soundest scraps whose last garment had more squares than its pattern. For an order, they're the soundest of those that were in the garment that was rented. An open shop that can pay for the thread can sew one just when there are enough of those, and for an order, just while that's open.
+- A patchwork takes the soundest scraps that last belonged to something larger. One for an open order takes only scraps of the garment that was rented. Until the game ends, either can be sewn whenever there are enough such scraps, and money for the thread.
 - **A square keeps its wear when it's recut,** sewn or dyed. Cutting and sewing keep its color and fading too. Dye changes just the color and fading of one garment.
 - A cut gives each new garment the very squares that lay under its pattern, however that was turned, and touches no cloth outside the garment that's cut.
 - Any garment on the rail but a patch can be cut just when every piece is smaller than it, lies wholly on cloth that's under 70% worn, and overlaps no other.
-- Only the end of a season changes wear, and never for the better. Each rental gains wear within the range for its renter's habit and that part of the garment, or more from a villager who snags. It gains that season's fading too, and both add up as far as 100%. All other cloth is left alone.
+- Only the end of a season changes wear, and never for the better. Each square of a rented garment gains that season's fading, and wear within a range that's set by its part of the garment and the renter's habit. Only a villager who snags can wear it more. Wear and fading each stop at 100%. All other cloth is left alone.
 
 **Customers**
 
 - **Customers rent only garments that fit them and are warm enough for the season,** by the wear that the cloth has that day. Someone who's waiting to rent always takes such a garment from the rail, and someone who came for a patch takes any patch and nothing else.
 - No garment is rented twice in a season, or cut or dyed while it's out. No patch is sold twice, and nobody is served twice in a season.
-- Everyone asks for something in their size. The usual rent is its price, or half if they're making do, less up to a third for that day's wear and up to a half for fading, plus 15% for their favorite color. That never comes to nothing.
-- The rent that the cutting table warns of is the best offer from anyone who's waiting or is due in the next four seasons. Which cloth and which season's cold each offer is worked out from, and that it counts the double and the prize, is only tested.
+- Everyone asks for something in their size. The usual rent starts at the price of what they asked for, or half of that if they're making do. Wear takes off up to a third, fading takes off up to a half, and their favorite color adds 15%. It never comes to nothing.
+- The rent that the cutting table warns of is the best offer from anyone who's waiting or is in the almanac. Working out each offer, with its double and prize, is only tested.
 
 **Orders and the prize**
 
 - A rental places an order just when it isn't an uncut wrap, and that villager's next visit is within four seasons and is for fewer squares. The order is for that visit's pattern and that garment's cloth. No other move places, changes or removes an order, and nobody has two open at once.
 - **A customer pays exactly twice the usual rent just when the garment fills their open order, and no order is filled twice.**
-- **A garment and its heirs win the prize once at most, and only for their ninth life.** They always win it then, unless the garment is an uncut wrap. It's 90p, added after any doubling, and nothing else is ever added to a rent.
-- A garment is in the line of the one that it was cut from, unless that was a bolt. Any other starts a line of its own.
+- A garment is in the line of the one that it was cut from. A patchwork starts a new line, and so does each garment that's cut from a bolt.
+- **A line wins the prize once at most, and only for its ninth life.** It always wins it then, though an uncut wrap never does. The prize is 90p, added after any doubling, and nothing else is ever added to a rent.
 
 **Money and ancestry**
 
 - **A garment's ancestry has just the garments that held any of its squares before it,** oldest first, and then itself. Each comes with its own rentals, and those squares' share of them.
 - A garment's parents are just the garments that last held its squares before it. That the page draws its threads from those is only tested.
-- **Its total is all that its squares have ever earned.** While it's whole, the shares in its ancestry add up to that. Once it's cut up, the total goes on to count what its squares earn in later garments.
+- **A garment's total is all that its squares have ever earned.** While it's whole, the shares in its ancestry add up to that. Once it's cut up, the total goes on to count what its squares earn in later garments.
 - Only serving a customer changes what any square has earned, so a recut neither loses nor doubles a penny. The squares' earnings add up to the ledger, and so do the bolts'.
-- **The rows of a bolt's family tree add up to what the bolt has earned.** There's one for each garment that has held its cloth, with what the bolt's squares earned there. A row hangs only from one of its parents. That each is drawn once, under a parent that gave it some of that bolt, is only tested.
+- **The rows of a bolt's family tree add up to what the bolt has earned.** There's one for each garment that has held its cloth, with what the bolt's squares earned there. A row hangs only from one of its garment's parents. That each row is drawn once, under a parent that gave it some of that bolt, is only tested.
 - **Each payment, with any double and prize, goes to that garment's squares alone.** Their shares add up to it exactly, and differ by a penny at most. What a square has earned never goes down.
-- The purse is the opening money plus the takings less the purchases, and is never negative. Only wool, thread and dye cost anything, and each purchase is recorded with its price, its season and its garment. None is ever free, and an open shop can have them whenever it has the money and the cloth.
-- A move that's refused changes nothing. Only ending a season moves the calendar, and after the twelfth, every move is refused.
+- The purse is the opening money plus the takings less the purchases, and is never negative. Only wool, thread and dye cost anything, and each purchase is recorded with its price, its season and its garment. None is ever free. Until the game ends, the shop can have them whenever it has the money and the cloth.
+- A move that's refused changes nothing in the shop. Only ending a season moves the calendar, and after the twelfth, every move is refused.
 
 **The saved game**
 
-- A move adds just itself to the saved moves. Undo removes just the last one, and never the end of a season.
-- **Nothing from an earlier season can be taken back.** Taking back removes just one move, which served that customer after the last season ended. What's left can still be played, and a refusal changes nothing.
-- **Taking back returns exactly what that customer paid, and every other customer keeps what they took, at the price that they paid.** The cloth and the garments' numbers stay too. These are checked on every call, before anything is saved, and the proof is that nothing gets past that check.
-- A move, an Undo, a take-back or a fresh start does nothing if the saved game differs from the one that it was meant for. That the page names the one that was on the screen is only tested.
-- **No season ends with a customer waiting unless the player has said yes** to a question, and no button starts over without a yes. These two proofs rest on Stet's experimental model of pages. The questions' words and counts are only tested, and so is ending at once when everyone's served.
+- Saving a move adds just that move to the save. Undo removes just the last one, and never the end of a season.
+- **Nothing from an earlier season can be taken back.** Taking back removes just the move that served that customer this season. What's left can still be played, and a refusal changes nothing.
+- **Taking back returns exactly what that customer paid, and every other customer keeps what they took, at the price that they paid.** The cloth and the garments' numbers stay too. The game checks this at every take-back. What's proved is that a take-back that fails the check isn't saved.
+- A move, an Undo, a take-back or a fresh start does nothing if the saved game isn't the one that it was meant for, as when another tab has moved on. That it's meant for the game on the screen is only tested.
+- **No season ends with a customer waiting unless the player has said yes** to a question, and starting over needs a yes too. These two proofs rest on Stet's experimental model of pages. The questions' words and counts are only tested, and so is ending at once when everyone's served.
 
 ### Where the proofs stop
 
-They cover `Shop.play`, through which every move goes, the changes in diary.stet, and the figures that story.stet and prospects.stet give the page. They say nothing about a call that panics, or about what's drawn. An index or a `require` that the compiler can't prove, such as that a view names a real garment, is checked at run time.
+They cover every move (`Shop.play`), the changes to the save (diary.stet), ancestry and earnings (story.stet), and the cutting table's best rent (prospects.stet). They say nothing about what's drawn, or about code that stops with a panic. What the compiler can't prove safe, such as that the page names a real garment, is checked as the game runs.
 
-The claims take the village's facts from the same places as the code: each pattern's shape and warmth, each season's cold, each villager's size and habit, who comes, the dice and the prices. A mistake there would change both.
+The rules for the saved game hold only for changes that go through diary.stet. Today they all do, but no proof would stop new code from overwriting the save directly.
+
+The claims take the village's facts from the same places as the code: each pattern's shape and warmth, each season's cold, each villager's size and habit, who comes, how far the almanac looks, the dice and the prices. A mistake there would change both.
 
 These are only tested:
 
-- No move panics, though all that the prover leaves open there is overflow. Whole games are played at random, and by a robot.
-- Taking back is refused only for the money or the prize, never trips its own check, and leaves the orders and purchases as they should be. Each deal of forty whole games is tried, on its season's last day.
+- No move panics. Whole games are played at random, and by a robot.
+- **A save gives back the shop that was played.** Every legal move is saved, a refused one isn't, and starting over gives a new shop. One old save is kept, and has to give the same shop.
+- Taking back works unless the money was needed or the prize would move. It never fails its own check, it puts the customer's orders back as they were, and it keeps every purchase. Each deal of forty whole games is tried, on its season's last day.
 - The amounts that dye and thread cost, and the number and size of snags.
 - The opening stock.
 - That the previews agree with the cut and the sewing, and the hints about where to cut, what to offer and whose order a piece would fill.
 - The ledger's rows, the ending's counts and the marks for an order.
 - The count of lives that a label shows, and the record of how each ancestor looked when it was made.
-- What the page shows, and its handling of the mouse, touch, keys, pins, Undo, Take back, saving and two tabs. One old save is kept, and has to give the same shop.
+- What the page shows, and its handling of the mouse, touch, keys, pins, Undo, Take back, saving and two tabs.
 - That the customers, the almanac and the workshop's orders, cloth and buttons fit a window of 1366 by 768.
 - The balance. In eight villages, a simple robot wins the shop if it recuts, dyes and minds the orders. Robots that never recut lose, even if they dye and buy up to three bolts. A cleverer player hasn't been ruled out.
 
