@@ -1,5 +1,5 @@
 import json
-import test_tabs { BrowserTab, css, open_tab }
+import test_tabs { BoundingBox, BrowserTab, css, open_blank_tab, open_tab }
 import ./rules/diary { Diary }
 import ./rules/shop { Move }
 
@@ -9,6 +9,21 @@ pub fn open_game(moves: [Move], seed: u32 = 2) -> BrowserTab {
   tab.store(:local, "nine-lives", json.encode(Diary { seed, moves }))
   tab.reload()
   tab
+}
+
+// The same in the first village, in a window of this size.
+pub fn open_window(width: Int, height: Int, is_touch: Bool, moves: [Move] = []) -> BrowserTab {
+  tab = open_blank_tab()
+  if is_touch { tab.add_touch_screen() }
+  tab.resize(width, height)
+  tab.store(:local, "nine-lives", json.encode(Diary { moves }))
+  tab.visit("/")
+  tab
+}
+
+pub fn is_inside(box: BoundingBox, frame: BoundingBox) -> Bool {
+  frame.x <= box.x <= box.x + box.width <= frame.x + frame.width
+    and frame.y <= box.y <= box.y + box.height <= frame.y + frame.height
 }
 
 pub fn text_of(tab: BrowserTab, selector: Str) -> Text { tab.texts(css(selector)).join(" | ") }
