@@ -11,7 +11,7 @@ It's a page of HTML and SVG, written in Stet. Stet's pages are experimental, and
 
 ## How to play
 
-1. **Rent.** Choose a garment on the rail, and each customer says what they'd pay, or why they won't.
+1. **Rent.** Choose a garment on the rail, and each customer says what they'd pay, or why they won't. In any window at least 320px wide, the rail shows a whole row and scrolls to the rest. A short window scrolls down to make room.
 2. **End the season,** and see what comes back worn. A miller ruins shoulders, and a shepherd hems. That can't be undone, so the game asks first if anyone is still waiting.
 3. **Recut.** Choose a pattern, move it over sound cloth, click to pin it, and cut. R turns it, and the arrow keys and Enter work too. The table says what rent you're giving up, and the almanac says who's coming, with their habits and orders. Pins stay in a garment until it's cut or worn.
 4. **Waste nothing.** Offcuts go in the scrap bag, to be sewn as patchwork. Dye hides fading, at a price.
@@ -118,6 +118,7 @@ These are only tested:
 - The count of lives that a label shows, and the record of how each ancestor looked when it was made.
 - What the page shows, and its handling of the mouse, touch, keys, pins, Undo, Take back, saving and two tabs.
 - That the customers, the almanac and the workshop's orders, cloth and buttons fit a window of 1366 by 768.
+- That the rail shows a whole row. It's tried in windows from 320 to 1920px wide, by mouse and by Chromium's emulation of touch.
 - The balance. In eight villages, a simple robot wins the shop if it recuts, dyes and minds the orders. Robots that never recut lose, even if they dye and buy up to three bolts. A cleverer player hasn't been ruled out.
 
 ## The code

@@ -39,6 +39,11 @@ ul {
 .stores button { flex: 1 1 8rem }
 .stores button[aria-pressed="true"] { background: var(--walnut); color: var(--paper) }
 
+/* There's always room for one row, and for the top of the next, which shows that the list scrolls. */
+@media (min-width: 1021px) {
+  ul:has(li) { min-height: 8.75rem }
+}
+
 @media (max-width: 1020px) {
   ul { display: flex; flex: none }
   li { flex: 0 0 5.6rem }

@@ -19,6 +19,9 @@
 @media (min-width: 1021px) and (max-width: 1250px) {
   .workshop { grid-template: 1fr 8.5rem / 13.8rem minmax(0, 1fr) 18rem; grid-auto-flow: column }
   .workshop > :global(:nth-child(n + 3)) { grid-row: span 2 }
+
+  /* If those two need more height, the table doesn't follow them down, so that Cut stays in view. */
+  .workshop > :global(.bench) { align-self: start; min-height: inherit }
 }
 
 @media (max-width: 1020px) {

@@ -109,6 +109,12 @@ test "the cat's longest lesson pushes nothing off a laptop" {
   expect out_of_view(tab, [css(".bench button, .stores button")], 1366, 660) == []
 }
 
+test "making room for the rail doesn't push Cut out of a small window" {
+  tab = open_tab("/")
+  tab.resize(1180, 720)
+  expect out_of_view(tab, ["Cloak no. 2", css("#board, .bench button")], 1180, 720) == []
+}
+
 test "a laptop shows the orders too" {
   set_time_limit(120s)
   tab = open_game([:serve(:tobias, 1), :serve(:maud, 3), :serve(:ned, 2), :end_season])
