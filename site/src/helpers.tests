@@ -26,6 +26,10 @@ pub fn is_inside(box: BoundingBox, frame: BoundingBox) -> Bool {
     and frame.y <= box.y <= box.y + box.height <= frame.y + frame.height
 }
 
+pub fn click_all(tab: BrowserTab, targets: Str) {
+  for target in targets.split_text(", ") { tab.click(target) }
+}
+
 pub fn text_of(tab: BrowserTab, selector: Str) -> Text { tab.texts(css(selector)).join(" | ") }
 
 // Presses Tab until the target has the focus, and returns false if it never does.

@@ -1,16 +1,12 @@
 import json
 import test_tabs { BrowserTab, css, open_blank_tab, open_tab, wait }
-import ../helpers { open_game, tab_to, text_of }
+import ../helpers { click_all, open_game, tab_to, text_of }
 import ../rules/diary { Diary }
 import ../rules/orders { at }
 import ../rules/prize { eight_lives }
 import ../rules/shop { Move }
 
 with test_tabs
-
-fn click_all(tab: BrowserTab, targets: Str) {
-  for target in targets.split_text(", ") { tab.click(target) }
-}
 
 fn rent_to_tobias_and_ned() -> BrowserTab {
   tab = open_tab("/")
