@@ -1,5 +1,10 @@
+import json
+import random
 import test_tabs { BrowserTab, css, open_tab }
-import ./helpers { click_all, text_of }
+import ./helpers { click_all, open_game, text_of }
+import ./rules/diary { Diary }
+import ./rules/shop { Move, Shop }
+import ./words { garment_name }
 
 with test_tabs
 
@@ -39,4 +44,105 @@ test "a cloak that's taken back still has its pins" {
   tab = open_tab("/")
   click_all(tab, "Vest pattern, Pin, Rent to Tobias for 80p, Take back from Tobias")
   expect on_table(tab) == "Cloak no. 2 | Vest"
+}
+
+fn saved_shop(tab: BrowserTab) -> Shop {
+  text = tab.stored(:local, "nine-lives") else panic("there's a save")
+  (Diary.read(text) else panic("it can be read")).replay()
+}
+
+// Presses each button in turn, and returns false at the first that's missing or dimmed.
+fn try_clicks(tab: BrowserTab, targets: [Text]) -> ignorable Bool {
+  for target in targets {
+    if tab.count(target) != 1 or tab.is_disabled(target) { return false }
+    tab.click(target)
+  }
+
+  true
+}
+
+// In spring, with the money for a bolt and the scraps for some vests.
+const well_stocked: List<Move> = [
+  :serve(:maud, 1),
+  :serve(:ned, 2),
+  :cut(3, [Piece { pattern: :cloak }]),
+  :serve(:tobias, 4),
+  :end_season,
+]
+
+test "whatever the player does, each garment has just the pins that they put in it" {
+  set_time_limit(5m)
+  var rng = random.new(u32(each(0..4)))
+  tab = open_game(well_stocked)
+  var shop = saved_shop(tab)
+
+  // What's been pinned to each garment. Its entry comes and goes with the garment itself.
+  var pinned = List.filled(shop.stock.garments.size, List<Text>())
+  for _ in 0..50 {
+    // The newest garment is the one that Undo may unmake.
+    id = (if rng.below(3) > 0 { shop.rail().last() } else { rng.choice(shop.rail()) }) else break
+    tab.click(garment_name(shop, id))
+    expect tab.texts(css(".pinned text")) == pinned[id]
+    label: Text = if shop.pattern_of(id) == :vest { "Cap" } else { "Vest" }
+    if try_clicks(tab, ["{label} pattern", "Pin"]) { pinned[id].push(label) }
+
+    match rng.below(16) {
+      0..=4 => try_clicks(tab, ["Undo"])
+      5..=7 => try_clicks(tab, [css(".bench .primary")])
+      8..=9 => try_clicks(tab, [css("#scraps"), "Vest pattern", "Sew it for 14p"])
+      10..=11 => if shop.purse >= 252 {
+        try_clicks(tab, ["Buy wool, 252p a bolt", "Buy moss green"])
+      }
+      12 => try_clicks(tab, [css(".street li:first-child :is(button.answer, .take-back)")])
+      13 => try_clicks(tab, ["Dye it moss green"])
+      14 => tab.reload()
+      else => try_clicks(tab, [css(".onward"), "End it anyway", css("dialog .primary")])
+    }
+
+    before = replace(edit shop, saved_shop(tab))
+    pinned = shop.stock.ids().map(other => {
+      was_worn = shop.turn > before.turn and before.deal_for(other) is not none
+      if other >= pinned.size or was_worn { [] } else { pinned[other] }
+    })
+  }
+
+  for id in shop.rail() {
+    tab.click(garment_name(shop, id))
+    expect tab.texts(css(".pinned text")) == pinned[id]
+  }
+}
+
+test "a new game that stands in for an unreadable save has none of that save's pins" {
+  tab = open_tab("/")
+  click_all(tab, "Vest pattern, Pin")
+  tab.store(:local, "nine-lives", json.encode(Diary { moves: [:buy(:moss)] }))
+  if each(true, false) { tab.reload() }
+  expect tab.count(css("p.alert")) == 1 and on_table(tab) == "Cloak no. 2"
+  click_all(tab, "Cap pattern, Pin, Dye it moss green")
+  tab.reload()
+  expect on_table(tab) == "Cloak no. 2 | Cap"
+}
+
+test "a tab that has fallen behind doesn't pin a garment that it hasn't seen" {
+  vest = [Piece { pattern: :vest, x: 2, y: 2 }]
+  tab = open_game([:cut(3, vest)])
+  click_all(tab, "Vest no. 5, Cap pattern")
+  tab.store(:local, "nine-lives", json.encode(Diary { moves: [:cut(1, vest)] }), is_heard: false)
+  tab.click("Pin")
+  was_told = tab.is_visible("The game has moved on in another tab, so take another look.")
+  tab.reload()
+  tab.click("Vest no. 5")
+  expect on_table(tab) == "Vest no. 5" and was_told
+}
+
+test "an undone garment's pins don't come back after a spell of full storage" {
+  tab = undo_a_pinned_vest()
+  tab.set_storage_full(true)
+  click_all(tab, "Cut 1 piece, Cloak no. 2, Cap pattern, Pin")
+  expect on_table(tab) == "Cloak no. 2 | Cap" and tab.is_visible("Vest no. 5")
+  tab.set_storage_full(false)
+  tab.click("Rent to Tobias for 80p")
+  tab.reload()
+  tab.click("Vest no. 5")
+  expect on_table(tab) == "Vest no. 5"
 }
