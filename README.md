@@ -13,10 +13,12 @@ It's a page of HTML and SVG, written in Stet. Stet's pages are experimental, and
 
 1. **Rent.** Choose a garment on the rail, and each customer says what they'd pay, or why they won't. In any window at least 320px wide, the rail shows a whole row and scrolls to the rest. A short window scrolls down to make room.
 2. **End the season,** and see what comes back worn. A miller ruins shoulders, and a shepherd hems. That can't be undone, so the game asks first if anyone is still waiting.
-3. **Recut.** Choose a pattern, move it over sound cloth, click to pin it, and cut. R turns it, and the arrow keys and Enter work too. The table says what rent you're giving up, and the almanac says who's coming, with their habits and orders. Pins stay in a garment until it's cut or worn.
+3. **Recut.** Choose a pattern, move it over sound cloth, click to pin it, and cut. R turns it, and the arrow keys and Enter work too. The table says what rent you're giving up, and the almanac says who's coming, with their habits and orders.
 4. **Waste nothing.** Offcuts go in the scrap bag, to be sewn as patchwork. Dye hides fading, at a price.
 
 **Cloth only gets smaller.** A scrap can be sewn only into a pattern with fewer squares than the last garment that held it. So a bolt's offcuts can make a cloak, and a cloak's scraps can't. Sewing takes the soundest of the scraps that will do, and of equals, those that came first on the oldest bolt. Press a dimmed pattern in the bag to see how many scraps it needs, and how many will do. Nothing is smaller than a patch, so a patch can't be unpicked.
+
+**Pins.** A garment has only the pins that you put in that very garment, and they stay until it's cut or worn. Undoing a cut gives back the pins that it was made with. A garment that has just been cut, sewn or bought has none, even if you've made the same move again. Nor has any garment in a new game, including one that stands in for an unreadable save.
 
 **Orders.** Renting any garment but an uncut wrap places an order, if that villager's next visit is within four seasons and is for a pattern with fewer squares. A garment fills the order if it has that pattern, and every one of its squares was in the garment that they rented. It must still fit and be warm enough, and they pay exactly twice what they otherwise would. If they take something else, or their season ends with them unserved, the order lapses at no cost. Choose an order in the workshop to mark its squares. The scrap bag can then sew for it, early or not, from the soundest scraps of that cloth that will do.
 

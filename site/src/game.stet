@@ -3,6 +3,7 @@ import storage
 import widgets/dialog
 import widgets/toasts
 import ./pins
+import ./rules/cutting { Piece }
 import ./rules/diary { Diary, Obstacle, OutOfDate }
 import ./rules/orders { Order }
 import ./rules/prospects
@@ -56,6 +57,13 @@ pub live marked: List<Int> = match @order {
 pub live is_save_unreadable = @saved.is_unreadable
 pub live can_undo = @saved.value.can_undo()
 
+// The new game that stands in for an unreadable save has its own garments, with the same ids.
+task forget_lost_pins {
+  run while @is_save_unreadable
+
+  pins.clear()
+}
+
 fn first_on_rail(shop: Shop) -> Selection {
   if shop.wardrobe().first_where(id => shop.is_on_rail(id)) is some(id) {
     :garment(id)
@@ -78,6 +86,13 @@ fn catch_up() {
   toasts.show("The game has moved on in another tab, so take another look.", kind: :warning)
 }
 
+// If another tab has moved on, the id may no longer be that of the garment on the screen.
+pub fn set_pins(id: Int, pieces: [Piece]) {
+  seen = copy @saved.value
+  @saved.read_again()
+  if @saved.value == seen { pins.set(@shop.stock, id, pieces) } else { catch_up() }
+}
+
 // Returns false, and tells the player why, if the move is refused.
 pub fn play(move: Move) -> ignorable Bool { play_after(@saved.value, move) }
 
@@ -92,6 +107,8 @@ fn play_after(take seen: Diary, move: Move) -> Bool {
     return false
   }
 
+  // A new garment can have the id of one that was undone, and mustn't have its pins.
+  pins.forget_from(first_new)
   @chosen = if @shop.stock.is_whole(first_new) { :garment(first_new) } else { selected }
   true
 }

@@ -6,8 +6,8 @@ import ./rules/cutting { Piece }
 import ./rules/patterns { Pattern }
 import ./rules/stock { Stock }
 
-// Pieces fit only the cloth that they were pinned to. A rental wears that, and after an Undo, a
-// different garment can have the same id.
+// Pieces fit only the cloth that they were pinned to, and a rental wears that. A draft outlasts a
+// cut, so that Undo gives it back. `pattern` is for older saves, where it may be another garment's.
 data Draft { id: Int, pattern: Pattern, wear: List<Int>, pieces: List<Piece> }
 Draft is Json
 
@@ -29,6 +29,11 @@ pub fn set(stock: Stock, id: Int, pieces: [Piece]) {
     drafts.retain(other => other.id != id)
     drafts.push(draft)
   })
+}
+
+// Keeps just the pins of the garments that were made before this one.
+pub fn forget_from(id: Int) {
+  @saved.change(drafts => drafts.retain(draft => draft.id < id))
 }
 
 pub fn clear() { @saved.set([]) }

@@ -52,7 +52,7 @@ pub view CuttingTable(id: Int) {
   }
 
   fn unpin(position: Int) {
-    pins.set(game.shop.stock, id, @pinned[..position] + @pinned[position + 1..])
+    game.set_pins(id, @pinned[..position] + @pinned[position + 1..])
   }
 
   // Puts the middle of the held piece under the pointer.
@@ -88,7 +88,7 @@ pub view CuttingTable(id: Int) {
       :nudge(right, down) => @held = @layout.moved(piece, piece.x + right, piece.y + down)
       :turn => @held = @layout.turned(piece)
       :pin => if @layout.misfit(piece) is none {
-        pins.set(game.shop.stock, id, @pinned + [piece])
+        game.set_pins(id, @pinned + [piece])
         @held = none
       }
       :take_off => @held = none
