@@ -1,4 +1,4 @@
-import test_tabs { css }
+import test_tabs { BrowserTab, css, wait }
 import ../helpers { open_game, text_of }
 import ../rules/cutting { Piece }
 import ../rules/prize { eight_lives }
@@ -7,10 +7,23 @@ import ../rules/shop { Move }
 
 with test_tabs
 
-fn rows_after(moves: [Move]) -> List<Text> {
+fn open_ledger(moves: [Move]) -> BrowserTab {
   tab = open_game(moves)
   tab.click("Ledger")
+  tab
+}
+
+fn rows_in(tab: BrowserTab) -> List<Text> {
+  if tab.is_visible("No results") { return [] }
   tab.texts(css("tbody tr > *")).chunks(5).map(row => row.join(" | "))
+}
+
+fn rows_after(moves: [Move]) -> List<Text> { rows_in(open_ledger(moves)) }
+
+fn search(tab: BrowserTab, words: Str) -> List<Text> {
+  tab.type("Search", words)
+  wait(1s)
+  rows_in(tab)
 }
 
 test "the ledger has the thread for an order, and then marks the order as filled" {
@@ -50,4 +63,35 @@ test "the ledger's rows are every change to the purse, in order" {
   })
 
   expect entries_of(shop).map(entry => entry.amount) == changes
+}
+
+const two_seasons: List<Move> = [
+  :serve(:tobias, 1),
+  :serve(:ned, 2),
+  :dye(3, :moss),
+  :end_season,
+  :serve(:pip, 2),
+]
+
+test "the search finds a row by its season or its amount" {
+  tab = open_ledger(two_seasons)
+  pip = "Spring, year 1 | Pip | Child's cloak no. 3 | Rent | 12p"
+  dye = "Winter, year 1 | — | Uncut wrap no. 4 | Dye | −30p"
+  ned = "Winter, year 1 | Ned | Child's cloak no. 3 | Rent | 55p"
+  tobias = "Winter, year 1 | Tobias | Cloak no. 2 | Rent | 80p"
+  expect search(tab, "winter") == [dye, ned, tobias]
+  expect search(tab, "SPRING") == [pip]
+  for amount in ["80p", "80P", "80"] { expect search(tab, amount) == [tobias] }
+
+  // A keyboard has a hyphen, where the row has a minus sign.
+  for amount in ["30p", "−30p", "-30p", "-30"] { expect search(tab, amount) == [dye] }
+  for unseen in ["summer", "01"] { expect search(tab, unseen) == [] }
+}
+
+test "seasons sort by the calendar, and amounts by value" {
+  tab = open_ledger(two_seasons)
+  tab.click("Season")
+  expect text_of(tab, "tbody tr > :nth-child(2)") == "— | Ned | Tobias | Pip"
+  tab.click("Amount")
+  expect text_of(tab, "tbody tr > :last-child") == "−30p | 12p | 55p | 80p"
 }
