@@ -3,6 +3,7 @@ import ../helpers { open_game, text_of }
 import ../rules/cutting { Piece }
 import ../rules/prize { eight_lives }
 import ../rules/random_games { play_at_random }
+import ../rules/robot { play_game }
 import ../rules/shop { Move }
 
 with test_tabs
@@ -13,9 +14,13 @@ fn open_ledger(moves: [Move]) -> BrowserTab {
   tab
 }
 
+// The rows on this page and those after it.
 fn rows_in(tab: BrowserTab) -> List<Text> {
   if tab.is_visible("No results") { return [] }
-  tab.texts(css("tbody tr > *")).chunks(5).map(row => row.join(" | "))
+  rows = tab.texts(css("tbody tr > *")).chunks(5).map(row => row.join(" | "))
+  if tab.is_disabled("Next page") { return rows }
+  tab.click("Next page")
+  rows + rows_in(tab)
 }
 
 fn rows_after(moves: [Move]) -> List<Text> { rows_in(open_ledger(moves)) }
@@ -94,4 +99,25 @@ test "seasons sort by the calendar, and amounts by value" {
   expect text_of(tab, "tbody tr > :nth-child(2)") == "— | Ned | Tobias | Pip"
   tab.click("Amount")
   expect text_of(tab, "tbody tr > :last-child") == "−30p | 12p | 55p | 80p"
+}
+
+test "any word that a row shows finds just the rows that have it" {
+  set_time_limit(5m)
+
+  (moves, reasons) = each(
+    (play_game(2, :minds_orders).moves, "Wool Thread Dye Rent Sale order"),
+    (eight_lives + [Move.serve(:tobias, 11)], "prize"),
+  )
+  tab = open_ledger(moves)
+  rows = rows_in(tab)
+  expect reasons.split(' ').list().all(reason => rows.any(row => row.contains(reason)))
+  shown = Set.of(rows.flat_map(row => row.split(' ').list().map(word => Text(word))))
+  var wrong = List<Text>()
+  for word in shown {
+    if word == "|" { continue }
+    expected = rows.filter(row => row.lower_ascii().contains(word.lower_ascii()))
+    if search(tab, word.upper_ascii()) != expected { wrong.push(word) }
+  }
+
+  expect wrong == []
 }
