@@ -31,6 +31,8 @@ It's a page of HTML and SVG, written in Stet. Stet's pages are experimental, and
 
 Each garment's label shows its ancestry and what its squares have earned. A thread joins two garments there only if squares passed from one to the other, and a patchwork names the garments that last held its scraps. The cloth book puts each bolt back together, beside its family tree, whose rows give what that bolt's squares earned in each garment.
 
+Searching the ledger for any word that a row shows finds that row, in capitals or not. Seasons sort by the calendar, and amounts by value.
+
 The game is saved in the browser, and Undo goes back to the start of the season. A tab that has fallen behind another catches up, and asks you to look again before it changes anything.
 
 A save has two limits:
@@ -116,7 +118,7 @@ These are only tested:
 - The amounts that dye and thread cost, and the number and size of snags.
 - The opening stock.
 - That the previews agree with the cut and the sewing, and the hints about where to cut, what to offer and whose order a piece would fill.
-- The ledger's rows, the ending's counts and the marks for an order.
+- The ledger's rows, search and sorting, the ending's counts and the marks for an order.
 - The count of lives that a label shows, and the record of how each ancestor looked when it was made.
 - What the page shows, and its handling of the mouse, touch, keys, pins, Undo, Take back, saving and two tabs.
 - That the customers, the almanac and the workshop's orders, cloth and buttons fit a window of 1366 by 768.

@@ -2,20 +2,22 @@
 import fields
 import extra/data_table { DataTable, column }
 import ../game
-import ../rules/calendar { Turn, date_of }
+import ../rules/calendar { date_of }
 import ../rules/shop { Deal, Purchase, Shop, opening_purse }
 import ../words { garment_name, pence }
 
-// `season` is only for sorting. It's text, because the table sets a column of numbers to the right.
-// A purchase has no customer, and a negative amount.
+// `season` and `amount` are for sorting, and their texts are what's shown and searched. `season` is
+// text, because the table sets a column of numbers to the right. A purchase has no customer, and a
+// negative amount.
 data Entry {
   id: Text,
-  turn: Turn,
   season: Text,
+  season_text: Text,
   customer: Text,
   garment: Text,
   reason: Text,
   amount: Int,
+  amount_text: Text,
 }
 
 Entry is fields.Fields
@@ -26,11 +28,11 @@ pub view Ledger() {
   live spent = game.shop.purchases.sum(purchase => purchase.pence)
 
   live columns = [
-    column("season", "Season", searchable: false),
+    column("season", "Season", searchable: false, also_shows: ["season_text"]),
     column("customer", "Customer", filter: true),
     column("garment", "Garment"),
     column("reason", "For"),
-    column("amount", "Amount", numeric: true),
+    column("amount", "Amount", numeric: true, also_shows: ["amount_text"]),
   ]
   live table = data_table.table(@entries, entry => entry.id, @columns)
 
@@ -45,9 +47,8 @@ pub view Ledger() {
       <DataTable table={@table} label="Rentals, sales and purchases">
         view cell(entry, field) {
           match field {
-            "season" => "{date_of(entry.turn)}"
-            "amount" if entry.amount < 0 => <span class="spent">"−{pence(-entry.amount)}"</span>
-            "amount" => "{pence(entry.amount)}"
+            "season" => "{entry.season_text}"
+            "amount" => <span class.spent={entry.amount < 0}>{entry.amount_text}</span>
             else => "{@table.cell_text(entry, field)}"
           }
         }
@@ -76,23 +77,25 @@ fn deal_entry(shop: Shop, number: Int, deal: Deal) -> Entry {
   if deal.won_prize { reason.add(", ninth-life prize") }
   Entry {
     id: "deal {number}",
-    turn: deal.turn,
     season: deal.turn.zero_pad(2),
+    season_text: date_of(deal.turn),
     customer: deal.villager.label,
     garment: garment_name(shop, deal.garment),
     reason,
     amount: deal.pence,
+    amount_text: pence(deal.pence),
   }
 }
 
 fn purchase_entry(shop: Shop, number: Int, purchase: Purchase) -> Entry {
   Entry {
     id: "purchase {number}",
-    turn: purchase.turn,
     season: purchase.turn.zero_pad(2),
+    season_text: date_of(purchase.turn),
     customer: "—",
     garment: garment_name(shop, purchase.garment),
     reason: purchase.goods.label,
     amount: -purchase.pence,
+    amount_text: "−{pence(purchase.pence)}",
   }
 }
