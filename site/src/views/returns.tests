@@ -1,5 +1,5 @@
-import test_tabs { css, open_tab }
-import ../helpers { open_game, text_of }
+import test_tabs { BrowserTab, css, open_tab, wait }
+import ../helpers { click_all, is_inside, open_game, open_window, text_of }
 import ../rules/cutting { Piece }
 
 with test_tabs
@@ -72,4 +72,28 @@ test "a season with no trade has no returns, whatever went before" {
   for step in ["End spring", "End it anyway"] { tab.click(step) }
   expect tab.is_visible("You served 0 of 5 customers, and took 0p.")
   expect tab.count(css("dialog li")) == 0
+}
+
+fn dialog_shows(tab: BrowserTab, selector: Str) -> Bool {
+  wait(1s)
+  is_inside(tab.bounding_box(css(selector)), tab.bounding_box(css("dialog")))
+}
+
+test "on a phone, the returns open at their top and scroll to the rest" {
+  set_time_limit(120s)
+  tab = open_window(390, 664, true, moves: [:serve(:tobias, 1), :serve(:maud, 3), :serve(:ned, 2)])
+  click_all(tab, "End winter, End it anyway")
+  expect text_of(tab, "dialog > :is(h2, p)")
+    == "Winter is over | You served 3 of 4 customers, and took 175p."
+  for part in ["h2", "> p", "li:nth-child(1)", "li:nth-child(2)"] {
+    expect dialog_shows(tab, "dialog {part}")
+  }
+
+  if each(false, true) {
+    tab.scroll_by(css("dialog h2"), 0.0, 500.0)
+    expect dialog_shows(tab, "dialog li:nth-child(3)") and dialog_shows(tab, "dialog button")
+  }
+
+  tab.press("enter")
+  expect tab.count(css("dialog")) == 0 and text_of(tab, ".date strong") == "Spring, year 1"
 }
