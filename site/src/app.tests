@@ -1,5 +1,5 @@
 import test_tabs { css, open_tab }
-import ./helpers { open_game, tab_to, text_of }
+import ./helpers { open_game, open_window, shows_whole, tab_to, text_of }
 import ./rules/robot { play_game }
 import ./rules/shop { Move, Shop }
 import ./rules/story
@@ -95,6 +95,30 @@ test "every room fits a phone in the middle of a game" {
     tab.click(room)
     expect not tab.overflows_horizontally(css("html"))
   }
+}
+
+test "every dialog opens at its top, however short the window" {
+  set_time_limit(5m)
+
+  // It's the last day of summer, with five garments out and one customer still waiting.
+  moves = play_game(2, seasons: 3).moves
+  (width, height, is_touch) = each((320, 480, true), (568, 320, true), (1133, 400, false))
+  tab = open_window(width, height, is_touch, moves: moves[..moves.size - 2])
+  var scrolled = List<Text>()
+  openings: List<(List<Text>, Text)> = [
+    (["Buy wool, 252p a bolt"], "The wool merchant"),
+    (["Not today", "How to play"], "Make every bolt last"),
+    (["New game"], "Start a new game?"),
+    (["Cancel", "Back to the shop", "End summer"], "End the season already?"),
+    (["End it anyway"], "Summer is over"),
+  ]
+  for (steps, title) in openings {
+    for step in steps { tab.click(step) }
+    heading = css("h2", text: title)
+    if not shows_whole(tab, "dialog:focus-within", heading) { scrolled.push(title) }
+  }
+
+  expect scrolled == [] and tab.count(css("dialog li")) == 5
 }
 
 test "clicking at random never breaks the page" {

@@ -1,5 +1,5 @@
 import json
-import test_tabs { BoundingBox, BrowserTab, css, open_blank_tab, open_tab }
+import test_tabs { BoundingBox, BrowserTab, css, open_blank_tab, open_tab, wait }
 import ./rules/diary { Diary }
 import ./rules/shop { Move }
 
@@ -24,6 +24,12 @@ pub fn open_window(width: Int, height: Int, is_touch: Bool, moves: [Move] = []) 
 pub fn is_inside(box: BoundingBox, frame: BoundingBox) -> Bool {
   frame.x <= box.x <= box.x + box.width <= frame.x + frame.width
     and frame.y <= box.y <= box.y + box.height <= frame.y + frame.height
+}
+
+// Whether none of the target is scrolled out of the element that `frame` selects.
+pub fn shows_whole(tab: BrowserTab, frame: Str, target: Str) -> Bool {
+  wait(1s)
+  is_inside(tab.bounding_box(target), tab.bounding_box(css(frame)))
 }
 
 pub fn click_all(tab: BrowserTab, targets: Str) {

@@ -1,13 +1,8 @@
 import test_tabs { BrowserTab, css, wait }
-import ../helpers { is_inside, open_window, text_of }
+import ../helpers { is_inside, open_window, shows_whole, text_of }
 import ../rules/robot { play_game }
 
 with test_tabs
-
-fn shows_whole(tab: BrowserTab, list: Str, target: Str) -> Bool {
-  wait(1s)
-  is_inside(tab.bounding_box(target), tab.bounding_box(css(list)))
-}
 
 test "a tablet held sideways shows a whole garment, and scrolls to the rest" {
   set_time_limit(120s)

@@ -1,5 +1,5 @@
-import test_tabs { BrowserTab, css, open_tab, wait }
-import ../helpers { click_all, is_inside, open_game, open_window, text_of }
+import test_tabs { css, open_tab }
+import ../helpers { click_all, open_game, open_window, shows_whole, text_of }
 import ../rules/cutting { Piece }
 
 with test_tabs
@@ -74,11 +74,6 @@ test "a season with no trade has no returns, whatever went before" {
   expect tab.count(css("dialog li")) == 0
 }
 
-fn dialog_shows(tab: BrowserTab, selector: Str) -> Bool {
-  wait(1s)
-  is_inside(tab.bounding_box(css(selector)), tab.bounding_box(css("dialog")))
-}
-
 test "on a phone, the returns open at their top and scroll to the rest" {
   set_time_limit(120s)
   tab = open_window(390, 664, true, moves: [:serve(:tobias, 1), :serve(:maud, 3), :serve(:ned, 2)])
@@ -86,12 +81,13 @@ test "on a phone, the returns open at their top and scroll to the rest" {
   expect text_of(tab, "dialog > :is(h2, p)")
     == "Winter is over | You served 3 of 4 customers, and took 175p."
   for part in ["h2", "> p", "li:nth-child(1)", "li:nth-child(2)"] {
-    expect dialog_shows(tab, "dialog {part}")
+    expect shows_whole(tab, "dialog", css("dialog {part}"))
   }
 
   if each(false, true) {
     tab.scroll_by(css("dialog h2"), 0.0, 500.0)
-    expect dialog_shows(tab, "dialog li:nth-child(3)") and dialog_shows(tab, "dialog button")
+    expect shows_whole(tab, "dialog", css("dialog li:nth-child(3)"))
+    expect shows_whole(tab, "dialog", "Open for spring")
   }
 
   tab.press("enter")
