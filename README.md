@@ -122,6 +122,7 @@ These are only tested:
 - The count of lives that a label shows, and the record of how each ancestor looked when it was made.
 - What the page shows, and its handling of the mouse, touch, keys, pins, Undo, Take back, saving and two tabs.
 - That the customers, the almanac and the workshop's orders, cloth and buttons fit a window of 1366 by 768.
+- That each dialog, such as a season's returns, opens at its top in a window that's too short for it.
 - That the rail shows a whole row. It's tried in windows from 320 to 1920px wide, by mouse and by Chromium's emulation of touch.
 - The balance. In eight villages, a simple robot wins the shop if it recuts, dyes and minds the orders. Robots that never recut lose, even if they dye and buy up to three bolts. A cleverer player hasn't been ruled out.
 

@@ -13,7 +13,10 @@ pub view Merchant(on.close) {
   live seasons_left = turn_count - game.shop.turn
   live square_count = Pattern.bolt.square_count()
 
-  <dialog.Dialog aria-labelledby="merchant-title" on.close={on.close()}>
+  // The browser scrolls down to the button that has the focus.
+  task open_at_top { Window.scroll("merchant", 0, 0) }
+
+  <dialog.Dialog id="merchant" aria-labelledby="merchant-title" on.close={on.close()}>
     <h2 id="merchant-title">"The wool merchant"</h2>
     <p>
       "A bolt of {@square_count} squares is {pence(bolt_price)}, in any color. "

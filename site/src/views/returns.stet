@@ -21,7 +21,15 @@ pub view Returns(before: Shop, on.close) {
   live rentals = @deals.filter(deal => deal.pattern != :patch)
   live turn = game.shop.turn
 
-  <dialog.AlertDialog class="roomy" aria-labelledby="returns-title" on.close={on.close()}>
+  // The browser scrolls down to the button that has the focus.
+  task open_at_top { Window.scroll("returns", 0, 0) }
+
+  <dialog.AlertDialog
+    id="returns"
+    class="roomy"
+    aria-labelledby="returns-title"
+    on.close={on.close()}
+  >
     <h2 id="returns-title">"{season_of(before.turn).label} is over"</h2>
     <p>
       "You served {@deals.size} of {before.customers().size} customers, "

@@ -1,5 +1,5 @@
 import test_tabs { BrowserTab, css, open_tab, wait }
-import ../helpers { open_game, tab_to, text_of }
+import ../helpers { open_game, open_window, tab_to, text_of }
 import ../rules/patterns { Pattern }
 import ../rules/robot { play_game }
 import ../words { garment_name }
@@ -98,6 +98,15 @@ test "a laptop shows everyone in the almanac, and all of How to play" {
   expect out_of_view(tab, [css(".almanac li")], 1366, 768) == []
   tab.click("How to play")
   expect out_of_view(tab, [css("dialog section"), "Back to the shop"], 1366, 768) == []
+}
+
+test "a laptop shows all of the longest returns, and their button" {
+  set_time_limit(120s)
+  moves = play_game(2, seasons: 3).moves
+  tab = open_window(1366, 768, each(false, true), moves: moves[..moves.size - 1])
+  tab.click("End summer")
+  expect tab.count(css("dialog li")) == 6
+  expect out_of_view(tab, [css("dialog :is(h2, li, button)")], 1366, 768) == []
 }
 
 test "the cat's longest lesson pushes nothing off a laptop" {
