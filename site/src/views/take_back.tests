@@ -164,3 +164,20 @@ test "a finger takes a rental back" {
   tab.tap("Take back from Tobias")
   expect text_of(tab, "#purse") == "30p"
 }
+
+test "a patch is said to be sold, and can still be taken back" {
+  tab = open_game([
+    :serve(:tobias, 1),
+    :end_season,
+    :end_season,
+    :end_season,
+    :cut(1, [at(:patch, 4, 3)]),
+  ])
+  click_all(tab, "Patch no. 5, Sell to Anselm for 10p")
+  expect text_of(tab, "#outlook") == "Sold to Anselm."
+  tab.click("How to play")
+  expect tab.has_text(css("dialog"), "Patches are sold, not rented.")
+  expect not tab.has_text(css("dialog"), "for good")
+  click_all(tab, "Back to the shop, Take back from Anselm")
+  expect text_of(tab, "#purse") == "110p"
+}
