@@ -4,7 +4,9 @@ import ../helpers { click_all, open_game, tab_to, text_of }
 import ../rules/diary { Diary }
 import ../rules/orders { at }
 import ../rules/prize { eight_lives }
+import ../rules/robot { play_game }
 import ../rules/shop { Move }
+import ../words { garment_name }
 
 with test_tabs
 
@@ -180,4 +182,28 @@ test "a patch is said to be sold, and can still be taken back" {
   expect not tab.has_text(css("dialog"), "for good")
   click_all(tab, "Back to the shop, Take back from Anselm")
   expect text_of(tab, "#purse") == "110p"
+}
+
+test "while a deal can be taken back, the page says who has the garment and never that it's final" {
+  set_time_limit(5m)
+  final_words = ["for good", "forever", "for ever", "permanent", "can't be undone"]
+
+  // The last day of an autumn has both rentals and sales.
+  robot = play_game(2, seasons: 4)
+  diary = Diary { moves: robot.moves[..robot.moves.size - 1] }
+  (tab, shop) = (open_game(diary.moves), diary.replay())
+  deals = shop.deals.filter(deal => deal.turn == shop.turn)
+  expect 0 < deals.count(deal => deal.pattern == :patch) < deals.size
+
+  for deal in deals {
+    tab.click(garment_name(shop, deal.garment))
+    expect tab.is_enabled("Take back from {deal.villager.label}")
+    expect tab.has_text(css("#outlook"), deal.villager.label)
+    expect final_words.filter(word => tab.screen().contains(word)) == []
+  }
+
+  for place in ["Almanac", "Cloth book", "Ledger", "How to play"] {
+    tab.click(place)
+    expect final_words.filter(word => tab.screen().contains(word)) == []
+  }
 }
