@@ -62,7 +62,7 @@ view GarmentOnBench(id: Int) {
 fn outlook(shop: Shop, id: Int) -> Text {
   if shop.deal_for(id) is some(deal) {
     name = deal.villager.label
-    if deal.pattern == :patch { return "Sewn onto {name}'s clothes for good." }
+    if deal.pattern == :patch { return "Sold to {name}." }
     return "{name} has this until the end of the season."
   }
 

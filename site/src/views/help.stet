@@ -29,7 +29,7 @@ pub view Help(on.close) {
       </Lesson>
       <Lesson title="Waste nothing">
         "Offcuts go in the scrap bag, to be sewn as patchwork. Dye hides fading, and people pay "
-        "extra for their favorite color. Patches are sold for good."
+        "extra for their favorite color. Patches are sold, not rented."
       </Lesson>
       <Lesson title="Cloth only gets smaller">
         "A scrap can be sewn only into a pattern with fewer squares than the last garment that held "
