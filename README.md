@@ -37,7 +37,7 @@ The game is saved in the browser, and Undo goes back to the start of the season.
 
 A save has two limits:
 
-- **It may not outlast a change of rules.** Its moves are played again under today's rules, even if that gives a different shop. If one of them is refused, the page says so and starts a new game.
+- **It may not outlast a change of rules.** Its moves are played again under today's rules, even if that gives a different shop. If one of them is refused, the page says so and starts a new game. There's no way back to the old one.
 - **It may not outlast a crash.** If the browser crashes, the last minute of play can be lost.
 
 ## Where the brief was silent
