@@ -1,6 +1,6 @@
 import json
 import test_tabs { css, open_tab }
-import ./helpers { open_game, text_of }
+import ./helpers { click_all, open_game, text_of }
 import ./rules/cutting { Piece }
 
 with test_tabs
@@ -79,4 +79,14 @@ test "moves that couldn't be saved aren't lost, or taken for another tab's" {
   for step in ["End winter", "End it anyway"] { tab.click(step) }
   expect tab.stored(:local, "nine-lives")
     == json.encode(Diary { moves: first_winter + [Move.end_season] })
+}
+
+test "Undo opens the workshop, with the garment that it gave back on the table" {
+  tab = open_tab("/")
+  click_all(tab, "Rent to Tobias for 80p, Uncut wrap no. 4, Dye it moss green, Child's cloak no. 3")
+  shown = "#purse, [role=tab][aria-selected=true], .bench h2"
+  click_all(tab, "Ledger, Undo")
+  expect text_of(tab, shown) == "110p | Workshop | Uncut wrap no. 4"
+  click_all(tab, "Almanac, Undo")
+  expect text_of(tab, shown) == "30p | Workshop | Cloak no. 2"
 }

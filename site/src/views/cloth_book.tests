@@ -1,5 +1,5 @@
 import test_tabs { css, wait }
-import ../helpers { open_game, text_of }
+import ../helpers { click_all, open_game, text_of }
 import ../rules/cutting { Piece }
 import ../rules/random_games { play_at_random, watch_handovers }
 import ../rules/robot { play_game }
@@ -127,4 +127,21 @@ test "each row of a family tree hangs from a garment that handed it some of that
       for child in row.children { expect links.has((row.id, child.id)) }
     }
   }
+}
+
+test "a click on the bolt's map tells the story of the last garment that was cut there" {
+  tab = open_game([
+    :serve(:tobias, 1),
+    :end_season,
+    :cut(1, [Piece { pattern: :vest, x: 2, y: 2 }]),
+  ])
+  tab.click("Cloth book")
+  expect text_of(tab, "#bolt-1 .story h3") == "Vest no. 5"
+
+  // This is the middle of the fourth square of the bottom row.
+  tab.point_at(css("#bolt-1 svg[role=img]"), 35.0, 65.0)
+  tab.pointer_down()
+  tab.pointer_up()
+  expect text_of(tab, "#bolt-1 :is(.story h3, .total)")
+    == "Cloak no. 2 | These 46 squares have earned 80p"
 }

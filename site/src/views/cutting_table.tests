@@ -1,5 +1,5 @@
 import test_tabs { BrowserTab, css, open_blank_tab, open_tab, wait }
-import ../helpers { open_game, text_of }
+import ../helpers { click_all, open_game, text_of }
 import ../rules/shop { Move }
 import ../rules/village { Villager }
 
@@ -264,4 +264,39 @@ test "the table doesn't promise an order a piece that would be too cold for its 
   tab.click("Vest pattern")
   expect text_of(tab, "#table-status")
     == "This vest would have warmth 3, too cold for Rowan's order. Click to pin it."
+}
+
+test "a held piece outlasts a look at the almanac, and pins come off newest first" {
+  tab = open_tab("/")
+  click_all(tab, "Vest pattern, Pin, Cap pattern, Pin, Patch pattern")
+  patch = tab.attribute(css(".held .tissue"), "d")
+  click_all(tab, "Almanac, Workshop")
+  expect text_of(tab, ".held text") == "Patch" and tab.attribute(css(".held .tissue"), "d") == patch
+
+  click_all(tab, "Child's cloak no. 3, Cloak no. 2")
+  expect tab.count(css(".held")) == 0 and text_of(tab, ".pinned text") == "Vest | Cap"
+  expect tab.is_visible("Squares left over: 26 for the scrap bag, and 0 for the waste pile.")
+  tab.click("Take off")
+  expect text_of(tab, ".pinned text") == "Vest"
+  expect tab.is_visible("Squares left over: 32 for the scrap bag, and 0 for the waste pile.")
+  tab.press_in(css("#board"), "escape")
+  expect tab.count(css(".pinned")) == 0 and tab.is_disabled("Take off")
+  expect text_of(tab, "#table-status") == "Choose a pattern to lay on the cloth."
+}
+
+// How many squares wide and high the held piece is drawn. Its path has an "M" for each square.
+fn held_size(tab: BrowserTab) -> (Int, Int) {
+  path = tab.attribute(css(".held .tissue"), "d") else panic("a piece is held")
+  corners = path.split('M').list()[1..].map(square => Text(square.cut('h').0))
+  (columns, rows) =
+    (corners.map(it => Text(it.cut(' ').0)), corners.map(it => Text(it.cut(' ').1 else "")))
+  (Set.of(columns).size, Set.of(rows).size)
+}
+
+test "a right click turns the held piece, and pins nothing" {
+  tab = open_tab("/")
+  click_all(tab, "Uncut wrap no. 4, Cap pattern")
+  expect held_size(tab) == (2, 4)
+  tab.right_click(css("#board"))
+  expect held_size(tab) == (4, 2) and tab.count(css(".pinned")) == 0
 }

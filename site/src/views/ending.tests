@@ -1,5 +1,5 @@
 import test_tabs { css }
-import ../helpers { open_game, text_of }
+import ../helpers { click_all, open_game, text_of }
 import ../rules/cutting { Piece }
 import ../rules/prize { eight_lives }
 import ../rules/robot { play_game }
@@ -93,4 +93,19 @@ test "the ending names several garments, if several reached nine lives" {
     else panic("two lines reach nine in this game")
   expect text_of(open_game(robot.moves, seed: 0), "#nine-lives")
     == "{first} and {second} reached nine lives."
+}
+
+test "a cap that's cut in the last season has no takers, and is folded away at the end" {
+  tab = open_game(List.filled(11, Move.end_season))
+  click_all(tab, "Cap pattern, Pin, Cut 1 piece")
+  expect text_of(tab, ".bench h2, #outlook")
+    == "Cap no. 5 | Nobody who's expected would take this as it is."
+  tab.click("Almanac")
+  expect text_of(tab, ".almanac") == "The almanac ends with the last harvest."
+  click_all(tab, "End autumn, End it anyway, Count the purse")
+  expect text_of(tab, "#verdict, #margin")
+    == "The landlord keeps the shop | After three years, you're 1,370p short of the 1,400p."
+  expect text_of(tab, "[role=tab][aria-selected=true]") == "Cloth book"
+  click_all(tab, "Workshop, Cap no. 5")
+  expect text_of(tab, "#outlook") == "Folded away, now that the three years are over."
 }

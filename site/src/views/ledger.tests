@@ -1,5 +1,5 @@
 import test_tabs { BrowserTab, css, wait }
-import ../helpers { open_game, text_of }
+import ../helpers { click_all, open_game, text_of }
 import ../rules/cutting { Piece }
 import ../rules/prize { eight_lives }
 import ../rules/random_games { play_at_random }
@@ -120,4 +120,17 @@ test "any word that a row shows finds just the rows that have it" {
   }
 
   expect wrong == []
+}
+
+test "a filter leaves one customer's rows, and the accounts still count everyone's" {
+  tab = open_ledger([
+    :serve(:tobias, 1), :serve(:ned, 2), :end_season, :serve(:ned, 2), :dye(3, :moss),
+  ])
+  click_all(tab, "Filter by Customer, Ned")
+  expect rows_in(tab) == [
+    "Spring, year 1 | Ned | Child's cloak no. 3 | Rent | 13p",
+    "Winter, year 1 | Ned | Child's cloak no. 3 | Rent | 55p",
+  ]
+  expect text_of(tab, "#accounts")
+    == "You began with 30p, took 148p, and spent 30p on wool, dye and thread."
 }

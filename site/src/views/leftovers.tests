@@ -1,6 +1,7 @@
 import test_tabs { BrowserTab, css, open_blank_tab, open_tab, role, wait }
-import ../helpers { open_game, tab_to, text_of }
+import ../helpers { click_all, open_game, tab_to, text_of }
 import ../rules/shop { Move }
+import ../rules/village { Villager }
 
 with test_tabs
 
@@ -162,4 +163,25 @@ test "an order's preview goes when another order is chosen" {
   tab.click(css("#order-ned"))
   expect tab.count(css(".bench .primary")) == 0
   expect text_of(tab, "#bag-status") == "The cloth of no. 3 is marked: 0 of 62 scraps."
+}
+
+test "a preview goes back in the bag at no cost, and an empty bag says so" {
+  tab = open_tab("/")
+  click_all(tab, "Scrap bag: 16, Vest pattern, Back in the bag")
+  expect tab.count(css(".bench .square")) == 16 and text_of(tab, "#purse") == "30p"
+  expect tab.is_disabled("Undo")
+  expect text_of(tab, "#bag-status") == "Choose a pattern to see what the scraps would make."
+  click_all(tab, "Vest pattern, Sew it for 14p, Scrap bag: 2, Patch pattern, Sew it for 2p")
+  tab.click("Scrap bag: 0")
+  expect text_of(tab, "#purse, .stage") == "14p | The bag is empty. Offcuts end up here."
+}
+
+test "the bag warns that a vest is too cold for its order, and would still sew it" {
+  wearers: List<Villager> = [:tobias, :maud, :rowan, :petra]
+  tab = open_game(wearers.flat_map(villager => [Move.serve(villager, 1), :end_season]))
+  expect text_of(tab, "#purse") == "144p"
+  for step in ["Unpick", css("#order-rowan"), "Sew for Rowan's order"] { tab.click(step) }
+  expect text_of(tab, "#bag-status")
+    == "The soundest 14 scraps from no. 2 make a vest of warmth 3. It's too cold for Rowan's order."
+  expect tab.is_enabled("Sew it for 14p")
 }
