@@ -35,10 +35,12 @@ Searching the ledger for any word that a row shows finds that row, in capitals o
 
 The game is saved in the browser, and Undo goes back to the start of the season. A tab that has fallen behind another catches up, and asks you to look again before it changes anything.
 
-A save has two limits:
+The game has four limits:
 
-- **It may not outlast a change of rules.** Its moves are played again under today's rules, even if that gives a different shop. If one of them is refused, the page says so and starts a new game. There's no way back to the old one.
-- **It may not outlast a crash.** If the browser crashes, the last minute of play can be lost.
+- **A save may not outlast a change of rules.** Its moves are played again under today's rules, even if that gives a different shop. If one of them is refused, the page says so and starts a new game. There's no way back to the old one.
+- **A save may not outlast a crash.** If the browser crashes, the last minute of play can be lost.
+- **A game that stands in for an unreadable save loses its pins on a reload,** until its first move.
+- **At 320px wide, the page scrolls sideways.**
 
 ## Where the brief was silent
 

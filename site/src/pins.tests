@@ -146,3 +146,23 @@ test "an undone garment's pins don't come back after a spell of full storage" {
   tab.click("Vest no. 5")
   expect on_table(tab) == "Vest no. 5"
 }
+
+test "pinning doesn't replace an unreadable save, so a reload before the first move loses the pins" {
+  tab = open_game([:buy(:moss)])
+  unreadable = tab.stored(:local, "nine-lives")
+  click_all(tab, "Vest pattern, Pin")
+  expect on_table(tab) == "Cloak no. 2 | Vest" and tab.stored(:local, "nine-lives") == unreadable
+  tab.reload()
+  expect on_table(tab) == "Cloak no. 2"
+}
+
+test "pins that an earlier version saved are still there" {
+  tab = open_game([])
+  unworn = List.filled(22, "0").join(",")
+  cap = `{"pattern":"child_cap","x":1,"y":2,"turns":0}`
+  draft = `{"id":2,"pattern":"child_cloak","wear":[` + unworn + `],"pieces":[` + cap + `]}`
+  tab.store(:local, "nine-lives-pins", "[{draft}]")
+  tab.reload()
+  tab.click("Child's cloak no. 3")
+  expect on_table(tab) == "Child's cloak no. 3 | Child's cap"
+}
