@@ -1,18 +1,6 @@
-import ./cutting { Piece }
-import ./shop { Move, Refusal, Shop }
-import ./village { Customer }
+import ./fixtures { at, child_cloak, cloak, maud_in_spring, offer, shop_after, wrap }
+import ./shop { Move, Refusal }
 import ./story
-
-// Ids count from 0, and the page's numbers from 1, so this is Cloak no. 2.
-const cloak = 1
-const child_cloak = 2
-const wrap = 3
-
-pub fn shop_after(moves: [Move]) -> Shop {
-  var shop = Shop(2)
-  for move in moves { shop.play(move) }
-  shop
-}
 
 const tobias_patch = Order { villager: :tobias, turn: 3, pattern: :patch, source: cloak }
 const ned_vest = Order { villager: :ned, turn: 1, pattern: :child_vest, source: child_cloak }
@@ -56,19 +44,6 @@ test "a closed shop has no open orders" {
   shop.play(:end_season)
   expect shop.open_orders().is_empty() and shop.orders.size == 1
 }
-
-// Places are counted from 1, as a player would.
-pub fn at(pattern: Pattern, column: u8, row: u8) -> Piece {
-  Piece { pattern, x: column - 1, y: row - 1 }
-}
-
-pub fn offer(shop: Shop, villager: Villager, id: Int) -> Int {
-  customer = shop.waiting().first_where(it => it.villager == villager) else panic("they're waiting")
-  expect shop.objection(customer, id) is none
-  shop.quote(customer, id).total()
-}
-
-const maud_in_spring: List<Move> = [:serve(:maud, cloak), :end_season]
 
 test "only the customer who ordered it pays double, and dye makes no difference to that" {
   var shop = shop_after(maud_in_spring + [Move.cut(cloak, [at(:vest, 3, 3)])])

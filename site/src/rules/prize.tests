@@ -1,34 +1,7 @@
-import ./orders { at, offer, shop_after }
+import ./fixtures { eight_lives, offer, shop_after }
 import ./prospects
 import ./shop { Move }
 import ./story
-
-// Cloak no. 2 goes to Tobias, and then its caps and two of its patches to seven others. That leaves
-// Patches no. 12 and 13 on the rail in autumn, with Tobias waiting for the one that he ordered.
-pub const eight_lives: List<Move> = [
-  :serve(:tobias, 1),
-  :end_season,
-  :end_season,
-  :cut(1, [
-    at(:cap, 3, 1),
-    at(:cap, 1, 6),
-    at(:cap, 5, 6),
-    at(:child_cap, 2, 3),
-    at(:child_cap, 5, 3),
-    at(:patch, 4, 5),
-    at(:patch, 2, 5),
-    at(:patch, 6, 5),
-    at(:patch, 4, 3),
-  ]),
-  :serve(:hilda, 4),
-  :serve(:osric, 5),
-  :serve(:rowan, 6),
-  :serve(:pip, 7),
-  :serve(:wren, 8),
-  :end_season,
-  :serve(:anselm, 9),
-  :serve(:pip, 10),
-]
 
 test "the ninth life pays 90p on top of the double, and the eighth and tenth pay nothing more" {
   var shop = shop_after(eight_lives[..eight_lives.size - 1])

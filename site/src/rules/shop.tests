@@ -1,18 +1,6 @@
+import ./fixtures { child_cloak, cloak, first_village, shop_after, wrap }
 import ./patterns { Zone }
 import ./story
-
-// In this village the first winter brings Tobias, Tilly, Maud and Ned, and the first spring brings
-// Anselm, Pip, Agnes, Ned and Maud.
-const seed = 2
-const cloak = 1
-const child_cloak = 2
-const wrap = 3
-
-fn shop_after(moves: [Move]) -> Shop {
-  var shop = Shop(seed)
-  for move in moves { shop.play(move) }
-  shop
-}
 
 test "a rented cloak earns at once, and comes back worn and faded" {
   var shop = shop_after([:serve(:tobias, cloak)])
@@ -47,7 +35,7 @@ test "each rental is worn by the habit of the one who had it" {
 }
 
 test "each season adds its own fading to what was there" {
-  var shop = Shop(seed), fades = List<Int>()
+  var shop = Shop(first_village), fades = List<Int>()
   for _ in 0..3 {
     shop.play(:serve(shop.customers()[0].villager, cloak))
     shop.play(:end_season)
@@ -178,7 +166,7 @@ test "the shop closes after twelve seasons" {
 }
 
 test "no move panics, however odd" (moves: List<Move>) {
-  var shop = Shop(seed)
+  var shop = Shop(first_village)
   for move in moves {
     shop.play(move) catch _ { continue }
   }

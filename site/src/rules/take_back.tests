@@ -1,5 +1,5 @@
 import ./diary { Diary, Obstacle, OutOfDate }
-import ./prize { eight_lives }
+import ./fixtures { eight_lives }
 import ./random_games { watch_handovers }
 import ./robot { play_game }
 import ./shop { Move, Purchase, Shop }
@@ -65,8 +65,8 @@ test "the prize isn't passed to a tenth life, and a tenth life can go without mo
 
 type Outcome = taken_back | short_of_money | prize_moved
 
-// What the ticket's words and the standing rules ask for, worked out with no second replay.
-// `purses` has the purse after each move from that deal on.
+// What README.md's rules for taking back ask for, worked out with no second replay. `purses` has
+// the purse after each move from that deal on.
 fn expected(shop: Shop, position: Int, purses: [Int]) -> Outcome {
   kept = shop.deals[..position] + shop.deals[position + 1..]
   for earlier, deal in kept {

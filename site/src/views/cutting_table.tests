@@ -1,7 +1,6 @@
 import test_tabs { BrowserTab, css, open_blank_tab, open_tab, wait }
 import ../helpers { click_all, open_game, text_of }
-import ../rules/shop { Move }
-import ../rules/village { Villager }
+import ../rules/fixtures { maud_in_spring, worn_all_year }
 
 with test_tabs
 
@@ -102,7 +101,7 @@ test "the table says what cutting would throw away, and who wants each pattern" 
 }
 
 test "the table foretells how warm a piece of worn cloth will be" {
-  tab = open_game([:serve(:maud, 1), :end_season])
+  tab = open_game(maud_in_spring)
   tab.click("Child's vest pattern")
   for _ in 0..8 { tab.press("down") }
   expect tab.is_visible("This child's vest would have warmth 4. Click to pin it.")
@@ -229,7 +228,7 @@ fn move_to(tab: BrowserTab, column: Int, row: Int) {
 }
 
 test "the table says whose order a piece would fill" {
-  tab = open_game([:serve(:maud, 1), :end_season])
+  tab = open_game(maud_in_spring)
   tab.click("Vest pattern")
   move_to(tab, 3, 3)
   expect text_of(tab, "#table-status")
@@ -258,9 +257,7 @@ test "the table names everyone who has ordered that piece" {
 }
 
 test "the table doesn't promise an order a piece that would be too cold for its season" {
-  // Rowan orders a vest for the late thaw, which needs warmth 4.
-  wearers: List<Villager> = [:tobias, :maud, :rowan, :petra]
-  tab = open_game(wearers.flat_map(villager => [Move.serve(villager, 1), :end_season]))
+  tab = open_game(worn_all_year)
   tab.click("Vest pattern")
   expect text_of(tab, "#table-status")
     == "This vest would have warmth 3, too cold for Rowan's order. Click to pin it."

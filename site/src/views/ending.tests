@@ -1,7 +1,7 @@
 import test_tabs { css }
 import ../helpers { click_all, open_game, text_of }
 import ../rules/cutting { Piece }
-import ../rules/prize { eight_lives }
+import ../rules/fixtures { eight_lives }
 import ../rules/robot { play_game }
 import ../rules/shop { Move }
 import ../rules/story

@@ -1,7 +1,7 @@
 import test_tabs { BrowserTab, css, open_blank_tab, open_tab, role, wait }
 import ../helpers { click_all, open_game, tab_to, text_of }
+import ../rules/fixtures { maud_in_spring, worn_all_year }
 import ../rules/shop { Move }
-import ../rules/village { Villager }
 
 with test_tabs
 
@@ -131,7 +131,7 @@ test "a patch stays on the rail, and the table says why" {
 }
 
 test "the bag refuses an order until its cloth is unpicked, and then sews it from that alone" {
-  tab = open_game([:serve(:maud, 1), :end_season])
+  tab = open_game(maud_in_spring)
   for step in ["Scrap bag: 16", css("#order-maud"), "Sew for Maud's order"] { tab.click(step) }
   expect text_of(tab, "#bag-status") == "A vest needs 14 scraps from no. 2, and none will do."
   expect tab.count(css(".bench .primary")) == 0
@@ -177,8 +177,7 @@ test "a preview goes back in the bag at no cost, and an empty bag says so" {
 }
 
 test "the bag warns that a vest is too cold for its order, and would still sew it" {
-  wearers: List<Villager> = [:tobias, :maud, :rowan, :petra]
-  tab = open_game(wearers.flat_map(villager => [Move.serve(villager, 1), :end_season]))
+  tab = open_game(worn_all_year)
   expect text_of(tab, "#purse") == "144p"
   for step in ["Unpick", css("#order-rowan"), "Sew for Rowan's order"] { tab.click(step) }
   expect text_of(tab, "#bag-status")

@@ -1,7 +1,7 @@
 import test_tabs { css, open_tab }
 import ../helpers { open_game, tab_to, text_of }
 import ../rules/cutting { Piece }
-import ../rules/prize { eight_lives }
+import ../rules/fixtures { eight_lives }
 
 with test_tabs
 

@@ -2,8 +2,7 @@ import json
 import test_tabs { BrowserTab, css, open_blank_tab, open_tab, wait }
 import ../helpers { click_all, open_game, tab_to, text_of }
 import ../rules/diary { Diary }
-import ../rules/orders { at }
-import ../rules/prize { eight_lives }
+import ../rules/fixtures { at, eight_lives, maud_in_spring }
 import ../rules/robot { play_game }
 import ../rules/shop { Move }
 import ../words { garment_name }
@@ -51,8 +50,6 @@ test "the season's other moves stay, and Undo goes back through them alone" {
   click_all(tab, "Undo, Undo")
   expect text_of(tab, "#purse") == "30p" and tab.is_disabled("Undo")
 }
-
-const maud_in_spring: List<Move> = [:serve(:maud, 1), :end_season]
 
 test "an order that was filled is open again, and is counted once when it's filled again" {
   set_time_limit(120s)
