@@ -1,5 +1,5 @@
 import test_tabs { css, open_tab }
-import ./helpers { open_game, open_window, shows_whole, tab_to, text_of }
+import ./helpers { open_game, shows_whole, tab_to, text_of }
 import ./rules/robot { play_game }
 import ./rules/shop { Move, Shop }
 import ./rules/story
@@ -103,7 +103,7 @@ test "every dialog opens at its top, however short the window" {
   // It's the last day of summer, with five garments out and one customer still waiting.
   moves = play_game(2, seasons: 3).moves
   (width, height, is_touch) = each((320, 480, true), (568, 320, true), (1133, 400, false))
-  tab = open_window(width, height, is_touch, moves: moves[..moves.size - 2])
+  tab = open_game(moves[..moves.size - 2], window: (width, height), is_touch: is_touch)
   var scrolled = List<Text>()
   openings: List<(List<Text>, Text)> = [
     (["Buy wool, 252p a bolt"], "The wool merchant"),

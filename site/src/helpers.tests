@@ -1,22 +1,21 @@
+// What the page's tests share. rules/fixtures.tests has the games that they start from.
 import json
-import test_tabs { BoundingBox, BrowserTab, css, open_blank_tab, open_tab, wait }
+import test_tabs { BoundingBox, BrowserTab, css, open_blank_tab, wait }
 import ./rules/diary { Diary }
+import ./rules/fixtures { first_village }
 import ./rules/shop { Move }
 
-// Opens a game with these moves already made, in the first village unless it's given another.
-pub fn open_game(moves: [Move], seed: u32 = 2) -> BrowserTab {
-  tab = open_tab("/")
-  tab.store(:local, "nine-lives", json.encode(Diary { seed, moves }))
-  tab.reload()
-  tab
-}
-
-// The same in the first village, in a window of this size.
-pub fn open_window(width: Int, height: Int, is_touch: Bool, moves: [Move] = []) -> BrowserTab {
+// Opens a game with these moves already made. `window` is a width and a height.
+pub fn open_game(
+  moves: [Move],
+  seed: u32 = first_village,
+  window: (Int, Int)? = none,
+  is_touch: Bool = false,
+) -> BrowserTab {
   tab = open_blank_tab()
   if is_touch { tab.add_touch_screen() }
-  tab.resize(width, height)
-  tab.store(:local, "nine-lives", json.encode(Diary { moves }))
+  if window is some((width, height)) { tab.resize(width, height) }
+  tab.store(:local, "nine-lives", json.encode(Diary { seed, moves }))
   tab.visit("/")
   tab
 }
@@ -46,4 +45,26 @@ pub fn tab_to(tab: BrowserTab, target: Str) -> Bool {
   }
 
   false
+}
+
+pub type Device = mouse | finger | keyboard
+
+pub fn press_with(tab: BrowserTab, device: Device, target: Str) {
+  match device {
+    :mouse => tab.click(target)
+    :finger => tab.tap(target)
+    :keyboard => {
+      expect tab_to(tab, target)
+      tab.press("enter")
+    }
+  }
+}
+
+// The ledger's rows on this page and those after it.
+pub fn ledger_rows(tab: BrowserTab) -> List<Text> {
+  if tab.is_visible("No results") { return [] }
+  rows = tab.texts(css("tbody tr > *")).chunks(5).map(row => row.join(" | "))
+  if tab.is_disabled("Next page") { return rows }
+  tab.click("Next page")
+  rows + ledger_rows(tab)
 }

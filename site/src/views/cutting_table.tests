@@ -1,4 +1,4 @@
-import test_tabs { BrowserTab, css, open_blank_tab, open_tab, wait }
+import test_tabs { BrowserTab, css, open_tab, wait }
 import ../helpers { click_all, open_game, text_of }
 import ../rules/fixtures { maud_in_spring, worn_all_year }
 
@@ -49,9 +49,7 @@ test "the mouse pins a pattern where it points, and lifts it again" {
 }
 
 test "a finger slides a pattern, and an interrupted slide pins nothing" {
-  tab = open_blank_tab()
-  tab.add_touch_screen()
-  tab.visit("/")
+  tab = open_game([], is_touch: true)
   tab.tap("Child's vest pattern")
   tab.finger_down(css("#board"), middle(1.0), middle(5.0))
   tab.finger_move(css("#board"), middle(5.0), middle(2.0))

@@ -1,5 +1,5 @@
 import test_tabs { BrowserTab, css, wait }
-import ../helpers { click_all, open_game, text_of }
+import ../helpers { click_all, ledger_rows, open_game, text_of }
 import ../rules/cutting { Piece }
 import ../rules/fixtures { eight_lives }
 import ../rules/random_games { play_at_random }
@@ -14,21 +14,12 @@ fn open_ledger(moves: [Move]) -> BrowserTab {
   tab
 }
 
-// The rows on this page and those after it.
-fn rows_in(tab: BrowserTab) -> List<Text> {
-  if tab.is_visible("No results") { return [] }
-  rows = tab.texts(css("tbody tr > *")).chunks(5).map(row => row.join(" | "))
-  if tab.is_disabled("Next page") { return rows }
-  tab.click("Next page")
-  rows + rows_in(tab)
-}
-
-fn rows_after(moves: [Move]) -> List<Text> { rows_in(open_ledger(moves)) }
+fn rows_after(moves: [Move]) -> List<Text> { ledger_rows(open_ledger(moves)) }
 
 fn search(tab: BrowserTab, words: Str) -> List<Text> {
   tab.type("Search", words)
   wait(1s)
-  rows_in(tab)
+  ledger_rows(tab)
 }
 
 test "the ledger has the thread for an order, and then marks the order as filled" {
@@ -109,7 +100,7 @@ test "any word that a row shows finds just the rows that have it" {
     (eight_lives + [Move.serve(:tobias, 11)], "prize"),
   )
   tab = open_ledger(moves)
-  rows = rows_in(tab)
+  rows = ledger_rows(tab)
   expect reasons.split(' ').list().all(reason => rows.any(row => row.contains(reason)))
   shown = Set.of(rows.flat_map(row => row.split(' ').list().map(word => Text(word))))
   var wrong = List<Text>()
@@ -127,7 +118,7 @@ test "a filter leaves one customer's rows, and the accounts still count everyone
     :serve(:tobias, 1), :serve(:ned, 2), :end_season, :serve(:ned, 2), :dye(3, :moss),
   ])
   click_all(tab, "Filter by Customer, Ned")
-  expect rows_in(tab) == [
+  expect ledger_rows(tab) == [
     "Spring, year 1 | Ned | Child's cloak no. 3 | Rent | 13p",
     "Winter, year 1 | Ned | Child's cloak no. 3 | Rent | 55p",
   ]

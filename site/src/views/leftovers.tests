@@ -1,5 +1,5 @@
-import test_tabs { BrowserTab, css, open_blank_tab, open_tab, role, wait }
-import ../helpers { click_all, open_game, tab_to, text_of }
+import test_tabs { BrowserTab, css, open_tab, role, wait }
+import ../helpers { Device, click_all, open_game, press_with, tab_to, text_of }
 import ../rules/fixtures { maud_in_spring, worn_all_year }
 import ../rules/shop { Move }
 
@@ -77,28 +77,16 @@ test "How to play says what scraps can make" {
   expect tab.has_text(css("dialog"), "fewer squares than the last garment that held it")
 }
 
-type Device = mouse | finger | keyboard
-
 test "a dimmed pattern says how many scraps it needs, and how many will do" {
-  tab = open_blank_tab()
   device = each(Device.all)
-  if device == :finger { tab.add_touch_screen() }
-  tab.visit("/")
+  tab = open_game([], is_touch: device == :finger)
   for step in ["Child's cloak no. 3", "Rent to Ned for 55p", "Cloak no. 2", "Unpick"] {
     tab.click(step)
   }
 
   expect text_of(tab, "#purse, #scraps") == "85p | Scrap bag: 62"
     and tab.is_disabled("Cloak pattern")
-  match device {
-    :mouse => tab.click("Cloak pattern")
-    :finger => tab.tap("Cloak pattern")
-    :keyboard => {
-      expect tab_to(tab, "Cloak pattern")
-      tab.press("enter")
-    }
-  }
-
+  press_with(tab, device, "Cloak pattern")
   expect text_of(tab, "#bag-status")
     == "A cloak needs 46 scraps from larger garments, and 16 will do."
   expect tab.count(css(".bench .primary")) == 0

@@ -1,5 +1,5 @@
-import test_tabs { css, open_blank_tab, open_tab }
-import ../helpers { open_game, tab_to, text_of }
+import test_tabs { css, open_tab }
+import ../helpers { Device, open_game, press_with, text_of }
 import ../rules/cutting { Piece }
 
 with test_tabs
@@ -26,28 +26,16 @@ test "the workshop lists the open orders, soonest first, and Undo takes one back
   expect text_of(tab, ".slip") == tobias
 }
 
-type Device = mouse | finger | keyboard
-
 test "choosing an order marks its squares in the scrap bag, and choosing it again doesn't" {
-  tab = open_blank_tab()
   device = each(Device.all)
-  if device == :finger { tab.add_touch_screen() }
-  tab.visit("/")
+  tab = open_game([], is_touch: device == :finger)
   for step in ["Rent to Maud for 80p", "End winter", "End it anyway", "Open for spring", "Unpick"] {
     tab.click(step)
   }
 
   order = css("#order-maud")
   for marks in [46, 0] {
-    match device {
-      :mouse => tab.click(order)
-      :finger => tab.tap(order)
-      :keyboard => {
-        expect tab_to(tab, order)
-        tab.press("enter")
-      }
-    }
-
+    press_with(tab, device, order)
     expect tab.count(css(".bench .square")) == 62 and tab.count(css(".bench .mark")) == marks
     expect tab.attribute(order, "aria-pressed") == "{marks > 0}"
   }

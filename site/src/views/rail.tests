@@ -1,13 +1,13 @@
 import test_tabs { BrowserTab, css, wait }
-import ../helpers { is_inside, open_window, shows_whole, text_of }
+import ../helpers { is_inside, open_game, shows_whole, text_of }
 import ../rules/robot { play_game }
 
 with test_tabs
 
 test "a tablet held sideways shows a whole garment, and scrolls to the rest" {
   set_time_limit(120s)
-  (width, height) = each((1133, 650), (1024, 690), (1093, 500), (1180, 720), (1250, 650))
-  tab = open_window(width, height, each(true, false))
+  window = each((1133, 650), (1024, 690), (1093, 500), (1180, 720), (1250, 650))
+  tab = open_game([], window: window, is_touch: each(true, false))
   expect shows_whole(tab, ".rail ul", "Cloak no. 2")
   for step in ["Rent to Tobias for 80p", "Scrap bag: 16", "Waste pile: 0"] {
     tab.click(step)
@@ -50,7 +50,8 @@ test "any window shows a whole row of garments, an order and the rail's buttons"
   // The first rail has garments that are out, and the second is full, with a patch that's been
   // sold.
   robot = play_game(2, :minds_orders, seasons: each(1, 8))
-  tab = open_window(1366, 768, each(true, false), moves: robot.moves[..robot.moves.size - 1])
+  moves = robot.moves[..robot.moves.size - 1]
+  tab = open_game(moves, window: (1366, 768), is_touch: each(true, false))
 
   // With no garment on the table, nothing else stretches the workshop.
   tab.click(css("#waste"))

@@ -1,6 +1,7 @@
 import test_tabs { css, open_tab }
-import ../helpers { click_all, open_game, open_window, shows_whole, text_of }
+import ../helpers { click_all, open_game, shows_whole, text_of }
 import ../rules/cutting { Piece }
+import ../rules/shop { Move }
 
 with test_tabs
 
@@ -76,7 +77,8 @@ test "a season with no trade has no returns, whatever went before" {
 
 test "on a phone, the returns open at their top and scroll to the rest" {
   set_time_limit(120s)
-  tab = open_window(390, 664, true, moves: [:serve(:tobias, 1), :serve(:maud, 3), :serve(:ned, 2)])
+  moves: List<Move> = [:serve(:tobias, 1), :serve(:maud, 3), :serve(:ned, 2)]
+  tab = open_game(moves, window: (390, 664), is_touch: true)
   click_all(tab, "End winter, End it anyway")
   expect text_of(tab, "dialog > :is(h2, p)")
     == "Winter is over | You served 3 of 4 customers, and took 175p."

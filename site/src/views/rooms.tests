@@ -1,5 +1,5 @@
-import test_tabs { BrowserTab, css, open_tab, wait }
-import ../helpers { open_game, open_window, tab_to, text_of }
+import test_tabs { BoundingBox, BrowserTab, css, open_tab, wait }
+import ../helpers { is_inside, ledger_rows, open_game, tab_to, text_of }
 import ../rules/patterns { Pattern }
 import ../rules/robot { play_game }
 import ../words { garment_name }
@@ -44,7 +44,7 @@ test "the ledger lists each deal and purchase, newest first, and adds up to the 
   expect text_of(tab, "#accounts")
     == "You began with 30p, took 104p, and spent 17p on wool, dye and thread."
   expect text_of(tab, "#purse") == "117p"
-  expect tab.texts(css("tbody tr > *")).chunks(5).map(row => row.join(" | ")) == [
+  expect ledger_rows(tab) == [
     "Spring, year 1 | Pip | Child's cloak no. 3 | Rent | 12p",
     "Winter, year 1 | Maud | Cloak no. 2 | Rent | 92p",
     "Winter, year 1 | — | Cloak no. 2 | Dye | −17p",
@@ -54,14 +54,10 @@ test "the ledger lists each deal and purchase, newest first, and adds up to the 
 // Those of the targets that are missing, or aren't wholly in a window of this size.
 fn out_of_view(tab: BrowserTab, targets: [Text], width: Int, height: Int) -> List<Text> {
   wait(1s)
+  window = BoundingBox { x: 0.0, y: 0.0, width: F64(width), height: F64(height) }
   targets.filter(target => {
     boxes = tab.bounding_boxes(target)
-    boxes.is_empty() or boxes.any(box => {
-      box.x < 0.0
-        or box.y < 0.0
-        or box.x + box.width > F64(width)
-        or box.y + box.height > F64(height)
-    })
+    boxes.is_empty() or not boxes.all(box => is_inside(box, window))
   })
 }
 
@@ -103,7 +99,7 @@ test "a laptop shows everyone in the almanac, and all of How to play" {
 test "a laptop shows all of the longest returns, and their button" {
   set_time_limit(120s)
   moves = play_game(2, seasons: 3).moves
-  tab = open_window(1366, 768, each(false, true), moves: moves[..moves.size - 1])
+  tab = open_game(moves[..moves.size - 1], window: (1366, 768), is_touch: each(false, true))
   tab.click("End summer")
   expect tab.count(css("dialog li")) == 6
   expect out_of_view(tab, [css("dialog :is(h2, li, button)")], 1366, 768) == []

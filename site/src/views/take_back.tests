@@ -1,6 +1,6 @@
 import json
-import test_tabs { BrowserTab, css, open_blank_tab, open_tab, wait }
-import ../helpers { click_all, open_game, tab_to, text_of }
+import test_tabs { BrowserTab, css, open_tab, wait }
+import ../helpers { click_all, ledger_rows, open_game, tab_to, text_of }
 import ../rules/diary { Diary }
 import ../rules/fixtures { at, eight_lives, maud_in_spring }
 import ../rules/robot { play_game }
@@ -25,7 +25,7 @@ test "a cloak that's taken back leaves no trace, and can go to someone else" {
   expect tab.is_visible("These 46 squares have earned 0p")
   expect tab.is_visible("Rent to Tobias for 80p")
   tab.click("Ledger")
-  expect text_of(tab, "tbody tr > *") == "Winter, year 1 | Ned | Child's cloak no. 3 | Rent | 55p"
+  expect ledger_rows(tab) == ["Winter, year 1 | Ned | Child's cloak no. 3 | Rent | 55p"]
   tab.click("Rent to Maud for 80p")
   expect text_of(tab, "#purse") == "165p"
   expect text_of(tab, "#caller-maud .ordered") == "Order: vest from no. 2"
@@ -154,10 +154,7 @@ test "a double click neither takes back what it rented, nor rents what it took b
 }
 
 test "a finger takes a rental back" {
-  tab = open_blank_tab()
-  tab.add_touch_screen()
-  tab.resize(360, 740)
-  tab.visit("/")
+  tab = open_game([], window: (360, 740), is_touch: true)
   tab.tap("Rent to Tobias for 80p")
   wait(1s)
   tab.tap("Take back from Tobias")
