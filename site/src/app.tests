@@ -1,5 +1,5 @@
 import test_tabs { css, open_tab }
-import ./helpers { open_game, shows_whole, tab_to, text_of }
+import ./helpers { click_all, open_game, shows_whole, tab_to, text_of }
 import ./rules/robot { play_game }
 import ./rules/shop { Move, Shop }
 import ./rules/story
@@ -16,19 +16,19 @@ test "the shop opens with two cloaks and an uncut bolt" {
 
 test "following the cat's advice serves everyone in the first winter" {
   tab = open_tab("/")
-  lessons = [
-    ("Begin by renting out a cloak", "Rent to Maud for 80p"),
-    ("Choose the child's cloak", "Child's cloak no. 3, Rent to Ned for 55p"),
+  lessons: List<(Text, List<Text>)> = [
+    ("Begin by renting out a cloak", ["Rent to Maud for 80p"]),
+    ("Choose the child's cloak", ["Child's cloak no. 3", "Rent to Ned for 55p"]),
     (
       "has room for a cloak and a child's cloak. Choose it, pin both patterns",
-      "Uncut wrap no. 4, Cloak pattern, Pin, Child's cloak pattern, Pin, Cut 2 pieces",
+      ["Uncut wrap no. 4", "Cloak pattern", "Pin", "Child's cloak pattern", "Pin", "Cut 2 pieces"],
     ),
-    ("Choose the cloak", "Rent to Tobias for 92p"),
-    ("Choose the child's cloak", "Find one for Tilly, Rent to Tilly for 48p"),
+    ("Choose the cloak", ["Rent to Tobias for 92p"]),
+    ("Choose the child's cloak", ["Find one for Tilly", "Rent to Tilly for 48p"]),
   ]
   for (advice, clicks) in lessons {
     expect tab.has_text(css("#advice"), advice)
-    for target in clicks.split_text(", ") { tab.click(target) }
+    click_all(tab, clicks)
   }
 
   expect tab.has_text(css("#advice"), "Everyone's served") and text_of(tab, "#purse") == "305p"
@@ -40,15 +40,13 @@ test "the cat explains the first order, and no other" {
   expect text_of(tab, "#advice")
     == "Maud has ordered a vest for next spring, and will pay double if it's all made from no. 2. "
       + "Choose the child's cloak on the rail, and see who'll pay most for it."
-  for step in each(
-    "Find one for Ned, Rent to Ned for 55p",
-    "Find one for Tilly, Rent to Tilly for 48p",
-    "End winter, End it anyway, Open for spring",
-    "End winter, End it anyway, Open for spring, Rent to Maud for 16p",
-  ).split_text(", ") {
-    tab.click(step)
-  }
-
+  clicks: List<Text> = each(
+    ["Find one for Ned", "Rent to Ned for 55p"],
+    ["Find one for Tilly", "Rent to Tilly for 48p"],
+    ["End winter", "End it anyway", "Open for spring"],
+    ["End winter", "End it anyway", "Open for spring", "Rent to Maud for 16p"],
+  )
+  click_all(tab, clicks)
   expect not tab.has_text(css("#advice"), "has ordered")
 }
 
@@ -68,15 +66,15 @@ test "How to play mentions taking back" {
 
 test "both cloaks fit where they're first laid, even if the child's comes first" {
   tab = open_tab("/")
-  for step in ["Uncut wrap no. 4", "Child's cloak pattern", "Pin"] { tab.click(step) }
+  click_all(tab, ["Uncut wrap no. 4", "Child's cloak pattern", "Pin"])
   expect tab.is_enabled("Cloak pattern")
 }
 
 test "a new game is started only after asking" {
   tab = open_game([:serve(:maud, 1)])
-  for step in ["How to play", "New game", "Cancel", "Back to the shop"] { tab.click(step) }
+  click_all(tab, ["How to play", "New game", "Cancel", "Back to the shop"])
   expect text_of(tab, "#purse") == "110p"
-  for step in ["How to play", "New game", "Start over"] { tab.click(step) }
+  click_all(tab, ["How to play", "New game", "Start over"])
   expect text_of(tab, "#purse") == "30p" and tab.count(css("dialog")) == 0
 }
 
@@ -113,7 +111,7 @@ test "every dialog opens at its top, however short the window" {
     (["End it anyway"], "Summer is over"),
   ]
   for (steps, title) in openings {
-    for step in steps { tab.click(step) }
+    click_all(tab, steps)
     heading = css("h2", text: title)
     if not shows_whole(tab, "dialog:focus-within", heading) { scrolled.push(title) }
   }
@@ -142,14 +140,15 @@ test "the cat remarks on a ninth life, and takes it back on Undo" {
 
 test "no button's tooltip is out of the keyboard's reach" {
   tab = open_game([:serve(:maud, 1), :dye(2, :moss)])
-  clicks = each("Cloak no. 2", "Child's cloak no. 3, Cap pattern, Pin", "Scrap bag: 16")
-  for target in clicks.split_text(", ") { tab.click(target) }
+  clicks: List<Text> =
+    each(["Cloak no. 2"], ["Child's cloak no. 3", "Cap pattern", "Pin"], ["Scrap bag: 16"])
+  click_all(tab, clicks)
   expect tab.count(css("button[data-tip]")) > 0 and tab.count(css("[data-tip]:disabled")) == 0
 }
 
 test "a dimmed button can be reached, but does nothing" {
   tab = open_tab("/")
-  for step in ["Vest pattern", "Pin", "Cap pattern"] { tab.click(step) }
+  click_all(tab, ["Vest pattern", "Pin", "Cap pattern"])
   for target in ["Cloak pattern", "Dye it madder red", "Unpick"] {
     expect tab.is_disabled(target) and tab_to(tab, target)
     tab.press("enter")

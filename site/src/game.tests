@@ -11,7 +11,7 @@ test "End winter doesn't end spring, in a tab that missed the news" {
   tab = open_game(first_winter)
   spring = Diary { moves: first_winter + [Move.end_season] }
   tab.store(:local, "nine-lives", json.encode(spring), is_heard: false)
-  for step in ["End winter", "End it anyway"] { tab.click(step) }
+  click_all(tab, ["End winter", "End it anyway"])
   expect text_of(tab, ".date strong") == "Spring, year 1"
 }
 
@@ -29,7 +29,7 @@ test "a tab that saw everyone served doesn't end the season on someone who's wai
 test "an answer about one game doesn't end a season of the next" {
   (first, second) = (open_tab("/"), open_tab("/"))
   first.click("End winter")
-  for step in ["How to play", "New game", "Start over"] { second.click(step) }
+  click_all(second, ["How to play", "New game", "Start over"])
   first.click("End it anyway")
   expect text_of(second, ".date strong") == "Winter, year 1"
 }
@@ -38,20 +38,18 @@ test "no button changes a game that the player hasn't seen" {
   set_time_limit(5m)
   moves: List<Move> = [:serve(:ned, 2)]
   tab = open_game(moves)
-  clicks = each(
-    "Rent to Maud for 80p",
-    "Dye it moss green",
-    "Unpick",
-    "Vest pattern, Pin, Cut 1 piece",
-    "Scrap bag: 16, Cap pattern, Sew it for 6p",
-    "Undo",
-    "Take back from Ned",
-    "End winter, End it anyway",
-    "How to play, New game, Start over",
+  clicks: List<Text> = each(
+    ["Rent to Maud for 80p"],
+    ["Dye it moss green"],
+    ["Unpick"],
+    ["Vest pattern", "Pin", "Cut 1 piece"],
+    ["Scrap bag: 16", "Cap pattern", "Sew it for 6p"],
+    ["Undo"],
+    ["Take back from Ned"],
+    ["End winter", "End it anyway"],
+    ["How to play", "New game", "Start over"],
   )
-    .split_text(", ")
-    .list()
-  for target in clicks[..clicks.size - 1] { tab.click(target) }
+  click_all(tab, clicks[..clicks.size - 1])
 
   elsewhere = each(
     Diary { moves: moves + [Move.dye(1, :weld)] },
@@ -70,23 +68,26 @@ test "no button changes a game that the player hasn't seen" {
 test "moves that couldn't be saved aren't lost, or taken for another tab's" {
   tab = open_game(first_winter[..1])
   tab.set_storage_full(true)
-  for step in ["Rent to Ned for 55p", "Find one for Tobias", "Rent to Tobias for 46p"] {
-    tab.click(step)
-  }
+  click_all(tab, ["Rent to Ned for 55p", "Find one for Tobias", "Rent to Tobias for 46p"])
 
   expect text_of(tab, "#purse") == "211p"
   tab.set_storage_full(false)
-  for step in ["End winter", "End it anyway"] { tab.click(step) }
+  click_all(tab, ["End winter", "End it anyway"])
   expect tab.stored(:local, "nine-lives")
     == json.encode(Diary { moves: first_winter + [Move.end_season] })
 }
 
 test "Undo opens the workshop, with the garment that it gave back on the table" {
   tab = open_tab("/")
-  click_all(tab, "Rent to Tobias for 80p, Uncut wrap no. 4, Dye it moss green, Child's cloak no. 3")
+  click_all(tab, [
+    "Rent to Tobias for 80p",
+    "Uncut wrap no. 4",
+    "Dye it moss green",
+    "Child's cloak no. 3",
+  ])
   shown = "#purse, [role=tab][aria-selected=true], .bench h2"
-  click_all(tab, "Ledger, Undo")
+  click_all(tab, ["Ledger", "Undo"])
   expect text_of(tab, shown) == "110p | Workshop | Uncut wrap no. 4"
-  click_all(tab, "Almanac, Undo")
+  click_all(tab, ["Almanac", "Undo"])
   expect text_of(tab, shown) == "30p | Workshop | Cloak no. 2"
 }

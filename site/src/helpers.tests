@@ -31,8 +31,8 @@ pub fn shows_whole(tab: BrowserTab, frame: Str, target: Str) -> Bool {
   is_inside(tab.bounding_box(target), tab.bounding_box(css(frame)))
 }
 
-pub fn click_all(tab: BrowserTab, targets: Str) {
-  for target in targets.split_text(", ") { tab.click(target) }
+pub fn click_all(tab: BrowserTab, targets: [Text]) {
+  for target in targets { tab.click(target) }
 }
 
 pub fn text_of(tab: BrowserTab, selector: Str) -> Text { tab.texts(css(selector)).join(" | ") }

@@ -14,7 +14,7 @@ fn on_table(tab: BrowserTab) -> Text { text_of(tab, ".bench h2, .pinned text") }
 // Cuts a vest from the wrap, pins a cap to that vest, and undoes the cut.
 fn undo_a_pinned_vest() -> BrowserTab {
   tab = open_tab("/")
-  click_all(tab, "Uncut wrap no. 4, Vest pattern, Pin, Cut 1 piece, Cap pattern, Pin")
+  click_all(tab, ["Uncut wrap no. 4", "Vest pattern", "Pin", "Cut 1 piece", "Cap pattern", "Pin"])
   expect on_table(tab) == "Vest no. 5 | Cap"
   tab.click("Undo")
   expect on_table(tab) == "Uncut wrap no. 4 | Vest"
@@ -23,7 +23,7 @@ fn undo_a_pinned_vest() -> BrowserTab {
 
 test "a vest doesn't get the pins of an undone vest that had its number" {
   tab = undo_a_pinned_vest()
-  click_all(tab, "Cloak no. 2, Vest pattern, Pin, Cut 1 piece")
+  click_all(tab, ["Cloak no. 2", "Vest pattern", "Pin", "Cut 1 piece"])
   expect on_table(tab) == "Vest no. 5" and tab.is_disabled("Cut")
   tab.reload()
   tab.click("Vest no. 5")
@@ -36,13 +36,13 @@ test "nor does the same vest when it's cut again, or one that's sewn from the ba
   tab = undo_a_pinned_vest()
   tab.click("Cut 1 piece")
   expect on_table(tab) == "Vest no. 5"
-  click_all(tab, "Cap pattern, Pin, Undo, Scrap bag: 16, Vest pattern, Sew it for 14p")
+  click_all(tab, ["Cap pattern", "Pin", "Undo", "Scrap bag: 16", "Vest pattern", "Sew it for 14p"])
   expect on_table(tab) == "Vest no. 5"
 }
 
 test "a cloak that's taken back still has its pins" {
   tab = open_tab("/")
-  click_all(tab, "Vest pattern, Pin, Rent to Tobias for 80p, Take back from Tobias")
+  click_all(tab, ["Vest pattern", "Pin", "Rent to Tobias for 80p", "Take back from Tobias"])
   expect on_table(tab) == "Cloak no. 2 | Vest"
 }
 
@@ -114,11 +114,11 @@ test "whatever the player does, each garment has just the pins that they put in 
 
 test "a new game that stands in for an unreadable save has none of that save's pins" {
   tab = open_tab("/")
-  click_all(tab, "Vest pattern, Pin")
+  click_all(tab, ["Vest pattern", "Pin"])
   tab.store(:local, "nine-lives", json.encode(Diary { moves: [:buy(:moss)] }))
   if each(true, false) { tab.reload() }
   expect tab.count(css("p.alert")) == 1 and on_table(tab) == "Cloak no. 2"
-  click_all(tab, "Cap pattern, Pin, Dye it moss green")
+  click_all(tab, ["Cap pattern", "Pin", "Dye it moss green"])
   tab.reload()
   expect on_table(tab) == "Cloak no. 2 | Cap"
 }
@@ -126,7 +126,7 @@ test "a new game that stands in for an unreadable save has none of that save's p
 test "a tab that has fallen behind doesn't pin a garment that it hasn't seen" {
   vest = [Piece { pattern: :vest, x: 2, y: 2 }]
   tab = open_game([:cut(3, vest)])
-  click_all(tab, "Vest no. 5, Cap pattern")
+  click_all(tab, ["Vest no. 5", "Cap pattern"])
   tab.store(:local, "nine-lives", json.encode(Diary { moves: [:cut(1, vest)] }), is_heard: false)
   tab.click("Pin")
   was_told = tab.is_visible("The game has moved on in another tab, so take another look.")
@@ -138,7 +138,7 @@ test "a tab that has fallen behind doesn't pin a garment that it hasn't seen" {
 test "an undone garment's pins don't come back after a spell of full storage" {
   tab = undo_a_pinned_vest()
   tab.set_storage_full(true)
-  click_all(tab, "Cut 1 piece, Cloak no. 2, Cap pattern, Pin")
+  click_all(tab, ["Cut 1 piece", "Cloak no. 2", "Cap pattern", "Pin"])
   expect on_table(tab) == "Cloak no. 2 | Cap" and tab.is_visible("Vest no. 5")
   tab.set_storage_full(false)
   tab.click("Rent to Tobias for 80p")
@@ -150,7 +150,7 @@ test "an undone garment's pins don't come back after a spell of full storage" {
 test "pinning doesn't replace an unreadable save, so a reload before the first move loses the pins" {
   tab = open_game([:buy(:moss)])
   unreadable = tab.stored(:local, "nine-lives")
-  click_all(tab, "Vest pattern, Pin")
+  click_all(tab, ["Vest pattern", "Pin"])
   expect on_table(tab) == "Cloak no. 2 | Vest" and tab.stored(:local, "nine-lives") == unreadable
   tab.reload()
   expect on_table(tab) == "Cloak no. 2"

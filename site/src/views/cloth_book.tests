@@ -69,9 +69,9 @@ test "opening a long cloth book doesn't scroll the page" {
 
 test "a garment of two bolts shows each bolt's part of what it took" {
   tab = open_game([:serve(:tobias, 1), :cut(3, [Piece { pattern: :cloak }])])
-  for step in ["Scrap bag: 54", "Cloak pattern", "Sew it for 46p"] { tab.click(step) }
+  click_all(tab, ["Scrap bag: 54", "Cloak pattern", "Sew it for 46p"])
   expect text_of(tab, "#purse, #scraps") == "64p | Scrap bag: 8"
-  for step in ["Rent to Maud for 80p", "Cloth book"] { tab.click(step) }
+  click_all(tab, ["Rent to Maud for 80p", "Cloth book"])
   expect text_of(tab, ".bolt h2") == "Bolt 1 has earned 107p | Bolt 2 has earned 53p"
   expect tab.texts(css("#bolt-1 [role=treeitem]")) == [
     "Uncut wrap no. 1 0p",

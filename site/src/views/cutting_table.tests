@@ -84,7 +84,7 @@ test "pins don't follow the player to another garment, or outlast a rental" {
 
 test "Undo puts a cut garment back together" {
   tab = open_tab("/")
-  for step in ["Vest pattern", "Pin", "Cut 1 piece", "Undo"] { tab.click(step) }
+  click_all(tab, ["Vest pattern", "Pin", "Cut 1 piece", "Undo"])
   expect text_of(tab, ".bench h2") == "Cloak no. 2" and tab.count(css("#board .square")) == 46
 }
 
@@ -145,7 +145,7 @@ fn click_twice(tab: BrowserTab, target: Str, x: F64) {
 
 test "a double click on Cut doesn't unpick the new garment" {
   tab = open_tab("/")
-  for step in ["Child's vest pattern", "Pin"] { tab.click(step) }
+  click_all(tab, ["Child's vest pattern", "Pin"])
   click_twice(tab, "Cut 1 piece", 20.0)
   expect text_of(tab, ".bench h2") == "Child's vest no. 5"
 }
@@ -154,11 +154,11 @@ test "Unpick never appears where the button that made the garment was" {
   set_time_limit(120s)
   tab = open_tab("/")
   tab.resize(each(360, 700, 1280), 2000)
-  (steps, make) = each(
+  (steps, make): (List<Text>, Text) = each(
     (["Child's vest pattern", "Pin"], "Cut 1 piece"),
     (["Scrap bag: 16", "Child's vest pattern"], "Sew it for 8p"),
   )
-  for step in steps { tab.click(step) }
+  click_all(tab, steps)
   pressed = tab.bounding_box(make)
   tab.click(make)
   expect not tab.bounding_box("Unpick").overlaps(pressed)
@@ -168,7 +168,7 @@ test "nor does Unpick appear where the button that sewed an order was" {
   set_time_limit(120s)
   tab = open_game([:serve(:maud, 1), :end_season, :cut(1, [])])
   tab.resize(each(360, 1366), 2000)
-  for step in ["Scrap bag: 62", css("#order-maud"), "Sew for Maud's order"] { tab.click(step) }
+  click_all(tab, ["Scrap bag: 62", css("#order-maud"), "Sew for Maud's order"])
   pressed = tab.bounding_box("Sew it for 14p")
   tab.click("Sew it for 14p")
   expect not tab.bounding_box("Unpick").overlaps(pressed)
@@ -176,31 +176,31 @@ test "nor does Unpick appear where the button that sewed an order was" {
 
 test "a look in the scrap bag leaves the pins in place" {
   tab = open_tab("/")
-  for step in ["Vest pattern", "Pin", "Scrap bag: 16", "Cloak no. 2"] { tab.click(step) }
+  click_all(tab, ["Vest pattern", "Pin", "Scrap bag: 16", "Cloak no. 2"])
   expect tab.count(css(".pinned")) == 1
 }
 
 test "a new game starts with no pins" {
   tab = open_tab("/")
-  for step in ["Vest pattern", "Pin", "How to play", "New game", "Start over"] { tab.click(step) }
+  click_all(tab, ["Vest pattern", "Pin", "How to play", "New game", "Start over"])
   expect tab.count(css(".pinned")) == 0
 }
 
 test "pins stay on their garment until its cloth gets more worn" {
   set_time_limit(120s)
   tab = open_tab("/")
-  for step in ["Vest pattern", "Pin", "Cap pattern", "Pin"] { tab.click(step) }
+  click_all(tab, ["Vest pattern", "Pin", "Cap pattern", "Pin"])
   layout = pinned_shapes(tab)
-  (detour, is_kept) = each(
-    ("Find one for Ned, Rent to Ned for 55p, Undo", true),
-    ("Uncut wrap no. 4, Shawl pattern, Pin, Cut 1 piece", true),
-    ("Dye it moss green", true),
-    ("Cut 2 pieces, Undo", true),
-    ("Rent to Maud for 80p, Undo", true),
-    ("End winter, End it anyway, Open for spring", true),
-    ("Rent to Maud for 80p, End winter, End it anyway, Open for spring", false),
+  (detour, is_kept): (List<Text>, Bool) = each(
+    (["Find one for Ned", "Rent to Ned for 55p", "Undo"], true),
+    (["Uncut wrap no. 4", "Shawl pattern", "Pin", "Cut 1 piece"], true),
+    (["Dye it moss green"], true),
+    (["Cut 2 pieces", "Undo"], true),
+    (["Rent to Maud for 80p", "Undo"], true),
+    (["End winter", "End it anyway", "Open for spring"], true),
+    (["Rent to Maud for 80p", "End winter", "End it anyway", "Open for spring"], false),
   )
-  for step in detour.split_text(", ") { tab.click(step) }
+  click_all(tab, detour)
   tab.click("Cloak no. 2")
   expected: List<Text> = if is_kept { layout } else { [] }
   expect layout.size == 2 and pinned_shapes(tab) == expected
@@ -231,9 +231,9 @@ test "the table says whose order a piece would fill" {
   move_to(tab, 3, 3)
   expect text_of(tab, "#table-status")
     == "This vest would have warmth 5, and fill Maud's order. Click to pin it."
-  for step in ["Pin", "Cut 1 piece"] { tab.click(step) }
+  click_all(tab, ["Pin", "Cut 1 piece"])
   expect tab.is_visible("Rent to Maud for 68p, doubled")
-  for step in ["Uncut wrap no. 4", "Vest pattern"] { tab.click(step) }
+  click_all(tab, ["Uncut wrap no. 4", "Vest pattern"])
   expect text_of(tab, "#table-status") == "This vest would have warmth 5. Click to pin it."
 }
 
@@ -242,7 +242,7 @@ test "the table counts the double that a patch will earn in autumn" {
   tab.click("Patch pattern")
   expect text_of(tab, "#table-status") == "This patch would fill Tobias's order. Click to pin it."
   move_to(tab, 4, 3)
-  for step in ["Pin", "Cut 1 piece"] { tab.click(step) }
+  click_all(tab, ["Pin", "Cut 1 piece"])
   expect text_of(tab, ".bench h2") == "Patch no. 5"
   expect text_of(tab, "#outlook") == "Left whole, it could earn 20p from Tobias next autumn."
 }
@@ -263,12 +263,12 @@ test "the table doesn't promise an order a piece that would be too cold for its 
 
 test "a held piece outlasts a look at the almanac, and pins come off newest first" {
   tab = open_tab("/")
-  click_all(tab, "Vest pattern, Pin, Cap pattern, Pin, Patch pattern")
+  click_all(tab, ["Vest pattern", "Pin", "Cap pattern", "Pin", "Patch pattern"])
   patch = tab.attribute(css(".held .tissue"), "d")
-  click_all(tab, "Almanac, Workshop")
+  click_all(tab, ["Almanac", "Workshop"])
   expect text_of(tab, ".held text") == "Patch" and tab.attribute(css(".held .tissue"), "d") == patch
 
-  click_all(tab, "Child's cloak no. 3, Cloak no. 2")
+  click_all(tab, ["Child's cloak no. 3", "Cloak no. 2"])
   expect tab.count(css(".held")) == 0 and text_of(tab, ".pinned text") == "Vest | Cap"
   expect tab.is_visible("Squares left over: 26 for the scrap bag, and 0 for the waste pile.")
   tab.click("Take off")
@@ -290,7 +290,7 @@ fn held_size(tab: BrowserTab) -> (Int, Int) {
 
 test "a right click turns the held piece, and pins nothing" {
   tab = open_tab("/")
-  click_all(tab, "Uncut wrap no. 4, Cap pattern")
+  click_all(tab, ["Uncut wrap no. 4", "Cap pattern"])
   expect held_size(tab) == (2, 4)
   tab.right_click(css("#board"))
   expect held_size(tab) == (4, 2) and tab.count(css(".pinned")) == 0

@@ -10,13 +10,13 @@ with test_tabs
 
 test "an idle tailor falls short, and can try again" {
   tab = open_game([Move.serve(:maud, 1)] + List.filled(11, Move.end_season))
-  for step in ["End autumn", "End it anyway", "Count the purse"] { tab.click(step) }
+  click_all(tab, ["End autumn", "End it anyway", "Count the purse"])
   expect text_of(tab, "#margin") == "After three years, you're 1,290p short of the 1,400p."
   expect text_of(tab, "#orders-filled, #nine-lives")
     == "0 orders of 1 were filled. | No garment reached nine lives."
   expect text_of(tab, ".ending dd") == "1 | 0.5p | 0 of 168"
   expect tab.count(css(".ending .lived")) == 1 and tab.is_disabled("End autumn")
-  for step in ["Try this village again", "Start over"] { tab.click(step) }
+  click_all(tab, ["Try this village again", "Start over"])
   expect text_of(tab, "#purse") == "30p" and tab.is_visible("Rent to Maud for 80p")
 }
 
@@ -32,7 +32,7 @@ test "a tailor who recuts, dyes and minds the orders can buy the shop" {
   tab = open_game(robot.moves)
   expect text_of(tab, "#verdict") == "The shop is yours"
   expect tab.is_visible("You pay the landlord 1,400p, with {robot.shop.purse - 1400}p to spare.")
-  for step in ["Open in a new village", "Start over"] { tab.click(step) }
+  click_all(tab, ["Open in a new village", "Start over"])
   expect tab.is_visible("Winter, year 1")
 }
 
@@ -97,15 +97,15 @@ test "the ending names several garments, if several reached nine lives" {
 
 test "a cap that's cut in the last season has no takers, and is folded away at the end" {
   tab = open_game(List.filled(11, Move.end_season))
-  click_all(tab, "Cap pattern, Pin, Cut 1 piece")
+  click_all(tab, ["Cap pattern", "Pin", "Cut 1 piece"])
   expect text_of(tab, ".bench h2, #outlook")
     == "Cap no. 5 | Nobody who's expected would take this as it is."
   tab.click("Almanac")
   expect text_of(tab, ".almanac") == "The almanac ends with the last harvest."
-  click_all(tab, "End autumn, End it anyway, Count the purse")
+  click_all(tab, ["End autumn", "End it anyway", "Count the purse"])
   expect text_of(tab, "#verdict, #margin")
     == "The landlord keeps the shop | After three years, you're 1,370p short of the 1,400p."
   expect text_of(tab, "[role=tab][aria-selected=true]") == "Cloth book"
-  click_all(tab, "Workshop, Cap no. 5")
+  click_all(tab, ["Workshop", "Cap no. 5"])
   expect text_of(tab, "#outlook") == "Folded away, now that the three years are over."
 }

@@ -117,7 +117,7 @@ test "a filter leaves one customer's rows, and the accounts still count everyone
   tab = open_ledger([
     :serve(:tobias, 1), :serve(:ned, 2), :end_season, :serve(:ned, 2), :dye(3, :moss),
   ])
-  click_all(tab, "Filter by Customer, Ned")
+  click_all(tab, ["Filter by Customer", "Ned"])
   expect ledger_rows(tab) == [
     "Spring, year 1 | Ned | Child's cloak no. 3 | Rent | 13p",
     "Winter, year 1 | Ned | Child's cloak no. 3 | Rent | 55p",

@@ -60,7 +60,7 @@ test "the preview leaves out the unworn scraps of caps, just as sewing does" {
   expect tab.is_disabled("Cap pattern") and tab.is_enabled("Child's cap pattern")
   tab.press_in("Cap pattern", "enter")
   expect tab.is_visible("A cap needs 6 scraps from larger garments, and none will do.")
-  for step in ["Cloak no. 2", "Unpick", "Child's vest pattern"] { tab.click(step) }
+  click_all(tab, ["Cloak no. 2", "Unpick", "Child's vest pattern"])
   expect tab.is_visible(
     "The soundest 8 scraps from larger garments make a child's vest of warmth 5."
   )
@@ -80,9 +80,7 @@ test "How to play says what scraps can make" {
 test "a dimmed pattern says how many scraps it needs, and how many will do" {
   device = each(Device.all)
   tab = open_game([], is_touch: device == :finger)
-  for step in ["Child's cloak no. 3", "Rent to Ned for 55p", "Cloak no. 2", "Unpick"] {
-    tab.click(step)
-  }
+  click_all(tab, ["Child's cloak no. 3", "Rent to Ned for 55p", "Cloak no. 2", "Unpick"])
 
   expect text_of(tab, "#purse, #scraps") == "85p | Scrap bag: 62"
     and tab.is_disabled("Cloak pattern")
@@ -90,13 +88,13 @@ test "a dimmed pattern says how many scraps it needs, and how many will do" {
   expect text_of(tab, "#bag-status")
     == "A cloak needs 46 scraps from larger garments, and 16 will do."
   expect tab.count(css(".bench .primary")) == 0
-  for step in ["Child's cloak pattern", "Sew it for 22p"] { tab.click(step) }
+  click_all(tab, ["Child's cloak pattern", "Sew it for 22p"])
   expect text_of(tab, "#purse, #scraps") == "63p | Scrap bag: 40"
 }
 
 test "the bag says so when it's the thread that can't be had" {
   tab = open_game([:cut(3, [])])
-  for step in ["Scrap bag: 100", "Cloak pattern"] { tab.click(step) }
+  click_all(tab, ["Scrap bag: 100", "Cloak pattern"])
   expect tab.is_disabled("Sew it for 46p")
   expect text_of(tab, "#bag-status")
     == "The soundest 46 scraps make a cloak of warmth 10, but you're 16p short for the thread."
@@ -111,7 +109,7 @@ test "a closed shop doesn't blame the scraps" {
 
 test "a patch stays on the rail, and the table says why" {
   tab = open_tab("/")
-  for step in ["Scrap bag: 16", "Patch pattern", "Sew it for 2p", "Unpick"] { tab.click(step) }
+  click_all(tab, ["Scrap bag: 16", "Patch pattern", "Sew it for 2p", "Unpick"])
   expect tab.is_disabled("Unpick") and tab.is_visible("Patch no. 5")
   expect text_of(tab, "#table-status")
     == "Nothing is smaller than a patch, so it can't be cut or unpicked."
@@ -120,10 +118,10 @@ test "a patch stays on the rail, and the table says why" {
 
 test "the bag refuses an order until its cloth is unpicked, and then sews it from that alone" {
   tab = open_game(maud_in_spring)
-  for step in ["Scrap bag: 16", css("#order-maud"), "Sew for Maud's order"] { tab.click(step) }
+  click_all(tab, ["Scrap bag: 16", css("#order-maud"), "Sew for Maud's order"])
   expect text_of(tab, "#bag-status") == "A vest needs 14 scraps from no. 2, and none will do."
   expect tab.count(css(".bench .primary")) == 0
-  for step in ["Cloak no. 2", "Unpick"] { tab.click(step) }
+  click_all(tab, ["Cloak no. 2", "Unpick"])
   expect text_of(tab, "#bag-status") == "The cloth of no. 2 is marked: 46 of 62 scraps."
   tab.click("Sew for Maud's order")
   expect text_of(tab, "#bag-status")
@@ -137,16 +135,16 @@ test "the bag refuses an order until its cloth is unpicked, and then sews it fro
 
 test "the tray sews in the ordinary way, even while an order is chosen" {
   tab = open_game([:serve(:maud, 1), :end_season, :sew_patchwork(:vest), :cut(1, [])])
-  for step in ["Scrap bag: 48", css("#order-maud"), "Vest pattern"] { tab.click(step) }
+  click_all(tab, ["Scrap bag: 48", css("#order-maud"), "Vest pattern"])
   expect text_of(tab, "#bag-status") == "The soundest 14 scraps make a vest of warmth 5."
   expect tab.count(css(".exhibit .mark")) == 12
-  for step in ["Sew it for 14p", "Rent to Maud for 34p"] { tab.click(step) }
+  click_all(tab, ["Sew it for 14p", "Rent to Maud for 34p"])
   expect text_of(tab, "#purse") == "116p" and tab.is_visible("None are open.")
 }
 
 test "an order's preview goes when another order is chosen" {
   tab = open_game([:serve(:tobias, 1), :serve(:ned, 2), :end_season, :cut(1, [])])
-  for step in ["Scrap bag: 62", css("#order-tobias"), "Sew for Tobias's order"] { tab.click(step) }
+  click_all(tab, ["Scrap bag: 62", css("#order-tobias"), "Sew for Tobias's order"])
   expect tab.is_enabled("Sew it for 2p")
   tab.click(css("#order-ned"))
   expect tab.count(css(".bench .primary")) == 0
@@ -155,11 +153,13 @@ test "an order's preview goes when another order is chosen" {
 
 test "a preview goes back in the bag at no cost, and an empty bag says so" {
   tab = open_tab("/")
-  click_all(tab, "Scrap bag: 16, Vest pattern, Back in the bag")
+  click_all(tab, ["Scrap bag: 16", "Vest pattern", "Back in the bag"])
   expect tab.count(css(".bench .square")) == 16 and text_of(tab, "#purse") == "30p"
   expect tab.is_disabled("Undo")
   expect text_of(tab, "#bag-status") == "Choose a pattern to see what the scraps would make."
-  click_all(tab, "Vest pattern, Sew it for 14p, Scrap bag: 2, Patch pattern, Sew it for 2p")
+  click_all(tab, [
+    "Vest pattern", "Sew it for 14p", "Scrap bag: 2", "Patch pattern", "Sew it for 2p",
+  ])
   tab.click("Scrap bag: 0")
   expect text_of(tab, "#purse, .stage") == "14p | The bag is empty. Offcuts end up here."
 }
@@ -167,7 +167,7 @@ test "a preview goes back in the bag at no cost, and an empty bag says so" {
 test "the bag warns that a vest is too cold for its order, and would still sew it" {
   tab = open_game(worn_all_year)
   expect text_of(tab, "#purse") == "144p"
-  for step in ["Unpick", css("#order-rowan"), "Sew for Rowan's order"] { tab.click(step) }
+  click_all(tab, ["Unpick", css("#order-rowan"), "Sew for Rowan's order"])
   expect text_of(tab, "#bag-status")
     == "The soundest 14 scraps from no. 2 make a vest of warmth 3. It's too cold for Rowan's order."
   expect tab.is_enabled("Sew it for 14p")

@@ -1,5 +1,5 @@
 import test_tabs { css, open_tab }
-import ../helpers { Device, open_game, press_with, text_of }
+import ../helpers { Device, click_all, open_game, press_with, text_of }
 import ../rules/cutting { Piece }
 
 with test_tabs
@@ -7,15 +7,13 @@ with test_tabs
 test "the workshop lists the open orders, soonest first, and Undo takes one back" {
   tab = open_tab("/")
   expect tab.is_visible("None are open.")
-  for step in [
+  click_all(tab, [
     "Rent to Tobias for 80p",
     "Uncut wrap no. 4",
     "Rent to Maud for 40p",
     "Child's cloak no. 3",
     "Rent to Ned for 55p",
-  ] {
-    tab.click(step)
-  }
+  ])
 
   tobias = "Tobias, next autumn patch from no. 2"
   expect text_of(tab, "#purse") == "205p"
@@ -29,9 +27,13 @@ test "the workshop lists the open orders, soonest first, and Undo takes one back
 test "choosing an order marks its squares in the scrap bag, and choosing it again doesn't" {
   device = each(Device.all)
   tab = open_game([], is_touch: device == :finger)
-  for step in ["Rent to Maud for 80p", "End winter", "End it anyway", "Open for spring", "Unpick"] {
-    tab.click(step)
-  }
+  click_all(tab, [
+    "Rent to Maud for 80p",
+    "End winter",
+    "End it anyway",
+    "Open for spring",
+    "Unpick",
+  ])
 
   order = css("#order-maud")
   for marks in [46, 0] {
@@ -68,7 +70,7 @@ test "an order marks just its own squares of a patchwork, and the garments that 
 
 test "the marks show on a garment that's out, and go when the order does" {
   tab = open_tab("/")
-  for step in ["Rent to Maud for 80p", css("#order-maud")] { tab.click(step) }
+  click_all(tab, ["Rent to Maud for 80p", css("#order-maud")])
   expect tab.count(css(".bench .mark")) == 46
   tab.click("Undo")
   expect tab.count(css(".mark")) == 0

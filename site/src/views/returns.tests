@@ -7,7 +7,7 @@ with test_tabs
 
 test "the returns show the takings, and where each garment wore" {
   tab = open_game([:serve(:maud, 1), :serve(:ned, 2), :serve(:tobias, 3)])
-  for step in ["End winter", "End it anyway"] { tab.click(step) }
+  click_all(tab, ["End winter", "End it anyway"])
   expect tab.is_visible("You served 3 of 4 customers, and took {80 + 55 + 46}p.")
   expect text_of(tab, "dialog li strong") == "Cloak no. 2 | Child's cloak no. 3 | Uncut wrap no. 4"
 
@@ -41,7 +41,7 @@ test "ending a season asks first even if the rail is empty" {
   expect text_of(tab, ".date strong") == "Winter, year 1"
   tab.click("Undo")
   expect text_of(tab, "#purse") == "165p"
-  for step in ["Rent to Maud for 40p", "End winter", "End it anyway"] { tab.click(step) }
+  click_all(tab, ["Rent to Maud for 40p", "End winter", "End it anyway"])
   expect text_of(tab, ".date strong, #purse") == "Spring, year 1 | 205p"
 }
 
@@ -70,7 +70,7 @@ test "a season that two tabs end together ends once" {
 
 test "a season with no trade has no returns, whatever went before" {
   tab = open_game([:serve(:maud, 1), :end_season])
-  for step in ["End spring", "End it anyway"] { tab.click(step) }
+  click_all(tab, ["End spring", "End it anyway"])
   expect tab.is_visible("You served 0 of 5 customers, and took 0p.")
   expect tab.count(css("dialog li")) == 0
 }
@@ -79,7 +79,7 @@ test "on a phone, the returns open at their top and scroll to the rest" {
   set_time_limit(120s)
   moves: List<Move> = [:serve(:tobias, 1), :serve(:maud, 3), :serve(:ned, 2)]
   tab = open_game(moves, window: (390, 664), is_touch: true)
-  click_all(tab, "End winter, End it anyway")
+  click_all(tab, ["End winter", "End it anyway"])
   expect text_of(tab, "dialog > :is(h2, p)")
     == "Winter is over | You served 3 of 4 customers, and took 175p."
   for part in ["h2", "> p", "li:nth-child(1)", "li:nth-child(2)"] {

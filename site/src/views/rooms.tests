@@ -1,5 +1,5 @@
 import test_tabs { BoundingBox, BrowserTab, css, open_tab, wait }
-import ../helpers { is_inside, ledger_rows, open_game, tab_to, text_of }
+import ../helpers { click_all, is_inside, ledger_rows, open_game, tab_to, text_of }
 import ../rules/patterns { Pattern }
 import ../rules/robot { play_game }
 import ../words { garment_name }
@@ -15,7 +15,7 @@ test "the almanac names the very customers who then come" {
   expect text_of(tab, ".almanac section:first-child .order")
     == "Anselm: vest | Pip: child's vest | Agnes: vest | Ned: child's vest | Maud: vest"
   expect text_of(tab, ".almanac section:first-child b") == "36p | 24p | 36p | 24p | 36p"
-  for step in ["End winter", "End it anyway", "Open for spring"] { tab.click(step) }
+  click_all(tab, ["End winter", "End it anyway", "Open for spring"])
   expect text_of(tab, ".ticket strong") == "Anselm | Pip | Agnes | Ned | Maud"
 }
 
@@ -34,7 +34,7 @@ test "the almanac gives each visitor's habit, and their order in the season that
 
 test "a look at the almanac leaves the pins in place" {
   tab = open_tab("/")
-  for step in ["Vest pattern", "Pin", "Almanac", "Workshop"] { tab.click(step) }
+  click_all(tab, ["Vest pattern", "Pin", "Almanac", "Workshop"])
   expect tab.is_enabled("Cut 1 piece")
 }
 
@@ -150,7 +150,7 @@ test "the whole workshop fits a laptop, whatever is on the table and however ful
   ]
   for pattern in Pattern.all {
     id = robot.shop.rail().first_where(id => robot.shop.pattern_of(id) == pattern) else continue
-    for step in [garment_name(robot.shop, id), "Patch pattern"] { tab.click(step) }
+    click_all(tab, [garment_name(robot.shop, id), "Patch pattern"])
     expect out_of_view(tab, targets, 1366, height) == []
   }
 

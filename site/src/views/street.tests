@@ -1,5 +1,5 @@
 import test_tabs { css, open_tab }
-import ../helpers { open_game, tab_to, text_of }
+import ../helpers { click_all, open_game, tab_to, text_of }
 import ../rules/cutting { Piece }
 import ../rules/fixtures { eight_lives }
 
@@ -104,7 +104,7 @@ test "a customer who comes for an order shows it, and says when an offer is doub
     expect tab.is_visible("Rent to {offer}")
   }
 
-  for step in ["Dye it moss green", "Rent to Maud for 82p, doubled"] { tab.click(step) }
+  click_all(tab, ["Dye it moss green", "Rent to Maud for 82p, doubled"])
   expect text_of(tab, "#purse") == "186p" and tab.count(css(".ordered")) == 0
   expect tab.texts(css(".share")).last() == "+82p"
 }
@@ -117,6 +117,6 @@ test "an offer says when it has the prize" {
     == "Full price is 10p, all doubled for the order, and 90p more for the ninth life."
   tab.click("Sell to Tobias for 110p, doubled, with the prize")
   expect text_of(tab, "#purse") == "325p"
-  for step in ["End autumn", "End it anyway", "Open for winter", "Patch no. 13"] { tab.click(step) }
+  click_all(tab, ["End autumn", "End it anyway", "Open for winter", "Patch no. 13"])
   expect tab.is_visible("Sell to Pip for 10p") and tab.count(css(".extras")) == 0
 }

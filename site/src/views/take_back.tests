@@ -11,14 +11,14 @@ with test_tabs
 
 fn rent_to_tobias_and_ned() -> BrowserTab {
   tab = open_tab("/")
-  click_all(tab, "Rent to Tobias for 80p, Child's cloak no. 3, Rent to Ned for 55p")
+  click_all(tab, ["Rent to Tobias for 80p", "Child's cloak no. 3", "Rent to Ned for 55p"])
   expect text_of(tab, "#purse") == "165p"
   tab
 }
 
 test "a cloak that's taken back leaves no trace, and can go to someone else" {
   tab = rent_to_tobias_and_ned()
-  click_all(tab, "Ledger, Take back from Tobias")
+  click_all(tab, ["Ledger", "Take back from Tobias"])
   expect text_of(tab, "#purse") == "85p" and text_of(tab, ".bench h2") == "Cloak no. 2"
   expect tab.count(css(".slip")) == 1 and tab.count(css("#order-ned")) == 1
   expect tab.is_visible("Cloak no. 2 and its heirs: 0 lives")
@@ -34,7 +34,7 @@ test "a cloak that's taken back leaves no trace, and can go to someone else" {
 test "the season's other moves stay, and Undo goes back through them alone" {
   set_time_limit(120s)
   tab = rent_to_tobias_and_ned()
-  click_all(tab, "Uncut wrap no. 4, Vest pattern, Pin, Cut 1 piece, Dye it moss green")
+  click_all(tab, ["Uncut wrap no. 4", "Vest pattern", "Pin", "Cut 1 piece", "Dye it moss green"])
   tab.click("Take back from Tobias")
   others: List<Move> = [:serve(:ned, 2), :cut(3, [at(:vest, 1, 1)]), :dye(4, :moss)]
   expect tab.stored(:local, "nine-lives") == json.encode(Diary { moves: others })
@@ -47,7 +47,7 @@ test "the season's other moves stay, and Undo goes back through them alone" {
   expect text_of(tab, "#purse") == "85p" and tab.is_disabled("Dye it woad blue")
   expect text_of(tab, ".bench h2") == "Vest no. 5" and tab.is_enabled("Dye it moss green")
   expect text_of(tab, ".paid") == "Paid 55p"
-  click_all(tab, "Undo, Undo")
+  click_all(tab, ["Undo", "Undo"])
   expect text_of(tab, "#purse") == "30p" and tab.is_disabled("Undo")
 }
 
@@ -55,12 +55,12 @@ test "an order that was filled is open again, and is counted once when it's fill
   set_time_limit(120s)
   tab = open_game(maud_in_spring + [Move.cut(1, [at(:vest, 3, 3)])])
   tab.click("Vest no. 5")
-  for step in ["Rent to Maud for 68p, doubled", "Take back from Maud"] { tab.click(step) }
+  click_all(tab, ["Rent to Maud for 68p, doubled", "Take back from Maud"])
   expect text_of(tab, "#purse") == "110p" and text_of(tab, ".ordered") == "Order: vest from no. 2"
   expect tab.is_visible("These 14 squares have earned 24p")
   tab.click("Rent to Maud for 68p, doubled")
   for _ in 1..12 {
-    for step in [css(".onward"), "End it anyway", css("dialog .primary")] { tab.click(step) }
+    click_all(tab, [css(".onward"), "End it anyway", css("dialog .primary")])
   }
 
   expect text_of(tab, "#purse") == "178p"
@@ -69,7 +69,7 @@ test "an order that was filled is open again, and is counted once when it's fill
 
 test "an order that lapsed is open again" {
   tab = open_game(maud_in_spring)
-  click_all(tab, "Uncut wrap no. 4, Rent to Maud for 18p")
+  click_all(tab, ["Uncut wrap no. 4", "Rent to Maud for 18p"])
   expect tab.count(css(".slip")) == 0
   tab.click("Take back from Maud")
   expect text_of(tab, "#purse") == "110p"
@@ -79,7 +79,7 @@ test "an order that lapsed is open again" {
 test "a patch that was sold is for sale again" {
   autumn = [Move.serve(:tobias, 1)] + List.filled(3, Move.end_season)
   tab = open_game(autumn + [Move.cut(1, [at(:patch, 4, 3)])])
-  click_all(tab, "Patch no. 5, Sell to Anselm for 10p, Take back from Anselm")
+  click_all(tab, ["Patch no. 5", "Sell to Anselm for 10p", "Take back from Anselm"])
   expect text_of(tab, "#purse") == "110p"
   expect tab.is_visible("Sell to Tobias for 20p, doubled")
   expect tab.is_visible("Sell to Anselm for 10p")
@@ -87,9 +87,9 @@ test "a patch that was sold is for sale again" {
 
 test "what's taken back isn't worn, and last season's rentals can't be taken back" {
   tab = rent_to_tobias_and_ned()
-  click_all(tab, "Take back from Tobias, End winter")
+  click_all(tab, ["Take back from Tobias", "End winter"])
   expect tab.is_visible("3 customers are waiting, and 3 would take something from the rail.")
-  click_all(tab, "End it anyway, Open for spring, Cloak no. 2")
+  click_all(tab, ["End it anyway", "Open for spring", "Cloak no. 2"])
   expect tab.texts(css(".label dd"))[1] == "0%"
   tab.click("Child's cloak no. 3")
   expect tab.texts(css(".label dd"))[1] == "20%"
@@ -99,7 +99,7 @@ test "what's taken back isn't worn, and last season's rentals can't be taken bac
 test "the last season's rentals can be taken back only until the game ends" {
   tab = open_game(List.filled(11, Move.end_season) + [Move.serve(:rowan, 1)])
   expect tab.count(css(".take-back")) == 1
-  click_all(tab, "End autumn, End it anyway, Count the purse")
+  click_all(tab, ["End autumn", "End it anyway", "Count the purse"])
   expect tab.count(css(".take-back")) == 0
 }
 
@@ -169,12 +169,12 @@ test "a patch is said to be sold, and can still be taken back" {
     :end_season,
     :cut(1, [at(:patch, 4, 3)]),
   ])
-  click_all(tab, "Patch no. 5, Sell to Anselm for 10p")
+  click_all(tab, ["Patch no. 5", "Sell to Anselm for 10p"])
   expect text_of(tab, "#outlook") == "Sold to Anselm."
   tab.click("How to play")
   expect tab.has_text(css("dialog"), "Patches are sold, not rented.")
   expect not tab.has_text(css("dialog"), "for good")
-  click_all(tab, "Back to the shop, Take back from Anselm")
+  click_all(tab, ["Back to the shop", "Take back from Anselm"])
   expect text_of(tab, "#purse") == "110p"
 }
 
