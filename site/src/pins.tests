@@ -1,3 +1,4 @@
+// How long pins last. views/cutting_table.tests has how they're put in and taken off.
 import json
 import random
 import test_tabs { BrowserTab, css, open_tab }
@@ -10,6 +11,62 @@ with test_tabs
 
 // The garment on the table, and the patterns that are pinned to it.
 fn on_table(tab: BrowserTab) -> Text { text_of(tab, ".bench h2, .pinned text") }
+
+test "pins don't follow the player to another garment, or outlast a rental" {
+  tab = open_tab("/")
+  tab.click("Vest pattern")
+  tab.click("Pin")
+  expect tab.count(css(".pinned")) == 1
+  tab.click(each("Child's cloak no. 3", "Rent to Maud for 80p"))
+  expect tab.count(css(".pinned")) == 0
+}
+
+test "a look at the almanac leaves the pins in place" {
+  tab = open_tab("/")
+  click_all(tab, ["Vest pattern", "Pin", "Almanac", "Workshop"])
+  expect tab.is_enabled("Cut 1 piece")
+}
+
+test "a look in the scrap bag leaves the pins in place" {
+  tab = open_tab("/")
+  click_all(tab, ["Vest pattern", "Pin", "Scrap bag: 16", "Cloak no. 2"])
+  expect tab.count(css(".pinned")) == 1
+}
+
+test "a new game starts with no pins" {
+  tab = open_tab("/")
+  click_all(tab, ["Vest pattern", "Pin", "How to play", "New game", "Start over"])
+  expect tab.count(css(".pinned")) == 0
+}
+
+fn pinned_shapes(tab: BrowserTab) -> List<Text> {
+  List.filled_by(tab.count(css(".pinned")), position => {
+    tab.attribute(css(".pinned:nth-of-type({position + 1}) .tissue"), "d")
+      else panic("it has a shape")
+  })
+}
+
+test "pins stay on their garment until its cloth gets more worn" {
+  set_time_limit(120s)
+  tab = open_tab("/")
+  click_all(tab, ["Vest pattern", "Pin", "Cap pattern", "Pin"])
+  layout = pinned_shapes(tab)
+  (detour, is_kept): (List<Text>, Bool) = each(
+    (["Find one for Ned", "Rent to Ned for 55p", "Undo"], true),
+    (["Uncut wrap no. 4", "Shawl pattern", "Pin", "Cut 1 piece"], true),
+    (["Dye it moss green"], true),
+    (["Cut 2 pieces", "Undo"], true),
+    (["Rent to Maud for 80p", "Undo"], true),
+    (["End winter", "End it anyway", "Open for spring"], true),
+    (["Rent to Maud for 80p", "End winter", "End it anyway", "Open for spring"], false),
+  )
+  click_all(tab, detour)
+  tab.click("Cloak no. 2")
+  expected: List<Text> = if is_kept { layout } else { [] }
+  expect layout.size == 2 and pinned_shapes(tab) == expected
+  tab.reload()
+  expect pinned_shapes(tab) == expected
+}
 
 // Cuts a vest from the wrap, pins a cap to that vest, and undoes the cut.
 fn undo_a_pinned_vest() -> BrowserTab {
@@ -32,7 +89,7 @@ test "a vest doesn't get the pins of an undone vest that had its number" {
   expect on_table(tab) == "Uncut wrap no. 4 | Vest"
 }
 
-test "nor does the same vest when it's cut again, or one that's sewn from the bag" {
+test "an undone vest's pins don't pass to the same cut made again, or to a vest from the bag" {
   tab = undo_a_pinned_vest()
   tab.click("Cut 1 piece")
   expect on_table(tab) == "Vest no. 5"

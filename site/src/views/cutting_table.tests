@@ -73,15 +73,6 @@ test "a pattern can't be pinned over the edge, or on a worn-out hem" {
   expect tab.is_visible("Threadbare cloth won't hold a seam.") and tab.count(css(".pinned")) == 0
 }
 
-test "pins don't follow the player to another garment, or outlast a rental" {
-  tab = open_tab("/")
-  tab.click("Vest pattern")
-  tab.click("Pin")
-  expect tab.count(css(".pinned")) == 1
-  tab.click(each("Child's cloak no. 3", "Rent to Maud for 80p"))
-  expect tab.count(css(".pinned")) == 0
-}
-
 test "Undo puts a cut garment back together" {
   tab = open_tab("/")
   click_all(tab, ["Vest pattern", "Pin", "Cut 1 piece", "Undo"])
@@ -164,7 +155,7 @@ test "Unpick never appears where the button that made the garment was" {
   expect not tab.bounding_box("Unpick").overlaps(pressed)
 }
 
-test "nor does Unpick appear where the button that sewed an order was" {
+test "Unpick never appears where the button that sewed an order was" {
   set_time_limit(120s)
   tab = open_game([:serve(:maud, 1), :end_season, :cut(1, [])])
   tab.resize(each(360, 1366), 2000)
@@ -172,47 +163,6 @@ test "nor does Unpick appear where the button that sewed an order was" {
   pressed = tab.bounding_box("Sew it for 14p")
   tab.click("Sew it for 14p")
   expect not tab.bounding_box("Unpick").overlaps(pressed)
-}
-
-test "a look in the scrap bag leaves the pins in place" {
-  tab = open_tab("/")
-  click_all(tab, ["Vest pattern", "Pin", "Scrap bag: 16", "Cloak no. 2"])
-  expect tab.count(css(".pinned")) == 1
-}
-
-test "a new game starts with no pins" {
-  tab = open_tab("/")
-  click_all(tab, ["Vest pattern", "Pin", "How to play", "New game", "Start over"])
-  expect tab.count(css(".pinned")) == 0
-}
-
-test "pins stay on their garment until its cloth gets more worn" {
-  set_time_limit(120s)
-  tab = open_tab("/")
-  click_all(tab, ["Vest pattern", "Pin", "Cap pattern", "Pin"])
-  layout = pinned_shapes(tab)
-  (detour, is_kept): (List<Text>, Bool) = each(
-    (["Find one for Ned", "Rent to Ned for 55p", "Undo"], true),
-    (["Uncut wrap no. 4", "Shawl pattern", "Pin", "Cut 1 piece"], true),
-    (["Dye it moss green"], true),
-    (["Cut 2 pieces", "Undo"], true),
-    (["Rent to Maud for 80p", "Undo"], true),
-    (["End winter", "End it anyway", "Open for spring"], true),
-    (["Rent to Maud for 80p", "End winter", "End it anyway", "Open for spring"], false),
-  )
-  click_all(tab, detour)
-  tab.click("Cloak no. 2")
-  expected: List<Text> = if is_kept { layout } else { [] }
-  expect layout.size == 2 and pinned_shapes(tab) == expected
-  tab.reload()
-  expect pinned_shapes(tab) == expected
-}
-
-fn pinned_shapes(tab: BrowserTab) -> List<Text> {
-  List.filled_by(tab.count(css(".pinned")), position => {
-    tab.attribute(css(".pinned:nth-of-type({position + 1}) .tissue"), "d")
-      else panic("it has a shape")
-  })
 }
 
 // Takes the held pattern to a column and a row, which are counted from 1.

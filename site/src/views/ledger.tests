@@ -22,6 +22,18 @@ fn search(tab: BrowserTab, words: Str) -> List<Text> {
   ledger_rows(tab)
 }
 
+test "the ledger lists each deal and purchase, newest first, and adds up to the purse" {
+  tab = open_ledger([:dye(1, :moss), :serve(:maud, 1), :end_season, :serve(:pip, 2)])
+  expect text_of(tab, "#accounts")
+    == "You began with 30p, took 104p, and spent 17p on wool, dye and thread."
+  expect text_of(tab, "#purse") == "117p"
+  expect ledger_rows(tab) == [
+    "Spring, year 1 | Pip | Child's cloak no. 3 | Rent | 12p",
+    "Winter, year 1 | Maud | Cloak no. 2 | Rent | 92p",
+    "Winter, year 1 | — | Cloak no. 2 | Dye | −17p",
+  ]
+}
+
 test "the ledger has the thread for an order, and then marks the order as filled" {
   moves: List<Move> = [:serve(:maud, 1), :end_season, :cut(1, []), :sew_order(:maud)]
   expect rows_after(moves) == [

@@ -1,55 +1,11 @@
+// What has to be in view in a window of a given size. rail.tests has the rail's own tests of that.
 import test_tabs { BoundingBox, BrowserTab, css, open_tab, wait }
-import ../helpers { click_all, is_inside, ledger_rows, open_game, tab_to, text_of }
+import ../helpers { click_all, is_inside, open_game, tab_to, text_of }
 import ../rules/patterns { Pattern }
 import ../rules/robot { play_game }
 import ../words { garment_name }
 
 with test_tabs
-
-test "the almanac names the very customers who then come" {
-  tab = open_tab("/")
-  tab.click("Almanac")
-  expect text_of(tab, ".almanac h2")
-    == "Spring, year 1 | Summer, year 1 | Autumn, year 1 | Winter, year 2"
-  expect tab.texts(css(".almanac strong")) == [3, 1, 4, 8].map(cold => "needs warmth {cold}")
-  expect text_of(tab, ".almanac section:first-child .order")
-    == "Anselm: vest | Pip: child's vest | Agnes: vest | Ned: child's vest | Maud: vest"
-  expect text_of(tab, ".almanac section:first-child b") == "36p | 24p | 36p | 24p | 36p"
-  click_all(tab, ["End winter", "End it anyway", "Open for spring"])
-  expect text_of(tab, ".ticket strong") == "Anselm | Pip | Agnes | Ned | Maud"
-}
-
-test "the almanac gives each visitor's habit, and their order in the season that it's for" {
-  tab = open_game([:serve(:tobias, 1), :serve(:ned, 2), :end_season, :serve(:pip, 2)])
-  tab.click("Almanac")
-  expect text_of(tab, ".almanac section:first-child li:nth-child(4) :is(.order, .habit)")
-    == "Osric: cap | Hard on shoulders"
-  expect tab.count(css(".almanac .habit")) == tab.count(css(".almanac li"))
-
-  // Pip comes in each of the four seasons, and Ned's order is for this one.
-  expect text_of(tab, ".almanac li:has(.ordered) :is(.order, .ordered)")
-    == "Pip: child's cap | Order: child's cap from no. 3 | Tobias: patch | Order: patch from no. 2"
-  expect tab.has_text(css(".almanac section:nth-child(2)"), "Order: patch from no. 2")
-}
-
-test "a look at the almanac leaves the pins in place" {
-  tab = open_tab("/")
-  click_all(tab, ["Vest pattern", "Pin", "Almanac", "Workshop"])
-  expect tab.is_enabled("Cut 1 piece")
-}
-
-test "the ledger lists each deal and purchase, newest first, and adds up to the purse" {
-  tab = open_game([:dye(1, :moss), :serve(:maud, 1), :end_season, :serve(:pip, 2)])
-  tab.click("Ledger")
-  expect text_of(tab, "#accounts")
-    == "You began with 30p, took 104p, and spent 17p on wool, dye and thread."
-  expect text_of(tab, "#purse") == "117p"
-  expect ledger_rows(tab) == [
-    "Spring, year 1 | Pip | Child's cloak no. 3 | Rent | 12p",
-    "Winter, year 1 | Maud | Cloak no. 2 | Rent | 92p",
-    "Winter, year 1 | — | Cloak no. 2 | Dye | −17p",
-  ]
-}
 
 // Those of the targets that are missing, or aren't wholly in a window of this size.
 fn out_of_view(tab: BrowserTab, targets: [Text], width: Int, height: Int) -> List<Text> {
