@@ -3,7 +3,6 @@ import storage
 import widgets/dialog
 import widgets/toasts
 import ./pins
-import ./rules/cutting { Piece }
 import ./rules/diary { Diary, Obstacle, OutOfDate }
 import ./rules/orders { Order }
 import ./rules/prospects
@@ -57,13 +56,6 @@ pub live marked: List<Int> = match @order {
 pub live is_save_unreadable = @saved.is_unreadable
 pub live can_undo = @saved.value.can_undo()
 
-// The new game that stands in for an unreadable save has its own garments, with the same ids.
-task forget_lost_pins {
-  run while @is_save_unreadable
-
-  pins.clear()
-}
-
 fn first_on_rail(shop: Shop) -> Selection {
   if shop.wardrobe().first_where(id => shop.is_on_rail(id)) is some(id) {
     :garment(id)
@@ -81,16 +73,30 @@ pub fn select(selection: Selection) {
 
 pub fn choose_order(choice: Order?) { @chosen_order = choice }
 
-fn catch_up() {
-  @saved.read_again()
-  toasts.show("The game has moved on in another tab, so take another look.", kind: :warning)
+// Every change is tried through this, which returns false and tells the player why if it fails.
+// A tab that has fallen behind another catches up.
+fn attempt(change: fn() fails OutOfDate | Refusal | Obstacle) -> ignorable Bool {
+  change() catch failure {
+    if failure is OutOfDate(_) { @saved.read_again() }
+    reason: Text = match failure {
+      OutOfDate(_) => "The game has moved on in another tab, so take another look."
+      Refusal(refusal) => words.refusal(refusal)
+      Obstacle(obstacle) => words.obstacle(obstacle)
+    }
+
+    toasts.show(reason, kind: :warning)
+    return false
+  }
+
+  true
 }
 
-// If another tab has moved on, the id may no longer be that of the garment on the screen.
-pub fn set_pins(id: Int, pieces: [Piece]) {
+// Whether the saved game is still the one on the screen. This is for changes that are saved apart
+// from it, and it writes nothing.
+pub fn check_up_to_date() -> Bool {
   seen = copy @saved.value
   @saved.read_again()
-  if @saved.value == seen { pins.set(@shop.stock, id, pieces) } else { catch_up() }
+  attempt(() => @saved.value.check_is(seen))
 }
 
 // Returns false, and tells the player why, if the move is refused.
@@ -98,44 +104,27 @@ pub fn play(move: Move) -> ignorable Bool { play_after(@saved.value, move) }
 
 fn play_after(take seen: Diary, move: Move) -> Bool {
   (selected, first_new) = (@selection, @shop.stock.garments.size)
-  @saved.change(diary => diary.record(seen, move)) catch failure {
-    match failure {
-      OutOfDate(_) => catch_up()
-      Refusal(refusal) => toasts.show(words.refusal(refusal), kind: :warning)
-    }
-
-    return false
-  }
-
-  // A new garment can have the id of one that was undone, and mustn't have its pins.
-  pins.forget_from(first_new)
-  @chosen = if @shop.stock.is_whole(first_new) { :garment(first_new) } else { selected }
-  true
+  attempt(() => {
+    @saved.change(diary => diary.record(seen, move))
+    pins.after_move(first_new)
+    @chosen = if @shop.stock.is_whole(first_new) { :garment(first_new) } else { selected }
+  })
 }
 
 pub fn undo() {
   seen = copy @saved.value
-  undone = @saved.change(diary => diary.undo(seen)) catch OutOfDate(_) {
-    catch_up()
-    return
-  }
-
-  if undone is some(:cut(id, _) | :dye(id, _) | :serve(_, id)) { select(:garment(id)) }
+  attempt(() => {
+    undone = @saved.change(diary => diary.undo(seen))
+    if undone is some(:cut(id, _) | :dye(id, _) | :serve(_, id)) { select(:garment(id)) }
+  })
 }
 
 pub fn take_back(villager: Villager) {
   seen = copy @saved.value
-  deal = @saved.change(diary => diary.take_back(seen, villager)) catch failure {
-    match failure {
-      OutOfDate(_) => catch_up()
-      Obstacle(obstacle) => toasts.show(words.obstacle(obstacle), kind: :warning)
-      Refusal(refusal) => toasts.show(words.refusal(refusal), kind: :warning)
-    }
-
-    return
-  }
-
-  select(:garment(deal.garment))
+  attempt(() => {
+    deal = @saved.change(diary => diary.take_back(seen, villager))
+    select(:garment(deal.garment))
+  })
 }
 
 // A season can't be taken back, so this asks first if anyone is still waiting.
@@ -169,14 +158,11 @@ pub fn ask_to_start_over(seed: u32) -> ignorable Bool {
   is_sure =
     await dialog.confirm("Start a new game?", detail, accept: "Start over", is_destructive: true)
   if not is_sure { return false }
-  @saved.change(diary => diary.start_over(seen, seed)) catch OutOfDate(_) {
-    catch_up()
-    return false
-  }
-
-  pins.clear()
-  @chosen = none
-  @chosen_order = none
-  @room = :workshop
-  true
+  attempt(() => {
+    @saved.change(diary => diary.start_over(seen, seed))
+    pins.after_new_game()
+    @chosen = none
+    @chosen_order = none
+    @room = :workshop
+  })
 }

@@ -1,39 +1,57 @@
 // The patterns that are pinned to each garment and not yet cut. They're saved apart from the game,
 // since pinning isn't a move.
+//
+// Pins go in just three cases, which are at the foot of this file: their cloth gets more worn,
+// their garment's id passes to a new garment, or a new game begins. A cut leaves them, so that Undo
+// gives them back.
 import json { Json }
 import storage
+import ./game
 import ./rules/cutting { Piece }
 import ./rules/patterns { Pattern }
-import ./rules/stock { Stock }
 
-// Pieces fit only the cloth that they were pinned to, and a rental wears that. A draft outlasts a
-// cut, so that Undo gives it back. `pattern` is for older saves, where it may be another garment's.
+// One garment's pins, and the cloth that they were put in.
 data Draft { id: Int, pattern: Pattern, wear: List<Int>, pieces: List<Piece> }
 Draft is Json
 
 live saved = storage.slot("nine-lives-pins", List<Draft>())
 
-fn wear_of(stock: Stock, id: Int) -> List<Int> {
-  stock.cloth_of(id).map(square => Int(square.wear))
-}
-
-pub fn on_garment(stock: Stock, id: Int) -> List<Piece> {
+pub fn on_garment(id: Int) -> List<Piece> {
   draft = @saved.value.first_where(other => other.id == id) else return []
-  is_same_cloth = draft.pattern == stock.garments[id].pattern and draft.wear == wear_of(stock, id)
-  if is_same_cloth { draft.pieces } else { [] }
+  if is_same_cloth(draft) { draft.pieces } else { [] }
 }
 
-pub fn set(stock: Stock, id: Int, pieces: [Piece]) {
-  draft = Draft { id, pattern: stock.garments[id].pattern, wear: wear_of(stock, id), pieces }
+pub fn set(id: Int, pieces: [Piece]) {
+  // If another tab has moved on, the id may no longer be that of the garment on the screen.
+  if not game.check_up_to_date() { return }
+  draft = Draft { id, pattern: game.shop.pattern_of(id), wear: wear_of(id), pieces }
   @saved.change(drafts => {
     drafts.retain(other => other.id != id)
     drafts.push(draft)
   })
 }
 
-// Keeps just the pins of the garments that were made before this one.
-pub fn forget_from(id: Int) {
-  @saved.change(drafts => drafts.retain(draft => draft.id < id))
+fn wear_of(id: Int) -> List<Int> { game.shop.stock.cloth_of(id).map(square => Int(square.wear)) }
+
+// When pins go
+
+// Pieces fit only the cloth that they were pinned to, and a rental wears that. The pattern is
+// compared for older saves, where a draft may be another garment's.
+fn is_same_cloth(draft: Draft) -> Bool {
+  draft.pattern == game.shop.pattern_of(draft.id) and draft.wear == wear_of(draft.id)
 }
 
-pub fn clear() { @saved.set([]) }
+// A move numbers its new garments from `first_new`, and they mustn't get the pins of undone ones.
+pub fn after_move(first_new: Int) {
+  @saved.change(drafts => drafts.retain(draft => draft.id < first_new))
+}
+
+// A new game has its own garments, with the same ids as the last game's.
+pub fn after_new_game() { @saved.set([]) }
+
+// The game that stands in for an unreadable save is a new one too, at each load until it's saved.
+task after_unreadable_save {
+  run while game.is_save_unreadable
+
+  after_new_game()
+}

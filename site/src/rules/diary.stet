@@ -29,11 +29,15 @@ pub fn Diary.read(text: Str) -> Diary? {
   diary
 }
 
+pub fn Diary.check_is(self, seen: Diary) fails OutOfDate {
+  if self != seen { fail OutOfDate {} }
+}
+
 pub fn Diary.record(edit self, seen: Diary, move: Move) fails OutOfDate | Refusal {
   claim if succeeds { old self == seen } else { self == old self }
   claim if succeeds { @seed == old @seed and @moves == old @moves + [move] }
 
-  if self != seen { fail OutOfDate {} }
+  @check_is(seen)
   var shop = @replay()
   shop.play(move)
   @moves.push(move)
@@ -53,7 +57,7 @@ pub fn Diary.undo(edit self, seen: Diary) -> Move? fails OutOfDate {
     @moves == old @moves
   }
 
-  if self != seen { fail OutOfDate {} }
+  @check_is(seen)
   if @can_undo() { @moves.pop() } else { none }
 }
 
@@ -82,7 +86,7 @@ pub fn Diary.take_back(edit self, seen: Diary, villager: Villager) -> Deal
       and is_taken_back(before, after, result)
   }
 
-  if self != seen { fail OutOfDate {} }
+  @check_is(seen)
   position = @last_serving(villager) else fail Obstacle.not_served
   before = @replay()
   deal = before.deal_with(villager) else panic("they were served this season")
@@ -120,6 +124,6 @@ fn Diary.last_serving(self, villager: Villager) -> Int? {
 pub fn Diary.start_over(edit self, seen: Diary, seed: u32) fails OutOfDate {
   claim if succeeds { old self == seen } else { self == old self }
 
-  if self != seen { fail OutOfDate {} }
+  @check_is(seen)
   self = Diary { seed }
 }

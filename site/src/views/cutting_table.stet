@@ -37,7 +37,7 @@ pub view CuttingTable(id: Int) {
   var listener = shortcuts.Listener()
 
   live pattern = game.shop.pattern_of(id)
-  live pinned = pins.on_garment(game.shop.stock, id)
+  live pinned = pins.on_garment(id)
   live can_unpick = @pattern.can_be_unpicked() and @held is none and @pinned.is_empty()
   live layout = Layout(game.shop.stock, id, @pinned)
   live clashes =
@@ -51,9 +51,7 @@ pub view CuttingTable(id: Int) {
     Window.focus("board")
   }
 
-  fn unpin(position: Int) {
-    game.set_pins(id, @pinned[..position] + @pinned[position + 1..])
-  }
+  fn unpin(position: Int) { pins.set(id, @pinned[..position] + @pinned[position + 1..]) }
 
   // Puts the middle of the held piece under the pointer.
   fn follow(spot: Spot) {
@@ -88,7 +86,7 @@ pub view CuttingTable(id: Int) {
       :nudge(right, down) => @held = @layout.moved(piece, piece.x + right, piece.y + down)
       :turn => @held = @layout.turned(piece)
       :pin => if @layout.misfit(piece) is none {
-        game.set_pins(id, @pinned + [piece])
+        pins.set(id, @pinned + [piece])
         @held = none
       }
       :take_off => @held = none

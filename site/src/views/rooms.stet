@@ -25,7 +25,7 @@ pub view Rooms() {
     <Advice/>
   </div>
   <tabs.Panel id="rooms" class="room">
-    // The workshop is only hidden, so that a look at the almanac doesn't lose what's pinned.
+    // The workshop is only hidden, so that a look at the almanac doesn't drop the held piece.
     <div class="workshop" hidden={game.room != :workshop}>
       <Rail/>
       <OrderList/>
