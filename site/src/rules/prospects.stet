@@ -18,7 +18,7 @@ pub fn best_for(shop: Shop, customer: Customer) -> Int? {
 
 // The open orders that a garment of these squares would fill, and those that it's too cold for.
 pub fn orders_for(shop: Shop, pattern: Pattern, numbers: [Int]) -> (List<Order>, List<Order>) {
-  cloth = numbers.map(number => shop.stock.squares[number])
+  cloth = shop.stock.cloth_at(numbers)
   var filled = List<Order>(), too_cold = List<Order>()
   for order in shop.open_orders() {
     if not order.is_met_by(shop.stock, pattern, numbers) { continue }

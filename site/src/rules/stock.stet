@@ -98,8 +98,11 @@ pub fn Stock.is_whole(self, id: Int) -> Bool {
 }
 
 // A garment's squares as they are now, in the order of its slots.
-pub fn Stock.cloth_of(self, id: Int) -> List<Square> {
-  @garments[id].squares.map(number => @squares[number])
+pub fn Stock.cloth_of(self, id: Int) -> List<Square> { @cloth_at(@garments[id].squares) }
+
+// The squares that have these numbers, as they are now.
+pub fn Stock.cloth_at(self, numbers: [Int]) -> List<Square> {
+  numbers.map(number => @squares[number])
 }
 
 // The numbers of the squares in the scrap bag, with the soundest first.

@@ -1,12 +1,13 @@
 // The middle of the workshop, which holds whatever is selected.
-import ../art/fabric { Marks, Picture, Swatch }
+import ../art/fabric { Swatch }
 import ../game
 import ../rules/cloth { Percent, condition_of }
 import ../rules/prospects
 import ../rules/shop { Shop }
 import ../words { pence }
 import ./cutting_table { CuttingTable }
-import ./leftovers { ScrapBag, WastePile }
+import ./scrap_bag { ScrapBag }
+import ./stage { Exhibit, Heap }
 
 const sample_wears: List<Percent> = [0, 30, 60, 80, 100]
 
@@ -26,7 +27,7 @@ pub view Bench() {
       }
       :waste_pile => {
         <header><h2>"The waste pile"</h2><p>"These squares were too worn to sew again."</p></header>
-        <WastePile/>
+        <Heap cloth={game.shop.stock.waste()} if_empty="Nothing has been wasted yet."/>
       }
     }
   </section>
@@ -48,13 +49,7 @@ view GarmentOnBench(id: Int) {
   if game.in_hand == id {
     <CuttingTable id={id}/>
   } else {
-    <div class="stage">
-      <div class="exhibit">
-        <Picture pattern={@garment.pattern} cloth={@cloth}>
-          <Marks pattern={@garment.pattern} numbers={@garment.squares} marked={game.marked}/>
-        </Picture>
-      </div>
-    </div>
+    <Exhibit pattern={@garment.pattern} numbers={@garment.squares}/>
   }
 }
 

@@ -1,14 +1,12 @@
-// The scrap bag, whose squares can be sewn into patchwork, and the waste pile, whose squares can't.
-import ../art/fabric { Mark, Marks, Picture, Squares }
-import ../art/paths { unit }
+// The scrap bag, whose squares can be sewn into patchwork.
 import ../game
-import ../rules/cloth { Square }
 import ../rules/orders { Order }
-import ../rules/patterns { Pattern, Point, cuttable }
+import ../rules/patterns { Pattern, cuttable }
 import ../rules/prospects
 import ../rules/rent
 import ../rules/shop { Move, Shop, thread_price }
 import ../words { garment_number, pence }
+import ./stage { Exhibit, Heap }
 import ./tray { Tray }
 
 // What the player has asked to see. A pattern from the tray is for no order.
@@ -43,16 +41,10 @@ pub view ScrapBag() {
   />
   <p id="bag-status" role="status">{status(game.shop, @wish, game.order)}</p>
   if @wish is some(wish) and @preview is some(numbers) {
-    <div class="stage">
-      <div class="exhibit">
-        <Picture pattern={wish.pattern} cloth={numbers.map(number => @stock.squares[number])}>
-          <Marks pattern={wish.pattern} numbers={numbers} marked={game.marked}/>
-        </Picture>
-      </div>
-    </div>
+    <Exhibit pattern={wish.pattern} numbers={numbers}/>
   } else {
     <Heap
-      cloth={@scraps.map(number => @stock.squares[number])}
+      cloth={@stock.cloth_at(@scraps)}
       marks={@scraps.map(number => game.marked.has(number))}
       if_empty="The bag is empty. Offcuts end up here."
     />
@@ -113,7 +105,7 @@ fn describe(shop: Shop, wish: Wish) -> Text {
   if usable < shop.stock.scraps().size { text.add(" {origin}") }
   text.add(" make a {pattern.noun()}")
   if pattern != :patch {
-    text.add(" of warmth {rent.warmth(pattern, numbers.map(number => shop.stock.squares[number]))}")
+    text.add(" of warmth {rent.warmth(pattern, shop.stock.cloth_at(numbers))}")
   }
 
   shortfall = thread_price(pattern) - shop.purse
@@ -125,48 +117,4 @@ fn describe(shop: Shop, wish: Wish) -> Text {
   if not filled.is_empty() { text.add(". It would fill {words.whose(filled)}") }
   if not too_cold.is_empty() { text.add(". It's too cold for {words.whose(too_cold)}") }
   text + "."
-}
-
-pub view WastePile() {
-  <Heap cloth={game.shop.stock.waste()} if_empty="Nothing has been wasted yet."/>
-}
-
-// Loose squares, piled so that each row is one shorter than the row beneath. `marks` says which of
-// them are marked.
-view Heap(cloth: [Square], if_empty: Str, marks: [Bool] = []) {
-  live base = (F64(cloth.size) * 2.0).sqrt().ceil().to_int_clamped(0, 999) + 3
-  live places = heap_places(cloth.size, @base)
-  live top = (@places.last()?.y else 0) - unit
-
-  <div class="stage">
-    if cloth.is_empty() {
-      <p>{if_empty}</p>
-    } else {
-      <svg
-        class="exhibit"
-        role="img"
-        aria-label="A heap of {cloth.size} squares"
-        viewBox="-20 {@top} {@base * unit + 40} {2 * unit - @top}"
-      >
-        for position, at in @places key position {
-          <g transform="translate({at.x} {at.y}) rotate({position * 47 % 60 - 30} 5 5)">
-            <Squares points={[Point { x: 0, y: 0 }]} cloth={cloth[position..position + 1]}/>
-            if marks.get(position) == true { <Mark/> }
-          </g>
-        }
-      </svg>
-    }
-  </div>
-}
-
-fn heap_places(count: Size, base: Int) -> List<Point> {
-  var places = List<Point>()
-  for row in 0..base {
-    for column in 0..base - row {
-      places.push(Point { x: column * unit + row * unit / 2, y: -row * 8 })
-    }
-  }
-
-  places.truncate(count)
-  places
 }
