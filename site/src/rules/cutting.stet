@@ -48,10 +48,6 @@ pub fn Layout.misfit(self, piece: Piece) -> Misfit? {
   piece.points().filter_map(point => @misfit_at(point)).first()
 }
 
-pub fn Layout.cloth_under(self, piece: Piece) -> List<Square> {
-  piece.points().filter_map(point => @cloth.get(point))
-}
-
 // Moves the piece's corner as near to x and y as the cloth's width and height allow.
 pub fn Layout.moved(self, piece: Piece, x: Int, y: Int) -> Piece {
   shape = piece.shape()

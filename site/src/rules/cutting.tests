@@ -7,6 +7,11 @@ fn worn_cloak() -> Stock {
   stock
 }
 
+// The cloth that the table shows under a piece. The shears find it in another way.
+pub fn cloth_under(layout: Layout, piece: Piece) -> List<Square> {
+  piece.points().filter_map(point => layout.cloth.get(point))
+}
+
 fn wear_of(stock: Stock, id: Int) -> List<Int> {
   stock.cloth_of(id).map(square => Int(square.wear))
 }

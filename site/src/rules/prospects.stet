@@ -1,7 +1,5 @@
 // What the garments on the rail could earn, now and later.
 import ./calendar { Turn, forecast, seasons_foreseen, turn_count }
-import ./orders { Order }
-import ./patterns { Pattern }
 import ./promises { is_served }
 import ./rent
 import ./shop { Shop }
@@ -14,23 +12,6 @@ pub fn best_for(shop: Shop, customer: Customer) -> Int? {
   shop.rail()
     .filter(id => shop.objection(customer, id) is none)
     .max_by(id => (shop.quote(customer, id).total(), -shop.pattern_of(id).square_count()))
-}
-
-// The open orders that a garment of these squares would fill, and those that it's too cold for.
-pub fn orders_for(shop: Shop, pattern: Pattern, numbers: [Int]) -> (List<Order>, List<Order>) {
-  cloth = shop.stock.cloth_at(numbers)
-  var filled = List<Order>(), too_cold = List<Order>()
-  for order in shop.open_orders() {
-    if not order.is_met_by(shop.stock, pattern, numbers) { continue }
-    customer = Customer { villager: order.villager, wants: order.pattern }
-    if rent.objection(customer, forecast(order.turn).cold, pattern, cloth) is none {
-      filled.push(order)
-    } else {
-      too_cold.push(order)
-    }
-  }
-
-  (filled, too_cold)
 }
 
 // Whether the customer is still to come, in the street or in the almanac.

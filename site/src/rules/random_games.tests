@@ -2,7 +2,7 @@
 // so these are chosen from what's in the shop. They check what the proofs leave out.
 import random
 import ./cloth { Dye, Square }
-import ./cutting { Layout, Piece }
+import ./cutting { Layout, Piece, cloth_under }
 import ./patterns { Pattern, cuttable }
 import ./shop { Deal, Move, Refusal, Shop, bolt_price, dye_price, thread_price }
 import ./prospects
@@ -93,7 +93,7 @@ test "the cutting table foretells each cut" {
       expect after.stock.waste().size == before.stock.waste().size + waste
       for position, piece in pieces {
         expect looks(after.stock.cloth_of(first_new + position))
-          == looks(Layout(before.stock, id, []).cloth_under(piece))
+          == looks(cloth_under(Layout(before.stock, id, []), piece))
       }
     }
   })

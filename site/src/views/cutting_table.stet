@@ -6,9 +6,7 @@ import ../game
 import ../pins
 import ../rules/cutting { Layout, Misfit, Piece }
 import ../rules/patterns { Pattern, cuttable }
-import ../rules/prospects
-import ../rules/rent
-import ../rules/shop { Shop }
+import ../rules/previews { Preview }
 import ../words
 import ./board { Board, Spot }
 import ./tray { Tray }
@@ -116,7 +114,10 @@ pub view CuttingTable(id: Int) {
   <p id="table-status" role="status">
     if @pattern.can_be_unpicked() {
       if @held is some(piece) {
-        {describe_held(game.shop, id, @layout, piece)}
+        match @layout.misfit(piece) {
+          some(misfit) => "{warning(misfit)}"
+          none => "{describe_held(previews.of_piece(game.shop, id, piece))}"
+        }
       } else {
         {status(@layout, @pinned, @available.is_empty())}
       }
@@ -153,22 +154,17 @@ pub view CuttingTable(id: Int) {
   </div>
 }
 
-// Says what the piece that's being placed would make, or why it can't be pinned there.
-fn describe_held(shop: Shop, id: Int, layout: Layout, piece: Piece) -> Text {
-  if layout.misfit(piece) is some(misfit) { return warning(misfit) }
-  numbers = cutting.squares_under(shop.stock, id, piece) else panic("the piece is on the cloth")
-  (filled, too_cold) = prospects.orders_for(shop, piece.pattern, numbers)
-  if piece.pattern == :patch {
-    if filled.is_empty() { return "Click to pin the patch." }
-    return "This patch would fill {words.whose(filled)}. Click to pin it."
+fn describe_held(preview: Preview) -> Text {
+  if preview.pattern == :patch {
+    if preview.fills.is_empty() { return "Click to pin the patch." }
+    return "This patch would fill {words.whose(preview.fills)}. Click to pin it."
   }
 
-  warmth = rent.warmth(piece.pattern, layout.cloth_under(piece))
-  var text = "This {piece.pattern.noun()} would have warmth {warmth}"
-  if not filled.is_empty() {
-    text.add(", and fill {words.whose(filled)}")
-  } else if not too_cold.is_empty() {
-    text.add(", too cold for {words.whose(too_cold)}")
+  var text = "This {preview.pattern.noun()} would have warmth {preview.warmth}"
+  if not preview.fills.is_empty() {
+    text.add(", and fill {words.whose(preview.fills)}")
+  } else if not preview.too_cold_for.is_empty() {
+    text.add(", too cold for {words.whose(preview.too_cold_for)}")
   }
 
   text + ". Click to pin it."

@@ -2,15 +2,28 @@
 import ../game
 import ../rules/orders { Order }
 import ../rules/patterns { Pattern, cuttable }
-import ../rules/prospects
-import ../rules/rent
+import ../rules/previews { Preview }
 import ../rules/shop { Move, Shop, thread_price }
-import ../words { garment_number, pence }
+import ../words { garment_number, pence, whose }
 import ./stage { Exhibit, Heap }
 import ./tray { Tray }
 
 // What the player has asked to see. A pattern from the tray is for no order.
 data Wish { pattern: Pattern, order: Order? = none }
+
+fn Wish.move(self) -> Move {
+  if @order is some(order) { :sew_order(order.villager) } else { :sew_patchwork(@pattern) }
+}
+
+// How many of the scraps will do.
+fn Wish.usable(self, shop: Shop) -> Int {
+  shop.stock.scraps_for(@pattern, source: @order?.source).size
+}
+
+// Which scraps those are.
+fn Wish.origin(self) -> Text {
+  @order.map(order => "from {garment_number(order.source)}") else "from larger garments"
+}
 
 pub view ScrapBag() {
   var asked: Wish? = none
@@ -28,7 +41,7 @@ pub view ScrapBag() {
     pattern => @stock.patchwork_for(pattern) is not none and not game.shop.is_closed
   )
   live preview = if @wish is some(wish) and not game.shop.is_closed {
-    @stock.patchwork_for(wish.pattern, source: wish.order?.source)
+    previews.of_patchwork(game.shop, wish.pattern, wish.order?.source)
   } else {
     none
   }
@@ -39,9 +52,9 @@ pub view ScrapBag() {
     on.choose={@asked = Wish { pattern: value }}
     on.refuse={@asked = Wish { pattern: value }}
   />
-  <p id="bag-status" role="status">{status(game.shop, @wish, game.order)}</p>
-  if @wish is some(wish) and @preview is some(numbers) {
-    <Exhibit pattern={wish.pattern} numbers={numbers}/>
+  <p id="bag-status" role="status">{status(game.shop, @wish, @preview, game.order)}</p>
+  if @preview is some(preview) {
+    <Exhibit pattern={preview.pattern} numbers={preview.squares}/>
   } else {
     <Heap
       cloth={@stock.cloth_at(@scraps)}
@@ -56,7 +69,7 @@ pub view ScrapBag() {
           aria-pressed={@wish?.order == order}
           on.click={@asked = Wish { pattern: order.pattern, order }}
         >
-          "Sew for {words.whose([order])}"
+          "Sew for {whose([order])}"
         </button>
       }
       if @wish is some(wish) and @preview is not none {
@@ -65,7 +78,7 @@ pub view ScrapBag() {
         <button
           class="primary end"
           disabled={price > game.shop.purse}
-          on.click={game.play(move_for(wish))}
+          on.click={game.play(wish.move())}
         >
           "Sew it for {pence(price)}"
         </button>
@@ -74,13 +87,12 @@ pub view ScrapBag() {
   }
 }
 
-fn move_for(wish: Wish) -> Move {
-  if wish.order is some(order) { :sew_order(order.villager) } else { :sew_patchwork(wish.pattern) }
-}
-
-fn status(shop: Shop, wish: Wish?, chosen: Order?) -> Text {
+fn status(shop: Shop, wish: Wish?, preview: Preview?, chosen: Order?) -> Text {
   if shop.is_closed { return words.refusal(:closed) }
-  if wish is some(asked) { return describe(shop, asked) }
+  if wish is some(asked) {
+    return if preview is some(made) { describe(shop, asked, made) } else { shortage(shop, asked) }
+  }
+
   order = chosen else {
     choices = if shop.open_orders().is_empty() { "a pattern" } else { "a pattern or an order" }
     return "Choose {choices} to see what the scraps would make."
@@ -91,30 +103,28 @@ fn status(shop: Shop, wish: Wish?, chosen: Order?) -> Text {
   "The cloth of {garment_number(order.source)} is marked: {count} of {scraps.size.with_noun("scrap", "scraps")}."
 }
 
-// Says what the scraps would make, or why they can't.
-fn describe(shop: Shop, wish: Wish) -> Text {
-  (pattern, source) = (wish.pattern, wish.order?.source)
-  (needed, usable) = (pattern.square_count(), shop.stock.scraps_for(pattern, source: source).size)
-  origin = source.map(id => "from {garment_number(id)}") else "from larger garments"
-  numbers = shop.stock.patchwork_for(pattern, source: source) else {
-    count = if usable == 0 { "none" } else { "{usable}" }
-    return "A {pattern.noun()} needs {needed} scraps {origin}, and {count} will do."
-  }
+fn shortage(shop: Shop, wish: Wish) -> Text {
+  (pattern, usable) = (wish.pattern, wish.usable(shop))
+  count = if usable == 0 { "none" } else { "{usable}" }
+  "A {pattern.noun()} needs {pattern.square_count()} scraps {wish.origin()}, and {count} will do."
+}
 
-  var text = "The soundest {needed} scraps"
-  if usable < shop.stock.scraps().size { text.add(" {origin}") }
-  text.add(" make a {pattern.noun()}")
-  if pattern != :patch {
-    text.add(" of warmth {rent.warmth(pattern, shop.stock.cloth_at(numbers))}")
-  }
+fn describe(shop: Shop, wish: Wish, preview: Preview) -> Text {
+  shortfall = thread_price(preview.pattern) - shop.purse
+  leaves_some_out = wish.usable(shop) < shop.stock.scraps().size
 
-  shortfall = thread_price(pattern) - shop.purse
+  var text = "The soundest {preview.squares.size} scraps"
+  if leaves_some_out { text.add(" {wish.origin()}") }
+  text.add(" make a {preview.pattern.noun()}")
+  if preview.pattern != :patch { text.add(" of warmth {preview.warmth}") }
   if shortfall > 0 {
     text.add(", but you're {pence(shortfall)} short for the thread")
   }
 
-  (filled, too_cold) = prospects.orders_for(shop, pattern, numbers)
-  if not filled.is_empty() { text.add(". It would fill {words.whose(filled)}") }
-  if not too_cold.is_empty() { text.add(". It's too cold for {words.whose(too_cold)}") }
+  if not preview.fills.is_empty() { text.add(". It would fill {whose(preview.fills)}") }
+  if not preview.too_cold_for.is_empty() {
+    text.add(". It's too cold for {whose(preview.too_cold_for)}")
+  }
+
   text + "."
 }
