@@ -3,12 +3,12 @@ import icons { Icon }
 import widgets/shortcuts { Command }
 import ../art/fabric { Marks }
 import ../game
-import ../pins
-import ../rules/cutting { Layout, Misfit, Piece }
-import ../rules/patterns { Pattern, cuttable }
+import ../rules/cutting { Misfit, Piece }
+import ../rules/patterns { Pattern }
 import ../rules/previews { Preview }
 import ../words
 import ./board { Board, Spot }
+import ./pinning { pinning }
 import ./tray { Tray }
 
 pub type Key = nudge(right: Int, down: Int) | turn | pin | take_off
@@ -24,137 +24,103 @@ pub live keys: List<Command<Key>> = [
   Command { id: :take_off, label: "Take it off", keys: "escape" },
 ]
 
+pub view CuttingTable(id: Int) {
+  live papers = pinning(id)
+
+  fn pick_up(pattern: Pattern) {
+    @papers.pick_up(pattern)
+    Window.focus("board")
+  }
+
+  <Tray available={@papers.available} chosen={@papers.held?.pattern} on.choose={pick_up(value)}/>
+  <Cloth id={id} papers={@papers}/>
+  <Status id={id} papers={@papers}/>
+  <Buttons id={id} papers={@papers}/>
+}
+
+// The garment itself, which hears the pointer and the keys.
+view Cloth(id: Int, papers: pinning) {
+  var listener = shortcuts.Listener()
+
+  // Puts the middle of the held piece under the pointer.
+  fn follow(spot: Spot) {
+    shape = papers.held?.shape() else return
+    corner = Spot {
+      x: spot.x - F64(shape.width - 1) / 2.0,
+      y: spot.y - F64(shape.height - 1) / 2.0,
+    }
+
+    papers.move_to(corner.point())
+  }
+
+  // A press pins the held piece, or else lifts the one that's there.
+  fn press(spot: Spot) {
+    if papers.held is none {
+      papers.lift(spot.point())
+    } else {
+      follow(spot)
+      papers.pin()
+    }
+  }
+
+  fn obey(key: Key) {
+    match key {
+      :nudge(right, down) => papers.nudge(right, down)
+      :turn => papers.turn()
+      :pin => papers.pin()
+      :take_off => papers.take_off()
+    }
+  }
+
+  <div class="stage">
+    <Board
+      pattern={papers.pattern}
+      cloth={game.shop.stock.cloth_of(id)}
+      pinned={papers.pinned}
+      held={papers.held}
+      clashes={papers.clashes}
+      on.point={follow(value)}
+      on.press={press(value)}
+      on.turn={papers.turn()}
+      on.key={if @listener.press(value, @keys) is some(key) { obey(key) }}
+    >
+      <Marks
+        pattern={papers.pattern}
+        numbers={game.shop.stock.garments[id].squares}
+        marked={game.marked}
+      />
+    </Board>
+  </div>
+}
+
+view Status(id: Int, papers: pinning) {
+  <p id="table-status" role="status">
+    if not papers.pattern.can_be_unpicked() {
+      "Nothing is smaller than a patch, so it can't be cut or unpicked."
+    } else if papers.held is some(piece) {
+      if papers.layout.misfit(piece) is some(misfit) {
+        {warning(misfit)}
+      } else {
+        {describe(previews.of_piece(game.shop, id, piece))}
+      }
+    } else if not papers.pinned.is_empty() {
+      (scraps, waste) = papers.layout.leftovers()
+      "Squares left over: {scraps} for the scrap bag, and {waste} for the waste pile."
+    } else if papers.available.is_empty() {
+      "No pattern fits on this cloth."
+    } else {
+      "Choose a pattern to lay on the cloth."
+    }
+  </p>
+}
+
 table warning(misfit: Misfit) -> Text {
   :off_the_cloth => "The pattern hangs over the edge."
   :on_worn_cloth => "Threadbare cloth won't hold a seam."
   :overlapping   => "Another pattern is in the way."
 }
 
-pub view CuttingTable(id: Int) {
-  var held: Piece? = none
-  var listener = shortcuts.Listener()
-
-  live pattern = game.shop.pattern_of(id)
-  live pinned = pins.on_garment(id)
-  live can_unpick = @pattern.can_be_unpicked() and @held is none and @pinned.is_empty()
-  live layout = Layout(game.shop.stock, id, @pinned)
-  live clashes =
-    @held.map(piece => piece.points().filter(at => @layout.misfit_at(at) is not none)) else []
-  live available = cuttable.filter(
-    other => other.is_smaller_than(@pattern) and @layout.soundest_spot(other) is not none
-  )
-
-  fn pick_up(chosen: Pattern) {
-    @held = @layout.soundest_spot(chosen)
-    Window.focus("board")
-  }
-
-  fn unpin(position: Int) { pins.set(id, @pinned[..position] + @pinned[position + 1..]) }
-
-  // Puts the middle of the held piece under the pointer.
-  fn follow(spot: Spot) {
-    piece = @held else return
-    shape = piece.shape()
-    corner = Spot {
-      x: spot.x - F64(shape.width - 1) / 2.0,
-      y: spot.y - F64(shape.height - 1) / 2.0,
-    }.point()
-
-    @held = @layout.moved(piece, corner.x, corner.y)
-  }
-
-  // A press pins the held piece, or else lifts the one that's there.
-  fn press(spot: Spot) {
-    if @held is not none {
-      follow(spot)
-      run(:pin)
-    } else if @pinned.find_where(piece => piece.points().has(spot.point())) is some(position) {
-      @held = @pinned[position]
-      unpin(position)
-    }
-  }
-
-  fn run(key: Key) {
-    piece = @held else {
-      if key == :take_off and not @pinned.is_empty() { unpin(@pinned.size - 1) }
-      return
-    }
-
-    match key {
-      :nudge(right, down) => @held = @layout.moved(piece, piece.x + right, piece.y + down)
-      :turn => @held = @layout.turned(piece)
-      :pin => if @layout.misfit(piece) is none {
-        pins.set(id, @pinned + [piece])
-        @held = none
-      }
-      :take_off => @held = none
-    }
-  }
-
-  <Tray available={@available} chosen={@held?.pattern} on.choose={pick_up(value)}/>
-  <div class="stage">
-    <Board
-      pattern={@pattern}
-      cloth={game.shop.stock.cloth_of(id)}
-      pinned={@pinned}
-      held={@held}
-      clashes={@clashes}
-      on.point={follow(value)}
-      on.press={press(value)}
-      on.turn={run(:turn)}
-      on.key={if @listener.press(value, @keys) is some(key) { run(key) }}
-    >
-      <Marks
-        pattern={@pattern}
-        numbers={game.shop.stock.garments[id].squares}
-        marked={game.marked}
-      />
-    </Board>
-  </div>
-  <p id="table-status" role="status">
-    if @pattern.can_be_unpicked() {
-      if @held is some(piece) {
-        match @layout.misfit(piece) {
-          some(misfit) => "{warning(misfit)}"
-          none => "{describe_held(previews.of_piece(game.shop, id, piece))}"
-        }
-      } else {
-        {status(@layout, @pinned, @available.is_empty())}
-      }
-    } else {
-      "Nothing is smaller than a patch, so it can't be cut or unpicked."
-    }
-  </p>
-  <div class="row">
-    <button disabled={@held is none} on.click={run(:turn)}>
-      <Icon name={icons.rotate_cw}/>"Turn"
-    </button>
-    <button disabled={@held is none or not @clashes.is_empty()} on.click={run(:pin)}>
-      <Icon name={icons.pin}/>"Pin"
-    </button>
-    <button disabled={@held is none and @pinned.is_empty()} on.click={run(:take_off)}>
-      "Take off"
-    </button>
-    <button
-      class="end"
-      data-tip="Take the whole garment apart for the scrap bag"
-      aria-disabled={not @can_unpick}
-      on.click={if @can_unpick and game.play(:cut(id, [])) { game.select(:scrap_bag) }}
-    >
-      "Unpick"
-    </button>
-    <button
-      class="primary"
-      disabled={@pinned.is_empty() or @held is not none}
-      on.click={game.play(:cut(id, @pinned))}
-    >
-      <Icon name={icons.scissors}/>
-      if @pinned.is_empty() { "Cut" } else { "Cut {@pinned.size.with_noun("piece", "pieces")}" }
-    </button>
-  </div>
-}
-
-fn describe_held(preview: Preview) -> Text {
+fn describe(preview: Preview) -> Text {
   if preview.pattern == :patch {
     if preview.fills.is_empty() { return "Click to pin the patch." }
     return "This patch would fill {words.whose(preview.fills)}. Click to pin it."
@@ -170,15 +136,34 @@ fn describe_held(preview: Preview) -> Text {
   text + ". Click to pin it."
 }
 
-fn status(layout: Layout, pinned: [Piece], is_full: Bool) -> Text {
-  if pinned.is_empty() {
-    return if is_full {
-      "No pattern fits on this cloth."
-    } else {
-      "Choose a pattern to lay on the cloth."
-    }
-  }
+view Buttons(id: Int, papers: pinning) {
+  live is_holding = papers.held is not none
+  live count = papers.pinned.size
+  live can_unpick = papers.pattern.can_be_unpicked() and papers.is_bare
 
-  (scraps, waste) = layout.leftovers()
-  "Squares left over: {scraps} for the scrap bag, and {waste} for the waste pile."
+  <div class="row">
+    <button disabled={not @is_holding} on.click={papers.turn()}>
+      <Icon name={icons.rotate_cw}/>"Turn"
+    </button>
+    <button disabled={not @is_holding or not papers.clashes.is_empty()} on.click={papers.pin()}>
+      <Icon name={icons.pin}/>"Pin"
+    </button>
+    <button disabled={papers.is_bare} on.click={papers.take_off()}>"Take off"</button>
+    <button
+      class="end"
+      data-tip="Take the whole garment apart for the scrap bag"
+      aria-disabled={not @can_unpick}
+      on.click={if @can_unpick and game.play(:cut(id, [])) { game.select(:scrap_bag) }}
+    >
+      "Unpick"
+    </button>
+    <button
+      class="primary"
+      disabled={@count == 0 or @is_holding}
+      on.click={game.play(:cut(id, papers.pinned))}
+    >
+      <Icon name={icons.scissors}/>
+      if @count == 0 { "Cut" } else { "Cut {@count.with_noun("piece", "pieces")}" }
+    </button>
+  </div>
 }
