@@ -230,7 +230,7 @@ fn audit(seed: u32, moves: [Move]) -> List<Deal> {
     if move is :serve(villager, id) {
       customer = before.waiting().first_where(it => it.villager == villager) else panic("served")
       garment = before.stock.garments[id]
-      var pence = rent.quote(customer, garment.pattern, before.stock.cloth_of(id)).total()
+      var pence = rent.usual(customer, garment.pattern, before.stock.cloth_of(id)).total()
       if slips.swap_remove(villager) is some(slip)
           and slip.pattern == garment.pattern
           and garment.squares.all(number => slip.squares.has(number)) {

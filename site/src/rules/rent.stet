@@ -1,5 +1,6 @@
 // Whether a customer will take a garment, and what they'll pay for it.
 import ./cloth { Dye, Square }
+import ./orders { Order }
 import ./patterns { Pattern }
 import ./village { Customer }
 
@@ -8,22 +9,17 @@ pub const prize = 90
 
 pub type Objection = too_big | too_small | too_cold | wants_a_patch | wants_clothes
 
-// These are in pence. A customer starts from the price of what they came for, or from half of
-// that if they're making do with something else.
-pub data Quote {
-  price: Int,
-  off_for_wear: Int,
-  off_for_fading: Int,
-  for_color: Int,
-  fills_order: Bool = false,
-  wins_prize: Bool = false,
-}
+// The usual rent, which goes by the cloth's wear, fading and color alone. These are in pence. A
+// customer starts from the price of what they came for, or from half of that if they're making do.
+pub data Rent { price: Int, off_for_wear: Int, off_for_fading: Int, for_color: Int }
 
-// What the customer would pay for the same cloth if it had no past.
-pub fn Quote.usual(self) -> Int { @price - @off_for_wear - @off_for_fading + @for_color }
+pub fn Rent.total(self) -> Int { @price - @off_for_wear - @off_for_fading + @for_color }
+
+// A whole payment: the usual rent, doubled if the garment fills an order, and then any prize.
+pub data Quote { usual: Rent, fills: Order?, wins_prize: Bool }
 
 pub fn Quote.total(self) -> Int {
-  pence = if @fills_order { 2 * @usual() } else { @usual() }
+  pence = if @fills is none { @usual.total() } else { 2 * @usual.total() }
   if @wins_prize { pence + prize } else { pence }
 }
 
@@ -77,12 +73,9 @@ pub fn objection(customer: Customer, cold: Int, pattern: Pattern, cloth: [Square
   if warmth(pattern, cloth) < cold { :too_cold } else { none }
 }
 
-// This goes by the cloth's condition alone. Shop.quote_on adds what its past is worth.
-pub fn quote(customer: Customer, pattern: Pattern, cloth: [Square]) -> Quote {
+pub fn usual(customer: Customer, pattern: Pattern, cloth: [Square]) -> Rent {
   // The shop never pays anyone to take a garment.
   claim result.total() >= 0
-
-  claim not result.fills_order and not result.wins_prize
 
   // Nobody who came for a garment gets one for nothing.
   claim customer.wants == :bolt or result.total() > 0
@@ -102,7 +95,7 @@ pub fn quote(customer: Customer, pattern: Pattern, cloth: [Square]) -> Quote {
 
   asked = Int(customer.wants.price)
   price = if pattern == customer.wants { asked } else { asked / 2 }
-  Quote {
+  Rent {
     price,
     off_for_wear: price * average_wear(cloth) / 300,
     off_for_fading: price * average_fade(cloth) / 200,

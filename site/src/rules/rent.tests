@@ -21,13 +21,13 @@ test "the wrong size or the wrong thing is turned down" {
 
 test "wear and fading lower the rent, and a favorite color raises it" {
   cloth = [square(wear: 10, fade: 60, dye: :moss), square(wear: 50, fade: 40, dye: :moss)]
-  offer = quote(maud, :cloak, cloth)
-  expect offer == Quote { price: 80, off_for_wear: 8, off_for_fading: 20, for_color: 12 }
+  offer = usual(maud, :cloak, cloth)
+  expect offer == Rent { price: 80, off_for_wear: 8, off_for_fading: 20, for_color: 12 }
   expect offer.total() == 64
 }
 
 test "someone who makes do pays half of what they came for" {
-  expect quote(pip, :child_cloak, [square()]).total() == 8
+  expect usual(pip, :child_cloak, [square()]).total() == 8
 }
 
 expect main_dye([square(dye: :moss), square(dye: :woad)]) is none

@@ -42,7 +42,7 @@ fn gains_by_dye(shop: Shop, customer: Customer, id: Int) -> Bool {
 // Serves the customer only if something on the rail fills their order.
 fn Robot.deliver(edit self, customer: Customer) -> Bool {
   id = best_for(@shop, customer) else return false
-  if not @shop.quote(customer, id).fills_order { return false }
+  if @shop.quote(customer, id).fills is none { return false }
   @hand_over(customer, id)
   true
 }

@@ -279,16 +279,16 @@ pub fn Shop.quote_on(self, turn: Turn, customer: Customer, id: Int) -> Quote {
 
   // The rent goes by the cloth as it is today.
   spec garment = @stock.garments[id]
-  claim Quote { ..result, fills_order: false, wins_prize: false }
-    == rent.quote(customer, garment.pattern, garment.squares.map(number => @stock.squares[number]))
+  claim result.usual
+    == rent.usual(customer, garment.pattern, garment.squares.map(number => @stock.squares[number]))
 
   // It's doubled just for an open order, and has the prize just for a ninth life.
-  claim result.fills_order == fills_open_order(self, turn, customer.villager, id)
+  claim (result.fills is not none) == fills_open_order(self, turn, customer.villager, id)
   claim result.wins_prize == is_ninth_life(self, id)
 
   Quote {
-    ..rent.quote(customer, @pattern_of(id), @stock.cloth_of(id)),
-    fills_order: @order_filled_by(turn, customer.villager, id) is not none,
+    usual: rent.usual(customer, @pattern_of(id), @stock.cloth_of(id)),
+    fills: @order_filled_by(turn, customer.villager, id),
     wins_prize: @is_due_ninth_life(id),
   }
 }
@@ -475,7 +475,7 @@ pub fn Shop.play(edit self, move: Move) fails Refusal {
       and deal.won_prize == is_ninth_life(old self, id)
       and every customer in village.customers(@seed, @turn) {
         if customer.villager == villager {
-          usual = rent.quote(customer, deal.pattern, old @stock.cloth_of(id)).total()
+          usual = rent.usual(customer, deal.pattern, old @stock.cloth_of(id)).total()
           deal.pence == (if is_doubled { 2 * usual } else { usual }) + term_if(deal.won_prize, 90)
         }
       }
@@ -574,7 +574,7 @@ fn Shop.serve(edit self, villager: Villager, id: Int) {
     pattern: @pattern_of(id),
     warmth: @warmth_of(id),
     pence: quote.total(),
-    filled: @order_filled_by(@turn, villager, id),
+    filled: quote.fills,
     won_prize: quote.wins_prize,
   })
 

@@ -84,7 +84,7 @@ view Answer(customer: Customer) {
       } else {
         "Make do for {pence(quote.total())}"
       }
-      if quote.fills_order or quote.wins_prize {
+      if not extras(quote).is_empty() {
         <span class="extras">{extras(quote).join(", ")}</span>
       }
     </button>
@@ -106,20 +106,18 @@ view Answer(customer: Customer) {
 
 fn extras(quote: Quote) -> List<Text> {
   var found = List<Text>()
-  if quote.fills_order { found.push("doubled") }
+  if quote.fills is not none { found.push("doubled") }
   if quote.wins_prize { found.push("with the prize") }
   found
 }
 
 fn breakdown(quote: Quote, is_asked_for: Bool) -> Text {
-  var text = "{if is_asked_for { "Full" } else { "Half" }} price is {pence(quote.price)}"
-  if quote.off_for_wear > 0 { text.add(", less {pence(quote.off_for_wear)} for wear") }
-  if quote.off_for_fading > 0 { text.add(", less {pence(quote.off_for_fading)} for fading") }
-  if quote.for_color > 0 { text.add(", plus {pence(quote.for_color)} for the color") }
-  if quote.fills_order { text.add(", all doubled for the order") }
+  usual = quote.usual
+  var text = "{if is_asked_for { "Full" } else { "Half" }} price is {pence(usual.price)}"
+  if usual.off_for_wear > 0 { text.add(", less {pence(usual.off_for_wear)} for wear") }
+  if usual.off_for_fading > 0 { text.add(", less {pence(usual.off_for_fading)} for fading") }
+  if usual.for_color > 0 { text.add(", plus {pence(usual.for_color)} for the color") }
+  if quote.fills is not none { text.add(", all doubled for the order") }
   if quote.wins_prize { text.add(", and {pence(prize)} more for the ninth life") }
   text + "."
 }
-
-expect breakdown(Quote { price: 40, off_for_wear: 4, off_for_fading: 9, for_color: 6 }, false)
-  == "Half price is 40p, less 4p for wear, less 9p for fading, plus 6p for the color."

@@ -2,6 +2,7 @@ import test_tabs { css, open_tab }
 import ../helpers { click_all, open_game, tab_to, text_of }
 import ../rules/cutting { Piece }
 import ../rules/fixtures { eight_lives }
+import ../rules/rent { Rent }
 
 with test_tabs
 
@@ -119,4 +120,10 @@ test "an offer says when it has the prize" {
   expect text_of(tab, "#purse") == "325p"
   click_all(tab, ["End autumn", "End it anyway", "Open for winter", "Patch no. 13"])
   expect tab.is_visible("Sell to Pip for 10p") and tab.count(css(".extras")) == 0
+}
+
+test "an offer's tooltip gives each part of the usual rent" {
+  usual = Rent { price: 40, off_for_wear: 4, off_for_fading: 9, for_color: 6 }
+  expect breakdown(Quote { usual, fills: none, wins_prize: false }, false)
+    == "Half price is 40p, less 4p for wear, less 9p for fading, plus 6p for the color."
 }
