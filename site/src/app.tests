@@ -1,8 +1,8 @@
 import test_tabs { css, open_tab }
 import ./helpers { click_all, open_game, shows_whole, tab_to, text_of }
+import ./rules/fixtures { count_lives }
 import ./rules/robot { play_game }
 import ./rules/shop { Move, Shop }
-import ./rules/story
 
 with test_tabs
 
@@ -129,7 +129,7 @@ test "the cat remarks on a ninth life, and takes it back on Undo" {
   for move in play_game(2).moves {
     shop.play(move)
     moves.push(move)
-    if move is :serve(_, id) and story.lives_of(shop, id).size == 9 { break }
+    if move is :serve(_, id) and count_lives(shop, id) == 9 { break }
   }
 
   tab = open_game(moves)

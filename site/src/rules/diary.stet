@@ -90,25 +90,37 @@ pub fn Diary.take_back(edit self, seen: Diary, villager: Villager) -> Deal
   position = @last_serving(villager) else fail Obstacle.not_served
   before = @replay()
   deal = before.deal_with(villager) else panic("they were served this season")
+  check_prize_stays(before, deal)
 
-  // Each later life of the line moves up a place, which mustn't make or unmake a ninth.
-  lives = before.deals.filter(other => other.founder == deal.founder)
+  // Undo can stop at any of the later moves, so each has to be paid for without this money.
+  shorter = @without(position)
+  after = shorter.replay() catch :too_poor { fail Obstacle.money_needed(deal) }
+  if not is_exact_refund(before, after, deal) {
+    panic("taking back changes no other payment, and no cloth")
+  }
+
+  self = shorter
+  deal
+}
+
+// Without this deal, each later life of its line moves up a place. That mustn't make or unmake a
+// ninth.
+fn check_prize_stays(shop: Shop, deal: Deal) fails Obstacle {
+  lives = shop.lives_of(deal.garment)
   since = lives[(lives.find(deal) else panic("a deal is in its own line"))..]
   if since.size > 1 and since.any(life => life.won_prize) {
     fail Obstacle.prize_would_move(since[since.size - 1].villager)
   }
+}
 
-  var shorter = copy self
-  _ = shorter.moves.remove(position)
-
-  // Undo can stop at any of the later moves, so each has to be paid for without this money.
-  after = shorter.replay() catch :too_poor { fail Obstacle.money_needed(deal) }
-  is_exact = after.purse == before.purse - deal.pence
+fn is_exact_refund(before: Shop, after: Shop, deal: Deal) -> Bool {
+  after.purse == before.purse - deal.pence
     and after.deals == before.deals.filter(other => other != deal)
     and after.stock == before.stock
-  if not is_exact { panic("taking back changes no other payment, and no cloth") }
-  self = shorter
-  deal
+}
+
+fn Diary.without(self, position: Int) -> Diary {
+  Diary { seed: @seed, moves: @moves[..position] + @moves[position + 1..] }
 }
 
 // The position of the move that served the villager, if that was in this season.

@@ -31,6 +31,13 @@ pub fn offer(shop: Shop, villager: Villager, id: Int) -> Int {
   shop.quote(customer, id).total()
 }
 
+// The tests' own count of a line's lives. The prize goes by Shop.lives_of, which can't check
+// itself.
+pub fn count_lives(shop: Shop, id: Int) -> Int {
+  garments = shop.stock.garments
+  shop.deals.count(deal => garments[deal.garment].founder == garments[id].founder)
+}
+
 // Maud is waiting for the vest that she ordered from the cloak.
 pub const maud_in_spring: List<Move> = [:serve(:maud, cloak), :end_season]
 

@@ -3,6 +3,7 @@
 import random
 import ./cloth { Dye, Square }
 import ./cutting { Layout, Piece, cloth_under }
+import ./fixtures { count_lives }
 import ./patterns { Pattern, cuttable }
 import ./shop { Deal, Move, Refusal, Shop, bolt_price, dye_price, thread_price }
 import ./prospects
@@ -181,7 +182,7 @@ test "each garment's story agrees with notes that were kept as the game went on"
   expect shop.deals.size >= 10 and notes.size >= 20
   for id, entry in notes {
     expect story.founder_of(shop, id) == entry.founder
-    expect story.lives_of(shop, id).size == notes[entry.founder].lives
+    expect shop.lives_of(id).size == notes[entry.founder].lives
     expect shop.stock.garments[id].as_made == entry.cloth
     expect story.ancestry(shop, id).sum(chapter => chapter.share) <= story.earned_by_cloth(shop, id)
   }
@@ -200,7 +201,7 @@ test "the longest-lived garment's count has its every outing, and its heirs'" {
     }
 
     if story.longest_lived(shop) is some(best) {
-      expect story.lives_of(shop, best) == shop.deals.filter(deal => lines[deal.garment].has(best))
+      expect shop.lives_of(best) == shop.deals.filter(deal => lines[deal.garment].has(best))
     }
   })
 }
@@ -237,7 +238,7 @@ fn audit(seed: u32, moves: [Move]) -> List<Deal> {
         pence *= 2
       }
 
-      if garment.pattern != :bolt and story.lives_of(shop, id).size == 9 { pence += 90 }
+      if garment.pattern != :bolt and count_lives(shop, id) == 9 { pence += 90 }
       expect shop.purse == before.purse + pence
       if slip_for(before, villager, id) is some(slip) { slips[villager] = slip }
     }

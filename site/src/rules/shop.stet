@@ -264,11 +264,16 @@ fn Shop.order_filled_by(self, turn: Turn, villager: Villager, id: Int) -> Order?
   })
 }
 
-// Whether the garment's line has had just eight lives. An uncut wrap is in no line.
+// The lives of the garment's line, oldest first. A line lives one each time that its founder, or
+// anything cut from that, goes home with a customer.
+pub fn Shop.lives_of(self, id: Int) -> List<Deal> {
+  founder = @stock.garments[id].founder
+  @deals.filter(deal => deal.founder == founder)
+}
+
+// Whether the garment's line has had just eight lives. An uncut wrap never wins the prize.
 fn Shop.is_due_ninth_life(self, id: Int) -> Bool {
-  garment = @stock.garments[id]
-  lives = @deals.count(deal => deal.founder == garment.founder)
-  garment.pattern != :bolt and lives + 1 == lives_of_a_cat
+  @pattern_of(id) != :bolt and @lives_of(id).size + 1 == lives_of_a_cat
 }
 
 pub fn Shop.quote(self, customer: Customer, id: Int) -> Quote { @quote_on(@turn, customer, id) }

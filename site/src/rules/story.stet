@@ -173,17 +173,12 @@ pub fn parent_in_family(shop: Shop, member: Chapter) -> Int? {
 // The first sewn garment in this one's line, such as the cloak that a cap was cut down from.
 pub fn founder_of(shop: Shop, id: Int) -> Int { shop.stock.garments[id].founder }
 
-// A founder lives a life each time that it, or anything cut from it, goes home with a customer.
-pub fn lives_of(shop: Shop, id: Int) -> List<Deal> {
-  shop.deals.filter(deal => deal.founder == founder_of(shop, id))
-}
-
 // The founder that has had the most lives. A bolt isn't one, since its heirs count for themselves.
 pub fn longest_lived(shop: Shop) -> Int? {
   shop.deals
     .filter(deal => deal.pattern != :bolt)
     .map(deal => deal.founder)
-    .max_by(id => lives_of(shop, id).size)
+    .max_by(id => shop.lives_of(id).size)
 }
 
 fn earned_by_square(shop: Shop) -> List<Int> {

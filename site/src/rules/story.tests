@@ -21,7 +21,7 @@ test "a cap's ancestry runs back through its vest and cloak to the bolt" {
   // Four squares are 4/46 of the cloak's 80p, and 4/14 of the vest's 34p.
   expect chapters.map(chapter => (chapter.earned, chapter.share))
     == [(0, 0), (80, 7), (34, 9), (0, 0)]
-  expect lives_of(shop, 5).map(deal => deal.villager) == [:tobias, :anselm]
+  expect shop.lives_of(5).map(deal => deal.villager) == [:tobias, :anselm]
   expect longest_lived(shop) == 1
   expect families(shop).map(family => (family.members.map(member => member.id), family.earned))
     == [([0, 1, 2, 4, 5], 162), ([3], 0)]

@@ -3,7 +3,6 @@ import ./fixtures { eight_lives }
 import ./random_games { watch_handovers }
 import ./robot { play_game }
 import ./shop { Move, Purchase, Shop }
-import ./story
 import ./village { Villager }
 
 fn without(moves: [Move], villager: Villager) -> Diary {
@@ -101,7 +100,7 @@ fn expect_no_trace(before: Shop, after: Shop, position: Int) {
   })
 
   expect after.is_on_rail(deal.garment) and after.waiting().size == before.waiting().size + 1
-  expect story.lives_of(after, deal.garment).size == story.lives_of(before, deal.garment).size - 1
+  expect after.lives_of(deal.garment).size == before.lives_of(deal.garment).size - 1
 }
 
 // On each season's last day, tries taking back each of its deals.

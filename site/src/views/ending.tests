@@ -1,7 +1,7 @@
 import test_tabs { css }
 import ../helpers { click_all, open_game, text_of }
 import ../rules/cutting { Piece }
-import ../rules/fixtures { eight_lives }
+import ../rules/fixtures { count_lives, eight_lives }
 import ../rules/robot { play_game }
 import ../rules/shop { Move }
 import ../rules/story
@@ -88,7 +88,7 @@ test "the ending names several garments, if several reached nine lives" {
   robot = play_game(0)
   shop = robot.shop
   [first, second] = shop.stock.ids()
-      .filter(id => story.founder_of(shop, id) == id and story.lives_of(shop, id).size >= 9)
+      .filter(id => story.founder_of(shop, id) == id and count_lives(shop, id) >= 9)
       .map(id => words.garment_name(shop, id))
     else panic("two lines reach nine in this game")
   expect text_of(open_game(robot.moves, seed: 0), "#nine-lives")

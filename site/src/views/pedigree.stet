@@ -74,7 +74,7 @@ fn describe_deal(deal: Deal) -> Text {
 
 // A cat's head for each life of the garment that this one was cut down from.
 pub view Lives(id: Int) {
-  live count = story.lives_of(game.shop, id).size
+  live count = game.shop.lives_of(id).size
   live founder = garment_name(game.shop, story.founder_of(game.shop, id))
 
   <div class="lives" class.all-nine={@count >= lives_of_a_cat}>

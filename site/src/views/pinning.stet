@@ -50,11 +50,7 @@ pub helper pinning(id: Int) {
 
   // Puts away the held piece, or else the one that was pinned last.
   pub fn take_off() {
-    if @held is not none {
-      @held = none
-    } else if not @pinned.is_empty() {
-      unpin(@pinned.size - 1)
-    }
+    if @held is not none { @held = none } else if not @pinned.is_empty() { unpin(@pinned.size - 1) }
   }
 
   fn unpin(position: Int) { pins.set(id, @pinned[..position] + @pinned[position + 1..]) }
