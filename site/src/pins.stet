@@ -33,7 +33,7 @@ pub fn set(id: Int, pieces: [Piece]) {
 
 fn wear_of(id: Int) -> List<Int> { game.shop.stock.cloth_of(id).map(square => Int(square.wear)) }
 
-// When pins go
+// ---- When pins go ----
 
 // Pieces fit only the cloth that they were pinned to, and a rental wears that. The pattern is
 // compared for older saves, where a draft may be another garment's.
