@@ -5,17 +5,46 @@
 // None of this runs. These read the ledger and the squares for themselves, and repeat the rules on
 // purpose, so that a slip in the code can't change its claim too. They do share the village's facts
 // and the prices with the code, as README.md says.
-import ./calendar { Turn, forecast, season_of }
+import ./calendar { Turn, forecast, season_of, turn_count }
 import ./cloth { Dye, Square }
 import ./cutting { Piece }
 import ./diary { Diary }
 import ./orders { Order }
 import ./patterns { Pattern, Point }
-import ./shop { Deal, Goods, Purchase, Shop }
+import ./rent
+import ./shop { Deal, Goods, Move, Purchase, Shop, bolt_price, dye_price, thread_price }
 import ./stock { Garment, Origin, Stock }
+import ./sums { term_if }
 import ./village { Customer, Villager }
 
 // ---- Moves ----
+
+// An open shop can do whatever it has the money, the cloth and the customers for.
+pub spec fn is_allowed(shop: Shop, move: Move) -> Bool {
+  if shop.is_closed { return false }
+  match move {
+    :buy(_) => shop.purse >= bolt_price
+    :cut(id, pieces) => is_at_hand(shop, id) and can_cut(shop.stock, id, pieces)
+    :sew_patchwork(pattern) => pattern != :bolt and can_sew(shop, pattern, none)
+    :sew_order(villager) => any order in shop.orders {
+      order.villager == villager
+        and is_open(shop, order)
+        and can_sew(shop, order.pattern, order.source)
+    }
+    :dye(id, _) => is_at_hand(shop, id) and shop.purse >= dye_price(shop.stock.garments[id].pattern)
+    :serve(villager, id) => can_serve(shop, villager, id)
+    :end_season => true  // A season can end at any time.
+  }
+}
+
+// Ending the last season closes the shop, and ending any other begins the next.
+pub spec fn is_next_season(before: Shop, after: Shop) -> Bool {
+  if before.turn == turn_count - 1 {
+    after.is_closed and after.turn == before.turn
+  } else {
+    not after.is_closed and after.turn == before.turn + 1
+  }
+}
 
 // Whether a customer has the garment, because it was rented this season or was ever sold.
 pub spec fn is_out(shop: Shop, id: Int) -> Bool {
@@ -31,10 +60,34 @@ pub spec fn is_at_hand(shop: Shop, id: Int) -> Bool {
     and not is_out(shop, id)
 }
 
+// ---- Cloth ----
+
+// What each move does to the cloth.
+pub spec fn is_remade(before: Shop, move: Move, after: Stock) -> Bool {
+  match move {
+    :buy(dye) => is_bought(before.stock, after, dye)
+    :cut(id, pieces) => is_cut(before.stock, after, id, pieces)
+    :sew_patchwork(pattern) => is_patchwork(before.stock, after, pattern, none)
+    :sew_order(villager) => every order in before.orders {
+      if order.villager == villager and is_open(before, order) {
+        is_patchwork(before.stock, after, order.pattern, order.source)
+      }
+    }
+    :dye(id, dye) => is_dyed(before.stock, after, id, dye)
+    :serve(_, _) => after == before.stock
+    :end_season => is_worn(before, after, before.deals)
+  }
+}
+
 // ---- Cloth: where a square is, and where it has been ----
 
 pub spec fn is_in(square: Square, id: Int) -> Bool {
   square.place is :garment(holder, _) and holder == id
+}
+
+pub spec fn is_wasted_or_sold(shop: Shop, square: Square) -> Bool {
+  square.place == :waste_pile
+    or any deal in shop.deals { deal.pattern == :patch and is_in(square, deal.garment) }
 }
 
 pub spec fn was_in(stock: Stock, number: Int, id: Int) -> Bool {
@@ -169,6 +222,17 @@ pub spec fn is_point_under(point: Point, piece: Piece, slot: Int) -> Bool {
 
 // ---- Cloth: sewing ----
 
+// A patchwork is sewn from the soundest scraps that will do.
+spec fn is_patchwork(before: Stock, after: Stock, pattern: Pattern, source: Int?) -> Bool {
+  is_sewn(before, after, pattern, :patchwork)
+    and after.garments.last() is some(made)
+    and are_soundest_for(before, made.squares, pattern, source)
+}
+
+spec fn can_sew(shop: Shop, pattern: Pattern, source: Int?) -> Bool {
+  shop.purse >= thread_price(pattern) and has_enough_scraps(shop.stock, pattern, source)
+}
+
 // Sewing moves squares from the scrap bag into a new garment, and changes nothing else.
 pub spec fn is_sewn(before: Stock, after: Stock, pattern: Pattern, origin: Origin) -> Bool {
   adds_garment(before, after, pattern, origin)
@@ -257,6 +321,23 @@ pub spec fn aged(square: Square, rub: u8, sun: u8) -> Square {
 
 // ---- Customers ----
 
+// Whoever is waiting takes any garment at hand that suits them, and nobody takes anything else.
+spec fn can_serve(shop: Shop, villager: Villager, id: Int) -> Bool {
+  is_at_hand(shop, id)
+    and not is_served(shop, villager)
+    and any customer in village.customers(shop.seed, shop.turn) {
+      customer.villager == villager and suits(shop, customer, id)
+    }
+}
+
+// Whether the deal records the real customer, and the real garment as it is today.
+pub spec fn is_true_record(shop: Shop, deal: Deal, villager: Villager, id: Int) -> Bool {
+  shop.stock.garments.get(id) is some(garment)
+    and (deal.turn, deal.villager, deal.garment) == (shop.turn, villager, id)
+    and deal.pattern == garment.pattern
+    and deal.warmth == warmth_today(shop.stock, id)
+}
+
 // A mender takes only a patch. Anyone else takes any clothing that fits and is warm enough.
 pub spec fn suits(shop: Shop, customer: Customer, id: Int) -> Bool {
   require 0 <= id < shop.stock.garments.size
@@ -290,6 +371,33 @@ pub spec fn comes(seed: u32, turn: Turn, villager: Villager) -> Bool {
 }
 
 // ---- Orders and the prize ----
+
+// A customer pays exactly twice the usual rent just when the garment fills their open order, and
+// 90p on top of that just when it's the ninth life of the garment's line.
+pub spec fn is_right_price(shop: Shop, deal: Deal, villager: Villager, id: Int) -> Bool {
+  is_doubled = is_ordered_by(shop, villager, id)
+  (deal.filled is not none) == is_doubled
+    and deal.won_prize == is_ninth_life(shop, id)
+    and every customer in village.customers(shop.seed, shop.turn) {
+      if customer.villager == villager {
+        usual = rent.usual(customer, deal.pattern, shop.stock.cloth_of(id)).total()
+        deal.pence == (if is_doubled { 2 * usual } else { usual }) + term_if(deal.won_prize, 90)
+      }
+    }
+}
+
+// Whether `after` is the shop's orders and the one that this rental places, if it places one.
+pub spec fn is_order_placed(shop: Shop, after: [Order], villager: Villager, id: Int) -> Bool {
+  rented = shop.stock.garments.get(id)?.pattern else return false
+  (after == shop.orders or any order in after {
+    order.villager == villager and places(shop.seed, shop.turn, id, rented, order)
+  })
+    and every order: Order {
+      if order.villager == villager and places(shop.seed, shop.turn, id, rented, order) {
+        after == shop.orders + [order]
+      }
+    }
+}
 
 // Whether renting this garment to the order's villager, on this turn, places that order.
 pub spec fn places(seed: u32, turn: Turn, id: Int, rented: Pattern, order: Order) -> Bool {
@@ -358,7 +466,22 @@ pub spec fn lives_in(deals: [Deal], founder: Int) -> Int {
 
 // ---- Money ----
 
-pub spec fn is_purchase(purchase: Purchase, goods: Goods, id: Int, pence: Int) -> Bool {
+// Whether this move's wool, dye or thread is the one new purchase, at its price and in its place.
+pub spec fn is_paid_for(before: Shop, move: Move, after: Shop) -> Bool {
+  newest = before.stock.garments.size
+  after.purchases.last() is some(purchase)
+    and after.purchases == before.purchases + [purchase]
+    and (purchase.turn, purchase.deals_before) == (after.turn, after.deals.size)
+    and match move {
+      :buy(_) => is_purchase(purchase, :wool, newest, bolt_price)
+      :dye(id, _) => before.stock.garments.get(id) is some(dyed)
+        and is_purchase(purchase, :dye, id, dye_price(dyed.pattern))
+      else => after.stock.garments.get(newest) is some(sewn)
+        and is_purchase(purchase, :thread, newest, thread_price(sewn.pattern))
+    }
+}
+
+spec fn is_purchase(purchase: Purchase, goods: Goods, id: Int, pence: Int) -> Bool {
   purchase.goods == goods and purchase.garment == id and purchase.pence == pence
 }
 

@@ -1,19 +1,18 @@
 // The whole state of a game, and the moves that change it.
 import json { Json }
-import ./calendar { Turn, forecast, season_of, turn_count }
+import ./calendar { Turn, forecast, season_of }
 import ./cloth { Dye }
 import ./cutting { Piece }
 import ./earnings { earned_ever, is_fair_share }
 import ./orders { Order }
 import ./patterns { Pattern }
 import ./promises {
-  are_soundest_for, can_cut, comes, fills, fills_open_order, has_dealt, is_ninth_life,
-  is_ordered_by, lives_in, places, has_enough_scraps, is_at_hand, is_bought, is_cut, is_dyed, is_in,
-  is_open, is_purchase, is_served, is_sewn, is_worn, suits, warmth_today,
+  comes, fills, fills_open_order, has_dealt, is_allowed, is_at_hand, is_next_season, is_ninth_life,
+  is_open, is_order_placed, is_ordered_by, is_paid_for, is_remade, is_right_price, is_served,
+  is_true_record, is_wasted_or_sold, is_worn, lives_in, suits, warmth_today,
 }
 import ./rent { Objection, Quote }
 import ./stock { Stock }
-import ./sums { term_if }
 import ./village { Customer, Villager }
 
 pub const opening_purse = 30
@@ -78,9 +77,7 @@ pub type Shop {
   // Every order that was ever placed, whether it's open, was filled or has lapsed.
   pub readonly orders: List<Order> = [],
 }
-  // Every penny is accounted for, and the shop is never in debt.
-  claim @purse == opening_purse + @deals.sum(deal => deal.pence) - @purchases.sum(it => it.pence)
-  claim @purse >= 0
+  // ---- Customers ----
   // Nobody has ever rented a garment that didn't fit, or was too cold for the season.
   claim every deal in @deals {
     deal.pattern == :patch
@@ -100,6 +97,7 @@ pub type Shop {
       if first.villager == second.villager { first.turn < second.turn }
     }
   }
+  // No deal is for a season that is still to come, or for less than nothing.
   claim every deal in @deals { deal.turn <= @turn and deal.pence >= 0 }
   // The ledger names real garments, and one that a customer still has is whole.
   claim every deal in @deals {
@@ -107,6 +105,29 @@ pub type Shop {
       and garment.pattern == deal.pattern
       and garment.founder == deal.founder
       and if deal.turn == @turn or deal.pattern == :patch { not garment.is_unpicked }
+  }
+
+  // ---- Orders and the prize ----
+
+  // An order names a real garment, and something that can be sewn.
+  claim every order in @orders {
+    0 <= order.source < @stock.garments.size and order.pattern != :bolt
+  }
+  // An order is for its customer's next visit, so nobody has two open at once.
+  claim every order in @orders {
+    every turn: Turn {
+      if @turn <= turn < order.turn and comes(@seed, turn, order.villager) {
+        has_dealt(@deals, turn, order.villager)
+      }
+    }
+  }
+  claim every later in 0..@orders.size {
+    every earlier in 0..later {
+      first = @orders[earlier]
+      if first.villager == @orders[later].villager {
+        first.turn < @turn or (first.turn == @turn and has_dealt(@deals, @turn, first.villager))
+      }
+    }
   }
   // An order is filled only by its own customer, in its own season, and so never twice.
   claim every deal in @deals {
@@ -130,26 +151,12 @@ pub type Shop {
       if first.won_prize and second.won_prize { first.founder != second.founder }
     }
   }
-  // An order names a real garment, and something that can be sewn.
-  claim every order in @orders {
-    0 <= order.source < @stock.garments.size and order.pattern != :bolt
-  }
-  // An order is for its customer's next visit, so nobody has two open at once.
-  claim every order in @orders {
-    every turn: Turn {
-      if @turn <= turn < order.turn and comes(@seed, turn, order.villager) {
-        has_dealt(@deals, turn, order.villager)
-      }
-    }
-  }
-  claim every later in 0..@orders.size {
-    every earlier in 0..later {
-      first = @orders[earlier]
-      if first.villager == @orders[later].villager {
-        first.turn < @turn or (first.turn == @turn and has_dealt(@deals, @turn, first.villager))
-      }
-    }
-  }
+
+  // ---- Money ----
+
+  // Every penny is accounted for, and the shop is never in debt.
+  claim @purse == opening_purse + @deals.sum(deal => deal.pence) - @purchases.sum(it => it.pence)
+  claim @purse >= 0
 
 pub fn dye_price(pattern: Pattern) -> Size { 2 + pattern.square_count() / 3 }
 
@@ -298,26 +305,32 @@ pub fn Shop.quote_on(self, turn: Turn, customer: Customer, id: Int) -> Quote {
   }
 }
 
-// This is the only way in which another file can change a shop.
+// This is the only way in which another file can change a shop. Its claims have the headings of
+// README.md's proved rules, and promises.stet defines their words.
 pub fn Shop.play(edit self, move: Move) fails Refusal {
-  claim if fails { identical(self, old self) }
+  // ---- Moves ----
 
-  // Only ending a season moves the calendar, and ending the last one closes the shop.
-  claim @seed == old @seed
-  claim if succeeds and move is :end_season {
-    if old @turn == turn_count - 1 {
-      @is_closed and @turn == old @turn
-    } else {
-      not @is_closed and @turn == old @turn + 1
-    }
-  } else {
-    @is_closed == old @is_closed and @turn == old @turn
-  }
+  // A move is played just when the rules allow it, and one that's refused changes nothing.
+  claim succeeds == is_allowed(old self, move)
+  claim if fails { identical(self, old self) }
 
   // Nothing is rented, cut or dyed while a customer has it.
   claim if succeeds and move is :serve(_, id) | :cut(id, _) | :dye(id, _) {
     is_at_hand(old self, id)
   }
+
+  // Only ending a season moves the calendar, and the village never changes.
+  claim @seed == old @seed
+  claim if succeeds and move is :end_season {
+    is_next_season(old self, self)
+  } else {
+    @is_closed == old @is_closed and @turn == old @turn
+  }
+
+  // ---- Cloth ----
+
+  // Each move does just what it should to the cloth.
+  claim if succeeds { is_remade(old self, move, @stock) }
 
   // Cloth never vanishes, and comes only from buying a bolt.
   spec bought = if succeeds and move is :buy(_) { Pattern.bolt.square_count() } else { 0 }
@@ -329,47 +342,33 @@ pub fn Shop.play(edit self, move: Move) fails Refusal {
     if move is :end_season { after >= before } else { after == before }
   }
 
-  // Each move does just this to the cloth.
-  claim if succeeds {
-    match move {
-      :buy(dye) => is_bought(old @stock, @stock, dye)
-      :cut(id, pieces) => is_cut(old @stock, @stock, id, pieces)
-      :sew_patchwork(pattern) => is_sewn(old @stock, @stock, pattern, :patchwork)
-      :sew_order(_) => true  // The claim after next has this.
-      :dye(id, dye) => is_dyed(old @stock, @stock, id, dye)
-      :serve(_, _) => @stock == old @stock
-      :end_season => is_worn(old self, @stock, @deals)
+  // Cloth that's gone to waste, or has been sold, is never touched again.
+  claim every number, square in old @stock.squares {
+    if is_wasted_or_sold(old self, square) { @stock.squares[number] == square }
+  }
+
+  // ---- Customers, orders and the prize ----
+
+  // Serving adds one true deal to the ledger, at the right price, and places the right order. No
+  // other move touches the ledger or the orders.
+  claim if succeeds and move is :serve(villager, id) {
+    @deals.last() is some(deal)
+      and @deals == old @deals + [deal]
+      and is_true_record(old self, deal, villager, id)
+      and is_right_price(old self, deal, villager, id)
+      and is_order_placed(old self, @orders, villager, id)
+  } else {
+    @deals == old @deals and @orders == old @orders
+  }
+
+  // The customer pays what they offered, and that's never nothing.
+  claim if succeeds and move is :serve(villager, id) and @deals.last() is some(deal) {
+    @purse > old @purse and every customer in village.customers(@seed, @turn) {
+      if customer.villager == villager { deal.pence == old @quote(customer, id).total() }
     }
   }
 
-  // Patchwork is made of the soundest scraps that may go into its pattern.
-  claim if succeeds and move is :sew_patchwork(pattern) {
-    @stock.garments.last() is some(made)
-      and are_soundest_for(old @stock, made.squares, pattern, none)
-  }
-
-  // Sewing for an order is the same, but for taking only scraps of the garment that was rented.
-  claim every order in old @orders {
-    if move == :sew_order(order.villager) and is_open(old self, order) {
-      succeeds
-          == old (@purse >= thread_price(order.pattern)
-            and has_enough_scraps(@stock, order.pattern, order.source))
-        and if succeeds {
-          is_sewn(old @stock, @stock, order.pattern, :patchwork)
-            and @stock.garments.last() is some(made)
-            and are_soundest_for(old @stock, made.squares, order.pattern, order.source)
-        }
-    }
-  }
-
-  // A recut neither loses nor doubles a penny of what any square has earned.
-  claim if move is not :serve(_, _) {
-    every number in 0..@stock.squares.size {
-      earned_ever(self, number) == earned_ever(old self, number)
-    }
-  } by {
-    earnings.remaking_keeps_earnings(old self, self)
-  }
+  // ---- Money ----
 
   // Each payment is shared among the squares that earned it.
   claim every number in 0..@stock.squares.size {
@@ -387,6 +386,15 @@ pub fn Shop.play(edit self, move: Move) fails Refusal {
     }
   }
 
+  // A recut neither loses nor doubles a penny of what any square has earned.
+  claim if move is not :serve(_, _) {
+    every number in 0..@stock.squares.size {
+      earned_ever(self, number) == earned_ever(old self, number)
+    }
+  } by {
+    earnings.remaking_keeps_earnings(old self, self)
+  }
+
   // What a square has earned is never taken from it.
   claim every number in 0..@stock.squares.size {
     earned_ever(self, number) >= earned_ever(old self, number)
@@ -399,106 +407,11 @@ pub fn Shop.play(edit self, move: Move) fails Refusal {
     }
   }
 
-  // Cloth that's gone to waste, or has been sold, is never touched again.
-  claim every number, square in old @stock.squares {
-    is_sold = any deal in old @deals { deal.pattern == :patch and is_in(square, deal.garment) }
-    if square.place == :waste_pile or is_sold { @stock.squares[number] == square }
-  }
-
-  // Only wool, thread and dye cost anything, and each purchase is written down.
+  // Only wool, thread and dye cost anything. Each purchase is written down, and none is free.
   claim if succeeds and move is :buy(_) | :sew_patchwork(_) | :sew_order(_) | :dye(_, _) {
-    newest = old @stock.garments.size
-    @purchases.last() is some(purchase)
-      and @purchases == old @purchases + [purchase]
-      and (purchase.turn, purchase.deals_before) == (@turn, @deals.size)
-      and match move {
-        :buy(_) => is_purchase(purchase, :wool, newest, bolt_price)
-        :dye(id, _) => is_purchase(purchase, :dye, id, dye_price(old @stock.garments[id].pattern))
-        else =>
-          is_purchase(purchase, :thread, newest, thread_price(@stock.garments[newest].pattern))
-      }
+    is_paid_for(old self, move, self) and @purse < old @purse
   } else {
     @purchases == old @purchases
-  }
-
-  // None of them is ever free, and nor is a rental.
-  claim if succeeds and move is :buy(_) | :sew_patchwork(_) | :sew_order(_) | :dye(_, _) {
-    @purse < old @purse
-  }
-
-  claim if succeeds and move is :serve(_, _) { @purse > old @purse }
-
-  // An open shop can do whatever it has the money and the cloth for.
-  claim if old @is_closed {
-    fails
-  } else {
-    match move {
-      :buy(_) => succeeds == (old @purse >= bolt_price)
-      :sew_patchwork(pattern) => succeeds
-        == old (pattern != :bolt
-          and @purse >= thread_price(pattern)
-          and has_enough_scraps(@stock, pattern, none))
-      :dye(id, _) =>
-        succeeds == old (is_at_hand(self, id) and @purse >= dye_price(@stock.garments[id].pattern))
-      :cut(id, pieces) => succeeds == old (is_at_hand(self, id) and can_cut(@stock, id, pieces))
-      :sew_order(villager) => fails
-        or any order in old @orders { order.villager == villager and is_open(old self, order) }
-      :end_season => succeeds
-      :serve(_, _) => true  // The next claim has this.
-    }
-  }
-
-  // Whoever is waiting takes any garment at hand that suits them, and nobody takes anything else.
-  claim if move is :serve(villager, id) {
-    succeeds
-      == old (is_at_hand(self, id)
-        and not is_served(self, villager)
-        and any customer in village.customers(@seed, @turn) {
-          customer.villager == villager and suits(self, customer, id)
-        })
-  }
-
-  // The ledger changes only when someone is served, and then it records the real garment.
-  claim if succeeds and move is :serve(villager, id) {
-    @deals.last() is some(deal)
-      and @deals == old @deals + [deal]
-      and (deal.turn, deal.villager, deal.garment) == (@turn, villager, id)
-      and deal.pattern == old @stock.garments[id].pattern
-      and deal.warmth == warmth_today(old @stock, id)
-      and every customer in village.customers(@seed, @turn) {
-        if customer.villager == villager { deal.pence == old @quote(customer, id).total() }
-      }
-  } else {
-    @deals == old @deals
-  }
-
-  // A customer pays exactly twice the usual rent just when the garment fills their open order, and
-  // 90p on top of that just when it's the ninth life of the garment's line.
-  claim if succeeds and move is :serve(villager, id) and @deals.last() is some(deal) {
-    is_doubled = is_ordered_by(old self, villager, id)
-    (deal.filled is not none) == is_doubled
-      and deal.won_prize == is_ninth_life(old self, id)
-      and every customer in village.customers(@seed, @turn) {
-        if customer.villager == villager {
-          usual = rent.usual(customer, deal.pattern, old @stock.cloth_of(id)).total()
-          deal.pence == (if is_doubled { 2 * usual } else { usual }) + term_if(deal.won_prize, 90)
-        }
-      }
-  }
-
-  // Only a rental places an order, and it places just the one that the rule gives.
-  claim if succeeds and move is :serve(villager, id) {
-    rented = old @stock.garments[id].pattern
-    (@orders == old @orders or any order in @orders {
-      order.villager == villager and places(@seed, @turn, id, rented, order)
-    })
-      and every order: Order {
-        if order.villager == villager and places(@seed, @turn, id, rented, order) {
-          @orders == old @orders + [order]
-        }
-      }
-  } else {
-    @orders == old @orders
   }
 
   if @is_closed { fail Refusal.closed }
@@ -596,11 +509,7 @@ fn Shop.end_season(edit self) {
 
   claim @seed == old @seed and @purse == old @purse
   claim @deals == old @deals and @purchases == old @purchases and @orders == old @orders
-  claim if old @turn == turn_count - 1 {
-    @is_closed and @turn == old @turn
-  } else {
-    not @is_closed and @turn == old @turn + 1
-  }
+  claim is_next_season(old self, self)
 
   for done, deal in @deals {
     invariant is_worn(old self, @stock, @deals[..done])
