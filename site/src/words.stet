@@ -9,6 +9,13 @@ pub fn pence(amount: Int) -> Text { "{amount.with_commas()}p" }
 
 pub fn garment_number(id: Int) -> Text { "no. {id + 1}" }
 
+pub fn garment_numbers(ids: [Int]) -> Text {
+  if ids.size == 1 { return garment_number(ids[0]) }
+  "nos. {listed(ids.map(id => "{id + 1}"), "and")}"
+}
+
+expect garment_numbers([1]) == "no. 2" and garment_numbers([0, 3]) == "nos. 1 and 4"
+
 pub fn garment_name(shop: Shop, id: Int) -> Text {
   "{shop.pattern_of(id).label} {garment_number(id)}"
 }
@@ -21,6 +28,8 @@ pub fn when(shop: Shop, turn: Turn) -> Text {
 pub fn ordered(order: Order) -> Text {
   "{order.pattern.noun()} from {garment_number(order.source)}"
 }
+
+pub fn order_line(order: Order) -> Text { "Order: {ordered(order)}" }
 
 // One garment can suit several orders, though it goes to only one customer at a time.
 pub fn whose(orders: [Order]) -> Text {

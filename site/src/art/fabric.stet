@@ -118,11 +118,14 @@ pub view Sewn(pattern: Pattern, cloth: [Square]) {
   <Trimmings pattern={pattern}/>
 }
 
-// A garment as a picture of its own. Small patterns get more margin, so that they look small.
+// A narrow garment gets enough margin to make its picture this wide, so that it looks small.
+const least_picture_width = 46
+
+// A garment as a picture of its own.
 pub view Picture(pattern: Pattern, cloth: [Square], children: view()) {
   live width = pattern.shape().width * unit
   live height = pattern.shape().height * unit
-  live margin = max(5, (46 - @width) / 2)
+  live margin = max(5, (least_picture_width - @width) / 2)
 
   <svg
     class="picture"

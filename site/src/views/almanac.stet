@@ -26,13 +26,13 @@ view Outlook(turn: Turn) {
       for customer in village.customers(game.shop.seed, turn) key customer.villager {
         <li>
           <Swatch dye={customer.villager.favorite}/>
-          <span class="order">"{customer.villager.label}: {customer.wants.noun()}"</span>
+          <span class="wish">"{customer.villager.label}: {customer.wants.noun()}"</span>
           <span class="sr-only">"Likes {customer.villager.favorite.label}"</span>
-          <b>"{customer.wants.price}p"</b>
+          <b>{words.pence(customer.wants.price)}</b>
           <p class="notes">
             <span class="habit">{customer.villager.habit.warning}</span>
             if game.shop.order_of(customer.villager) is some(order) and order.turn == turn {
-              <span class="ordered">"Order: {words.ordered(order)}"</span>
+              <span class="ordered">{words.order_line(order)}</span>
             }
           </p>
         </li>

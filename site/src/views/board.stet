@@ -7,6 +7,9 @@ import ../rules/patterns { Pattern, Point }
 
 const margin = 5
 
+// A garment is scaled to fill the table's height, but one that's shorter than this fills only part.
+const least_height = 46
+
 // A position on the garment, measured in squares from its top left corner.
 pub data Spot { x: F64, y: F64 }
 
@@ -43,7 +46,7 @@ pub view Board(
     id="board"
     class.holding={held is not none}
     viewBox="{-margin} {-margin} {@width} {@height}"
-    style.width="calc(var(--cloth-height) * {@width} / {max(@height, 46)})"
+    style.width="calc(var(--cloth-height) * {@width} / {max(@height, least_height)})"
     role="button"
     aria-label="The cloth. Arrow keys move the pattern, R turns it, and Enter pins it."
     tabindex="0"

@@ -2,7 +2,7 @@
 import fields
 import extra/data_table { DataTable, column }
 import ../game
-import ../rules/calendar { date_of }
+import ../rules/calendar { Turn, date_of }
 import ../rules/shop { Deal, Purchase, Shop, opening_purse }
 import ../words { garment_name, pence }
 
@@ -21,6 +21,19 @@ data Entry {
 }
 
 Entry is fields.Fields
+
+fn Entry.new(id: Str, turn: Turn, customer: Str, garment: Str, reason: Str, amount: Int) -> Entry {
+  Entry {
+    id,
+    season: turn.zero_pad(2),
+    season_text: date_of(turn),
+    customer,
+    garment,
+    reason,
+    amount,
+    amount_text: if amount < 0 { "−{pence(-amount)}" } else { pence(amount) },
+  }
+}
 
 pub view Ledger() {
   live entries = entries_of(game.shop).reversed()
@@ -75,27 +88,11 @@ fn deal_entry(shop: Shop, number: Int, deal: Deal) -> Entry {
   var reason: Text = if deal.pattern == :patch { "Sale" } else { "Rent" }
   if deal.filled is not none { reason.add(", order filled") }
   if deal.won_prize { reason.add(", ninth-life prize") }
-  Entry {
-    id: "deal {number}",
-    season: deal.turn.zero_pad(2),
-    season_text: date_of(deal.turn),
-    customer: deal.villager.label,
-    garment: garment_name(shop, deal.garment),
-    reason,
-    amount: deal.pence,
-    amount_text: pence(deal.pence),
-  }
+  garment = garment_name(shop, deal.garment)
+  Entry("deal {number}", deal.turn, deal.villager.label, garment, reason, deal.pence)
 }
 
 fn purchase_entry(shop: Shop, number: Int, purchase: Purchase) -> Entry {
-  Entry {
-    id: "purchase {number}",
-    season: purchase.turn.zero_pad(2),
-    season_text: date_of(purchase.turn),
-    customer: "—",
-    garment: garment_name(shop, purchase.garment),
-    reason: purchase.goods.label,
-    amount: -purchase.pence,
-    amount_text: "−{pence(purchase.pence)}",
-  }
+  garment = garment_name(shop, purchase.garment)
+  Entry("purchase {number}", purchase.turn, "—", garment, purchase.goods.label, -purchase.pence)
 }

@@ -56,17 +56,10 @@ view Ancestor(chapter: Chapter, above: Int?) {
 fn describe_origin(origin: Origin, parents: [Int]) -> Text {
   match origin {
     :bought => "A new bolt"
-    :cut_from(parent) => "Cut from no. {parent + 1}"
-    :patchwork => "Sewn from scraps of {numbered(parents)}"
+    :cut_from(parent) => "Cut from {words.garment_number(parent)}"
+    :patchwork => "Sewn from scraps of {words.garment_numbers(parents)}"
   }
 }
-
-fn numbered(ids: [Int]) -> Text {
-  numbers = words.listed(ids.map(id => "{id + 1}"), "and")
-  if ids.size == 1 { "no. {numbers}" } else { "nos. {numbers}" }
-}
-
-expect numbered([1]) == "no. 2" and numbered([0, 3]) == "nos. 1 and 4"
 
 fn describe_deal(deal: Deal) -> Text {
   "{deal.villager.label}, {date_of(deal.turn).lower_ascii()}: {pence(deal.pence)}"

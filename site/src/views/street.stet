@@ -29,7 +29,7 @@ view Caller(customer: Customer) {
     <div class="figure"><Person villager={@villager} wearing={@deal?.pattern} cloth={@cloth}/></div>
     <div class="ticket">
       if game.shop.order_of(@villager) is some(order) {
-        <p class="ordered">"Order: {words.ordered(order)}"</p>
+        <p class="ordered">{words.order_line(order)}</p>
       }
       <p><strong>{@villager.label}</strong> " the {@villager.trade}"</p>
       <p class="wish" data-tip="{@villager.label} pays extra for {@villager.favorite.label}.">

@@ -2,6 +2,7 @@
 import ../art/paths { unit }
 import ../game
 import ../rules/patterns { Pattern, cuttable }
+import ../words { pence }
 
 // A pattern that isn't available is dimmed, and a press on it is heard as `refuse`.
 pub view Tray(available: [Pattern], chosen: Pattern?, on.choose: Pattern, on.refuse: Pattern) {
@@ -15,7 +16,7 @@ pub view Tray(available: [Pattern], chosen: Pattern?, on.choose: Pattern, on.ref
         class="plain"
         aria-label="{pattern.label} pattern"
         aria-pressed={chosen == pattern}
-        data-tip="{pattern.square_count()} squares, and {pattern.price}p at full price"
+        data-tip="{pattern.square_count()} squares, and {pence(pattern.price)} at full price"
         aria-disabled={not available.has(pattern)}
         on.click={if available.has(pattern) { on.choose(pattern) } else { on.refuse(pattern) }}
       >
