@@ -58,6 +58,13 @@ test "How to play gives the goal, the orders and the prize" {
   }
 }
 
+test "How to play starts with the focus on its title, so Enter doesn't close it" {
+  tab = open_tab("/")
+  tab.click("How to play")
+  tab.press("enter")
+  expect tab.is_focused(css("#help-title"))
+}
+
 test "How to play mentions taking back" {
   tab = open_tab("/")
   tab.click("How to play")

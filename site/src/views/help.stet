@@ -7,6 +7,7 @@ import ../rules/rent { prize }
 import ../rules/shop { shop_price }
 import ../words { pence }
 import ./cutting_table
+import ./open_at_top { OpenAtTop }
 
 pub view Help(on.close) {
   action give_up() {
@@ -15,7 +16,9 @@ pub view Help(on.close) {
     if await game.ask_to_start_over(game.any_village()) { await on.close() }
   }
 
-  <dialog.Dialog class="roomy wide" aria-labelledby="help-title" on.close={on.close()}>
+  <dialog.Dialog id="help" class="roomy wide" aria-labelledby="help-title" on.close={on.close()}>
+    <OpenAtTop id="help"/>
+    // This is for reading, so the focus starts at its title, where Enter presses nothing.
     <h2 id="help-title" tabindex="-1" autofocus>"Make every bolt last"</h2>
     <p>"Have {pence(shop_price)} in the purse after twelve seasons, and the shop is yours."</p>
     <div class="lessons">

@@ -7,16 +7,15 @@ import ../rules/cloth { Dye, Square }
 import ../rules/patterns { Pattern }
 import ../rules/shop { bolt_price }
 import ../words { pence }
+import ./open_at_top { OpenAtTop }
 
 pub view Merchant(on.close) {
   live shortfall = bolt_price - game.shop.purse
   live seasons_left = turn_count - game.shop.turn
   live square_count = Pattern.bolt.square_count()
 
-  // The browser scrolls down to the button that has the focus.
-  task open_at_top { Window.scroll("merchant", 0, 0) }
-
   <dialog.Dialog id="merchant" aria-labelledby="merchant-title" on.close={on.close()}>
+    <OpenAtTop id="merchant"/>
     <h2 id="merchant-title">"The wool merchant"</h2>
     <p>
       "A bolt of {@square_count} squares is {pence(bolt_price)}, in any color. "

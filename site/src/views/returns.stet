@@ -7,6 +7,7 @@ import ../rules/rent
 import ../rules/shop { Deal, Shop }
 import ../rules/village { Habit }
 import ../words { pence }
+import ./open_at_top { OpenAtTop }
 
 table excuses(habit: Habit) -> List<Text> {
   :carrying => ["The loads get heavier every year.", "It only rubbed a bit on top.", "Blame the straps."]
@@ -21,15 +22,13 @@ pub view Returns(before: Shop, on.close) {
   live rentals = @deals.filter(deal => deal.pattern != :patch)
   live turn = game.shop.turn
 
-  // The browser scrolls down to the button that has the focus.
-  task open_at_top { Window.scroll("returns", 0, 0) }
-
   <dialog.AlertDialog
     id="returns"
     class="roomy"
     aria-labelledby="returns-title"
     on.close={on.close()}
   >
+    <OpenAtTop id="returns"/>
     <h2 id="returns-title">"{season_of(before.turn).label} is over"</h2>
     <p>
       "You served {@deals.size} of {before.customers().size} customers, "
