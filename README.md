@@ -1,144 +1,120 @@
 # Nine Lives of a Cloak
 
-A game about making cloth last. You run a village rental shop for twelve seasons, and need 1,400p at the end to buy it. Wool is dear, so winter's cloaks have to become spring's vests, summer's caps and autumn's patches.
+This is a game about making cloth last. You run a village rental shop for twelve seasons, and need 1,400p at the end to buy it. Wool is dear, so winter's cloaks have to become spring's vests, summer's caps and autumn's patches.
 
-It's a page of HTML and SVG, written in Stet. Stet's pages are experimental, and this one has been tried only in Chromium.
+It's a page of HTML and SVG, written in Stet. The first command here runs it, and the page's "How to play" has the controls.
 
     stet run --watch    # serves it at http://127.0.0.1:8080
     stet test           # needs Node 22.15 or later, and Chromium
     stet prove
     stet release        # writes the site to site/dist
 
-## How to play
+## A first recut
 
-1. **Rent.** Choose a garment on the rail, and each customer says what they'd pay, or why they won't. In any window at least 320px wide, the rail shows a whole row and scrolls to the rest. A short window scrolls down to make room.
-2. **End the season,** and see what comes back worn. A miller ruins shoulders, and a shepherd hems. That can't be undone, so the game asks first if anyone is still waiting.
-3. **Recut.** Choose a pattern, move it over sound cloth, click to pin it, and cut. R turns it, and the arrow keys and Enter work too. The table says what rent you're giving up, and the almanac says who's coming, with their habits and orders.
-4. **Waste nothing.** Offcuts go in the scrap bag, to be sewn as patchwork. Dye hides fading, at a price.
+Everyone's first game opens in the same village, with 30p in the purse and Cloak no. 2 on the table.
 
-**Cloth only gets smaller.** A scrap can be sewn only into a pattern with fewer squares than the last garment that held it. So a bolt's offcuts can make a cloak, and a cloak's scraps can't. Sewing takes the soundest of the scraps that will do, and of equals, those that came first on the oldest bolt. Press a dimmed pattern in the bag to see how many scraps it needs, and how many will do. Nothing is smaller than a patch, so a patch can't be unpicked.
+1. Press **Rent for 80p** on Maud's card. The purse is 110p, and she orders a vest for spring.
+2. Press **End winter**, **End it anyway** and **Open for spring**. The cloak comes back worn at the shoulders and hem.
+3. Press the **Vest** pattern, which lands on the soundest cloth, and then **Pin** and **Cut 1 piece**. Vest no. 5 is on the table, and the purse is still 110p.
+4. Press **Rent for 68p** on Maud's card. That's double, since it's what she ordered, and the purse is 178p.
 
-**Pins.** A garment has only the pins that you put in that very garment, and they stay until it's cut or worn. Undoing a cut gives back the pins that it was made with. A garment that has just been cut, sewn or bought has none, even if you've made the same move again. Nor has any garment in a new game, including one that stands in for an unreadable save.
+## What's proved
 
-**Orders.** Renting any garment but an uncut wrap places an order, if that villager's next visit is within four seasons and is for a pattern with fewer squares. A garment fills the order if it has that pattern, and every one of its squares was in the garment that they rented. It must still fit and be warm enough, and they pay exactly twice what they otherwise would. If they take something else, or their season ends with them unserved, the order lapses at no cost. Choose an order in the workshop to mark its squares. The scrap bag can then sew for it, early or not, from the soundest scraps of that cloth that will do.
+These rules must always hold. They're proved for every game, except where a sentence says otherwise. The names after each lead to its claims in site/src/rules. `Stock` and `Shop` have theirs below the type, and those of `Shop.play` follow these headings. A name such as `is_allowed` is a definition that they use, in promises.stet or earnings.stet.
 
-**Nine lives.** Whoever takes a garment home for its line's ninth life pays 90p more, added after any doubling. An uncut wrap never wins this. The double and the prize are part of the payment, in the ledger, the ancestry and the cloth book.
+### Moves
 
-**Taking back.** Until the season ends, "Take back" beside a payment returns all of it. The customer waits again, and the garment is on the rail and the table. The season stands as if that rental or sale had never happened, orders included. Every other move stays, and Undo goes back through those alone. It's refused, and the page says what to do first, in two cases:
+A move is buying, cutting, sewing, dyeing, serving a customer or ending a season. Undo and taking back each erase a move, and the rules hold as if it had never been made.
 
-- **The money was needed.** Without it, some wool, thread or dye that was bought since couldn't have been paid for. That holds even if later rentals have filled the purse again, since Undo would go back through them into debt.
-- **The prize would move.** This life or a later one won its line's prize, and this isn't the line's latest. Someone else's price would have to change, or the prize would no longer be for the ninth life. Take back the later ones first.
+- The shop can make any move that it has the money, the cloth and the customer for. A refused move changes nothing, and nothing is rented, cut or dyed while it's out. (`is_allowed`, `Shop.play`)
+- Only ending a season moves the calendar, and after the twelfth, every move is refused. (`is_next_season`, `is_allowed`)
 
-Each garment's label shows its ancestry and what its squares have earned. A thread joins two garments there only if squares passed from one to the other, and a patchwork names the garments that last held its scraps. The cloth book puts each bolt back together, beside its family tree, whose rows give what that bolt's squares earned in each garment.
+### Cloth
 
-Searching the ledger for any word that a row shows finds that row, in capitals or not. Seasons sort by the calendar, and amounts by value.
+- **Every square belongs to exactly one garment, the scrap bag or the waste pile.** An uncut bolt is a garment, called a wrap, and a sold patch keeps its squares. No square vanishes, and after the opening stock, new ones come only from buying a bolt. (`Stock`, `Shop.play`)
+- Scraps are always under 70% worn, and waste never is. Waste and sold patches never change again. (`Stock`, `is_wasted_or_sold`)
+- **Every garment is smaller than each garment that held any of its squares before it.** So a bolt's offcuts can make a cloak, a cloak's scraps can't, and a patch can't be unpicked. (`Stock`)
+- Any other garment on the rail can be cut just when every piece is smaller than it, lies wholly on cloth that's under 70% worn, and overlaps no other. Each new garment gets the very squares that lay under its pattern, and no other cloth is touched. (`can_cut`, `is_cut`)
+- A patchwork takes the soundest scraps that last belonged to something larger, and of equals, those that came first on the oldest bolt. (`is_patchwork`)
+- **A square keeps its wear when it's recut,** sewn or dyed. Cutting and sewing keep its color and fading too. Dye changes one garment's color, and clears its fading. (`is_remade`)
+- Only the end of a season changes wear, and never for the better. It leaves all but the rented garments alone. Each of their squares gains that season's fading, and wear within a range that's set by its part of the garment and the renter's habit. Only a villager who snags can wear it more. Both stop at 100%. (`is_worn`, `village.rubs`)
 
-The game is saved in the browser, and Undo goes back to the start of the season. A tab that has fallen behind another catches up, and asks you to look again before it changes anything.
+### Customers
 
-The game has four limits:
+- **Customers rent only garments that fit them and are warm enough for the season,** and they take any such garment. There are two sizes, child's and adult's, and a wrap fits anyone. A garment loses warmth as it wears. (`Shop`, `can_serve`)
+- Patches are sold, not rented, and needn't be warm. Someone who came for a patch takes any patch and nothing else. (`suits`)
+- No garment is rented twice in a season, no patch is sold twice, and nobody is served twice in a season. (`Shop`)
+- Everyone asks for something in their size. The usual rent starts at its price, or at half of that if they make do with something else. Wear takes off up to a third, fading takes off up to a half, and their favorite color adds 15%. It never comes to nothing. (`village.customers`, `rent.usual`)
+- The rent that the cutting table says you'd give up is the best offer from anyone who's waiting or is in the almanac. Working out each of those offers is only tested. (`prospects.best_rent`)
 
-- **A save may not outlast a change of rules.** Its moves are played again under today's rules, even if that gives a different shop. If one of them is refused, the page says so and starts a new game. There's no way back to the old one.
-- **A save may not outlast a crash.** If the browser crashes, the last minute of play can be lost.
-- **A game that stands in for an unreadable save loses its pins on a reload,** until its first move.
-- **At 320px wide, the page scrolls sideways.**
+### Orders and the prize
 
-## Where the brief was silent
+- Renting anything but a wrap places an order just when that villager's next visit is within four seasons, and is for fewer squares than they rented. So someone who makes do with a cloak can order a vest. No other move places or changes an order, and nobody has two open at once. (`is_order_placed`, `Shop`)
+- An order stays open until its season, even if its cloth has all been sold or wasted. It lapses at no cost if its customer then takes something else, or isn't served. (`is_open`)
+- A garment fills an order if it has that visit's pattern, and every one of its squares was in the garment that was rented. It must still fit and be warm enough. The scrap bag can sew for any open order, early or not, from the soundest scraps of that cloth that will do. (`fills`, `is_allowed`, `is_remade`)
+- **A customer pays exactly twice the usual rent just when the garment fills their open order, and no order is filled twice.** (`is_right_price`, `Shop`)
+- A garment is in the line of the one that it was cut from, but a patchwork starts a new line, and so does each garment that's cut from a bolt. A line lives a life each time that one of its garments goes home with a customer. (`Stock`, `lives_in`)
+- **A line wins the prize just once, for its ninth life,** and a wrap never does. The customer pays 90p more, after any doubling, and nothing else is ever added to a rent. (`Shop`, `is_right_price`)
 
-- An uncut bolt is a garment: a wrap that fits anyone. So even new cloth is in one of the three places.
-- There are two sizes, child's and adult's. A garment loses warmth as it wears.
-- A customer takes any garment that fits and is warm enough, at half price if it isn't what they came for.
-- Patches are sold, not rented, so they needn't be warm. A sold patch still owns its squares.
-- A square that's 70% worn can't be sewn again, and goes to waste when its garment is cut.
-- Each payment is shared evenly among the garment's squares, in whole pence.
-- A garment has one row in a bolt's family tree, under the oldest garment that handed it any of that bolt. The row also gives all that the garment took, if other bolts earned some of that.
-- A garment lives a life each time that it, or anything cut from it, goes home with a customer. A patchwork starts a new count, and so does each garment that's cut from a bolt.
-- An order is for fewer squares than the garment that was rented, so someone who makes do with a cloak can order the vest that they'd come for.
-- The table and the bag don't say that a piece would fill an order if it would be too cold for that order's season.
-- An order stays open until its season, even if its cloth has all been sold or wasted. The ending counts every order that was placed.
-- The ending names a line that reached nine lives by its first garment, as the label does.
+### Money and ancestry
 
-## The rules that it keeps
+- The purse is the opening money plus the takings less the purchases, and is never negative. Only wool, thread and dye cost anything. None is ever free, and each purchase is recorded with its price, season and garment. (`Shop`, `is_paid_for`)
+- **Each payment, with any double and prize, goes to that garment's squares alone.** Their shares are whole pence, add up to it exactly, and differ by a penny at most. (`is_fair_share`, `story.shares`)
+- Nothing else changes what a square has earned, so a recut neither loses nor doubles a penny. The squares' earnings add up to the ledger, and so do the bolts'. (`Shop.play`, `squares_account_for_ledger`, `story.families`)
+- **A garment's ancestry has just the garments that held any of its squares before it,** oldest first, and then itself. Each comes with its rentals, and those squares' share of them. Its parents are just those that held its squares last. (`story.ancestry`, `story.parents`)
+- **A garment's total is all that its squares have ever earned.** While it's whole, the shares in its ancestry add up to that. Once it's cut up, the total also counts what they earn later. (`story.earned_by_cloth`, `story.ancestry`)
+- **The rows of a bolt's family tree add up to what the bolt has earned.** Each garment that has held its cloth has one, with what the bolt's squares earned there. A row hangs only from one of its garment's parents. (`story.families`, `story.parent_in_family`)
 
-These are proved for every game, except where a line says otherwise. A move is buying, cutting, sewing, dyeing, serving a customer or ending a season. Undo and taking back each erase a move, and the rules hold as if it had never been made.
+### The saved game
 
-**Cloth**
-
-- **Every square belongs to exactly one garment, the scrap bag or the waste pile.** No square vanishes, and after the opening stock, new ones come only from buying a bolt. Scraps are always under 70% worn, and waste never is. Waste and sold patches never change again.
-- **Every garment is smaller than each garment that held any of its squares before it.** A patch is never unpicked.
-- A patchwork takes the soundest scraps that last belonged to something larger. One for an open order takes only scraps of the garment that was rented. Until the game ends, either can be sewn whenever there are enough such scraps, and money for the thread.
-- **A square keeps its wear when it's recut,** sewn or dyed. Cutting and sewing keep its color and fading too. Dye changes just the color and fading of one garment.
-- A cut gives each new garment the very squares that lay under its pattern, however that was turned, and touches no cloth outside the garment that's cut.
-- Any garment on the rail but a patch can be cut just when every piece is smaller than it, lies wholly on cloth that's under 70% worn, and overlaps no other.
-- Only the end of a season changes wear, and never for the better. Each square of a rented garment gains that season's fading, and wear within a range that's set by its part of the garment and the renter's habit. Only a villager who snags can wear it more. Wear and fading each stop at 100%. All other cloth is left alone.
-
-**Customers**
-
-- **Customers rent only garments that fit them and are warm enough for the season,** by the wear that the cloth has that day. Someone who's waiting to rent always takes such a garment from the rail, and someone who came for a patch takes any patch and nothing else.
-- No garment is rented twice in a season, or cut or dyed while it's out. No patch is sold twice, and nobody is served twice in a season.
-- Everyone asks for something in their size. The usual rent starts at the price of what they asked for, or half of that if they're making do. Wear takes off up to a third, fading takes off up to a half, and their favorite color adds 15%. It never comes to nothing.
-- The rent that the cutting table warns of is the best offer from anyone who's waiting or is in the almanac. Working out each offer, with its double and prize, is only tested.
-
-**Orders and the prize**
-
-- A rental places an order just when it isn't an uncut wrap, and that villager's next visit is within four seasons and is for fewer squares. The order is for that visit's pattern and that garment's cloth. No other move places, changes or removes an order, and nobody has two open at once.
-- **A customer pays exactly twice the usual rent just when the garment fills their open order, and no order is filled twice.**
-- A garment is in the line of the one that it was cut from. A patchwork starts a new line, and so does each garment that's cut from a bolt.
-- **A line wins the prize once at most, and only for its ninth life.** It always wins it then, though an uncut wrap never does. The prize is 90p, added after any doubling, and nothing else is ever added to a rent.
-
-**Money and ancestry**
-
-- **A garment's ancestry has just the garments that held any of its squares before it,** oldest first, and then itself. Each comes with its own rentals, and those squares' share of them.
-- A garment's parents are just the garments that last held its squares before it. That the page draws its threads from those is only tested.
-- **A garment's total is all that its squares have ever earned.** While it's whole, the shares in its ancestry add up to that. Once it's cut up, the total goes on to count what its squares earn in later garments.
-- Only serving a customer changes what any square has earned, so a recut neither loses nor doubles a penny. The squares' earnings add up to the ledger, and so do the bolts'.
-- **The rows of a bolt's family tree add up to what the bolt has earned.** There's one for each garment that has held its cloth, with what the bolt's squares earned there. A row hangs only from one of its garment's parents. That each row is drawn once, under a parent that gave it some of that bolt, is only tested.
-- **Each payment, with any double and prize, goes to that garment's squares alone.** Their shares add up to it exactly, and differ by a penny at most. What a square has earned never goes down.
-- The purse is the opening money plus the takings less the purchases, and is never negative. Only wool, thread and dye cost anything, and each purchase is recorded with its price, its season and its garment. None is ever free. Until the game ends, the shop can have them whenever it has the money and the cloth.
-- A move that's refused changes nothing in the shop. Only ending a season moves the calendar, and after the twelfth, every move is refused.
-
-**The saved game**
-
-- Saving a move adds just that move to the save. Undo removes just the last one, and never the end of a season.
-- **Nothing from an earlier season can be taken back.** Taking back removes just the move that served that customer this season. What's left can still be played, and a refusal changes nothing.
-- **Taking back returns exactly what that customer paid, and every other customer keeps what they took, at the price that they paid.** The cloth and the garments' numbers stay too. The game checks this at every take-back. What's proved is that a take-back that fails the check isn't saved.
-- A move, an Undo, a take-back or a fresh start does nothing if the saved game isn't the one that it was meant for, as when another tab has moved on. That it's meant for the game on the screen is only tested.
-- **No season ends with a customer waiting unless the player has said yes** to a question, and starting over needs a yes too. These two proofs rest on Stet's experimental model of pages. The questions' words and counts are only tested, and so is ending at once when everyone's served.
+- Saving a move adds just that move. Undo removes just the last one, and never the end of a season. (`Diary.record`, `Diary.undo`)
+- **Nothing from an earlier season can be taken back.** Taking back removes just the move that served that customer, what's left can still be played, and a refusal changes nothing. (`Diary.take_back`)
+- **Taking back returns exactly what that customer paid, and everyone else keeps what they took, at the price that they paid.** The cloth and the garments' numbers stay too. This is checked at every take-back, and what's proved is that one that fails the check isn't saved. (`is_taken_back`)
+- A move, an Undo, a take-back or a fresh start does nothing if the save isn't the one that it was meant for, as when another tab has moved on. That it's meant for the game on the screen is only tested. (diary.stet)
+- **No season ends with a customer waiting unless the player has said yes,** and starting over needs a yes too. These two proofs rest on Stet's experimental model of pages. (site/src/app.stet)
 
 ### Where the proofs stop
 
-They cover every move (`Shop.play`), the changes to the save (diary.stet), ancestry and earnings (story.stet), and the cutting table's best rent (prospects.stet). They say nothing about what's drawn, or about code that stops with a panic. What the compiler can't prove safe, such as that the page names a real garment, is checked as the game runs.
-
-The rules for the saved game hold only for changes that go through diary.stet. Today they all do, but no proof would stop new code from overwriting the save directly.
+They say nothing about what's drawn, or about code that stops with a panic. What the compiler can't prove safe is checked as the game runs. No proof would stop new code from overwriting the save without going through diary.stet.
 
 The claims take the village's facts from the same places as the code: each pattern's shape and warmth, each season's cold, each villager's size and habit, who comes, how far the almanac looks, the dice and the prices. A mistake there would change both.
 
-These are only tested:
+## What's only tested
 
-- No move panics. Whole games are played at random, and by a robot.
-- **A save gives back the shop that was played.** Every legal move is saved, a refused one isn't, and starting over gives a new shop. One old save is kept, and has to give the same shop.
-- Taking back works unless the money was needed or the prize would move. It never fails its own check, it puts the customer's orders back as they were, and it keeps every purchase. Each deal of forty whole games is tried, on its season's last day.
-- The amounts that dye and thread cost, and the number and size of snags.
-- The opening stock.
-- That the previews agree with the cut and the sewing, and the hints about where to cut, what to offer and whose order a piece would fill.
-- The ledger's rows, search and sorting, the ending's counts and the marks for an order.
-- The count of lives that a label shows, and the record of how each ancestor looked when it was made.
-- What the page shows, and its handling of the mouse, touch, keys, pins, Undo, Take back, saving and two tabs.
-- That the customers, the almanac and the workshop's orders, cloth and buttons fit a window of 1366 by 768.
-- That each dialog, such as a season's returns, opens at its top in a window that's too short for it.
-- That the rail shows a whole row. It's tried in windows from 320 to 1920px wide, by mouse and by Chromium's emulation of touch.
-- The balance. In eight villages, a simple robot wins the shop if it recuts, dyes and minds the orders. Robots that never recut lose, even if they dye and buy up to three bolts. A cleverer player hasn't been ruled out.
+These are rules of the game too.
+
+- **Saving.** The browser keeps every legal move and no refused one, and a save gives back the shop that was played. A tab that has fallen behind catches up, and asks you to look again before it changes anything, even a pin.
+- **Taking back.** Until the season ends, the customer waits again, with their order as it was, and the garment is on the rail and the table. Every other move stays, and Undo goes back through those alone. It's refused in just two cases, and the page says what to do first.
+  - The money was needed for something that was bought since. That holds even if the purse has filled again, since Undo would go back into debt.
+  - The prize would move, because this life or a later one won it, and this isn't the line's latest.
+- **Pins.** A garment has only the pins that you put in that very garment, and they stay until it's cut or worn. Undoing a cut gives its pins back. A garment that has just been cut, sewn or bought has none, even if you've made the same move again, and nor has any in a new game.
+- **Previews.** The table and the bag show what would really be made, and don't say that it would fill an order that it's too cold for. Choosing an order marks its squares. A dimmed pattern in the bag says how many scraps it needs, and how many will do.
+- **Labels.** A label counts its line's lives, and draws each ancestor as it was made. A thread joins two garments only if one is the other's parent, and a patchwork names its parents.
+- **The cloth book.** A garment is drawn once in a bolt's tree, under the oldest parent that gave it any of that bolt. If other bolts earned some of its takings, the row gives the whole too.
+- **The ledger.** It has every payment and purchase. Searching for any word that a row shows finds that row, in capitals or not. Seasons sort by the calendar, and amounts by value.
+- **The ending.** It counts every order that was placed, and names a line that reached nine lives by its first garment, as a label does.
+- **Windows.** The customers, the almanac and the workshop fit a window of 1366 by 768. From 320 to 1920px wide, the rail shows a whole row and scrolls to the rest, and a short window scrolls to make room for it. Every dialog opens at its top.
+- **The balance.** In eight villages, a simple robot wins the shop if it recuts, dyes and minds the orders. Robots that never recut lose, even if they dye and buy up to three bolts. A cleverer player hasn't been ruled out.
+
+Tests also cover the example above, the opening stock, what dye and thread cost, the snags, the hints and questions, starting over, an old save, ending a season at once when everyone's served, and the mouse, touch and keys. Whole games are played at random and by the robot, to check that no move panics and no take-back fails its own check.
+
+## Limits
+
+- Stet's pages are experimental. This one has been tried only in Chromium, and touch only in its emulation.
+- A save may not outlast a change of rules, prices or villagers. It's a seed and a list of moves, which are played again under today's rules, even if that gives a different shop. If one is refused, the page says so and starts a new game, with no way back to the old one.
+- A game that stands in for an unreadable save loses its pins on a reload, until its first move.
+- If the browser crashes, the last minute of play can be lost.
+- At 320px wide, the page scrolls sideways.
 
 ## The code
 
 | In site/src | What it has |
 |-|-|
-| rules/ | The game, with no vars or views. stock.stet keeps the squares, orders.stet says what's ordered, and shop.stet has the moves |
-| rules/promises.stet, rules/earnings.stet | The definitions that the claims use. They repeat the rules on purpose, so don't merge them with the code |
-| rules/proofs/, rules/sums.stet | Lemmas |
-| game.stet, pins.stet | The page's state |
-| art/ | The SVG for cloth, people, the village and the cat |
-| views/ | The parts of the page, with their styles and tests |
+| rules/ | This is the game, with no vars or views. shop.stet has the moves, stock.stet the squares, and diary.stet the save. |
+| rules/promises.stet, rules/earnings.stet | These define the claims' words. They repeat the rules on purpose, as the tests' models do, so never merge them with the code. |
+| rules/proofs/, rules/sums.stet | These are the lemmas. |
+| game.stet, pins.stet | These hold the page's state. |
+| views/, art/, words.stet | These are the parts of the page, its drawings and its shared wording. |
+| helpers.tests, rules/fixtures.tests | These have the helpers and games that tests share. |
 
-A save is a seed and a list of moves, which are played again on loading. So a change to the rules, the prices or the villagers changes saved games too.
-
-The page uses Stet's look, icons, dialog, toasts, tabs, tooltips, shortcuts, data_table and tree_view. It leaves out extra/undo, since dropping the last saved move also works after a reload; extra/sortable, since patterns are placed on a grid and not put in order; and extra/zoomable and extra/panes, since a whole bolt fits on a phone. The open orders are a few buttons, like the rail, and not a data_table, since they have no columns to sort or search.
+The page uses Stet's look, icons, dialog, toasts, tabs, tooltips, shortcuts, data_table and tree_view. It leaves out extra/undo, since dropping the last saved move also works after a reload; extra/sortable, since patterns are placed on a grid; and extra/zoomable and extra/panes, since a whole bolt fits on a phone. The open orders aren't a data_table, since they have nothing to sort or search.

@@ -14,6 +14,18 @@ test "the shop opens with two cloaks and an uncut bolt" {
   expect tab.count(css(".rail li .square")) == 46 + 22 + 84
 }
 
+test "README.md's first recut goes as it says" {
+  tab = open_tab("/")
+  expect text_of(tab, "#purse, .bench h2") == "30p | Cloak no. 2"
+  tab.click(css("#caller-maud button", text: "Rent for 80p"))
+  expect text_of(tab, "#purse, .slip") == "110p | Maud, next spring vest from no. 2"
+  click_all(tab, ["End winter", "End it anyway", "Open for spring"])
+  click_all(tab, ["Vest pattern", "Pin", "Cut 1 piece"])
+  expect text_of(tab, "#purse, .bench h2") == "110p | Vest no. 5"
+  tab.click("Rent to Maud for 68p, doubled")
+  expect text_of(tab, "#purse") == "178p"
+}
+
 test "following the cat's advice serves everyone in the first winter" {
   tab = open_tab("/")
   lessons: List<(Text, List<Text>)> = [
