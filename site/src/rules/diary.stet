@@ -125,6 +125,12 @@ fn Diary.without(self, position: Int) -> Diary {
 
 // The position of the move that served the villager, if that was in this season.
 fn Diary.last_serving(self, villager: Villager) -> Int? {
+  claim if result is some(position) {
+    @moves.get(position) is some(:serve(served, _))
+      and served == villager
+      and not @moves[position..].has(:end_season)
+  }
+
   for position, move in reverse @moves {
     if move == :end_season { break }
     if move is :serve(served, _) and served == villager { return position }
